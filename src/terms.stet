@@ -1,0 +1,147 @@
+// The old terms: what keeps, splits or ends them, and how much room they leave.
+import json { Json }
+import time { Date }
+import ./units { Percent, Watts }
+
+pub type Kind = panels | exporting_battery | backup_battery
+pub type Whichever = greater | lesser
+
+// How much the system may grow, in all, and stay on the old rate. `percent` is of its original
+// size.
+pub data Allowance { watts: Watts, percent: Percent, whichever: Whichever }
+
+pub type OverAllowance = split | end
+
+pub type BatteryRule =
+  | exempt   // No battery affects the old terms.
+  | counted  // A battery that exports counts as panels do, and a backup battery is exempt.
+  | end      // Adding any battery ends the old terms.
+
+// The utility's rules for enlarging a system.
+pub data Expansion {
+  allowance: Allowance,
+  over_allowance: OverAllowance,
+  batteries: BatteryRule,
+  max_system_watts: Watts? = none,  // An addition that takes the system past this ends the terms.
+}
+
+pub type Verdict = keeps | splits | ends | already_ended
+
+pub table Reason      | verdict: Verdict | explanation: Str {
+  like_for_like       | :keeps           | "a like-for-like repair"
+  battery_exempt      | :keeps           | "this battery is exempt"
+  within_allowance    | :keeps           | "within the allowance"
+  split_off           | :splits          | "over the allowance, so these watts earn the new rate"
+  over_allowance      | :ends            | "over the allowance"
+  over_system_limit   | :ends            | "over the limit on the system's size"
+  battery_not_allowed | :ends            | "the old terms allow no added battery"
+  terms_over          | :already_ended   | "the old terms were over by then"
+}
+
+// The largest addition that keeps the old rate.
+pub type Room = nothing | up_to(Int) | any_size
+
+pub Kind is Json
+pub Expansion is Json
+pub Verdict is Json
+pub Reason is Json
+pub Room is Json
+
+// A percentage is rounded down to a whole watt.
+pub fn Allowance.watts_for(self, original_watts: Watts) -> Int {
+  share = original_watts * @percent.units / 10_000
+  match @whichever {
+    :greater => max(@watts, share)
+    :lesser => min(@watts, share)
+  }
+}
+
+// Whether equipment of this kind counts toward the system's size, and takes a share of its exports.
+pub fn Expansion.counts(self, kind: Kind) -> Bool {
+  match kind {
+    :panels => true
+    :exporting_battery => @batteries == :counted
+    :backup_battery => false
+  }
+}
+
+pub type Terms {
+  pub readonly expansion: Expansion,
+  pub readonly original_watts: Watts,
+  pub readonly added_watts: Int,  // All the additions that count, on either rate.
+  pub readonly kept_watts: Int,   // Those of them that kept the old rate.
+  pub readonly end: Date,         // The first day without the old rate.
+}
+  claim 0 <= @kept_watts <= @added_watts
+  // However the additions are cut up, no more than the allowance gets the old rate.
+  claim @kept_watts <= @expansion.allowance.watts_for(@original_watts)
+
+pub fn Terms.new(expansion: Expansion, original_watts: Watts, end: Date) -> Terms {
+  Terms { expansion, original_watts, added_watts: 0, kept_watts: 0, end }
+}
+
+pub fn Terms.allowance_watts(self) -> Int { @expansion.allowance.watts_for(@original_watts) }
+
+// Says what growing by `watts` on this date would do. A repair that adds nothing has 0 watts.
+pub fn Terms.judge(self, date: Date, kind: Kind, watts: Watts) -> Reason {
+  if date >= @end { return :terms_over }
+  if watts == 0 { return :like_for_like }
+  if kind != :panels and @expansion.batteries == :end { return :battery_not_allowed }
+  if not @expansion.counts(kind) { return :battery_exempt }
+
+  added = @added_watts + watts
+  if @expansion.max_system_watts is some(limit) and @original_watts + added > limit {
+    return :over_system_limit
+  }
+
+  if added <= @allowance_watts() { return :within_allowance }
+  match @expansion.over_allowance {
+    :split => :split_off
+    :end => :over_allowance
+  }
+}
+
+// Judges the growth, and records it.
+pub fn Terms.grow(edit self, date: Date, kind: Kind, watts: Watts) -> Reason {
+  claim result == (old self).judge(date, kind, watts)
+  claim @expansion == old @expansion and @original_watts == old @original_watts
+  claim @added_watts == old @added_watts + if @expansion.counts(kind) { watts } else { 0 }
+  claim @kept_watts == old @kept_watts + if result == :within_allowance { watts } else { 0 }
+  claim @end == if result.verdict == :ends { date } else { old @end }
+
+  // Nothing extends the old terms, and work that adds no watts leaves them as they were.
+  claim @end <= old @end
+  claim if watts == 0 { self == old self }
+
+  reason = @judge(date, kind, watts)
+  if @expansion.counts(kind) { @added_watts += watts }
+  if reason == :within_allowance { @kept_watts += watts }
+  if reason.verdict == :ends { @end = date }
+  reason
+}
+
+pub fn Terms.largest_addition(self, date: Date, kind: Kind) -> Room {
+  claim if result is :up_to(watts) { watts > 0 }
+
+  if date >= @end or (kind != :panels and @expansion.batteries == :end) { return :nothing }
+  if not @expansion.counts(kind) { return :any_size }
+
+  var watts = @allowance_watts() - @added_watts
+  if @expansion.max_system_watts is some(limit) {
+    watts = min(watts, limit - @original_watts - @added_watts)
+  }
+
+  if watts > 0 { :up_to(watts) } else { :nothing }
+}
+
+// Every addition up to the quoted size keeps the old rate, and no larger one does.
+pub proof fn largest_addition_is_exact(terms: Terms, date: Date, kind: Kind, watts: Watts) {
+  require watts > 0
+
+  claim (terms.judge(date, kind, watts).verdict == :keeps)
+    == match terms.largest_addition(date, kind) {
+      :nothing => false
+      :up_to(largest) => watts <= largest
+      :any_size => true
+    }
+}

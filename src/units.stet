@@ -1,0 +1,5 @@
+// The quantities that the library works in. All are exact. Their upper limits are far beyond any
+// home, and keep a total over every day of the calendar within an Int.
+
+pub type Watts = Int where 0 <= it <= 1_000_000_000
+pub type Percent = Decimal(2) where 0 <= it <= 10_000
