@@ -1,5 +1,6 @@
 // Values that several modules' tests start from.
 import time { Date }
+import ./roof { Equipment, Repair, Work }
 import ./terms { Allowance, Expansion }
 
 pub fn day(text: Str) -> Date { Date.parse(text) else panic("a test has a bad date") }
@@ -11,4 +12,10 @@ pub fn usual_expansion() -> Expansion {
     over_allowance: :split,
     batteries: :exempt,
   }
+}
+
+pub fn add_panels(name: Str, watts: Int) -> Work { :add(Equipment { name, watts }) }
+
+pub fn swap_panels(name: Str, removed_watts: Int, installed_watts: Int) -> Work {
+  :repair(Repair { name, removed_watts, installed_watts })
 }

@@ -1,0 +1,126 @@
+// The equipment on the roof, and what each addition or repair does to it.
+import json { Json }
+import time { Date }
+import ./terms { Expansion, Kind, Reason, Terms }
+import ./units { Watts }
+
+pub type Name = Text where not it.is_blank(), "can't be blank"
+pub type Rating = Watts where it > 0
+
+// An array of panels, or a battery. A battery's watts are its output, and not what it stores.
+pub data Equipment { name: Name, kind: Kind = :panels, watts: Rating }
+
+// A repair that swaps no panels, such as a new inverter, leaves both sizes at 0.
+pub data Repair { name: Name, removed_watts: Watts = 0, installed_watts: Watts = 0 }
+
+pub type Work = add(Equipment) | repair(Repair)
+
+pub Equipment is Json
+pub Work is Json
+
+pub type Problem = name_taken(Text) | unknown_name(Text) | removes_too_much(Text) | too_large(Text)
+
+pub Problem is Shown {
+  fn text(self) -> Text {
+    match self {
+      :name_taken(name) => "two pieces of equipment are named {name}"
+      :unknown_name(name) => "nothing named {name} was there to repair"
+      :removes_too_much(name) => "the repair removes more watts than {name} had"
+      :too_large(name) => "{name} brings the size to over a gigawatt"
+    }
+  }
+}
+
+// One piece of equipment, from the day that it went in.
+pub data Generation {
+  name: Name,
+  kind: Kind,
+  running_watts: Watts,
+  peak_watts: Watts,      // The most that it has had. A repair up to this size is like for like.
+  old_rate_watts: Watts,  // How many of those watts the old terms cover.
+}
+
+pub type Roof { pub readonly terms: Terms, pub readonly generations: List<Generation> }
+  // The old rate covers just the original system and the additions that kept it.
+  claim @generations.sum(each => each.old_rate_watts) == @terms.original_watts + @terms.kept_watts
+  claim every each in @generations {
+    each.running_watts <= each.peak_watts and each.old_rate_watts <= each.peak_watts
+  }
+
+// `end` is the first day without the old rate, if no change ends it sooner.
+pub fn Roof.new(expansion: Expansion, original: [Equipment], end: Date) -> Roof {
+  var generations = List<Generation>(), total: Watts = 0
+  for Equipment { name, kind, watts } in original {
+    if generations.any(each => each.name == name) { fail Problem.name_taken(name) }
+    old_rate_watts: Watts = if expansion.counts(kind) { watts } else { 0 }
+    total = Watts.of(total + old_rate_watts) else fail Problem.too_large(name)
+    generations.push(Generation {
+      name,
+      kind,
+      running_watts: watts,
+      peak_watts: watts,
+      old_rate_watts,
+    })
+  }
+
+  Roof { terms: Terms.new(expansion, total, end), generations }
+}
+
+// What a piece of work did.
+pub data Outcome {
+  reason: Reason,
+  added_watts: Watts,  // For a repair, the watts beyond like for like.
+}
+
+// Work has to be applied in order of date.
+pub fn Roof.apply(edit self, date: Date, work: Work) -> Outcome {
+  claim if fails { self == old self }
+
+  // Nothing extends the old terms, and old-rate equipment never outgrows the allowance.
+  claim @terms.end <= old @terms.end
+  claim @generations.sum(each => each.old_rate_watts)
+    <= (old @terms).original_watts + (old @terms).allowance_watts()
+
+  // A repair that puts in no more than it takes out leaves the terms exactly as they were.
+  claim if work is :repair(repair) and repair.installed_watts <= repair.removed_watts {
+    @terms == old @terms
+      and if succeeds {
+        result.reason == if date < @terms.end { :like_for_like } else { :terms_over }
+      }
+  }
+
+  match work {
+    :add(equipment) => @add(date, equipment)
+    :repair(repair) => @repair(date, repair)
+  }
+}
+
+fn Roof.add(edit self, date: Date, equipment: Equipment) -> Outcome {
+  Equipment { name, kind, watts } = equipment
+  if @generations.any(each => each.name == name) { fail Problem.name_taken(name) }
+
+  @generations.push(Generation { name, kind, running_watts: 0, peak_watts: 0, old_rate_watts: 0 })
+  @resize(date, @generations.size - 1, watts)
+}
+
+fn Roof.repair(edit self, date: Date, repair: Repair) -> Outcome {
+  Repair { name, removed_watts, installed_watts } = repair
+  at = @generations.find_where(each => each.name == name) else fail Problem.unknown_name(name)
+  left = @generations[at].running_watts - removed_watts
+  if left < 0 { fail Problem.removes_too_much(name) }
+
+  watts = Watts.of(left + installed_watts) else fail Problem.too_large(name)
+  @resize(date, at, watts)
+}
+
+// Only growth beyond the peak is judged, so panels that were taken down can be put back, and an
+// addition can't pass as a repair.
+fn Roof.resize(edit self, date: Date, at: Size, watts: Watts) -> Outcome {
+  edit generation = @generations[at]
+  added_watts: Watts = max(watts - generation.peak_watts, 0)
+  reason = @terms.grow(date, generation.kind, added_watts)
+  generation.running_watts = watts
+  generation.peak_watts += added_watts
+  if reason == :within_allowance { generation.old_rate_watts += added_watts }
+  Outcome { reason, added_watts }
+}
