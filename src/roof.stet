@@ -18,6 +18,13 @@ pub type Work = add(Equipment) | repair(Repair)
 pub Equipment is Json
 pub Work is Json
 
+pub fn Work.name(self) -> Str {
+  match self {
+    :add(equipment) => equipment.name
+    :repair(repair) => repair.name
+  }
+}
+
 pub type Problem = name_taken(Text) | unknown_name(Text) | removes_too_much(Text) | too_large(Text)
 
 pub Problem is Shown {

@@ -1,5 +1,6 @@
 // Values that several modules' tests start from.
 import time { Date }
+import ./history { Change, System }
 import ./roof { Equipment, Repair, Work }
 import ./terms { Allowance, Expansion }
 
@@ -19,3 +20,10 @@ pub fn add_panels(name: Str, watts: Int) -> Work { :add(Equipment { name, watts 
 pub fn swap_panels(name: Str, removed_watts: Int, installed_watts: Int) -> Work {
   :repair(Repair { name, removed_watts, installed_watts })
 }
+
+pub fn south_system() -> System {
+  System { connected: day("2020-01-01"), equipment: [Equipment { name: "south", watts: 5000 }] }
+}
+
+// A change that the utility hasn't been told of.
+pub fn change_on(date: Str, work: Work) -> Change { Change { date: day(date), work } }

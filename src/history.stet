@@ -1,0 +1,115 @@
+// The system's history: a decision on each change, and what was running on each day.
+import json { Json }
+import time { Date }
+import ./roof { Equipment, Generation, Roof, Work }
+import ./terms { Expansion, Reason, Terms, Verdict }
+import ./units { Watts }
+
+// The system as it was approved under the old terms.
+pub data System { connected: Date, equipment: Original }
+pub type Original = List<Equipment> where it.size > 0, "can't be empty"
+
+pub data Change {
+  date: Date,              // The first day that the equipment ran as changed.
+  reported: Date? = none,  // The day that the utility was told, if it has been.
+  work: Work,
+}
+
+pub data Decision {
+  change: Change,
+  verdict: Verdict,
+  reason: Reason,
+  added_watts: Watts,    // For a repair, the watts beyond like for like.
+  shifts_exports: Bool,  // Whether it ended the terms or changed the watts that share the exports.
+}
+
+pub System is Json
+pub Change is Json
+pub Decision is Json
+
+pub type Problem =
+  | before_connection(Date)
+  | in_original(roof.Problem)
+  | in_change(Date, roof.Problem)
+
+pub Problem is Shown {
+  fn text(self) -> Text {
+    match self {
+      :before_connection(date) => "the change of {date} is before the system was connected"
+      :in_original(problem) => "in the original system, {problem}"
+      :in_change(date, problem) => "in the change of {date}, {problem}"
+    }
+  }
+}
+
+// The watts that share the exports, from this day until the generation's next change. The old
+// rate's watts earn the new rate too once the old terms are over.
+pub data Capacity { from: Date, old_rate_watts: Watts, new_rate_watts: Watts }
+pub data Timeline { name: Text, capacities: List<Capacity> }
+
+pub data History {
+  decisions: List<Decision>,  // In order of date.
+  timelines: List<Timeline>,  // One for each generation, oldest first.
+  terms: Terms,               // As they stand today, leaving out changes that are only planned.
+}
+
+// Equipment that runs below its peak gives up its new-rate watts first.
+fn capacity_of(generation: Generation, expansion: Expansion, from: Date) -> Capacity {
+  watts = if expansion.counts(generation.kind) { generation.running_watts } else { 0 }
+  old_rate_watts = min(watts, generation.old_rate_watts)
+  Capacity { from, old_rate_watts, new_rate_watts: watts - old_rate_watts }
+}
+
+// Adds a generation's new capacity to its timeline, and returns whether its watts have changed.
+fn record(edit timelines: List<Timeline>, name: Str, capacity: Capacity) -> Bool {
+  edit timeline = timelines.first_where(each => each.name == name) else {
+    timelines.push(Timeline { name, capacities: [capacity] })
+    return capacity.old_rate_watts + capacity.new_rate_watts > 0
+  }
+
+  if timeline.capacities.last() is some(last)
+      and capacity == (Capacity { ..last, from: capacity.from }) {
+    return false
+  }
+
+  timeline.capacities.push(capacity)
+  true
+}
+
+// Judges the changes in the order that they were made, whenever they were reported. Those of one
+// day are taken as listed. `end` is the day that the old terms would run out by themselves.
+pub fn replay(
+  expansion: Expansion,
+  system: System,
+  end: Date,
+  changes: [Change],
+  today: Date,
+) -> History {
+  var current = Roof.new(expansion, system.equipment, end) catch e { fail Problem.in_original(e) }
+  var history = History { decisions: [], timelines: [], terms: current.terms }
+  for generation in current.generations {
+    capacity = capacity_of(generation, expansion, system.connected)
+    history.timelines.push(Timeline { name: generation.name, capacities: [capacity] })
+  }
+
+  for change in changes.sorted_by(each => each.date) {
+    date = change.date
+    if date < system.connected { fail Problem.before_connection(date) }
+    outcome = current.apply(date, change.work) catch e { fail Problem.in_change(date, e) }
+    if date <= today { history.terms = current.terms }
+
+    generation = current.generations.first_where(each => each.name == change.work.name())
+      else panic("work that was applied has its generation")
+    capacity = capacity_of(generation, expansion, date)
+    is_resized = record(edit history.timelines, generation.name, capacity)
+    history.decisions.push(Decision {
+      change,
+      verdict: outcome.reason.verdict,
+      reason: outcome.reason,
+      added_watts: outcome.added_watts,
+      shifts_exports: is_resized or outcome.reason.verdict == :ends,
+    })
+  }
+
+  history
+}
