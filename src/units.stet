@@ -3,3 +3,4 @@
 
 pub type Watts = Int where 0 <= it <= 1_000_000_000
 pub type Percent = Decimal(2) where 0 <= it <= 10_000
+pub type WattHours = Int where 0 <= it <= 1_000_000_000
