@@ -1,5 +1,6 @@
 // Values that several modules' tests start from.
 import time { Date }
+import ./billing { Prices }
 import ./history { Change, System }
 import ./roof { Equipment, Repair, Work }
 import ./terms { Allowance, Expansion }
@@ -27,3 +28,13 @@ pub fn south_system() -> System {
 
 // A change that the utility hasn't been told of.
 pub fn change_on(date: Str, work: Work) -> Change { Change { date: day(date), work } }
+
+pub fn usual_prices() -> Prices {
+  Prices {
+    from: day("2020-01-01"),
+    import_price: 0.30,
+    old_rate: 0.30,
+    new_rate: 0.05,
+    fixed_charge: 10,
+  }
+}

@@ -8,3 +8,6 @@ pub type WattHours = Int where 0 <= it <= 1_000_000_000
 // Money is in any one currency that has two decimal places. An Amount is what one bill can hold.
 pub type Money = Decimal(2)
 pub type Amount = Money where 0 <= it <= 10_000_000_000
+
+// The price of a kilowatt-hour.
+pub type Price = Decimal(6) where 0 <= it <= 10_000

@@ -1,0 +1,106 @@
+// One period's bill: what the meter totals come to, and how much of that the bank pays.
+import json { Json }
+import time { Date }
+import ./bank { Bank, Credit }
+import ./exports { ByRate }
+import ./units { Amount, Money, Price, WattHours }
+
+// The prices for periods that begin on or after `from`.
+pub data Prices {
+  from: Date,
+  import_price: Price,
+  old_rate: Price,
+  new_rate: Price,
+  fixed_charge: Amount = 0,  // For each period. Credits can't pay it.
+}
+
+// A billing period, with both of its days included.
+pub data MeterTotal { from: Date, to: Date, imported_wh: WattHours, exported_wh: WattHours }
+  where from <= to, "`to` is before `from`"
+
+// What a period comes to before any credit is spent.
+pub data Charges {
+  exports: ByRate,
+  energy_charge: Amount,
+  fixed_charge: Amount,
+  credit_earned: Amount,
+  credit_expires: Date,
+}
+
+pub data Figures {
+  charges: Charges,
+  credit_lapsed: Money,
+  credit_used: Amount,
+  amount_due: Money,
+  balance: Money,  // The credit that's left after this bill.
+}
+
+pub Prices is Json
+pub MeterTotal is Json
+pub Figures is Json
+
+// Rounds to the nearest cent, and half a cent up.
+fn cost(watt_hours: WattHours, price: Price) -> Amount {
+  // The price's units are millionths for 1,000 watt-hours, and 10,000 of them make a cent.
+  cents = watt_hours.mul_div(price.units, 10_000_000, :half_up) else panic("a cost fits an Amount")
+  Money.units(cents)
+}
+
+// Credit from the end of a month lasts to the end of a month, so that it reaches that month's bill.
+// Returns none if that's past the year 9999.
+pub fn expiry(earned: Date, credit_months: Size) -> Date? {
+  later = try earned.plus_months(credit_months)
+  if earned == earned.year_month().last_day() { later.year_month().last_day() } else { later }
+}
+
+pub fn charges_for(
+  prices: Prices,
+  imported_wh: WattHours,
+  exports: ByRate,
+  credit_expires: Date,
+) -> Charges {
+  Charges {
+    exports,
+    energy_charge: cost(imported_wh, prices.import_price),
+    fixed_charge: prices.fixed_charge,
+    credit_earned: cost(exports.old_rate_wh, prices.old_rate)
+      + cost(exports.new_rate_wh, prices.new_rate),
+    credit_expires,
+  }
+}
+
+// Banks the credit of a period that ends on `date`, and spends up to `limit` on its energy charge.
+pub fn settle(edit bank: Bank, date: Date, charges: Charges, limit: Amount) -> Figures {
+  claim result.charges == charges and result.balance.units == bank.cents()
+  claim result.amount_due == charges.fixed_charge + charges.energy_charge - result.credit_used
+  claim result.credit_used <= min(limit, charges.energy_charge)
+  claim result.credit_used == min(limit, charges.energy_charge) or result.balance == 0
+
+  // Each cent of credit is spent, lapsed or still there.
+  claim (old bank).cents() + charges.credit_earned.units
+    == result.credit_used.units + result.credit_lapsed.units + bank.cents()
+
+  // No credit moves to another expiry date, and none outlives its own.
+  claim every day: Date {
+    bank.cents_expiring_on(day)
+      <= (if day < date { 0 } else { (old bank).cents_expiring_on(day) })
+        + (if day == charges.credit_expires { charges.credit_earned.units } else { 0 })
+  }
+
+  credit_lapsed = bank.lapse(date)
+  bank.deposit(Credit {
+    earned: date,
+    expires: charges.credit_expires,
+    amount: charges.credit_earned,
+  })
+
+  credit_used: Amount = min(min(limit, charges.energy_charge), bank.balance())
+  bank.spend(credit_used)
+  Figures {
+    charges,
+    credit_lapsed,
+    credit_used,
+    amount_due: charges.fixed_charge + charges.energy_charge - credit_used,
+    balance: bank.balance(),
+  }
+}
