@@ -81,6 +81,8 @@ pub fn apportion(exported: WattHours, stakes: [Stake]) -> List<Share>? {
 
 pub data ByRate { old_rate_wh: WattHours, new_rate_wh: WattHours }
 
+pub fn ByRate.total(self) -> Int { @old_rate_wh + @new_rate_wh }
+
 pub fn by_rate(shares: [Share]) -> ByRate {
   claim result.old_rate_wh + result.new_rate_wh == shares.sum(share => share.watt_hours)
 
