@@ -1,6 +1,6 @@
 // Values that several modules' tests start from.
 import time { Date }
-import ./billing { Prices }
+import ./billing { MeterTotal, Prices }
 import ./history { Change, System }
 import ./roof { Equipment, Repair, Work }
 import ./terms { Allowance, Expansion }
@@ -37,4 +37,10 @@ pub fn usual_prices() -> Prices {
     new_rate: 0.05,
     fixed_charge: 10,
   }
+}
+
+// The meter total for a whole month, such as "2025-06".
+pub fn month(name: Str, imported_wh: Int = 0, exported_wh: Int = 0) -> MeterTotal {
+  from = day("{name}-01")
+  MeterTotal { from, to: from.year_month().last_day(), imported_wh, exported_wh }
 }

@@ -1,0 +1,85 @@
+// Lines up the meter totals with their prices and statements, and refuses records that don't fit.
+import time { Date }
+import ./billing { MeterTotal, Prices }
+import ./ledger { Statement }
+
+pub data Period { meter: MeterTotal, prices: Prices, statement: Statement? }
+
+pub type Problem =
+  | overlap(Date)
+  | gap(Date)
+  | after_today(Date)
+  | no_prices(Date)
+  | prices_twice(Date)
+  | no_meter_total(Date)
+  | statement_twice(Date)
+  | statement_missing(Date)
+
+pub Problem is Shown {
+  fn text(self) -> Text {
+    match self {
+      :overlap(day) => "two meter totals cover {day}"
+      :gap(day) => "the meter totals skip the day after {day}"
+      :after_today(to) => "the meter total to {to} ends after today"
+      :no_prices(day) => "no prices are in force on {day}"
+      :prices_twice(from) => "two sets of prices begin on {from}"
+      :no_meter_total(to) => "the statement to {to} has no meter total that ends that day"
+      :statement_twice(to) => "there are two statements to {to}"
+      :statement_missing(to) => "the statement to {to} is missing, though a later one is there"
+    }
+  }
+}
+
+// The lists may be in any order. An overlap would credit exports twice, and a gap in the meter
+// totals or the statements would leave the bank wrong from then on.
+pub fn line_up(
+  meter_totals: [MeterTotal],
+  prices: [Prices],
+  statements: [Statement],
+  today: Date,
+) -> List<Period> {
+  meters = in_sequence(meter_totals)
+  if meters.last() is some(last) and last.to > today { fail Problem.after_today(last.to) }
+
+  schedule = prices.sorted_by(each => each.from)
+  for i in 1..schedule.size {
+    if schedule[i].from == schedule[i - 1].from { fail Problem.prices_twice(schedule[i].from) }
+  }
+
+  settled = statements.sorted_by(each => each.to)
+  for i, statement in settled {
+    if meters.get(i)?.to == statement.to { continue }
+    if i > 0 and settled[i - 1].to == statement.to { fail Problem.statement_twice(statement.to) }
+    if not meters.any(meter => meter.to == statement.to) {
+      fail Problem.no_meter_total(statement.to)
+    }
+
+    fail Problem.statement_missing(meters[i].to)
+  }
+
+  var periods = List<Period>()
+  for i, meter in meters {
+    in_force =
+      schedule.last_where(each => each.from <= meter.from) else fail Problem.no_prices(meter.from)
+    periods.push(Period { meter, prices: in_force, statement: settled.get(i) })
+  }
+
+  periods
+}
+
+fn in_sequence(meter_totals: [MeterTotal]) -> List<MeterTotal> {
+  // No meter total is dropped, and each begins on the day after the one before it.
+  claim if succeeds {
+    is_permutation(result, meter_totals)
+      and every i in 1..result.size { time.days_between(result[i - 1].to, result[i].from) == 1 }
+  }
+
+  meters = meter_totals.sorted_by(each => each.from)
+  for i in 1..meters.size {
+    step = time.days_between(meters[i - 1].to, meters[i].from)
+    if step < 1 { fail Problem.overlap(meters[i].from) }
+    if step > 1 { fail Problem.gap(meters[i - 1].to) }
+  }
+
+  meters
+}
