@@ -1,0 +1,192 @@
+// The library's entry point. `assess` takes a homeowner's records, and returns the whole report.
+// It reads no clock and no files.
+import json { Json }
+import time { Date }
+import ./bank { Credit }
+import ./billing { Charges, Figures, MeterTotal, Prices }
+import ./exports { Share }
+import ./history { Change, Decision, History, System }
+import ./ledger { Ledger, Rebilling, Statement }
+import ./periods { Period }
+import ./terms { Expansion, Room }
+import ./units { Money }
+
+pub data Rules {
+  old_terms_years: Size,  // From the day that the original system was connected.
+  credit_months: Size,    // How long a credit lasts after the end of the period that earned it.
+  expansion: Expansion,
+  prices: List<Prices>,
+}
+
+pub data Records {
+  today: Date,  // Changes after this day are plans.
+  rules: Rules,
+  system: System,
+  changes: List<Change> = [],
+  opening_credits: List<Credit> = [],  // What was in the bank before the first meter total.
+  meter_totals: List<MeterTotal> = [],
+  statements: List<Statement> = [],
+}
+
+// The old terms as they stand today, without the changes that are only planned.
+pub data Standing {
+  end: Date,  // The first day without the old rate.
+  original_watts: Int,
+  allowance_watts: Int,
+  added_watts: Int,
+}
+
+pub data LargestAddition { panels: Room, exporting_battery: Room, backup_battery: Room }
+
+pub data Bill {
+  meter: MeterTotal,
+  shares: List<Share>,    // How the rules apportion the exports.
+  figures: Figures,       // The bill, after any rebilling.
+  rebilling: Rebilling?,  // This is none if the period has no statement yet.
+}
+
+pub data Credits {
+  as_issued: List<Credit>,  // The bank after the last statement, as the statements have it.
+  revised: List<Credit>,    // The bank at the same point, after rebilling.
+  today: List<Credit>,      // The revised bank after the later periods too.
+  lapsed_since_last_period: Money,
+}
+
+pub data Report {
+  today: Date,
+  decisions: List<Decision>,
+  old_terms: Standing,
+  largest_addition: LargestAddition,
+  bills: List<Bill>,
+  owed: Money,  // What rebilling adds to the settled bills, in all. A refund is negative.
+  credits: Credits,
+}
+
+pub Records is Json
+pub Report is Json
+
+pub type Problem =
+  | in_history(history.Problem)
+  | in_periods(periods.Problem)
+  | in_statement(ledger.Problem)
+  | not_connected_yet
+  | not_an_opening_credit(Date)
+  | exports_from_nothing(Date)
+  | past_the_calendar
+
+pub Problem is Shown {
+  fn text(self) -> Text {
+    match self {
+      :in_history(problem) => problem.text()
+      :in_periods(problem) => problem.text()
+      :in_statement(problem) => problem.text()
+      :not_connected_yet => "the system was connected after today"
+      :not_an_opening_credit(earned) =>
+        "the opening credit of {earned} isn't from before the meter totals"
+      :exports_from_nothing(to) => "the period to {to} has exports, but nothing was running"
+      :past_the_calendar => "the old terms or a credit would last past the year 9999"
+    }
+  }
+}
+
+pub fn assess(records: Records) -> Report {
+  // On every bill, the generations' shares and the two rates each add up to what was exported.
+  claim if succeeds { result.bills.all(bill => credits_each_export_once(bill)) }
+
+  today = records.today
+  past = history_of(records)
+  all_periods = periods_of(records)
+
+  var bills = List<Bill>(), books = Ledger.new(records.opening_credits), owed: Money = 0
+  for period in all_periods {
+    statement = period.statement else break
+    (shares, by_rules) = apply_rules(period, past, records.rules.credit_months)
+    (figures, rebilling) = books.rebill(statement, by_rules, past.decisions) catch e {
+      fail Problem.in_statement(e)
+    }
+
+    owed += rebilling.owed
+    bills.push(Bill { meter: period.meter, shares, figures, rebilling })
+  }
+
+  var bank = copy books.revised
+  for period in all_periods[bills.size..] {
+    (shares, charges) = apply_rules(period, past, records.rules.credit_months)
+    figures = billing.settle(edit bank, period.meter.to, charges, limit: charges.energy_charge)
+    bills.push(Bill { meter: period.meter, shares, figures, rebilling: none })
+  }
+
+  lapsed_since_last_period = bank.lapse(today)
+  Report {
+    today,
+    decisions: past.decisions,
+    old_terms: Standing {
+      end: past.terms.end,
+      original_watts: past.terms.original_watts,
+      allowance_watts: past.terms.allowance_watts(),
+      added_watts: past.terms.added_watts,
+    },
+    largest_addition: LargestAddition {
+      panels: past.terms.largest_addition(today, :panels),
+      exporting_battery: past.terms.largest_addition(today, :exporting_battery),
+      backup_battery: past.terms.largest_addition(today, :backup_battery),
+    },
+    bills,
+    owed,
+    credits: Credits {
+      as_issued: books.as_issued.credits,
+      revised: books.revised.credits,
+      today: bank.credits,
+      lapsed_since_last_period,
+    },
+  }
+}
+
+spec fn credits_each_export_once(bill: Bill) -> Bool {
+  by_rate = bill.figures.charges.exports
+  bill.shares.sum(share => share.watt_hours) == bill.meter.exported_wh
+    and by_rate.old_rate_wh + by_rate.new_rate_wh == bill.meter.exported_wh
+}
+
+fn history_of(records: Records) -> History {
+  connected = records.system.connected
+  if connected > records.today { fail Problem.not_connected_yet }
+
+  end = connected.plus_months(records.rules.old_terms_years * 12)
+    else fail Problem.past_the_calendar
+  history.replay(
+    records.rules.expansion, records.system, end, records.changes, records.today,
+  ) catch e {
+    fail Problem.in_history(e)
+  }
+}
+
+fn periods_of(records: Records) -> List<Period> {
+  lined_up = periods.line_up(
+    records.meter_totals, records.rules.prices, records.statements, records.today,
+  ) catch e {
+    fail Problem.in_periods(e)
+  }
+
+  // A credit that one of these periods earned would be banked twice.
+  for credit in records.opening_credits {
+    if credit.earned is some(earned)
+        and lined_up.first() is some(first)
+        and earned >= first.meter.from {
+      fail Problem.not_an_opening_credit(earned)
+    }
+  }
+
+  lined_up
+}
+
+// Works out a period by the utility's rules, given the whole history.
+fn apply_rules(period: Period, past: History, credit_months: Size) -> (List<Share>, Charges) {
+  meter = period.meter
+  stakes = exports.stakes(past.timelines, past.terms.end, meter.from, meter.to)
+  shares =
+    exports.apportion(meter.exported_wh, stakes) else fail Problem.exports_from_nothing(meter.to)
+  expires = billing.expiry(meter.to, credit_months) else fail Problem.past_the_calendar
+  charges = billing.charges_for(period.prices, meter.imported_wh, exports.by_rate(shares), expires)
+  (shares, charges)
+}
