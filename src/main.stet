@@ -4,10 +4,12 @@ import io
 import json
 import system
 import ./solar { Records }
+import ./summary
 
 // Shows what enlarging a solar roof does to its old export rate, credits and settled bills.
 data Options {
   file: cli.File?,  // the records, as JSON (default: standard input)
+  json: Bool,       // print the whole report as JSON
 }
 
 Options is cli.Cli { file as "FILE" }
@@ -31,7 +33,12 @@ fn main() -> u8 {
   // Strictly, because a misspelled rule that was skipped would change the answer.
   records = json.decode_strict<Records>(input) catch e { return stop(:bad_records, "{e}") }
   report = solar.assess(records) catch e { return stop(:bad_records, e.text()) }
-  output = json.pretty(json.encode(report)) + "\n"
+  output = if options.json {
+    json.pretty(json.encode(report)) + "\n"
+  } else {
+    summary.summarize(report)
+  }
+
   io.with_stdout(add => add(output)) catch e {
     return stop(:output_lost, "the output is incomplete: {e}")
   }

@@ -3,6 +3,7 @@ import tasks
 import server/scenarios { CommandResult, run_command, start_command }
 
 const example: [u8] = embed "../examples/late-garage.json"
+const example_summary: [u8] = embed "../examples/late-garage.txt"
 
 fn example_text() -> Str { example.utf8() else panic("the example is text") }
 
@@ -18,12 +19,35 @@ fn run_edited(from: Str, to: Str) -> CommandResult {
   run_command("", input: example_text().replace(from, to))
 }
 
+test "the example's summary" with scenarios {
+  with_tool(() => { expect run_command("in").stdout.bytes == example_summary })
+}
+
+test "the summary of ended terms, a doubtful statement and lapsed credit" with scenarios {
+  with_tool(() => {
+    expect run_edited(`"split"`, `"end"`).stdout.contains("\n  They ended on 2026-05-17.\n")
+    expect run_edited(`"credit_earned": 105`, `"credit_earned": 106`).stdout
+      .contains("\n  2026-04-30        106.00        105.00\n")
+    expect run_edited("2026-09-15", "2027-09-01").stdout
+      .ends_with("\n  28.25 expired before it could be spent.\n")
+    expect run_edited(`"watts": 800`, `"watts": 400`).stdout
+      .contains("\nNo statement is rebilled.\n")
+  })
+}
+
+test "a name can't put control characters on the terminal" with scenarios {
+  with_tool(() => {
+    printed = run_edited("garage", `gar\u001bage`)
+    expect printed.exit_code == 0 and not printed.stdout.bytes.has(0x1b)
+  })
+}
+
 test "the JSON is the library's report, from a file or standard input" with scenarios {
   with_tool(() => {
-    printed = run_command("in")
+    printed = run_command("in --json")
     expect json.decode_strict<solar.Report>(printed.stdout)
       == solar.assess(json.decode<Records>(example))
-    expect run_command("", input: example_text()) == printed
+    expect run_command("--json", input: example_text()) == printed
   })
 }
 
@@ -58,7 +82,7 @@ test "damaged input doesn't crash or hang the program" (position: u16, new_byte:
   _ = tasks.isolated(limits: tasks.Limits { cpu: :total(1s), memory: 1 << 28 }, () => {
     records = json.decode_strict<Records>(input) catch _ { return 0 }
     report = solar.assess(records) catch _ { return 0 }
-    report.bills.size
+    summary.summarize(report).size
   })
 }
 

@@ -31,11 +31,11 @@ pub table Reason      | verdict: Verdict | explanation: Str {
   like_for_like       | :keeps           | "a like-for-like repair"
   battery_exempt      | :keeps           | "this battery is exempt"
   within_allowance    | :keeps           | "within the allowance"
-  split_off           | :splits          | "over the allowance, so these watts earn the new rate"
+  split_off           | :splits          | "over the allowance, so on the new rate"
   over_allowance      | :ends            | "over the allowance"
   over_system_limit   | :ends            | "over the limit on the system's size"
   battery_not_allowed | :ends            | "the old terms allow no added battery"
-  terms_over          | :already_ended   | "the old terms were over by then"
+  terms_over          | :already_ended   | "they had already ended"
 }
 
 // The largest addition that keeps the old rate.

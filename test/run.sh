@@ -37,5 +37,7 @@ print(json.dumps({
 PYTHON
 
 # The third panel ends the old terms, so all but the first 24 bills lose their whole credit.
-"$PROGRAM" records.json > report.json
+"$PROGRAM" --json records.json > report.json
 grep -qF '"owed": 11760000000000.00' report.json
+"$PROGRAM" records.json > summary.txt
+grep -q 'Total  *11760000000000.00' summary.txt

@@ -1,0 +1,203 @@
+// Words a report for the homeowner.
+import printf
+import unicode { Align }
+import ./bank { Credit }
+import ./history { Decision }
+import ./solar { Bill, Report }
+import ./terms { Kind, Room, Verdict }
+import ./units { Money }
+
+type Rows = List<List<Text>>
+
+pub fn summarize(report: Report) -> Text {
+  sections = [
+    changes_section(report),
+    terms_section(report),
+    exports_section(report.bills),
+    rebilling_section(report),
+    discrepancies_section(report.bills),
+    open_bills_section(report.bills),
+    credits_section(report),
+  ]
+
+  sections.filter(each => not each.is_empty()).join("\n")
+}
+
+// A titled table, or nothing if there are no rows. Its first `text_columns` columns are aligned
+// left, and the rest hold numbers.
+fn section(title: Str, heading: List<Text>, rows: Rows, text_columns: Size) -> Text {
+  if rows.is_empty() { return "" }
+
+  alignments =
+    List.filled_by(heading.size, i => if i < text_columns { Align.left } else { Align.right })
+  lines = unicode.format_table([heading] + rows, alignments).lines().map(line => "  {line}\n")
+  "{title}\n{lines.join("")}"
+}
+
+fn watts(n: Int) -> Text { "{n.with_commas()} W" }
+
+table kind_text(kind: Kind) -> Str {
+  :panels            => "panels"
+  :exporting_battery => "exporting battery"
+  :backup_battery    => "backup battery"
+}
+
+table verdict_text(verdict: Verdict) -> Str {
+  :keeps         => "keeps"
+  :splits        => "splits"
+  :ends          => "ends"
+  :already_ended => "over"
+}
+
+fn work_text(decision: Decision) -> Text {
+  added = watts(decision.added_watts)
+  match decision.change.work {
+    :add(equipment) => "add {equipment.name} ({kind_text(equipment.kind)}, {added})"
+    :repair(repair) if decision.added_watts > 0 => "repair {repair.name} ({added} larger)"
+    :repair(repair) => "repair {repair.name}"
+  }
+}
+
+fn changes_section(report: Report) -> Text {
+  rows: Rows = report.decisions.map(decision => [
+    "{decision.change.date}" + if decision.change.date > report.today { " (plan)" } else { "" },
+    work_text(decision),
+    verdict_text(decision.verdict),
+    decision.reason.explanation,
+  ])
+
+  section("Changes", ["Date", "Work", "Old terms", "Why"], rows, 4)
+}
+
+fn room_text(room: Room) -> Text {
+  match room {
+    :nothing => "none"
+    :up_to(largest) => watts(largest)
+    :any_size => "any size"
+  }
+}
+
+fn terms_section(report: Report) -> Text {
+  standing = report.old_terms
+  largest = report.largest_addition
+  if standing.end <= report.today {
+    return "Old terms on {report.today}\n  They ended on {standing.end}.\n"
+  }
+
+  original = watts(standing.original_watts)
+  allowance = watts(standing.allowance_watts)
+  """
+    Old terms on {report.today}
+      They end on {standing.end}.
+      The original {original} may grow by {allowance}. Added so far: {watts(standing.added_watts)}.
+      The largest addition that keeps the old rate:
+        panels: {room_text(largest.panels)}
+        exporting battery: {room_text(largest.exporting_battery)}
+        backup battery: {room_text(largest.backup_battery)}
+
+    """
+}
+
+fn exports_section(bills: [Bill]) -> Text {
+  var rows = Rows()
+  for bill in bills {
+    for at, share in bill.shares {
+      rows.push([
+        if at == 0 { "{bill.meter.to}" } else { "" },
+        share.equipment,
+        if share.rate == :old_rate { "old" } else { "new" },
+        share.watt_hours.with_commas(),
+      ])
+    }
+  }
+
+  section("Exports", ["Period to", "Equipment", "Rate", "Wh"], rows, 3)
+}
+
+fn rebilling_section(report: Report) -> Text {
+  var rows = Rows(), causes = Set<Text>()
+  for bill in report.bills {
+    rebilling = bill.rebilling else continue
+    if rebilling.status == :stands { continue }
+    causes.extend(rebilling.late_changes.map(change => "{change.work.name()} ({change.date})"))
+    was = rebilling.as_issued
+    rows.push([
+      "{bill.meter.to}",
+      "{was.charges.credit_earned}",
+      "{bill.figures.charges.credit_earned}",
+      "{was.amount_due}",
+      "{bill.figures.amount_due}",
+      "{rebilling.owed}",
+    ])
+  }
+
+  if rows.is_empty() {
+    return if report.bills.any(bill => bill.rebilling is not none) {
+      "No statement is rebilled.\n"
+    } else {
+      ""
+    }
+  }
+
+  rows.push([if report.owed < 0 { "Refund" } else { "Total" }, "", "", "", "", "{report.owed}"])
+  heading: List<Text> = ["Period to", "Credit was", "Credit now", "Bill was", "Bill now", "Owed"]
+  section("Rebilled statements", heading, rows, 1)
+    + "  Not reported in time: {printf.replace_control_chars(causes.keys().join(", "))}\n"
+}
+
+fn discrepancies_section(bills: [Bill]) -> Text {
+  var rows = Rows()
+  for bill in bills {
+    if bill.rebilling is some(rebilling) and rebilling.unexplained_credit != 0 {
+      stated = bill.figures.charges.credit_earned
+      rows.push(["{bill.meter.to}", "{stated}", "{stated + rebilling.unexplained_credit}"])
+    }
+  }
+
+  title = "Statements to query (no late change explains them, so they're left as issued)"
+  section(title, ["Period to", "Credit given", "By the rules"], rows, 1)
+}
+
+fn open_bills_section(bills: [Bill]) -> Text {
+  rows: Rows = bills.filter(bill => bill.rebilling is none).map(bill => [
+    "{bill.meter.to}",
+    "{bill.figures.charges.energy_charge + bill.figures.charges.fixed_charge}",
+    "{bill.figures.charges.credit_earned}",
+    "{bill.figures.credit_used}",
+    "{bill.figures.amount_due}",
+  ])
+
+  section(
+    "Not billed yet",
+    ["Period to", "Charges", "Credit earned", "Credit used", "Bill"],
+    rows,
+    1,
+  )
+}
+
+fn total(credits: [Credit]) -> Money { credits.sum(credit => credit.amount) }
+
+fn credits_section(report: Report) -> Text {
+  credits = report.credits
+  title = "Banked credit on {report.today}: {total(credits.today)}"
+  rows: Rows = credits.today.map(credit => [
+    credit.earned.map(date => "{date}") else "earlier",
+    "{credit.expires}",
+    "{credit.amount}",
+  ])
+
+  var text = if rows.is_empty() {
+    "{title}\n"
+  } else {
+    section(title, ["Earned", "Expires", "Amount"], rows, 2)
+  }
+
+  if credits.as_issued != credits.revised {
+    text += "  Rebilling takes the last statement's balance from {total(credits.as_issued)}"
+    text += " to {total(credits.revised)}.\n"
+  }
+
+  lapsed = report.bills.sum(bill => bill.figures.credit_lapsed) + credits.lapsed_since_last_period
+  if lapsed > 0 { text += "  {lapsed} expired before it could be spent.\n" }
+  text
+}
