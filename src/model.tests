@@ -1,0 +1,206 @@
+// Compares the library with a slow model on generated years. The model follows README.md a day at
+// a time, and uses none of the library's code.
+import time { Date }
+import ./billing { MeterTotal, Prices }
+import ./history { Change, System }
+import ./roof { Equipment, Repair, Work }
+import ./samples { day }
+import ./solar { Records, Report, Rules }
+import ./terms { Allowance, BatteryRule, Expansion, Kind, OverAllowance, Verdict, Whichever }
+
+// Sizes are in steps of 200 W, so that totals often land exactly on a limit.
+type Steps = Int where 0 <= it <= 7
+type DayOfYear = Int where 0 <= it < 240
+type Usage = Int where 0 <= it <= 900_000
+type CreditMonths = Int where 0 <= it <= 4
+type Job = add(Kind, Steps) | repair(which: u8, removed: Steps, installed: Steps)
+data Event { on: DayOfYear, report_delay: DayOfYear?, job: Job }
+
+data World {
+  whichever: Whichever,
+  over_allowance: OverAllowance,
+  batteries: BatteryRule,
+  has_limit: Bool,
+  runs_out_on: DayOfYear?,
+  is_new_rate_higher: Bool,
+  credit_months: CreditMonths,
+  events: List<Event>,
+  usage: [(Usage, Usage); 8],
+}
+
+fn date_of(n: Int) -> Date { day("2025-01-01").plus_days(n) else panic("a near date") }
+
+// Turns the events into changes that can have happened, in order of date.
+fn changes_of(events: [Event]) -> List<Change> {
+  var changes = List<Change>(), sizes: List<Int> = [4000]
+  for event in events.first_items(8).sorted_by(each => each.on) {
+    work: Work = match event.job {
+      :add(kind, steps) => {
+        sizes.push(200 * (steps + 1))
+        :add(Equipment { name: "{sizes.size - 1}", kind, watts: 200 * (steps + 1) })
+      }
+      :repair(which, removed, installed) => {
+        at = which % sizes.size
+
+        // Something is always left, so that there's equipment to export from.
+        removed_watts = min(200 * removed, sizes[at] - 200)
+        sizes[at] += 200 * installed - removed_watts
+        :repair(Repair { name: "{at}", removed_watts, installed_watts: 200 * installed })
+      }
+    }
+
+    reported = event.report_delay.map(delay => date_of(event.on + delay))
+    changes.push(Change { date: date_of(event.on), reported, work })
+  }
+
+  changes
+}
+
+// Eight months of records, with no statements.
+fn records_of(world: World) -> Records {
+  ends = date_of(world.runs_out_on else 1000)
+  prices = Prices {
+    from: date_of(0),
+    import_price: 0.31,
+    old_rate: 0.27,
+    new_rate: if world.is_new_rate_higher { 0.41 } else { 0.07 },
+    fixed_charge: 9,
+  }
+
+  Records {
+    today: date_of(250),
+    rules: Rules {
+      old_terms_years: 20,
+      credit_months: world.credit_months,
+      expansion: Expansion {
+        allowance: Allowance { watts: 1400, percent: 15, whichever: world.whichever },
+        over_allowance: world.over_allowance,
+        batteries: world.batteries,
+        max_system_watts: if world.has_limit { 6000 } else { none },
+      },
+      prices: [prices],
+    },
+    system: System {
+      connected: Date { ..ends, year: ends.year - 20 },
+      equipment: [Equipment { name: "0", watts: 4000 }],
+    },
+    changes: changes_of(world.events),
+    meter_totals: List.filled_by(8, i => {
+      samples.month("2025-0{i + 1}", world.usage[i].0, world.usage[i].1)
+    }),
+  }
+}
+
+// The model holds each piece of equipment as a row of 200 W slots. A slot gets its rate when it's
+// first filled, and keeps it.
+data Row { name: Text, kind: Kind, is_old: List<Bool>, filled: Int }
+data Model { rows: List<Row>, is_over: Bool = false, verdicts: List<Verdict> = [] }
+
+fn takes_part(world: World, kind: Kind) -> Bool {
+  kind == :panels or (kind == :exporting_battery and world.batteries == :counted)
+}
+
+fn Model.verdict(self, world: World, kind: Kind, new_slots: Int) -> Verdict {
+  size = 200
+    * (new_slots + @rows.sum(row => if takes_part(world, row.kind) { row.is_old.size } else { 0 }))
+  allowed = if world.whichever == :greater { 5400 } else { 4600 }
+  if @is_over { return :already_ended }
+  if new_slots == 0 { return :keeps }
+  if kind != :panels and world.batteries == :end { return :ends }
+  if not takes_part(world, kind) { return :keeps }
+  if world.has_limit and size > 6000 { return :ends }
+  if size <= allowed { :keeps } else if world.over_allowance == :split { :splits } else { :ends }
+}
+
+fn Model.change(edit self, world: World, work: Work) {
+  (name, step) = match work {
+    :add(equipment) => {
+      @rows.push(Row { name: equipment.name, kind: equipment.kind, is_old: [], filled: 0 })
+      (equipment.name, Int(equipment.watts))
+    }
+    :repair(repair) => (repair.name, repair.installed_watts - repair.removed_watts)
+  }
+
+  at = name.to_int() else panic("a row is named by its place")
+  @rows[at].filled += step / 200
+  filled = @rows[at].filled
+  verdict = @verdict(world, @rows[at].kind, max(filled - @rows[at].is_old.size, 0))
+  while @rows[at].is_old.size < filled { @rows[at].is_old.push(verdict == :keeps) }
+  if verdict == :ends { @is_over = true }
+  @verdicts.push(verdict)
+}
+
+// Returns the model after the last day, and each month's slot-days by equipment and rate.
+fn run_model(world: World, changes: [Change]) -> (Model, List<Map<(Text, Bool), Int>>) {
+  var model = Model {
+    rows: [Row { name: "0", kind: :panels, is_old: List.filled(20, true), filled: 20 }],
+  }
+
+  var months = List.filled(9, Map<(Text, Bool), Int>())
+  for n in 0..=250 {
+    date = date_of(n)
+    if world.runs_out_on == n { model.is_over = true }
+    for change in changes {
+      if change.date == date { model.change(world, change.work) }
+    }
+
+    for row in model.rows {
+      if not takes_part(world, row.kind) { continue }
+      for is_old in row.is_old[..row.filled] {
+        months[date.month - 1].increment((row.name, is_old and not model.is_over))
+      }
+    }
+  }
+
+  (model, months)
+}
+
+test "verdicts, shares and the largest addition match the model" (world: World) {
+  records = records_of(world)
+  report = solar.assess(records)
+  (model, months) = run_model(world, records.changes)
+  expect report.decisions.map(each => each.verdict) == model.verdicts
+
+  for i, bill in report.bills {
+    whole = months[i].values().sum()
+    expect bill.shares.size == months[i].size
+    for share in bill.shares {
+      slot_days =
+        months[i].get((share.equipment, share.rate == :old_rate)) else panic("no such stake")
+      expect (share.watt_hours * whole - bill.meter.exported_wh * slot_days).abs() < whole
+    }
+  }
+
+  slots = List.filled_by(10, n => n + 1).count(n => model.verdict(world, :panels, n) == :keeps)
+  expect report.largest_addition.panels == if slots == 0 { :nothing } else { :up_to(200 * slots) }
+}
+
+// In the model's bank, month i's cents stay in place i, and can be spent for `credit_months` more.
+test "bills and banked credit match the model" (world: World) {
+  report = solar.assess(records_of(world))
+  var cents = List<Int>()
+  for i, bill in report.bills {
+    old_wh = bill.shares.sum(share => if share.rate == :old_rate { share.watt_hours } else { 0 })
+    new_wh = world.usage[i].1 - old_wh
+    new_rate = if world.is_new_rate_higher { 41 } else { 7 }
+    cents.push((old_wh * 27 + 500) / 1000 + (new_wh * new_rate + 500) / 1000)
+
+    var unpaid = (world.usage[i].0 * 31 + 500) / 1000
+    oldest = max(i - world.credit_months, 0)
+    for j in oldest..=i {
+      paid = min(unpaid, cents[j])
+      cents[j] -= paid
+      unpaid -= paid
+    }
+
+    expect bill.figures.amount_due.units == 900 + unpaid
+    expect bill.figures.balance.units == cents[oldest..].sum()
+  }
+
+  // Today is in the ninth month.
+  left = List
+    .filled_by(8, j => (j + 1 + world.credit_months, cents[j]))
+    .filter(((expires, amount)) => expires >= 9 and amount > 0)
+  expect report.credits.today.map(credit => (Int(credit.expires.month), credit.amount.units))
+    == left
+}
