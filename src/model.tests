@@ -3,10 +3,12 @@
 import time { Date }
 import ./billing { MeterTotal, Prices }
 import ./history { Change, System }
+import ./ledger { Statement }
 import ./roof { Equipment, Repair, Work }
 import ./samples { day }
 import ./solar { Records, Report, Rules }
 import ./terms { Allowance, BatteryRule, Expansion, Kind, OverAllowance, Verdict, Whichever }
+import ./units { Money }
 
 // Sizes are in steps of 200 W, so that totals often land exactly on a limit.
 type Steps = Int where 0 <= it <= 7
@@ -203,4 +205,89 @@ test "bills and banked credit match the model" (world: World) {
     .filter(((expires, amount)) => expires >= 9 and amount > 0)
   expect report.credits.today.map(credit => (Int(credit.expires.month), credit.amount.units))
     == left
+}
+
+// A utility can't hear of a repair before it has heard of the earlier work on that equipment.
+fn reported_in_turn(changes: [Change]) -> List<Change> {
+  var ordered = List<Change>()
+  for change in changes {
+    var reported = change.reported
+    if ordered.last_where(each => each.work.name() == change.work.name()) is some(before) {
+      reported = if before.reported is some(a) and reported is some(b) { max(a, b) } else { none }
+    }
+
+    ordered.push(Change { ..change, reported })
+  }
+
+  ordered
+}
+
+// What a utility would have issued, pricing each month by the changes that it knew of at the time.
+fn statements_of(records: Records, count: Int) -> List<Statement> {
+  var statements = List<Statement>(), banked = List<Money>()
+  for i in 0..count {
+    to = records.meter_totals[i].to
+    issued = to.plus_days(5) else panic("a near date")
+    known = records.changes.filter(each => each.reported is some(date) and date < issued)
+    charges = solar.assess(Records { ..records, changes: known }).bills[i].figures.charges
+
+    banked.push(charges.credit_earned)
+    var credit_used: Money = 0
+    for j in max(i - records.rules.credit_months, 0)..=i {
+      paid = min(charges.energy_charge - credit_used, banked[j])
+      banked[j] -= paid
+      credit_used += paid
+    }
+
+    statements.push(Statement {
+      to,
+      issued,
+      energy_charge: charges.energy_charge,
+      fixed_charge: charges.fixed_charge,
+      new_rate_wh: charges.exports.new_rate_wh,
+      credit_earned: charges.credit_earned,
+      credit_used,
+    })
+  }
+
+  statements
+}
+
+type SettledMonths = Int where 0 <= it <= 8
+
+test "reporting late costs just what reporting on time would have" (
+  world: World,
+  settled: SettledMonths,
+) {
+  var records = records_of(world)
+  records.changes = reported_in_turn(records.changes)
+  on_time = solar.assess(records)
+  records.statements = statements_of(records, settled)
+  late = solar.assess(records)
+
+  expect late.bills.map(bill => bill.figures) == on_time.bills.map(bill => bill.figures)
+  expect late.credits.today == on_time.credits.today
+
+  paid = records.statements.sum(each => each.fixed_charge + each.energy_charge - each.credit_used)
+  expect paid + late.owed == on_time.bills[..settled].sum(bill => bill.figures.amount_due)
+}
+
+test "an unreported like-for-like repair changes nothing else" (world: World, on: DayOfYear) {
+  var records = records_of(world)
+  records.changes = reported_in_turn(records.changes)
+  records.statements = statements_of(records, 6)
+  without = solar.assess(records)
+
+  records.changes.push(Change { date: date_of(on), work: samples.swap_panels("0", 200, 200) })
+  expect Report { ..solar.assess(records), decisions: without.decisions } == without
+}
+
+test "the quoted addition keeps the old rate, and one more watt doesn't" (world: World) {
+  records = records_of(world)
+  largest = if solar.assess(records).largest_addition.panels is :up_to(watts) { watts } else { 0 }
+  for watts in max(largest, 1)..=largest + 1 {
+    addition = Change { date: records.today, work: samples.add_panels("next", watts) }
+    decisions = solar.assess(Records { ..records, changes: records.changes + [addition] }).decisions
+    expect (decisions.last()?.verdict == :keeps) == (watts == largest)
+  }
 }
