@@ -56,6 +56,10 @@ pub Problem is Shown {
 // Whether a statement was issued without knowing of a change that bears on it. A report on the day
 // of issue is too late.
 pub fn is_late(decision: Decision, statement: Statement) -> Bool {
+  // A change that was reported before the statement, or made after its period, never reopens it.
+  claim if decision.change.reported is some(day) and day < statement.issued { not result }
+  claim if decision.change.date > statement.to { not result }
+
   decision.shifts_exports
     and decision.change.date <= statement.to
     and (decision.change.reported else statement.issued) >= statement.issued

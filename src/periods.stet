@@ -38,6 +38,10 @@ pub fn line_up(
   statements: [Statement],
   today: Date,
 ) -> List<Period> {
+  claim if succeeds {
+    is_permutation(result.map(period => period.meter), meter_totals)
+  }
+
   meters = in_sequence(meter_totals)
   if meters.last() is some(last) and last.to > today { fail Problem.after_today(last.to) }
 
@@ -59,6 +63,8 @@ pub fn line_up(
 
   var periods = List<Period>()
   for i, meter in meters {
+    invariant periods.map(period => period.meter) == meters[..i]
+
     in_force =
       schedule.last_where(each => each.from <= meter.from) else fail Problem.no_prices(meter.from)
     periods.push(Period { meter, prices: in_force, statement: settled.get(i) })

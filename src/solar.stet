@@ -93,12 +93,19 @@ pub fn assess(records: Records) -> Report {
   // On every bill, the generations' shares and the two rates each add up to what was exported.
   claim if succeeds { result.bills.all(bill => credits_each_export_once(bill)) }
 
+  // No meter total is left out or billed twice.
+  claim if succeeds {
+    is_permutation(result.bills.map(bill => bill.meter), records.meter_totals)
+  }
+
   today = records.today
   past = history_of(records)
   all_periods = periods_of(records)
 
   var bills = List<Bill>(), books = Ledger.new(records.opening_credits), owed: Money = 0
-  for period in all_periods {
+  for at, period in all_periods {
+    invariant bills.size == at and every i in 0..at { bills[i].meter == all_periods[i].meter }
+
     statement = period.statement else break
     (shares, by_rules) = apply_rules(period, past, records.rules.credit_months)
     (figures, rebilling) = books.rebill(statement, by_rules, past.decisions) catch e {
@@ -110,12 +117,16 @@ pub fn assess(records: Records) -> Report {
   }
 
   var bank = copy books.revised
-  for period in all_periods[bills.size..] {
+  for at in bills.size..all_periods.size {
+    invariant bills.size == at and every i in 0..at { bills[i].meter == all_periods[i].meter }
+
+    period = all_periods[at]
     (shares, charges) = apply_rules(period, past, records.rules.credit_months)
     figures = billing.settle(edit bank, period.meter.to, charges, limit: charges.energy_charge)
     bills.push(Bill { meter: period.meter, shares, figures, rebilling: none })
   }
 
+  prove bills.map(bill => bill.meter) == all_periods.map(period => period.meter)
   lapsed_since_last_period = bank.lapse(today)
   Report {
     today,
