@@ -22,3 +22,20 @@ The spec leaves these open. Each says what the program does today.
 5. My banked credits keep their original expiry dates, and each cent is spent, lapsed or still there.
 6. A bill that I've settled is reopened only because a change was reported late, and then I pay what
    I would have paid had it been reported on time.
+
+## Other rules
+- Changes of one day are judged in the order listed, and a change counts for the whole of its day.
+- An allowance that's a percentage is rounded down to a whole watt.
+- Taking panels down frees no allowance, and no room under the system's limit, for other equipment.
+  They can be put back on the same array as a like-for-like repair.
+- An array with watts on both rates gives up its new-rate watts first when it shrinks.
+- When the old terms end, everything earns the new rate from that day. Banked credit is untouched.
+- Watt-hours left over from rounding go to the shares that lost the most, and in a tie to the older.
+- A period has the prices that were in force on its first day.
+- The energy charge and each rate's credit are rounded to the nearest cent, with half a cent going up.
+- A credit can pay a bill whose period ends on or before its expiry date. Credit earned on the last day
+  of a month expires on the last day of a month.
+- Rebilling never changes a statement's charges, and doesn't spend credit that it chose to leave banked.
+- What's owed after rebilling is reported as money, and isn't taken from credit that was earned later.
+- A statement that uses more credit than was banked is refused. The opening credits are probably missing.
+- The shares that are shown are always the rules' own, even for a statement that stands as issued.
