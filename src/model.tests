@@ -23,6 +23,7 @@ data World {
   over_allowance: OverAllowance,
   batteries: BatteryRule,
   has_limit: Bool,
+  has_original_battery: Bool,
   runs_out_on: DayOfYear?,
   is_new_rate_higher: Bool,
   credit_months: CreditMonths,
@@ -32,10 +33,16 @@ data World {
 
 fn date_of(n: Int) -> Date { day("2025-01-01").plus_days(n) else panic("a near date") }
 
+fn original_equipment(world: World) -> List<Equipment> {
+  panels = Equipment { name: "0", watts: 4000 }
+  battery = Equipment { name: "1", kind: :backup_battery, watts: 1000 }
+  if world.has_original_battery { [panels, battery] } else { [panels] }
+}
+
 // Turns the events into changes that can have happened, in order of date.
-fn changes_of(events: [Event]) -> List<Change> {
-  var changes = List<Change>(), sizes: List<Int> = [4000]
-  for event in events.first_items(8).sorted_by(each => each.on) {
+fn changes_of(world: World) -> List<Change> {
+  var changes = List<Change>(), sizes = original_equipment(world).map(each => Int(each.watts))
+  for event in world.events.first_items(8).sorted_by(each => each.on) {
     work: Work = match event.job {
       :add(kind, steps) => {
         sizes.push(200 * (steps + 1))
@@ -84,9 +91,9 @@ fn records_of(world: World) -> Records {
     },
     system: System {
       connected: Date { ..ends, year: ends.year - 20 },
-      equipment: [Equipment { name: "0", watts: 4000 }],
+      equipment: original_equipment(world),
     },
-    changes: changes_of(world.events),
+    changes: changes_of(world),
     meter_totals: List.filled_by(8, i => {
       samples.month("2025-0{i + 1}", world.usage[i].0, world.usage[i].1)
     }),
@@ -123,7 +130,7 @@ fn Model.change(edit self, world: World, work: Work) {
     :repair(repair) => (repair.name, repair.installed_watts - repair.removed_watts)
   }
 
-  at = name.to_int() else panic("a row is named by its place")
+  at = @rows.find_where(row => row.name == name) else panic("no such row")
   @rows[at].filled += step / 200
   filled = @rows[at].filled
   verdict = @verdict(world, @rows[at].kind, max(filled - @rows[at].is_old.size, 0))
@@ -135,7 +142,10 @@ fn Model.change(edit self, world: World, work: Work) {
 // Returns the model after the last day, and each month's slot-days by equipment and rate.
 fn run_model(world: World, changes: [Change]) -> (Model, List<Map<(Text, Bool), Int>>) {
   var model = Model {
-    rows: [Row { name: "0", kind: :panels, is_old: List.filled(20, true), filled: 20 }],
+    rows: original_equipment(world).map(each => {
+      filled = each.watts / 200
+      Row { name: each.name, kind: each.kind, is_old: List.filled(filled, true), filled }
+    }),
   }
 
   var months = List.filled(9, Map<(Text, Bool), Int>())
@@ -177,15 +187,18 @@ test "verdicts, shares and the largest addition match the model" (world: World) 
   expect report.largest_addition.panels == if slots == 0 { :nothing } else { :up_to(200 * slots) }
 }
 
+fn credit_for(world: World, i: Int, new_wh: Int) -> Money {
+  new_rate = if world.is_new_rate_higher { 41 } else { 7 }
+  Money.units(((world.usage[i].1 - new_wh) * 27 + 500) / 1000 + (new_wh * new_rate + 500) / 1000)
+}
+
 // In the model's bank, month i's cents stay in place i, and can be spent for `credit_months` more.
 test "bills and banked credit match the model" (world: World) {
   report = solar.assess(records_of(world))
   var cents = List<Int>()
   for i, bill in report.bills {
     old_wh = bill.shares.sum(share => if share.rate == :old_rate { share.watt_hours } else { 0 })
-    new_wh = world.usage[i].1 - old_wh
-    new_rate = if world.is_new_rate_higher { 41 } else { 7 }
-    cents.push((old_wh * 27 + 500) / 1000 + (new_wh * new_rate + 500) / 1000)
+    cents.push(credit_for(world, i, world.usage[i].1 - old_wh).units)
 
     var unpaid = (world.usage[i].0 * 31 + 500) / 1000
     oldest = max(i - world.credit_months, 0)
@@ -207,45 +220,95 @@ test "bills and banked credit match the model" (world: World) {
     == left
 }
 
-// A utility can't hear of a repair before it has heard of the earlier work on that equipment.
-fn reported_in_turn(changes: [Change]) -> List<Change> {
-  var ordered = List<Change>()
+// The changes that the utility had been told of, less any repair of something that it didn't know
+// was there.
+fn known_changes(world: World, changes: [Change], issued: Date) -> List<Change> {
+  var known = List<Change>()
+  var sizes = Map.of(original_equipment(world), each => (each.name, Int(each.watts)))
   for change in changes {
-    var reported = change.reported
-    if ordered.last_where(each => each.work.name() == change.work.name()) is some(before) {
-      reported = if before.reported is some(a) and reported is some(b) { max(a, b) } else { none }
+    if (change.reported else issued) >= issued { continue }
+    match change.work {
+      :add(equipment) => sizes[equipment.name] = equipment.watts
+      :repair(repair) => {
+        size = sizes.get(repair.name) else continue
+        if size < repair.removed_watts { continue }
+        sizes[repair.name] = size - repair.removed_watts + repair.installed_watts
+      }
     }
 
-    ordered.push(Change { ..change, reported })
+    known.push(change)
   }
 
-  ordered
+  known
 }
 
-// What a utility would have issued, pricing each month by the changes that it knew of at the time.
-fn statements_of(records: Records, count: Int) -> List<Statement> {
-  var statements = List<Statement>(), banked = List<Money>()
-  for i in 0..count {
-    to = records.meter_totals[i].to
-    issued = to.plus_days(5) else panic("a near date")
-    known = records.changes.filter(each => each.reported is some(date) and date < issued)
-    charges = solar.assess(Records { ..records, changes: known }).bills[i].figures.charges
+// Month i's new-rate watt-hours from these changes, or none if it has exports and nothing ran.
+fn new_rate_wh_from(world: World, changes: [Change], i: Int) -> Int? {
+  (_, months) = run_model(world, changes)
+  exported = world.usage[i].1
+  whole = months[i].values().sum()
+  if whole == 0 {
+    return if exported == 0 { 0 } else { none }
+  }
 
-    banked.push(charges.credit_earned)
+  // The watt-hours that are left over go to those that lost the most, and then to the older.
+  stakes = months[i].entry_list().sorted_by(each => {
+    (-(exported * each.value % whole), each.key.0.to_int() else panic("no number"), not each.key.1)
+  })
+
+  left_over = exported - stakes.sum(each => exported * each.value / whole)
+  var total = 0
+  for at, stake in stakes {
+    if stake.key.1 { continue }
+    total += exported * stake.value / whole + if at < left_over { 1 } else { 0 }
+  }
+
+  total
+}
+
+fn day_of_issue(meter: MeterTotal) -> Date { meter.to.plus_days(5) else panic("a near date") }
+
+// Month i's new-rate watt-hours, from the changes that were known when its statement was issued.
+fn known_new_rate_wh(world: World, records: Records, i: Int) -> Int? {
+  issued = day_of_issue(records.meter_totals[i])
+  new_rate_wh_from(world, known_changes(world, records.changes, issued), i)
+}
+
+// What can be wrong with a statement, whatever the utility knew.
+type Slip = all_old_rate | all_new_rate | new_rate_wh_left_out | extra_cents(u8)
+
+// What a utility would have issued, pricing each month by the changes that it knew of at the time.
+// There's a statement for each item of `slips`. If it knew of nothing running, it pays the old
+// rate.
+fn statements_of(world: World, records: Records, slips: [Slip?]) -> List<Statement> {
+  var statements = List<Statement>(), banked = List<Money>()
+  for i, slip in slips {
+    meter = records.meter_totals[i]
+    new_rate_wh = match slip {
+      some(:all_old_rate) => 0
+      some(:all_new_rate) => Int(meter.exported_wh)
+      else => known_new_rate_wh(world, records, i) else 0
+    }
+
+    energy_charge = Money.units((meter.imported_wh * 31 + 500) / 1000)
+    var credit_earned = credit_for(world, i, new_rate_wh)
+    if slip is some(:extra_cents(cents)) { credit_earned += Money.units(cents) }
+
+    banked.push(credit_earned)
     var credit_used: Money = 0
     for j in max(i - records.rules.credit_months, 0)..=i {
-      paid = min(charges.energy_charge - credit_used, banked[j])
+      paid = min(energy_charge - credit_used, banked[j])
       banked[j] -= paid
       credit_used += paid
     }
 
     statements.push(Statement {
-      to,
-      issued,
-      energy_charge: charges.energy_charge,
-      fixed_charge: charges.fixed_charge,
-      new_rate_wh: charges.exports.new_rate_wh,
-      credit_earned: charges.credit_earned,
+      to: meter.to,
+      issued: day_of_issue(meter),
+      energy_charge,
+      fixed_charge: 9,
+      new_rate_wh: if slip is some(:new_rate_wh_left_out) { 0 } else { new_rate_wh },
+      credit_earned,
       credit_used,
     })
   }
@@ -260,9 +323,8 @@ test "reporting late costs just what reporting on time would have" (
   settled: SettledMonths,
 ) {
   var records = records_of(world)
-  records.changes = reported_in_turn(records.changes)
   on_time = solar.assess(records)
-  records.statements = statements_of(records, settled)
+  records.statements = statements_of(world, records, List.filled(settled, none))
   late = solar.assess(records)
 
   expect late.bills.map(bill => bill.figures) == on_time.bills.map(bill => bill.figures)
@@ -272,10 +334,53 @@ test "reporting late costs just what reporting on time would have" (
   expect paid + late.owed == on_time.bills[..settled].sum(bill => bill.figures.amount_due)
 }
 
-test "an unreported like-for-like repair changes nothing else" (world: World, on: DayOfYear) {
+test "which statements are repriced matches the model" (world: World, slips: [Slip?; 8]) {
   var records = records_of(world)
-  records.changes = reported_in_turn(records.changes)
-  records.statements = statements_of(records, 6)
+  records.statements = statements_of(world, records, slips)
+  for i, bill in solar.assess(records).bills {
+    statement = records.statements[i]
+    by_rules = new_rate_wh_from(world, records.changes, i) else panic("something is always left")
+    is_repriced =
+      known_new_rate_wh(world, records, i) != by_rules and statement.new_rate_wh != by_rules
+
+    rebilling = bill.rebilling else panic("each month has a statement")
+    expect (rebilling.status == :repriced) == is_repriced
+    expect rebilling.late_changes.is_empty() == not is_repriced
+
+    credit = bill.figures.charges.credit_earned
+    credit_by_rules = credit_for(world, i, by_rules)
+    expect credit == if is_repriced { credit_by_rules } else { statement.credit_earned }
+    expect credit + rebilling.unexplained_credit == credit_by_rules
+  }
+}
+
+test "until a timely report would have changed a bill, a late one costs nothing" (
+  world: World,
+  slips: [Slip?; 8],
+) {
+  var late = records_of(world), on_time = records_of(world)
+  for edit change in on_time.changes { change.reported = change.date }
+
+  var settled = 0
+  while settled < 8
+      and known_new_rate_wh(world, late, settled) == known_new_rate_wh(world, on_time, settled) {
+    settled += 1
+  }
+
+  late.statements = statements_of(world, late, slips[..settled])
+  on_time.statements = late.statements
+  report = solar.assess(late)
+  expect report.owed == 0
+  expect report == Report { ..solar.assess(on_time), decisions: report.decisions }
+}
+
+test "an unreported like-for-like repair changes nothing else" (
+  world: World,
+  on: DayOfYear,
+  slips: [Slip?; 6],
+) {
+  var records = records_of(world)
+  records.statements = statements_of(world, records, slips)
   without = solar.assess(records)
 
   records.changes.push(Change { date: date_of(on), work: samples.swap_panels("0", 200, 200) })
