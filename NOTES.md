@@ -10,8 +10,12 @@ The spec leaves these open. Each says what the program does today.
 - **How much bigger may a like-for-like repair be?** Not at all. Each watt beyond the largest size
   that the equipment has had is judged as an addition.
 - **How far back may bills be reopened?** To the day of the change, with no interest or penalty.
-- **What if a statement disagrees with the rules, and no late change explains it?** It stands, and
-  the difference is pointed out.
+- **Does a watt-hour that moves only by rounding count as moved?** Yes. Each share is rounded, so in
+  the period when the old terms end, a late addition on the old rate can move a watt-hour, and so let
+  the statement be repriced.
+- **Which late changes are named for a repriced statement?** All that ended the terms or changed the
+  watts that share the exports, even one that would have been harmless alone. If there are none, it
+  names the other late changes, apart from even swaps.
 
 ## Rules that must always hold
 1. Every watt-hour that I export is credited under exactly one rate.
@@ -20,8 +24,9 @@ The spec leaves these open. Each says what the program does today.
 3. A like-for-like repair never ends my old terms, and nothing extends them.
 4. The largest addition that I'm quoted keeps the old rate, and one more watt doesn't.
 5. My banked credits keep their original expiry dates, and each cent is spent, lapsed or still there.
-6. A bill that I've settled is reopened only because a change was reported late, and then I pay what
-   I would have paid had it been reported on time.
+6. A bill that I've settled is reopened only because a change was reported late. A late report that
+   moves no exports between the rates reopens no bill, whatever else is wrong with my statements.
+7. Where the utility made no slip, reporting late costs just what reporting on time would have.
 
 ## Other rules
 - Changes of one day are judged in the order listed, and a change counts for the whole of its day.
@@ -38,4 +43,6 @@ The spec leaves these open. Each says what the program does today.
 - Rebilling never changes a statement's charges, and doesn't spend credit that it chose to leave banked.
 - What's owed after rebilling is reported as money, and isn't taken from credit that was earned later.
 - A statement that uses more credit than was banked is refused. The opening credits are probably missing.
+- A statement is listed to query only if its credit differs from the rules'. Wrong watt-hours alone
+  don't list it.
 - The shares that are shown are always the rules' own, even for a statement that stands as issued.

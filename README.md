@@ -50,9 +50,16 @@ a gigawatt-hour for a period, 10,000 for a price and 10,000,000,000.00 for an am
 - **Exports** come through one meter, so a period's total is shared by watt-days: each generation's
   watts times the days that they ran. A battery takes a share only if it's counted.
 - **Credit** pays the energy charge but not the fixed charge. What expires soonest is spent first.
-- **A statement is repriced** if a change was made by the end of its period, wasn't reported before
-  its day of issue, and the exports at each rate differ from what it credited. Later statements are
-  then adjusted for any credit that they no longer had, or now have.
+- **A statement is repriced** only if both of these are true:
+  - Late reporting moved some of its period's exports between the rates. That is, the rules give a
+    different number of new-rate watt-hours from all the changes than from only those reported before
+    its day of issue. A reported repair that couldn't have been done without an unreported change
+    counts as unreported. Exports count as moved if nothing that the utility knew of was running.
+  - It credited a different number of new-rate watt-hours than the rules give from all the changes.
+- **Repricing starts afresh** from the rules, so any other slip in that statement's credit is
+  corrected too. What's owed can then be more or less than the late report alone accounts for.
+- **Any other statement keeps its credit,** and a difference from the rules is listed to query. It's
+  still adjusted if an earlier rebilling changed the credit that there was to pay it.
 
 [NOTES.md](NOTES.md) has the open questions and the finer rules.
 
@@ -71,10 +78,14 @@ Proved, for every call that returns:
 - When a bill is paid from the bank, each cent of credit is spent, lapsed or still there, none moves
   to another expiry date, and none that had expired stays banked. A rebilled credit has the expiry
   date that its statement gives. Working one out from `credit_months` is only tested.
-- A statement keeps its credit if every change was reported before it or made after its period. If
-  rebilling hasn't changed the bank by then either, nothing more is owed.
+- A statement keeps its credit if every change was reported before it or made after its period, or if
+  the reported changes give the same new-rate watt-hours as all of them do. If rebilling hasn't
+  changed the bank by then either, nothing more is owed. Otherwise it's repriced to the rules' credit
+  just when its own new-rate watt-hours differ from theirs. Working out the watt-hours that the
+  reported changes give is only tested.
 
 Only tested: the verdicts themselves, prices and rounding, the order of spending, refusing bad
-records, the printed summary, and that reporting late costs just what reporting on time would have.
-Besides examples worked by hand, the tests compare generated years with a day-by-day model.
+records, which late changes are named, the printed summary, and that reporting late costs just what
+reporting on time would have where the utility made no slip. Besides examples worked by hand, the
+tests compare generated years, with and without slips in their statements, with a day-by-day model.
 Overflow is checked at run time.

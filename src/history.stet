@@ -15,6 +15,9 @@ pub data Change {
   work: Work,
 }
 
+// A report on the day itself is too late.
+pub fn Change.is_reported_before(self, day: Date) -> Bool { (@reported else day) < day }
+
 pub data Decision {
   change: Change,
   verdict: Verdict,
@@ -78,12 +81,16 @@ fn record(edit timelines: List<Timeline>, name: Str, capacity: Capacity) -> Bool
 
 // Judges the changes in the order that they were made, whenever they were reported. Those of one
 // day are taken as listed. `end` is the day that the old terms would run out by themselves.
+//
+// With `reported_before`, it gives the history as the utility knew it on that day. That leaves out
+// the unreported changes, and any repair that couldn't have been done without one.
 pub fn replay(
   expansion: Expansion,
   system: System,
   end: Date,
   changes: [Change],
   today: Date,
+  reported_before: Date? = none,
 ) -> History {
   var current = Roof.new(expansion, system.equipment, end) catch e { fail Problem.in_original(e) }
   var history = History { decisions: [], timelines: [], terms: current.terms }
@@ -95,7 +102,12 @@ pub fn replay(
   for change in changes.sorted_by(each => each.date) {
     date = change.date
     if date < system.connected { fail Problem.before_connection(date) }
-    outcome = current.apply(date, change.work) catch e { fail Problem.in_change(date, e) }
+    if reported_before is some(day) and not change.is_reported_before(day) { continue }
+    outcome = current.apply(date, change.work) catch e {
+      if reported_before is not none { continue }
+      fail Problem.in_change(date, e)
+    }
+
     if date <= today { history.terms = current.terms }
 
     generation = current.generations.first_where(each => each.name == change.work.name())

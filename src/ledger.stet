@@ -27,7 +27,7 @@ pub data Statement {
 
 pub type Status =
   | stands           // Nothing more is owed either way, though its balance may have changed.
-  | repriced         // A late change moved some of its exports to the other rate.
+  | repriced         // Late reporting moved exports, and it had the wrong number at each rate.
   | credit_adjusted  // An earlier rebilling changed how much credit there was to pay it.
 
 // What becomes of a past statement.
@@ -53,16 +53,25 @@ pub Problem is Shown {
   }
 }
 
-// Whether a statement was issued without knowing of a change that bears on it. A report on the day
-// of issue is too late.
+// Whether a statement was issued without knowing of a change that was made by its period's end.
 pub fn is_late(decision: Decision, statement: Statement) -> Bool {
   // A change that was reported before the statement, or made after its period, never reopens it.
   claim if decision.change.reported is some(day) and day < statement.issued { not result }
   claim if decision.change.date > statement.to { not result }
 
-  decision.shifts_exports
-    and decision.change.date <= statement.to
-    and (decision.change.reported else statement.issued) >= statement.issued
+  decision.change.date <= statement.to and not decision.change.is_reported_before(statement.issued)
+}
+
+// The late changes to name for a repriced statement. If none of them shifted exports itself, then
+// one resized a battery, and that changed the verdict on a later repair.
+fn late_changes(decisions: [Decision], statement: Statement) -> List<Change> {
+  var named = decisions.filter(each => is_late(each, statement) and each.shifts_exports)
+  if named.is_empty() {
+    named =
+      decisions.filter(each => is_late(each, statement) and not each.change.work.is_even_swap())
+  }
+
+  named.map(each => each.change)
 }
 
 pub type Ledger { pub readonly as_issued: Bank, pub readonly revised: Bank }
@@ -76,12 +85,15 @@ pub fn Ledger.new(opening_credits: [Credit]) -> Ledger {
 }
 
 // Enters the next past statement, and returns its revised figures. `by_rules` is what its period
-// comes to, given the whole history.
+// comes to, given the whole history. `as_reported` apportions its exports by just the changes that
+// the utility knew of, or gives none if nothing that it knew of was running. That takes another
+// replay of the history, so it's only called where the answer matters.
 pub fn Ledger.rebill(
   edit self,
   statement: Statement,
   by_rules: Charges,
   decisions: [Decision],
+  as_reported: pure fn() -> ByRate?,
 ) -> (Figures, Rebilling) {
   // The same watt-hours are credited, the charges stand, and the credit keeps its expiry date.
   claim if succeeds {
@@ -92,14 +104,20 @@ pub fn Ledger.rebill(
       and charges.credit_expires == (statement.credit_expires else by_rules.credit_expires)
   }
 
-  // Without a late change, the statement earns what it says.
-  spec is_all_reported = decisions.all(decision => not is_late(decision, statement))
-  claim if succeeds and is_all_reported {
-    result.0.charges.credit_earned == statement.credit_earned and result.1.status != :repriced
+  // A statement is repriced just when late reporting moved exports between the rates, and it has
+  // the wrong new-rate watt-hours. Then it earns what the rules give, and otherwise what it says.
+  spec is_moved = decisions.any(decision => is_late(decision, statement))
+    and as_reported()?.new_rate_wh != by_rules.exports.new_rate_wh
+  spec is_reopened = is_moved and statement.new_rate_wh != by_rules.exports.new_rate_wh
+  claim if succeeds { (result.1.status == :repriced) == is_reopened }
+  claim if succeeds {
+    result.0.charges.credit_earned
+      == if is_reopened { by_rules.credit_earned } else { statement.credit_earned }
   }
 
-  // If no earlier statement was changed either, nothing is owed and the bank is as it was issued.
-  claim if succeeds and is_all_reported and old @as_issued == old @revised {
+  // If no exports moved and no earlier statement was changed, nothing is owed and the bank is as it
+  // was issued, whatever is wrong with the statement.
+  claim if succeeds and not is_moved and old @as_issued == old @revised {
     result.1.owed == 0 and result.0 == result.1.as_issued and @as_issued == @revised
   }
 
@@ -109,8 +127,9 @@ pub fn Ledger.rebill(
   if as_issued.credit_used != statement.credit_used { fail Problem.overdrawn(statement.to) }
   @as_issued = bank
 
-  late_changes = decisions.filter(each => is_late(each, statement)).map(each => each.change)
-  is_repriced = not late_changes.is_empty() and stated.exports != by_rules.exports
+  is_repriced = stated.exports != by_rules.exports
+    and decisions.any(each => is_late(each, statement))
+    and as_reported()?.new_rate_wh != by_rules.exports.new_rate_wh
   charges = if is_repriced {
     Charges { ..stated, exports: by_rules.exports, credit_earned: by_rules.credit_earned }
   } else {
@@ -124,7 +143,7 @@ pub fn Ledger.rebill(
   rebilling = Rebilling {
     status: if is_repriced { :repriced } else if owed != 0 { :credit_adjusted } else { :stands },
     as_issued,
-    late_changes: if is_repriced { late_changes } else { [] },
+    late_changes: if is_repriced { late_changes(decisions, statement) } else { [] },
     owed,
     unexplained_credit: by_rules.credit_earned - charges.credit_earned,
   }

@@ -25,6 +25,10 @@ pub fn Work.name(self) -> Str {
   }
 }
 
+pub fn Work.is_even_swap(self) -> Bool {
+  self is :repair(repair) and repair.removed_watts == repair.installed_watts
+}
+
 pub type Problem = name_taken(Text) | unknown_name(Text) | removes_too_much(Text) | too_large(Text)
 
 pub Problem is Shown {

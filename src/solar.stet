@@ -4,7 +4,7 @@ import json { Json }
 import time { Date }
 import ./bank { Credit }
 import ./billing { Charges, Figures, MeterTotal, Prices }
-import ./exports { Share }
+import ./exports { ByRate, Share }
 import ./history { Change, Decision, History, System }
 import ./ledger { Ledger, Rebilling, Statement }
 import ./periods { Period }
@@ -108,7 +108,9 @@ pub fn assess(records: Records) -> Report {
 
     statement = period.statement else break
     (shares, by_rules) = apply_rules(period, past, records.rules.credit_months)
-    (figures, rebilling) = books.rebill(statement, by_rules, past.decisions) catch e {
+    (figures, rebilling) = books.rebill(statement, by_rules, past.decisions, () => {
+      exports_as_reported(records, period.meter, statement.issued)
+    }) catch e {
       fail Problem.in_statement(e)
     }
 
@@ -159,14 +161,14 @@ spec fn credits_each_export_once(bill: Bill) -> Bool {
     and by_rate.old_rate_wh + by_rate.new_rate_wh == bill.meter.exported_wh
 }
 
-fn history_of(records: Records) -> History {
+fn history_of(records: Records, reported_before: Date? = none) -> History {
   connected = records.system.connected
   if connected > records.today { fail Problem.not_connected_yet }
 
   end = connected.plus_months(records.rules.old_terms_years * 12)
     else fail Problem.past_the_calendar
   history.replay(
-    records.rules.expansion, records.system, end, records.changes, records.today,
+    records.rules.expansion, records.system, end, records.changes, records.today, reported_before,
   ) catch e {
     fail Problem.in_history(e)
   }
@@ -189,6 +191,17 @@ fn periods_of(records: Records) -> List<Period> {
   }
 
   lined_up
+}
+
+// Apportions a period's exports by the changes that were reported before `issued`. Returns none if
+// there were exports, but nothing that the utility knew of was running.
+fn exports_as_reported(records: Records, meter: MeterTotal, issued: Date) -> ByRate? {
+  known = history_of(records, reported_before: issued) catch _ {
+    panic("the whole history was accepted")
+  }
+
+  stakes = exports.stakes(known.timelines, known.terms.end, meter.from, meter.to)
+  exports.by_rate(try exports.apportion(meter.exported_wh, stakes))
 }
 
 // Works out a period by the utility's rules, given the whole history.

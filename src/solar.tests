@@ -204,6 +204,45 @@ test "two unreported batteries, either of which would end the terms" {
   expect report.owed == 332.80 and late_work(report.bills[3]) == ["wall 2026-05-01"]
 }
 
+// The utility heard that south came down, but not that the garage had gone up.
+test "exports from nothing that the utility knew of count as moved" {
+  var records = late_garage()
+  records.changes = [
+    change_on("2026-03-01", add_panels("garage", 2000)),
+    reported_at_once(change_on("2026-03-01", swap_panels("south", 5000, 0))),
+  ]
+
+  records.statements.truncate(2)
+  records.statements[1].new_rate_wh = 464_000
+  expect outcomes(assess(records)) == ["repriced 17.50", "stands 139.20, query 23.20"]
+}
+
+test "a reported repair that removes unreported watts counts as unreported" {
+  var records = late_garage()
+  records.changes = [
+    change_on("2026-03-01", swap_panels("south", 0, 1000)),
+    reported_at_once(change_on("2026-04-01", swap_panels("south", 6000, 7500))),
+  ]
+
+  // A fifth of the array is on the new rate.
+  records.statements.truncate(1)
+  expect outcomes(assess(records)) == ["repriced 87.50"]
+}
+
+test "each statement goes by what was reported before its own day of issue" {
+  var records = late_garage()
+  records.statements[1].issued = day("2026-08-21")
+  records.statements[2].issued = day("2026-08-20")
+  expect outcomes(assess(records))
+    == ["stands 105.00", "stands 139.20, query 131.70", "repriced 129.00", "repriced 107.50"]
+}
+
+test "repricing corrects any other slip in the statement's credit" {
+  var records = late_garage()
+  records.statements[1].credit_earned = 150
+  expect_garage_repriced(assess(records))
+}
+
 // The utility heard only of the second repair, so it saw the battery grow and ended the terms.
 test "an unreported repair that takes no share of the exports can still move them" {
   var records = late_garage()
