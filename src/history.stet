@@ -64,8 +64,9 @@ fn capacity_of(generation: Generation, expansion: Expansion, from: Date) -> Capa
 }
 
 // Adds a generation's new capacity to its timeline, and returns whether its watts have changed.
-fn record(edit timelines: List<Timeline>, name: Str, capacity: Capacity) -> Bool {
-  edit timeline = timelines.first_where(each => each.name == name) else {
+// `at` is the generation's position, which is also its timeline's.
+fn record(edit timelines: List<Timeline>, at: Size, name: Str, capacity: Capacity) -> Bool {
+  edit timeline = timelines.get(at) else {
     timelines.push(Timeline { name, capacities: [capacity] })
     return capacity.old_rate_watts + capacity.new_rate_watts > 0
   }
@@ -110,10 +111,10 @@ pub fn replay(
 
     if date <= today { history.terms = current.terms }
 
-    generation = current.generations.first_where(each => each.name == change.work.name())
-      else panic("work that was applied has its generation")
+    at = current.find(change.work.name()) else panic("work that was applied has its generation")
+    generation = current.generations[at]
     capacity = capacity_of(generation, expansion, date)
-    is_resized = record(edit history.timelines, generation.name, capacity)
+    is_resized = record(edit history.timelines, at, generation.name, capacity)
     history.decisions.push(Decision {
       change,
       verdict: outcome.reason.verdict,

@@ -51,7 +51,11 @@ pub data Generation {
   old_rate_watts: Watts,  // How many of those watts the old terms cover.
 }
 
-pub type Roof { pub readonly terms: Terms, pub readonly generations: List<Generation> }
+pub type Roof {
+  pub readonly terms: Terms,
+  pub readonly generations: List<Generation>,
+  places: Map<Text, Size>,  // Each name's position in `generations`.
+}
   // The old rate covers just the original system and the additions that kept it.
   claim @generations.sum(each => each.old_rate_watts) == @terms.original_watts + @terms.kept_watts
   claim every each in @generations {
@@ -60,9 +64,10 @@ pub type Roof { pub readonly terms: Terms, pub readonly generations: List<Genera
 
 // `end` is the first day without the old rate, if no change ends it sooner.
 pub fn Roof.new(expansion: Expansion, original: [Equipment], end: Date) -> Roof {
-  var generations = List<Generation>(), total: Watts = 0
+  var generations = List<Generation>(), places = Map<Text, Size>(), total: Watts = 0
   for Equipment { name, kind, watts } in original {
-    if generations.any(each => each.name == name) { fail Problem.name_taken(name) }
+    if places.has(name) { fail Problem.name_taken(name) }
+    places[name] = generations.size
     old_rate_watts: Watts = if expansion.counts(kind) { watts } else { 0 }
     total = Watts.of(total + old_rate_watts) else fail Problem.too_large(name)
     generations.push(Generation {
@@ -74,8 +79,11 @@ pub fn Roof.new(expansion: Expansion, original: [Equipment], end: Date) -> Roof 
     })
   }
 
-  Roof { terms: Terms.new(expansion, total, end), generations }
+  Roof { terms: Terms.new(expansion, total, end), generations, places }
 }
+
+// The position in `generations` of the equipment with this name.
+pub fn Roof.find(self, name: Str) -> Size? { @places.get(name) }
 
 // What a piece of work did.
 pub data Outcome {
@@ -108,15 +116,16 @@ pub fn Roof.apply(edit self, date: Date, work: Work) -> Outcome {
 
 fn Roof.add(edit self, date: Date, equipment: Equipment) -> Outcome {
   Equipment { name, kind, watts } = equipment
-  if @generations.any(each => each.name == name) { fail Problem.name_taken(name) }
+  if @places.has(name) { fail Problem.name_taken(name) }
 
+  @places[name] = @generations.size
   @generations.push(Generation { name, kind, running_watts: 0, peak_watts: 0, old_rate_watts: 0 })
   @resize(date, @generations.size - 1, watts)
 }
 
 fn Roof.repair(edit self, date: Date, repair: Repair) -> Outcome {
   Repair { name, removed_watts, installed_watts } = repair
-  at = @generations.find_where(each => each.name == name) else fail Problem.unknown_name(name)
+  at = @find(name) else fail Problem.unknown_name(name)
   left = @generations[at].running_watts - removed_watts
   if left < 0 { fail Problem.removes_too_much(name) }
 
