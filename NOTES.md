@@ -3,6 +3,9 @@
 ## Open questions
 The spec leaves these open. Each says what the program does today.
 
+- **Does a watt-hour that moves only by rounding count as moved?** Yes. Each share is rounded, so in
+  the period when the old terms end, a late addition on the old rate can move one watt-hour. If the
+  utility also missed the end of the terms, that statement is repriced in full.
 - **Does an addition that was split off still use up the allowance?** Yes, so once one addition has
   gone over, no later one keeps the old rate. Wrongly promising the old rate is the costlier mistake.
 - **When an addition goes over the allowance, does the part that fits keep the old rate?** No. The
@@ -10,9 +13,6 @@ The spec leaves these open. Each says what the program does today.
 - **How much bigger may a like-for-like repair be?** Not at all. Each watt beyond the largest size
   that the equipment has had is judged as an addition.
 - **How far back may bills be reopened?** To the day of the change, with no interest or penalty.
-- **Does a watt-hour that moves only by rounding count as moved?** Yes. Each share is rounded, so in
-  the period when the old terms end, a late addition on the old rate can move a watt-hour, and so let
-  the statement be repriced.
 - **Which late changes are named for a repriced statement?** All that ended the terms or changed the
   watts that share the exports, even one that would have been harmless alone. If there are none, it
   names the other late changes, apart from even swaps.

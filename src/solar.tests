@@ -243,6 +243,16 @@ test "repricing corrects any other slip in the statement's credit" {
   expect_garage_repriced(assess(records))
 }
 
+// The terms run out during May, whose new-rate watt-hours come to 314,323 without the porch.
+test "a watt-hour that moves only by rounding counts as moved" {
+  var records = late_garage()
+  records.system.connected = day("2006-05-11")
+  records.changes = [change_on("2023-04-10", add_panels("porch", 100))]
+  report = assess(records)
+  expect report.bills[1].figures.charges.exports.new_rate_wh == 314_322
+  expect outcomes(report)[1] == "repriced 60.62" and report.owed == 75.38
+}
+
 // The utility heard only of the second repair, so it saw the battery grow and ended the terms.
 test "an unreported repair that takes no share of the exports can still move them" {
   var records = late_garage()
