@@ -1,42 +1,56 @@
 // Compares the library with a slow model on generated years. The model follows README.md a day at
 // a time, and uses none of the library's code.
 import time { Date }
+import ./bank { Credit }
 import ./billing { MeterTotal, Prices }
 import ./history { Change, System }
 import ./ledger { Statement }
 import ./roof { Equipment, Repair, Work }
-import ./samples { day }
-import ./solar { Records, Report, Rules }
-import ./terms { Allowance, BatteryRule, Expansion, Kind, OverAllowance, Verdict, Whichever }
-import ./units { Money }
+import ./samples
+import ./solar { LargestAddition, Records, Report, Rules }
+import ./terms { Allowance, BatteryRule, Expansion, Kind, OverAllowance, Room, Verdict, Whichever }
+import ./units { Money, Price }
 
 // Sizes are in steps of 200 W, so that totals often land exactly on a limit.
 type Steps = Int where 0 <= it <= 7
-type DayOfYear = Int where 0 <= it < 240
+type DayOfYear = Int where 0 <= it < 300
 type Usage = Int where 0 <= it <= 900_000
 type CreditMonths = Int where 0 <= it <= 4
+type Days = Int where 0 <= it <= 45
+type CentsPerKwh = Int where 0 <= it <= 60
 type Job = add(Kind, Steps) | repair(which: u8, removed: Steps, installed: Steps)
 data Event { on: DayOfYear, report_delay: DayOfYear?, job: Job }
+data Tariff { from: DayOfYear, cents: [CentsPerKwh; 3], fixed_charge: u8 }
 
 data World {
   whichever: Whichever,
   over_allowance: OverAllowance,
   batteries: BatteryRule,
   has_limit: Bool,
-  has_original_battery: Bool,
+  second_original: Kind?,
   runs_out_on: DayOfYear?,
   is_new_rate_higher: Bool,
   credit_months: CreditMonths,
   events: List<Event>,
   usage: [(Usage, Usage); 8],
+  days_short: [Days; 8]?,  // How far each period is short of 46 days. With none, they're months.
+  days_since: Days,        // From the end of the last period to today.
+  later_tariffs: List<Tariff>,
+  opening_credits: List<(DayOfYear, u16)>,
 }
 
-fn date_of(n: Int) -> Date { day("2025-01-01").plus_days(n) else panic("a near date") }
+fn days_after(date: Date, n: Int) -> Date { date.plus_days(n) else panic("a near date") }
+fn date_of(n: Int) -> Date { days_after(Date { year: 2025, month: 1, day: 1 }, n) }
 
+// If the second piece counts, it makes the percentage the greater of the two allowances.
 fn original_equipment(world: World) -> List<Equipment> {
   panels = Equipment { name: "0", watts: 4000 }
-  battery = Equipment { name: "1", kind: :backup_battery, watts: 1000 }
-  if world.has_original_battery { [panels, battery] } else { [panels] }
+  kind = world.second_original else return [panels]
+  [panels, Equipment { name: "1", kind, watts: if kind == :backup_battery { 1000 } else { 8000 } }]
+}
+
+fn original_watts(world: World) -> Int {
+  original_equipment(world).sum(each => if takes_part(world, each.kind) { each.watts } else { 0 })
 }
 
 // Turns the events into changes that can have happened, in order of date.
@@ -65,19 +79,46 @@ fn changes_of(world: World) -> List<Change> {
   changes
 }
 
-// Eight months of records, with no statements.
-fn records_of(world: World) -> Records {
-  ends = date_of(world.runs_out_on else 1000)
-  prices = Prices {
-    from: date_of(0),
-    import_price: 0.31,
-    old_rate: 0.27,
-    new_rate: if world.is_new_rate_higher { 0.41 } else { 0.07 },
-    fixed_charge: 9,
+fn meter_totals_of(world: World) -> List<MeterTotal> {
+  var meters = List<MeterTotal>(), from = date_of(0)
+  for i, (imported_wh, exported_wh) in world.usage {
+    to = match world.days_short {
+      some(short) => days_after(from, 45 - short[i])
+      none => from.year_month().last_day()
+    }
+
+    meters.push(MeterTotal { from, to, imported_wh, exported_wh })
+    from = days_after(to, 1)
   }
 
+  meters
+}
+
+// The tariffs are in no order, and no two begin on one day.
+fn tariffs_of(world: World) -> List<Tariff> {
+  new_rate: CentsPerKwh = if world.is_new_rate_higher { 41 } else { 7 }
+  var tariffs: List<Tariff> = [Tariff { from: 0, cents: [31, 27, new_rate], fixed_charge: 9 }]
+  for tariff in world.later_tariffs.first_items(3) {
+    if not tariffs.any(each => each.from == tariff.from) { tariffs.push(tariff) }
+  }
+
+  tariffs
+}
+
+// Eight periods of records, with no statements. The changes after today are plans.
+fn records_of(world: World) -> Records {
+  ends = date_of(world.runs_out_on else 1000)
+  meter_totals = meter_totals_of(world)
+  prices = tariffs_of(world).map(tariff => Prices {
+    from: date_of(tariff.from),
+    import_price: Price.units(10_000 * tariff.cents[0]),
+    old_rate: Price.units(10_000 * tariff.cents[1]),
+    new_rate: Price.units(10_000 * tariff.cents[2]),
+    fixed_charge: Money.units(100 * Int(tariff.fixed_charge)),
+  })
+
   Records {
-    today: date_of(250),
+    today: days_after(meter_totals[7].to, world.days_since),
     rules: Rules {
       old_terms_years: 20,
       credit_months: world.credit_months,
@@ -85,18 +126,18 @@ fn records_of(world: World) -> Records {
         allowance: Allowance { watts: 1400, percent: 15, whichever: world.whichever },
         over_allowance: world.over_allowance,
         batteries: world.batteries,
-        max_system_watts: if world.has_limit { 6000 } else { none },
+        max_system_watts: if world.has_limit { original_watts(world) + 2000 } else { none },
       },
-      prices: [prices],
+      prices,
     },
     system: System {
       connected: Date { ..ends, year: ends.year - 20 },
       equipment: original_equipment(world),
     },
     changes: changes_of(world),
-    meter_totals: List.filled_by(8, i => {
-      samples.month("2025-0{i + 1}", world.usage[i].0, world.usage[i].1)
-    }),
+    opening_credits: world.opening_credits.first_items(4)
+      .map(((expires, cents)) => Credit { expires: date_of(expires), amount: Money.units(cents) }),
+    meter_totals,
   }
 }
 
@@ -112,12 +153,14 @@ fn takes_part(world: World, kind: Kind) -> Bool {
 fn Model.verdict(self, world: World, kind: Kind, new_slots: Int) -> Verdict {
   size = 200
     * (new_slots + @rows.sum(row => if takes_part(world, row.kind) { row.is_old.size } else { 0 }))
-  allowed = if world.whichever == :greater { 5400 } else { 4600 }
+  original = original_watts(world)
+  limits = [original + 1400, original * 115 / 100].sorted()
+  allowed = if world.whichever == :greater { limits[1] } else { limits[0] }
   if @is_over { return :already_ended }
   if new_slots == 0 { return :keeps }
   if kind != :panels and world.batteries == :end { return :ends }
   if not takes_part(world, kind) { return :keeps }
-  if world.has_limit and size > 6000 { return :ends }
+  if world.has_limit and size > original + 2000 { return :ends }
   if size <= allowed { :keeps } else if world.over_allowance == :split { :splits } else { :ends }
 }
 
@@ -139,8 +182,14 @@ fn Model.change(edit self, world: World, work: Work) {
   @verdicts.push(verdict)
 }
 
-// Returns the model after the last day, and each month's slot-days by equipment and rate.
-fn run_model(world: World, changes: [Change]) -> (Model, List<Map<(Text, Bool), Int>>) {
+// Returns the model after the day `last`, and the slot-days from `first` until then, by equipment
+// and by whether they had the old rate.
+fn run_model(
+  world: World,
+  changes: [Change],
+  first: Date,
+  last: Date,
+) -> (Model, Map<(Text, Bool), Int>) {
   var model = Model {
     rows: original_equipment(world).map(each => {
       filled = each.watts / 200
@@ -148,76 +197,135 @@ fn run_model(world: World, changes: [Change]) -> (Model, List<Map<(Text, Bool), 
     }),
   }
 
-  var months = List.filled(9, Map<(Text, Bool), Int>())
-  for n in 0..=250 {
-    date = date_of(n)
+  var slot_days = Map<(Text, Bool), Int>()
+  for n, date in date_of(0).through(last) {
     if world.runs_out_on == n { model.is_over = true }
     for change in changes {
       if change.date == date { model.change(world, change.work) }
     }
 
+    if date < first { continue }
     for row in model.rows {
       if not takes_part(world, row.kind) { continue }
-      for is_old in row.is_old[..row.filled] {
-        months[date.month - 1].increment((row.name, is_old and not model.is_over))
+      for is_old in [true, false] {
+        slots = row.is_old[..row.filled].count(each => (each and not model.is_over) == is_old)
+        if slots > 0 { slot_days.get_or_insert((row.name, is_old), 0) += slots }
       }
     }
   }
 
-  (model, months)
+  (model, slot_days)
+}
+
+fn model_on(world: World, changes: [Change], date: Date) -> Model {
+  run_model(world, changes, date, date).0
 }
 
 test "verdicts, shares and the largest addition match the model" (world: World) {
   records = records_of(world)
   report = solar.assess(records)
-  (model, months) = run_model(world, records.changes)
-  expect report.decisions.map(each => each.verdict) == model.verdicts
+  expect report.decisions.map(each => each.verdict)
+    == model_on(world, records.changes, date_of(300)).verdicts
 
-  for i, bill in report.bills {
-    whole = months[i].values().sum()
-    expect bill.shares.size == months[i].size
+  for bill in report.bills {
+    (_, stakes) = run_model(world, records.changes, bill.meter.from, bill.meter.to)
+    whole = stakes.values().sum()
+    expect bill.shares.size == stakes.size
     for share in bill.shares {
-      slot_days =
-        months[i].get((share.equipment, share.rate == :old_rate)) else panic("no such stake")
+      slot_days = stakes.get((share.equipment, share.rate == :old_rate)) else panic("no such stake")
       expect (share.watt_hours * whole - bill.meter.exported_wh * slot_days).abs() < whole
     }
   }
 
-  slots = List.filled_by(10, n => n + 1).count(n => model.verdict(world, :panels, n) == :keeps)
-  expect report.largest_addition.panels == if slots == 0 { :nothing } else { :up_to(200 * slots) }
-}
-
-fn credit_for(world: World, i: Int, new_wh: Int) -> Money {
-  new_rate = if world.is_new_rate_higher { 41 } else { 7 }
-  Money.units(((world.usage[i].1 - new_wh) * 27 + 500) / 1000 + (new_wh * new_rate + 500) / 1000)
-}
-
-// In the model's bank, month i's cents stay in place i, and can be spent for `credit_months` more.
-test "bills and banked credit match the model" (world: World) {
-  report = solar.assess(records_of(world))
-  var cents = List<Int>()
-  for i, bill in report.bills {
-    old_wh = bill.shares.sum(share => if share.rate == :old_rate { share.watt_hours } else { 0 })
-    cents.push(credit_for(world, i, world.usage[i].1 - old_wh).units)
-
-    var unpaid = (world.usage[i].0 * 31 + 500) / 1000
-    oldest = max(i - world.credit_months, 0)
-    for j in oldest..=i {
-      paid = min(unpaid, cents[j])
-      cents[j] -= paid
-      unpaid -= paid
+  model = model_on(world, records.changes, records.today)
+  expect (report.old_terms.end <= records.today) == model.is_over
+  for (kind, room) in quotes(report) {
+    slots = List.filled_by(20, n => n + 1).count(n => model.verdict(world, kind, n) == :keeps)
+    expect room == match slots {
+      0 => Room.nothing
+      20 => :any_size
+      else => :up_to(200 * slots)
     }
+  }
+}
 
-    expect bill.figures.amount_due.units == 900 + unpaid
-    expect bill.figures.balance.units == cents[oldest..].sum()
+fn quotes(report: Report) -> List<(Kind, Room)> {
+  LargestAddition { panels, exporting_battery, backup_battery } = report.largest_addition
+  [(:panels, panels), (:exporting_battery, exporting_battery), (:backup_battery, backup_battery)]
+}
+
+fn tariff_for(world: World, meter: MeterTotal) -> Tariff {
+  tariffs_of(world).filter(each => date_of(each.from) <= meter.from).max_by(each => each.from)
+    else panic("the first tariff begins with the first period")
+}
+
+fn fixed_charge_for(world: World, meter: MeterTotal) -> Money {
+  Money.units(100 * Int(tariff_for(world, meter).fixed_charge))
+}
+
+fn energy_charge_for(world: World, meter: MeterTotal) -> Money {
+  Money.units((meter.imported_wh * tariff_for(world, meter).cents[0] + 500) / 1000)
+}
+
+fn credit_for(world: World, meter: MeterTotal, new_wh: Int) -> Money {
+  cents = tariff_for(world, meter).cents
+  old_wh = meter.exported_wh - new_wh
+  Money.units((old_wh * cents[1] + 500) / 1000 + (new_wh * cents[2] + 500) / 1000)
+}
+
+// Steps through the calendar a month at a time.
+fn expiry_for(world: World, meter: MeterTotal) -> Date {
+  var month_end = meter.to.year_month().last_day()
+  is_month_end = meter.to == month_end
+  for _ in 0..world.credit_months { month_end = days_after(month_end, 1).year_month().last_day() }
+  if is_month_end or month_end.day < meter.to.day { return month_end }
+  Date { ..month_end, day: meter.to.day }
+}
+
+// The model's bank keeps every credit in the order that it came, even once it's spent or expired.
+data Jar { credits: List<Credit> }
+
+fn Jar.good_on(self, date: Date) -> List<Credit> {
+  @credits.filter(each => each.expires >= date and each.amount > 0).sorted_by(each => each.expires)
+}
+
+fn Jar.worth_on(self, date: Date) -> Money { @good_on(date).sum(each => each.amount) }
+
+// Pays as much of `wanted` as it can, and returns what it paid.
+fn Jar.pay(edit self, date: Date, wanted: Money) -> Money {
+  var paid: Money = 0
+  while paid < wanted and @good_on(date).first() is some(soonest) {
+    part = min(wanted - paid, soonest.amount)
+    at = @credits.find(soonest) else panic("it's one of the credits")
+    @credits[at].amount -= part
+    paid += part
   }
 
-  // Today is in the ninth month.
-  left = List
-    .filled_by(8, j => (j + 1 + world.credit_months, cents[j]))
-    .filter(((expires, amount)) => expires >= 9 and amount > 0)
-  expect report.credits.today.map(credit => (Int(credit.expires.month), credit.amount.units))
-    == left
+  paid
+}
+
+test "bills and banked credit match the model" (world: World) {
+  records = records_of(world)
+  report = solar.assess(records)
+  var jar = Jar { credits: records.opening_credits }, last_looked = date_of(0)
+  for i, meter in records.meter_totals {
+    figures = report.bills[i].figures
+    expect figures.credit_lapsed == jar.worth_on(last_looked) - jar.worth_on(meter.to)
+    last_looked = meter.to
+
+    new_wh = new_rate_wh_from(world, records.changes, meter) else panic("something is always left")
+    amount = credit_for(world, meter, new_wh)
+    jar.credits.push(Credit { earned: meter.to, expires: expiry_for(world, meter), amount })
+
+    energy_charge = energy_charge_for(world, meter)
+    paid = jar.pay(meter.to, energy_charge)
+    expect figures.amount_due == fixed_charge_for(world, meter) + energy_charge - paid
+    expect figures.balance == jar.worth_on(meter.to)
+  }
+
+  expect report.credits.today == jar.good_on(records.today)
+  expect report.credits.lapsed_since_last_period
+    == jar.worth_on(last_looked) - jar.worth_on(records.today)
 }
 
 // The changes that the utility had been told of, less any repair of something that it didn't know
@@ -242,17 +350,17 @@ fn known_changes(world: World, changes: [Change], issued: Date) -> List<Change> 
   known
 }
 
-// Month i's new-rate watt-hours from these changes, or none if it has exports and nothing ran.
-fn new_rate_wh_from(world: World, changes: [Change], i: Int) -> Int? {
-  (_, months) = run_model(world, changes)
-  exported = world.usage[i].1
-  whole = months[i].values().sum()
+// A period's new-rate watt-hours from these changes, or none if it has exports and nothing ran.
+fn new_rate_wh_from(world: World, changes: [Change], meter: MeterTotal) -> Int? {
+  (_, slot_days) = run_model(world, changes, meter.from, meter.to)
+  exported = meter.exported_wh
+  whole = slot_days.values().sum()
   if whole == 0 {
     return if exported == 0 { 0 } else { none }
   }
 
   // The watt-hours that are left over go to those that lost the most, and then to the older.
-  stakes = months[i].entry_list().sorted_by(each => {
+  stakes = slot_days.entry_list().sorted_by(each => {
     (-(exported * each.value % whole), each.key.0.to_int() else panic("no number"), not each.key.1)
   })
 
@@ -266,22 +374,22 @@ fn new_rate_wh_from(world: World, changes: [Change], i: Int) -> Int? {
   total
 }
 
-fn day_of_issue(meter: MeterTotal) -> Date { meter.to.plus_days(5) else panic("a near date") }
+fn day_of_issue(meter: MeterTotal) -> Date { days_after(meter.to, 5) }
 
-// Month i's new-rate watt-hours, from the changes that were known when its statement was issued.
+// Period i's new-rate watt-hours, from the changes that were known when its statement was issued.
 fn known_new_rate_wh(world: World, records: Records, i: Int) -> Int? {
-  issued = day_of_issue(records.meter_totals[i])
-  new_rate_wh_from(world, known_changes(world, records.changes, issued), i)
+  meter = records.meter_totals[i]
+  new_rate_wh_from(world, known_changes(world, records.changes, day_of_issue(meter)), meter)
 }
 
 // What can be wrong with a statement, whatever the utility knew.
 type Slip = all_old_rate | all_new_rate | new_rate_wh_left_out | extra_cents(u8)
 
-// What a utility would have issued, pricing each month by the changes that it knew of at the time.
+// What a utility would have issued, pricing each period by the changes that it knew of at the time.
 // There's a statement for each item of `slips`. If it knew of nothing running, it pays the old
 // rate.
 fn statements_of(world: World, records: Records, slips: [Slip?]) -> List<Statement> {
-  var statements = List<Statement>(), banked = List<Money>()
+  var statements = List<Statement>(), jar = Jar { credits: records.opening_credits }
   for i, slip in slips {
     meter = records.meter_totals[i]
     new_rate_wh = match slip {
@@ -290,23 +398,17 @@ fn statements_of(world: World, records: Records, slips: [Slip?]) -> List<Stateme
       else => known_new_rate_wh(world, records, i) else 0
     }
 
-    energy_charge = Money.units((meter.imported_wh * 31 + 500) / 1000)
-    var credit_earned = credit_for(world, i, new_rate_wh)
+    energy_charge = energy_charge_for(world, meter)
+    var credit_earned = credit_for(world, meter, new_rate_wh)
     if slip is some(:extra_cents(cents)) { credit_earned += Money.units(cents) }
 
-    banked.push(credit_earned)
-    var credit_used: Money = 0
-    for j in max(i - records.rules.credit_months, 0)..=i {
-      paid = min(energy_charge - credit_used, banked[j])
-      banked[j] -= paid
-      credit_used += paid
-    }
-
+    jar.credits.push(Credit { expires: expiry_for(world, meter), amount: credit_earned })
+    credit_used = jar.pay(meter.to, energy_charge)
     statements.push(Statement {
       to: meter.to,
       issued: day_of_issue(meter),
       energy_charge,
-      fixed_charge: 9,
+      fixed_charge: fixed_charge_for(world, meter),
       new_rate_wh: if slip is some(:new_rate_wh_left_out) { 0 } else { new_rate_wh },
       credit_earned,
       credit_used,
@@ -316,11 +418,11 @@ fn statements_of(world: World, records: Records, slips: [Slip?]) -> List<Stateme
   statements
 }
 
-type SettledMonths = Int where 0 <= it <= 8
+type SettledPeriods = Int where 0 <= it <= 8
 
 test "reporting late costs just what reporting on time would have" (
   world: World,
-  settled: SettledMonths,
+  settled: SettledPeriods,
 ) {
   var records = records_of(world)
   on_time = solar.assess(records)
@@ -339,16 +441,17 @@ test "which statements are repriced matches the model" (world: World, slips: [Sl
   records.statements = statements_of(world, records, slips)
   for i, bill in solar.assess(records).bills {
     statement = records.statements[i]
-    by_rules = new_rate_wh_from(world, records.changes, i) else panic("something is always left")
+    by_rules =
+      new_rate_wh_from(world, records.changes, bill.meter) else panic("something is always left")
     is_repriced =
       known_new_rate_wh(world, records, i) != by_rules and statement.new_rate_wh != by_rules
 
-    rebilling = bill.rebilling else panic("each month has a statement")
+    rebilling = bill.rebilling else panic("each period has a statement")
     expect (rebilling.status == :repriced) == is_repriced
     expect rebilling.late_changes.is_empty() == not is_repriced
 
     credit = bill.figures.charges.credit_earned
-    credit_by_rules = credit_for(world, i, by_rules)
+    credit_by_rules = credit_for(world, bill.meter, by_rules)
     expect credit == if is_repriced { credit_by_rules } else { statement.credit_earned }
     expect credit + rebilling.unexplained_credit == credit_by_rules
   }
@@ -389,10 +492,41 @@ test "an unreported like-for-like repair changes nothing else" (
 
 test "the quoted addition keeps the old rate, and one more watt doesn't" (world: World) {
   records = records_of(world)
-  largest = if solar.assess(records).largest_addition.panels is :up_to(watts) { watts } else { 0 }
-  for watts in max(largest, 1)..=largest + 1 {
-    addition = Change { date: records.today, work: samples.add_panels("next", watts) }
-    decisions = solar.assess(Records { ..records, changes: records.changes + [addition] }).decisions
-    expect (decisions.last()?.verdict == :keeps) == (watts == largest)
+  for (kind, room) in quotes(solar.assess(records)) {
+    trials: List<(Int, Bool)> = match room {
+      :nothing => [(1, false)]
+      :up_to(largest) => [(largest, true), (largest + 1, false)]
+      :any_size => [(1_000_000_000, true)]
+    }
+
+    for (watts, keeps) in trials {
+      addition = Change { date: records.today, work: :add(Equipment { name: "next", kind, watts }) }
+      report = solar.assess(Records { ..records, changes: records.changes + [addition] })
+      decision = report.decisions.first_where(each => each.change == addition)
+      expect (decision?.verdict == :keeps) == keeps
+    }
   }
+}
+
+test "a plan is judged, and affects nothing else" (world: World, slips: [Slip?; 6]) {
+  var records = records_of(world)
+  records.statements = statements_of(world, records, slips)
+  with_plans = solar.assess(records)
+
+  records.changes.retain(change => change.date <= records.today)
+  decisions = with_plans.decisions[..records.changes.size]
+  expect solar.assess(records) == Report { ..with_plans, decisions }
+}
+
+test "the order of the records matters only within a day" (world: World, slips: [Slip?; 6]) {
+  var records = records_of(world)
+  records.statements = statements_of(world, records, slips)
+  in_order = solar.assess(records)
+
+  records.changes =
+    records.changes.chunks_by(each => each.date).map(day => copy day).reversed().flatten()
+  records.rules.prices.reverse()
+  records.meter_totals.reverse()
+  records.statements.reverse()
+  expect solar.assess(records) == in_order
 }
