@@ -7,7 +7,7 @@ import ./history { Change, System }
 import ./ledger { Statement }
 import ./roof { Equipment, Repair, Work }
 import ./samples
-import ./solar { LargestAddition, Records, Report, Rules }
+import ./solar { Bill, LargestAddition, Records, Report, Rules }
 import ./terms { Allowance, BatteryRule, Expansion, Kind, OverAllowance, Room, Verdict, Whichever }
 import ./units { Money, Price }
 
@@ -21,6 +21,13 @@ type CentsPerKwh = Int where 0 <= it <= 60
 type Job = add(Kind, Steps) | repair(which: u8, removed: Steps, installed: Steps)
 data Event { on: DayOfYear, report_delay: DayOfYear?, job: Job }
 data Tariff { from: DayOfYear, cents: [CentsPerKwh; 3], fixed_charge: u8 }
+
+// How the utility writes up one period. None of this is a slip.
+data Habit {
+  issue_delay: DayOfYear,
+  own_expiry: DayOfYear?,  // The days that its credit lasts, if the statement says.
+  spending_cap: u16?,      // The most cents of credit that it chooses to spend.
+}
 
 data World {
   whichever: Whichever,
@@ -37,6 +44,7 @@ data World {
   days_since: Days,        // From the end of the last period to today.
   later_tariffs: List<Tariff>,
   opening_credits: List<(DayOfYear, u16)>,
+  habits: [Habit; 8],
 }
 
 fn days_after(date: Date, n: Int) -> Date { date.plus_days(n) else panic("a near date") }
@@ -374,16 +382,18 @@ fn new_rate_wh_from(world: World, changes: [Change], meter: MeterTotal) -> Int? 
   total
 }
 
-fn day_of_issue(meter: MeterTotal) -> Date { days_after(meter.to, 5) }
+fn day_of_issue(world: World, records: Records, i: Int) -> Date {
+  days_after(records.meter_totals[i].to, world.habits[i].issue_delay)
+}
 
 // Period i's new-rate watt-hours, from the changes that were known when its statement was issued.
 fn known_new_rate_wh(world: World, records: Records, i: Int) -> Int? {
-  meter = records.meter_totals[i]
-  new_rate_wh_from(world, known_changes(world, records.changes, day_of_issue(meter)), meter)
+  known = known_changes(world, records.changes, day_of_issue(world, records, i))
+  new_rate_wh_from(world, known, records.meter_totals[i])
 }
 
 // What can be wrong with a statement, whatever the utility knew.
-type Slip = all_old_rate | all_new_rate | new_rate_wh_left_out | extra_cents(u8)
+type Slip = all_old_rate | all_new_rate | new_rate_wh_left_out | extra_cents(u8) | overcharged(u8)
 
 // What a utility would have issued, pricing each period by the changes that it knew of at the time.
 // There's a statement for each item of `slips`. If it knew of nothing running, it pays the old
@@ -398,19 +408,25 @@ fn statements_of(world: World, records: Records, slips: [Slip?]) -> List<Stateme
       else => known_new_rate_wh(world, records, i) else 0
     }
 
-    energy_charge = energy_charge_for(world, meter)
+    var energy_charge = energy_charge_for(world, meter)
+    if slip is some(:overcharged(cents)) { energy_charge += Money.units(cents) }
     var credit_earned = credit_for(world, meter, new_rate_wh)
     if slip is some(:extra_cents(cents)) { credit_earned += Money.units(cents) }
 
-    jar.credits.push(Credit { expires: expiry_for(world, meter), amount: credit_earned })
-    credit_used = jar.pay(meter.to, energy_charge)
+    habit = world.habits[i]
+    credit_expires = habit.own_expiry.map(days => days_after(meter.to, days))
+    expires = credit_expires else expiry_for(world, meter)
+    jar.credits.push(Credit { expires, amount: credit_earned })
+    cap = habit.spending_cap.map(cents => Money.units(cents)) else energy_charge
+    credit_used = jar.pay(meter.to, min(cap, energy_charge))
     statements.push(Statement {
       to: meter.to,
-      issued: day_of_issue(meter),
+      issued: day_of_issue(world, records, i),
       energy_charge,
       fixed_charge: fixed_charge_for(world, meter),
       new_rate_wh: if slip is some(:new_rate_wh_left_out) { 0 } else { new_rate_wh },
       credit_earned,
+      credit_expires,
       credit_used,
     })
   }
@@ -420,20 +436,56 @@ fn statements_of(world: World, records: Records, slips: [Slip?]) -> List<Stateme
 
 type SettledPeriods = Int where 0 <= it <= 8
 
+// The day before, since a statement may be issued on the day of a change.
+fn reported_in_time(records: Records) -> Records {
+  changes =
+    records.changes.map(change => Change { ..change, reported: days_after(change.date, -1) })
+  Records { ..records, changes }
+}
+
 test "reporting late costs just what reporting on time would have" (
   world: World,
   settled: SettledPeriods,
 ) {
   var records = records_of(world)
-  on_time = solar.assess(records)
   records.statements = statements_of(world, records, List.filled(settled, none))
   late = solar.assess(records)
 
+  // A statement that emptied the bank shows no choice to leave credit there.
+  var timely_world = copy world, timely = reported_in_time(records)
+  for i, bill in late.bills {
+    if bill.rebilling?.as_issued.balance == 0 { timely_world.habits[i].spending_cap = none }
+  }
+
+  timely.statements = statements_of(timely_world, timely, List.filled(settled, none))
+  on_time = solar.assess(timely)
   expect late.bills.map(bill => bill.figures) == on_time.bills.map(bill => bill.figures)
   expect late.credits.today == on_time.credits.today
+  expect paid_on(records.statements) + late.owed == paid_on(timely.statements)
+}
 
-  paid = records.statements.sum(each => each.fixed_charge + each.energy_charge - each.credit_used)
-  expect paid + late.owed == on_time.bills[..settled].sum(bill => bill.figures.amount_due)
+fn paid_on(statements: [Statement]) -> Money {
+  statements.sum(each => each.fixed_charge + each.energy_charge - each.credit_used)
+}
+
+test "statements that follow the rules give the bills that the rules do" (
+  world: World,
+  settled: SettledPeriods,
+) {
+  var by_the_book = copy world
+  for edit habit in by_the_book.habits {
+    habit = Habit { ..habit, own_expiry: none, spending_cap: none }
+  }
+
+  var records = records_of(world)
+  unbilled = solar.assess(records)
+  records.statements = statements_of(by_the_book, records, List.filled(settled, none))
+  billed = solar.assess(records)
+
+  expect billed.bills.map(bill => bill.figures) == unbilled.bills.map(bill => bill.figures)
+  expect billed.credits.today == unbilled.credits.today
+  expect paid_on(records.statements) + billed.owed
+    == unbilled.bills[..settled].sum(bill => bill.figures.amount_due)
 }
 
 test "which statements are repriced matches the model" (world: World, slips: [Slip?; 8]) {
@@ -457,12 +509,52 @@ test "which statements are repriced matches the model" (world: World, slips: [Sl
   }
 }
 
+// This takes each revised credit from the report, as the test above checks those.
+test "what's owed and both banks match the model" (
+  world: World,
+  slips: [Slip?; 8],
+  settled: SettledPeriods,
+) {
+  var records = records_of(world)
+  records.statements = statements_of(world, records, slips[..settled])
+  report = solar.assess(records)
+
+  var as_issued = Jar { credits: records.opening_credits }, revised = copy as_issued
+  var owed: Money = 0, last_day = date_of(0)
+  for i, statement in records.statements {
+    Bill { meter, figures, rebilling, .. } = report.bills[i]
+    last_day = meter.to
+    expires = statement.credit_expires else expiry_for(world, meter)
+    as_issued.credits.push(Credit { earned: last_day, expires, amount: statement.credit_earned })
+    revised.credits.push(Credit {
+      earned: last_day,
+      expires,
+      amount: figures.charges.credit_earned,
+    })
+
+    _ = as_issued.pay(last_day, statement.credit_used)
+    left = as_issued.worth_on(last_day)
+    used =
+      revised.pay(last_day, if left > 0 { statement.credit_used } else { statement.energy_charge })
+    owed += statement.credit_used - used
+
+    expect figures.amount_due == statement.fixed_charge + statement.energy_charge - used
+    expect figures.balance == revised.worth_on(last_day) and rebilling?.as_issued.balance == left
+    expect rebilling?.owed == statement.credit_used - used
+    expect rebilling?.status == :repriced
+      or (rebilling?.status == :stands) == (used == statement.credit_used)
+  }
+
+  expect report.owed == owed
+  expect report.credits.as_issued == as_issued.good_on(last_day)
+  expect report.credits.revised == revised.good_on(last_day)
+}
+
 test "until a timely report would have changed a bill, a late one costs nothing" (
   world: World,
   slips: [Slip?; 8],
 ) {
-  var late = records_of(world), on_time = records_of(world)
-  for edit change in on_time.changes { change.reported = change.date }
+  var late = records_of(world), on_time = reported_in_time(late)
 
   var settled = 0
   while settled < 8
