@@ -40,17 +40,42 @@ pub MeterTotal is Json
 pub Figures is Json
 
 // Rounds to the nearest cent, and half a cent up.
+pub spec fn cents_for(watt_hours: Int, price: Price) -> Int {
+  (watt_hours * price.units + 5_000_000) / 10_000_000
+}
+
 fn cost(watt_hours: WattHours, price: Price) -> Amount {
+  claim result.units == cents_for(watt_hours, price)
+
   // The price's units are millionths for 1,000 watt-hours, and 10,000 of them make a cent.
   cents = watt_hours.mul_div(price.units, 10_000_000, :half_up) else panic("a cost fits an Amount")
   Money.units(cents)
 }
 
+// Whether `expires` is the same day of the month as `earned`, so many months later. It's the
+// month's last day if it has no such day, or if `earned` was a last day.
+pub spec fn is_months_after(expires: Date, earned: Date, months: Int) -> Bool {
+  last_day = expires.year_month().last_day().day
+  day = if earned == earned.year_month().last_day() { last_day } else { min(earned.day, last_day) }
+  expires.year * 12 + expires.month == earned.year * 12 + earned.month + months
+    and expires.day == day
+}
+
 // Credit from the end of a month lasts to the end of a month, so that it reaches that month's bill.
 // Returns none if that's past the year 9999.
 pub fn expiry(earned: Date, credit_months: Size) -> Date? {
+  claim (result is none) == (earned.year * 12 + earned.month + credit_months > 120_000)
+  claim if result is some(expires) {
+    is_months_after(expires, earned, credit_months) and earned <= expires
+  }
+
   later = try earned.plus_months(credit_months)
   if earned == earned.year_month().last_day() { later.year_month().last_day() } else { later }
+}
+
+// The cents that exports earn. Each rate's credit is rounded by itself.
+pub spec fn Prices.credit_for(self, old_rate_wh: Int, new_rate_wh: Int) -> Int {
+  cents_for(old_rate_wh, @old_rate) + cents_for(new_rate_wh, @new_rate)
 }
 
 pub fn charges_for(
@@ -59,6 +84,11 @@ pub fn charges_for(
   exports: ByRate,
   credit_expires: Date,
 ) -> Charges {
+  claim result.exports == exports and result.credit_expires == credit_expires
+  claim result.fixed_charge == prices.fixed_charge
+  claim result.energy_charge.units == cents_for(imported_wh, prices.import_price)
+  claim result.credit_earned.units == prices.credit_for(exports.old_rate_wh, exports.new_rate_wh)
+
   Charges {
     exports,
     energy_charge: cost(imported_wh, prices.import_price),

@@ -47,8 +47,20 @@ pub Verdict is Json
 pub Reason is Json
 pub Room is Json
 
+// Whether a system may grow by this much in all. It's stated without rounding.
+pub spec fn Allowance.allows(self, original_watts: Int, added_watts: Int) -> Bool {
+  is_within_watts = added_watts <= @watts
+  is_within_percent = added_watts * 10_000 <= original_watts * @percent.units
+  match @whichever {
+    :greater => is_within_watts or is_within_percent
+    :lesser => is_within_watts and is_within_percent
+  }
+}
+
 // A percentage is rounded down to a whole watt.
 pub fn Allowance.watts_for(self, original_watts: Watts) -> Int {
+  claim @allows(original_watts, result) and not @allows(original_watts, result + 1)
+
   share = original_watts * @percent.units / 10_000
   match @whichever {
     :greater => max(@watts, share)
@@ -58,11 +70,33 @@ pub fn Allowance.watts_for(self, original_watts: Watts) -> Int {
 
 // Whether equipment of this kind counts toward the system's size, and takes a share of its exports.
 pub fn Expansion.counts(self, kind: Kind) -> Bool {
+  claim result == (kind == :panels or (kind == :exporting_battery and @batteries == :counted))
+
   match kind {
     :panels => true
     :exporting_battery => @batteries == :counted
     :backup_battery => false
   }
+}
+
+// The verdict on `watts` more of this kind, while the old terms are in force. `added_watts` is all
+// that counted before it.
+pub spec fn Expansion.verdict_on(
+  self,
+  original_watts: Int,
+  added_watts: Int,
+  kind: Kind,
+  watts: Int,
+) -> Verdict {
+  if watts == 0 { return :keeps }
+  if not @counts(kind) {
+    return if @batteries == :end { :ends } else { :keeps }
+  }
+
+  growth = added_watts + watts
+  if @max_system_watts is some(limit) and original_watts + growth > limit { return :ends }
+  if @allowance.allows(original_watts, growth) { return :keeps }
+  if @over_allowance == :split { :splits } else { :ends }
 }
 
 pub type Terms {
@@ -84,6 +118,16 @@ pub fn Terms.allowance_watts(self) -> Int { @expansion.allowance.watts_for(@orig
 
 // Says what growing by `watts` on this date would do. A repair that adds nothing has 0 watts.
 pub fn Terms.judge(self, date: Date, kind: Kind, watts: Watts) -> Reason {
+  claim result.verdict
+    == if date >= @end {
+      :already_ended
+    } else {
+      @expansion.verdict_on(@original_watts, @added_watts, kind, watts)
+    }
+
+  claim (result == :within_allowance)
+    == (result.verdict == :keeps and watts > 0 and @expansion.counts(kind))
+
   if date >= @end { return :terms_over }
   if watts == 0 { return :like_for_like }
   if kind != :panels and @expansion.batteries == :end { return :battery_not_allowed }
