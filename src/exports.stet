@@ -1,8 +1,11 @@
 // Apportions a meter total among the generations of equipment, and so between the two rates.
+
+part proofs/exports
+
 import decimal
 import json { Json }
 import time { Date }
-import ./history { Timeline }
+import ./history { Capacity, Timeline }
 import ./units { WattHours }
 
 pub type Rate = old_rate | new_rate
@@ -13,26 +16,71 @@ pub data Share { equipment: Text, rate: Rate, watt_hours: Int }
 
 pub Share is Json
 
+// A generation's watts that earn this rate on a day. Days are counted as by `time.epoch_day`.
+pub spec fn watts_at(rate: Rate, capacities: [Capacity], terms_end: Date, day: Int) -> Int {
+  (old_rate_watts, new_rate_watts) = history.watts_on(capacities, day)
+  earning_old_rate = if day < time.epoch_day(terms_end) { old_rate_watts } else { 0 }
+  if rate == :old_rate {
+    earning_old_rate
+  } else {
+    old_rate_watts + new_rate_watts - earning_old_rate
+  }
+}
+
+// Adds up those watts a day at a time, from `start` until the day before `stop`.
+pub spec fn watt_days_at(
+  rate: Rate,
+  capacities: [Capacity],
+  terms_end: Date,
+  start: Int,
+  stop: Int,
+) -> Int {
+  range_list(start, stop).sum(day => watts_at(rate, capacities, terms_end, day))
+}
+
+// A Stake as a proof has it, with no limit on its number.
+pub spec data ExactStake { equipment: Text, rate: Rate, watt_days: Int }
+
+pub spec fn exact(stake: Stake) -> ExactStake {
+  ExactStake { equipment: stake.equipment, rate: stake.rate, watt_days: stake.watt_days }
+}
+
+// A generation's stakes, with the old rate first, leaving out any that's empty.
+pub spec fn stakes_of(equipment: Text, on_old_rate: Int, on_new_rate: Int) -> [ExactStake] {
+  first = ExactStake { equipment, rate: :old_rate, watt_days: on_old_rate }
+  second = ExactStake { equipment, rate: :new_rate, watt_days: on_new_rate }
+  (if on_old_rate > 0 { [first] } else { [] }) + (if on_new_rate > 0 { [second] } else { [] })
+}
+
+pub spec fn counted_stakes(
+  timelines: [Timeline],
+  terms_end: Date,
+  start: Int,
+  stop: Int,
+) -> [ExactStake] {
+  last = timelines.last() else return []
+  counted_stakes(timelines[..timelines.size - 1], terms_end, start, stop) + stakes_of(
+    last.name,
+    watt_days_at(:old_rate, last.capacities, terms_end, start, stop),
+    watt_days_at(:new_rate, last.capacities, terms_end, start, stop),
+  )
+}
+
 // Returns the stakes for the days `first` to `last`, leaving out any that are empty. `terms_end` is
 // the first day without the old rate.
 pub fn stakes(timelines: [Timeline], terms_end: Date, first: Date, last: Date) -> List<Stake> {
+  proved require first <= last and timelines.all(each => history.are_in_order(each.capacities))
+
+  claim result.all(stake => stake.watt_days > 0)
+  claim result.map(stake => exact(stake))
+    == counted_stakes(timelines, terms_end, time.epoch_day(first), time.epoch_day(last) + 1)
+
   var found = List<Stake>()
-  after_last = last.day_number() + 1
-  for Timeline { name, capacities } in timelines {
-    var on_old_rate = 0, on_new_rate = 0
-    for at, capacity in capacities {
-      start = max(capacity.from, first).day_number()
-      replaced = capacities.get(at + 1)?.from.day_number() else after_last
-      stop = min(replaced, after_last)
-      if stop <= start { continue }
+  for at, Timeline { name, capacities } in timelines {
+    invariant found.map(stake => exact(stake))
+      == counted_stakes(timelines[..at], terms_end, time.epoch_day(first), time.epoch_day(last) + 1)
 
-      days = stop - start
-      days_under_terms = max(min(stop, terms_end.day_number()) - start, 0)
-      on_old_rate += capacity.old_rate_watts * days_under_terms
-      on_new_rate += capacity.old_rate_watts * (days - days_under_terms)
-      on_new_rate += capacity.new_rate_watts * days
-    }
-
+    (on_old_rate, on_new_rate) = count_watt_days(capacities, terms_end, first, last)
     if on_old_rate > 0 {
       found.push(Stake { equipment: name, rate: :old_rate, watt_days: on_old_rate })
     }
@@ -43,6 +91,46 @@ pub fn stakes(timelines: [Timeline], terms_end: Date, first: Date, last: Date) -
   }
 
   found
+}
+
+// One generation's watt-days on the old rate and on the new.
+fn count_watt_days(capacities: [Capacity], terms_end: Date, first: Date, last: Date) -> (Int, Int) {
+  proved require first <= last and history.are_in_order(capacities)
+
+  spec first_day = time.epoch_day(first)
+  claim result.0
+    == watt_days_at(:old_rate, capacities, terms_end, first_day, time.epoch_day(last) + 1)
+  claim result.1
+    == watt_days_at(:new_rate, capacities, terms_end, first_day, time.epoch_day(last) + 1)
+
+  var on_old_rate = 0, on_new_rate = 0
+  after_last = last.day_number() + 1
+  proof nothing_before_the_first(
+    capacities,
+    terms_end,
+    first_day,
+    start_of(capacities, 0, first_day, after_last),
+  )
+  for at, capacity in capacities {
+    spec reached = start_of(capacities, at, first_day, after_last)
+
+    invariant on_old_rate == watt_days_at(:old_rate, capacities, terms_end, first_day, reached)
+    invariant on_new_rate == watt_days_at(:new_rate, capacities, terms_end, first_day, reached)
+
+    start = max(capacity.from, first).day_number()
+    replaced = capacities.get(at + 1)?.from.day_number() else after_last
+    stop = min(replaced, after_last)
+    if stop <= start { continue }
+
+    proof steady_stretch(capacities, at, terms_end, first_day, start, stop)
+    days = stop - start
+    days_under_terms = max(min(stop, terms_end.day_number()) - start, 0)
+    on_old_rate += capacity.old_rate_watts * days_under_terms
+    on_new_rate += capacity.old_rate_watts * (days - days_under_terms)
+    on_new_rate += capacity.new_rate_watts * days
+  }
+
+  (on_old_rate, on_new_rate)
 }
 
 // Gives each stake its share of the exports. Returns none if there are exports but no stakes.

@@ -50,10 +50,27 @@ pub Problem is Shown {
 pub data Capacity { from: Date, old_rate_watts: Watts, new_rate_watts: Watts }
 pub data Timeline { name: Text, capacities: List<Capacity> }
 
+pub spec fn are_in_order(capacities: [Capacity]) -> Bool {
+  every j in 0..capacities.size {
+    every i in 0..j { capacities[i].from <= capacities[j].from }
+  }
+}
+
+// The old-rate and the new-rate watts on a day, which is counted as by `time.epoch_day`.
+pub spec fn watts_on(capacities: [Capacity], day: Int) -> (Int, Int) {
+  last = capacities.last() else return (0, 0)
+  if time.epoch_day(last.from) <= day { return (last.old_rate_watts, last.new_rate_watts) }
+  watts_on(capacities[..capacities.size - 1], day)
+}
+
 pub data History {
   decisions: List<Decision>,  // In order of date.
   timelines: List<Timeline>,  // One for each generation, oldest first.
   terms: Terms,               // As they stand today, leaving out changes that are only planned.
+}
+
+pub spec fn History.is_in_order(self) -> Bool {
+  @timelines.all(each => are_in_order(each.capacities))
 }
 
 // Equipment that runs below its peak gives up its new-rate watts first.
@@ -63,9 +80,20 @@ fn capacity_of(generation: Generation, expansion: Expansion, from: Date) -> Capa
   Capacity { from, old_rate_watts, new_rate_watts: watts - old_rate_watts }
 }
 
+// Whether each timeline is in order, and has nothing after this date.
+spec fn is_recorded_through(timelines: [Timeline], date: Date) -> Bool {
+  every timeline in timelines {
+    are_in_order(timeline.capacities) and timeline.capacities.all(each => each.from <= date)
+  }
+}
+
 // Adds a generation's new capacity to its timeline, and returns whether its watts have changed.
 // `at` is the generation's position, which is also its timeline's.
 fn record(edit timelines: List<Timeline>, at: Size, name: Str, capacity: Capacity) -> Bool {
+  proved require is_recorded_through(timelines, capacity.from)
+
+  claim is_recorded_through(timelines, capacity.from)
+
   edit timeline = timelines.get(at) else {
     timelines.push(Timeline { name, capacities: [capacity] })
     return capacity.old_rate_watts + capacity.new_rate_watts > 0
@@ -93,14 +121,23 @@ pub fn replay(
   today: Date,
   reported_before: Date? = none,
 ) -> History {
+  claim if succeeds { result.is_in_order() }
+
   var current = Roof.new(expansion, system.equipment, end) catch e { fail Problem.in_original(e) }
   var history = History { decisions: [], timelines: [], terms: current.terms }
   for generation in current.generations {
+    invariant is_recorded_through(history.timelines, system.connected)
+
     capacity = capacity_of(generation, expansion, system.connected)
     history.timelines.push(Timeline { name: generation.name, capacities: [capacity] })
   }
 
-  for change in changes.sorted_by(each => each.date) {
+  in_order = changes.sorted_by(each => each.date)
+  for done, change in in_order {
+    spec latest = if done == 0 { system.connected } else { in_order[done - 1].date }
+
+    invariant is_recorded_through(history.timelines, latest)
+
     date = change.date
     if date < system.connected { fail Problem.before_connection(date) }
     if reported_before is some(day) and not change.is_reported_before(day) { continue }

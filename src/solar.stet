@@ -206,6 +206,8 @@ fn exports_as_reported(records: Records, meter: MeterTotal, issued: Date) -> ByR
 
 // Works out a period by the utility's rules, given the whole history.
 fn apply_rules(period: Period, past: History, credit_months: Size) -> (List<Share>, Charges) {
+  proved require past.is_in_order()
+
   meter = period.meter
   stakes = exports.stakes(past.timelines, past.terms.end, meter.from, meter.to)
   shares =
