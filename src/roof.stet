@@ -1,6 +1,7 @@
 // The equipment on the roof, and what each addition or repair does to it.
 import json { Json }
 import time { Date }
+import ./rulebook { Piece, State }
 import ./terms { Expansion, Kind, Reason, Terms }
 import ./units { Watts }
 
@@ -61,11 +62,46 @@ pub type Roof {
   claim every each in @generations {
     each.running_watts <= each.peak_watts and each.old_rate_watts <= each.peak_watts
   }
+  claim are_indexed(@generations, @places)
+
+spec fn are_indexed(generations: [Generation], places: Map<Text, Size>) -> Bool {
+  (every at, each in generations { places.get(each.name) == at })
+    and every name, at in places { at < generations.size and generations[at].name == name }
+}
+
+pub spec fn Generation.piece(self) -> Piece {
+  Piece {
+    name: @name,
+    kind: @kind,
+    running: @running_watts,
+    peak: @peak_watts,
+    kept: @old_rate_watts,
+  }
+}
+
+// The roof in the rulebook's terms.
+pub spec fn Roof.state(self) -> State {
+  State {
+    expansion: @terms.expansion,
+    pieces: @generations.map(each => each.piece()),
+    original_watts: @terms.original_watts,
+    added_watts: @terms.added_watts,
+    end: @terms.end,
+  }
+}
 
 // `end` is the first day without the old rate, if no change ends it sooner.
 pub fn Roof.new(expansion: Expansion, original: [Equipment], end: Date) -> Roof {
+  claim if succeeds {
+    result.state() == rulebook.at_connection(expansion, original, end)
+  }
+
   var generations = List<Generation>(), places = Map<Text, Size>(), total: Watts = 0
-  for Equipment { name, kind, watts } in original {
+  for at, Equipment { name, kind, watts } in original {
+    invariant are_indexed(generations, places)
+    invariant generations.map(each => each.piece())
+      == original[..at].map(each => rulebook.as_approved(expansion, each))
+
     if places.has(name) { fail Problem.name_taken(name) }
     places[name] = generations.size
     old_rate_watts: Watts = if expansion.counts(kind) { watts } else { 0 }
@@ -93,7 +129,17 @@ pub data Outcome {
 
 // Work has to be applied in order of date.
 pub fn Roof.apply(edit self, date: Date, work: Work) -> Outcome {
-  claim if fails { self == old self }
+  claim if fails { identical(self, old self) }
+
+  // It refuses just the work that can't be done, and does the rest as the rulebook says.
+  spec before = (old self).state()
+  claim succeeds == before.can_do(work)
+  claim @state() == before.after(date, work)
+  claim if succeeds {
+    result.reason.verdict == before.verdict_on(date, work)
+      and result.added_watts == before.growth_from(work)
+      and @find(work.name()) == before.place_of(work)
+  }
 
   // Nothing extends the old terms, and old-rate equipment never outgrows the allowance.
   claim @terms.end <= old @terms.end
