@@ -1,7 +1,12 @@
 // The system's history: a decision on each change, and what was running on each day.
+
+part proofs/history
+
 import json { Json }
 import time { Date }
+import ./exports { Rate }
 import ./roof { Equipment, Generation, Roof, Work }
+import ./rulebook { State, Story }
 import ./terms { Expansion, Reason, Terms, Verdict }
 import ./units { Watts }
 
@@ -73,6 +78,31 @@ pub spec fn History.is_in_order(self) -> Bool {
   @timelines.all(each => are_in_order(each.capacities))
 }
 
+// Whether the timelines give each rate the story's watts on every day until `today`, and the terms
+// are the story's on that day.
+pub spec fn History.follows(self, story: Story, today: Date) -> Bool {
+  are_those_of(@terms, story.on(time.epoch_day(today)))
+    and @timelines.map(each => each.name)
+      == story.start.after_all(story.changes).pieces.map(each => each.name)
+    and every at, timeline in @timelines {
+      every day: Int {
+        every rate: Rate {
+          if day <= time.epoch_day(today) {
+            exports.watts_at(rate, timeline.capacities, @terms.end, day)
+              == story.watts_at(rate, at, day)
+          }
+        }
+      }
+    }
+}
+
+pub spec fn are_those_of(terms: Terms, state: State) -> Bool {
+  terms.expansion == state.expansion
+    and terms.original_watts == state.original_watts
+    and terms.added_watts == state.added_watts
+    and terms.end == state.end
+}
+
 // Equipment that runs below its peak gives up its new-rate watts first.
 fn capacity_of(generation: Generation, expansion: Expansion, from: Date) -> Capacity {
   watts = if expansion.counts(generation.kind) { generation.running_watts } else { 0 }
@@ -80,19 +110,24 @@ fn capacity_of(generation: Generation, expansion: Expansion, from: Date) -> Capa
   Capacity { from, old_rate_watts, new_rate_watts: watts - old_rate_watts }
 }
 
-// Whether each timeline is in order, and has nothing after this date.
-spec fn is_recorded_through(timelines: [Timeline], date: Date) -> Bool {
-  every timeline in timelines {
-    are_in_order(timeline.capacities) and timeline.capacities.all(each => each.from <= date)
-  }
-}
-
 // Adds a generation's new capacity to its timeline, and returns whether its watts have changed.
 // `at` is the generation's position, which is also its timeline's.
 fn record(edit timelines: List<Timeline>, at: Size, name: Str, capacity: Capacity) -> Bool {
-  proved require is_recorded_through(timelines, capacity.from)
+  proved require at <= timelines.size and is_recorded_through(timelines, capacity.from)
 
   claim is_recorded_through(timelines, capacity.from)
+  claim names_of(timelines)
+    == names_of(old timelines) + if at < old timelines.size { [] } else { [name] }
+  claim every other: Int {
+    every day: Int {
+      recorded(timelines, other, day)
+        == if other == at and day >= time.epoch_day(capacity.from) {
+          (capacity.old_rate_watts, capacity.new_rate_watts)
+        } else {
+          recorded(old timelines, other, day)
+        }
+    }
+  }
 
   edit timeline = timelines.get(at) else {
     timelines.push(Timeline { name, capacities: [capacity] })
@@ -108,6 +143,14 @@ fn record(edit timelines: List<Timeline>, at: Size, name: Str, capacity: Capacit
   true
 }
 
+fn in_order_of_date(changes: [Change]) -> List<Change> {
+  claim result == rulebook.by_date(changes)
+
+  sorted = changes.sorted_by(each => each.date)
+  proof sorts_as_the_rulebook(sorted, changes)
+  sorted
+}
+
 // Judges the changes in the order that they were made, whenever they were reported. Those of one
 // day are taken as listed. `end` is the day that the old terms would run out by themselves.
 //
@@ -121,27 +164,51 @@ pub fn replay(
   today: Date,
   reported_before: Date? = none,
 ) -> History {
-  claim if succeeds { result.is_in_order() }
+  spec story = rulebook.story_of(expansion, system, end, changes, reported_before)
+  claim if succeeds { result.is_in_order() and result.follows(story, today) }
+  claim if succeeds and reported_before is none { story.is_decided_as(result.decisions) }
 
   var current = Roof.new(expansion, system.equipment, end) catch e { fail Problem.in_original(e) }
   var history = History { decisions: [], timelines: [], terms: current.terms }
-  for generation in current.generations {
-    invariant is_recorded_through(history.timelines, system.connected)
+  for at, generation in current.generations {
+    invariant history.timelines.size == at
+    invariant every i in 0..at {
+      history.timelines[i].name == current.generations[i].name
+        and history.timelines[i].capacities
+          == [capacity_of(current.generations[i], expansion, system.connected)]
+    }
 
     capacity = capacity_of(generation, expansion, system.connected)
     history.timelines.push(Timeline { name: generation.name, capacities: [capacity] })
   }
 
-  in_order = changes.sorted_by(each => each.date)
+  in_order = in_order_of_date(changes)
+  spec var known = List<Change>()
   for done, change in in_order {
+    invariant known == in_order[..done].filter(each => rulebook.is_known(each, reported_before))
+
+    spec so_far = Story { ..story, changes: known }
     spec latest = if done == 0 { system.connected } else { in_order[done - 1].date }
 
+    invariant system.connected <= latest and known.all(each => each.date <= latest)
+    invariant rulebook.are_by_date(known)
     invariant is_recorded_through(history.timelines, latest)
+    invariant current.state() == story.start.after_all(known)
+    invariant current.terms.expansion == expansion
+    invariant names_of(history.timelines) == current.state().pieces.map(each => each.name)
+    invariant are_those_of(history.terms, story.start.on(time.epoch_day(today), known))
+    invariant records_each_day(history.timelines, so_far)
+    invariant if reported_before is none { so_far.is_decided_as(history.decisions) }
 
     date = change.date
     if date < system.connected { fail Problem.before_connection(date) }
     if reported_before is some(day) and not change.is_reported_before(day) { continue }
+    prove latest <= date
+    proof one_more(story.start, known, change)
+    spec known = known + [change]
+    spec timelines_before = history.timelines
     outcome = current.apply(date, change.work) catch e {
+      proof still_recorded(so_far, change, timelines_before, timelines_before)
       if reported_before is not none { continue }
       fail Problem.in_change(date, e)
     }
@@ -152,6 +219,7 @@ pub fn replay(
     generation = current.generations[at]
     capacity = capacity_of(generation, expansion, date)
     is_resized = record(edit history.timelines, at, generation.name, capacity)
+    proof still_recorded(so_far, change, timelines_before, history.timelines)
     history.decisions.push(Decision {
       change,
       verdict: outcome.reason.verdict,
@@ -161,5 +229,7 @@ pub fn replay(
     })
   }
 
+  prove known == story.changes
+  proof follows_the_story(history, story, today)
   history
 }

@@ -1,7 +1,9 @@
-// What each piece of work does to the system, said plainly for claims to use. None of it is built.
+// What the changes do to the system, said plainly for claims to use. None of it is built.
 // It's kept apart from roof.stet and history.stet, which are proved to follow it, so that one slip
 // can't change both.
 import time { Date }
+import ./exports { Rate }
+import ./history { Change, Decision, System }
 import ./roof { Equipment, Work }
 import ./terms { Expansion, Kind, Verdict }
 
@@ -87,5 +89,97 @@ pub spec fn State.after(self, date: Date, work: Work) -> State {
     pieces: if at < @pieces.size { @pieces.with_item_at(at, judged) } else { @pieces + [judged] },
     added_watts: @added_watts + counted,
     end: if verdict == :ends { date } else { @end },
+  }
+}
+
+// A piece's watts that share the exports: those that were given the old rate, and the rest.
+pub spec fn State.sharing(self, at: Int) -> (Int, Int) {
+  piece = @pieces.get(at) else return (0, 0)
+  if not @expansion.counts(piece.kind) { return (0, 0) }
+  (min(piece.running, piece.kept), max(piece.running - piece.kept, 0))
+}
+
+pub spec fn State.after_all(self, changes: [Change]) -> State {
+  last = changes.last() else return self
+  @after_all(changes[..changes.size - 1]).after(last.date, last.work)
+}
+
+// The state after the changes up to and including a day, which is counted as by `time.epoch_day`.
+pub spec fn State.on(self, day: Int, changes: [Change]) -> State {
+  last = changes.last() else return self
+  before = @on(day, changes[..changes.size - 1])
+  if time.epoch_day(last.date) <= day { before.after(last.date, last.work) } else { before }
+}
+
+// Where a change of this date goes among changes that are in order: after all those of its day.
+pub spec fn place_for(date: Date, changes: [Change]) -> Int {
+  changes.find_where(each => each.date > date) else changes.size
+}
+
+// The changes in order of date, with those of one day as they were listed.
+pub spec fn by_date(changes: [Change]) -> [Change] {
+  claim result.size == changes.size and are_by_date(result)
+
+  last = changes.last() else return []
+  earlier = by_date(changes[..changes.size - 1])
+  at = place_for(last.date, earlier)
+  earlier[..at] + [last] + earlier[at..]
+}
+
+pub spec fn are_by_date(changes: [Change]) -> Bool {
+  every j in 0..changes.size {
+    every i in 0..j { changes[i].date <= changes[j].date }
+  }
+}
+
+// A system from its connection on. The changes are in order of date.
+pub spec data Story { connected: Date, start: State, changes: List<Change> }
+
+// With `reported_before`, it's the story as the utility knew it on that day.
+pub spec fn story_of(
+  expansion: Expansion,
+  system: System,
+  end: Date,
+  changes: [Change],
+  reported_before: Date?,
+) -> Story {
+  Story {
+    connected: system.connected,
+    start: at_connection(expansion, system.equipment, end),
+    changes: by_date(changes).filter(each => is_known(each, reported_before)),
+  }
+}
+
+pub spec fn is_known(change: Change, reported_before: Date?) -> Bool {
+  day = reported_before else return true
+  change.reported is some(reported) and reported < day
+}
+
+pub spec fn Story.on(self, day: Int) -> State { @start.on(day, @changes) }
+
+// Whether these are the story's changes, each of which could be done, and each judged by all that
+// came before it.
+pub spec fn Story.is_decided_as(self, decisions: [Decision]) -> Bool {
+  decisions.size == @changes.size and every i in 0..decisions.size {
+    decisions[i].change == @changes[i] and @start.after_all(@changes[..i]).decides(decisions[i])
+  }
+}
+
+pub spec fn State.decides(self, decision: Decision) -> Bool {
+  Change { date, work, .. } = decision.change
+  @can_do(work)
+    and decision.verdict == @verdict_on(date, work)
+    and decision.added_watts == @growth_from(work)
+}
+
+// The watts of the piece at `at` that earn this rate on a day.
+pub spec fn Story.watts_at(self, rate: Rate, at: Int, day: Int) -> Int {
+  if day < time.epoch_day(@connected) { return 0 }
+
+  state = @on(day)
+  (kept, rest) = state.sharing(at)
+  match rate {
+    :old_rate => if day < time.epoch_day(state.end) { kept } else { 0 }
+    :new_rate => if day < time.epoch_day(state.end) { rest } else { kept + rest }
   }
 }
