@@ -133,25 +133,29 @@ fn count_watt_days(capacities: [Capacity], terms_end: Date, first: Date, last: D
   (on_old_rate, on_new_rate)
 }
 
+pub spec fn are_fair(shares: [Share], exported: Int, stakes: [ExactStake]) -> Bool {
+  whole = stakes.sum(stake => stake.watt_days)
+
+  // Every watt-hour is in exactly one share, and so under exactly one rate. Each share is its
+  // stake's, and is less than a watt-hour from the exact proportion.
+  shares.all(share => share.watt_hours >= 0)
+    and shares.sum(share => share.watt_hours) == exported
+    and shares.size == stakes.size
+    and every i in 0..stakes.size {
+      shares[i].equipment == stakes[i].equipment
+        and shares[i].rate == stakes[i].rate
+        and -whole < shares[i].watt_hours * whole - exported * stakes[i].watt_days < whole
+    }
+}
+
 // Gives each stake its share of the exports. Returns none if there are exports but no stakes.
 pub fn apportion(exported: WattHours, stakes: [Stake]) -> List<Share>? {
   require stakes.all(stake => stake.watt_days > 0)
 
   claim (result is none) == (exported > 0 and stakes.is_empty())
 
-  // Every watt-hour is in exactly one share, and so under exactly one rate.
   claim if result is some(shares) {
-    shares.all(share => share.watt_hours >= 0) and shares.sum(share => share.watt_hours) == exported
-  }
-
-  // Each share is its stake's, and is less than a watt-hour from the exact proportion.
-  spec whole = stakes.sum(stake => stake.watt_days)
-  claim if result is some(shares) {
-    shares.size == stakes.size and every i in 0..stakes.size {
-      shares[i].equipment == stakes[i].equipment
-        and shares[i].rate == stakes[i].rate
-        and -whole < shares[i].watt_hours * whole - exported * stakes[i].watt_days < whole
-    }
+    are_fair(shares, exported, stakes.map(stake => exact(stake)))
   }
 
   if stakes.is_empty() {
@@ -171,8 +175,13 @@ pub data ByRate { old_rate_wh: WattHours, new_rate_wh: WattHours }
 
 pub fn ByRate.total(self) -> Int { @old_rate_wh + @new_rate_wh }
 
+pub spec fn watt_hours_at(rate: Rate, shares: [Share]) -> Int {
+  shares.sum(share => if share.rate == rate { share.watt_hours } else { 0 })
+}
+
 pub fn by_rate(shares: [Share]) -> ByRate {
   claim result.old_rate_wh + result.new_rate_wh == shares.sum(share => share.watt_hours)
+  claim result.new_rate_wh == watt_hours_at(:new_rate, shares)
 
   ByRate {
     old_rate_wh: shares.sum(share => if share.rate == :old_rate { share.watt_hours } else { 0 }),

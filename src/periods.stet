@@ -42,6 +42,8 @@ pub fn line_up(
     is_permutation(result.map(period => period.meter), meter_totals)
   }
 
+  claim if succeeds { result.all(period => period.meter.to <= today) }
+
   meters = in_sequence(meter_totals)
   if meters.last() is some(last) and last.to > today { fail Problem.after_today(last.to) }
 

@@ -2,7 +2,8 @@
 // It's kept apart from roof.stet and history.stet, which are proved to follow it, so that one slip
 // can't change both.
 import time { Date }
-import ./exports { Rate }
+import ./billing { MeterTotal }
+import ./exports { ExactStake, Rate }
 import ./history { Change, Decision, System }
 import ./roof { Equipment, Work }
 import ./terms { Expansion, Kind, Verdict }
@@ -182,4 +183,20 @@ pub spec fn Story.watts_at(self, rate: Rate, at: Int, day: Int) -> Int {
     :old_rate => if day < time.epoch_day(state.end) { kept } else { 0 }
     :new_rate => if day < time.epoch_day(state.end) { rest } else { kept + rest }
   }
+}
+
+// The stakes in a period's exports, oldest first.
+pub spec fn Story.stakes(self, meter: MeterTotal) -> [ExactStake] {
+  @stakes_of(@start.after_all(@changes).pieces.map(each => each.name), meter)
+}
+
+pub spec fn Story.stakes_of(self, names: [Text], meter: MeterTotal) -> [ExactStake] {
+  name = names.last() else return []
+  at = names.size - 1
+  days = range_list(time.epoch_day(meter.from), time.epoch_day(meter.to) + 1)
+  @stakes_of(names[..at], meter) + exports.stakes_of(
+    name,
+    days.sum(day => @watts_at(:old_rate, at, day)),
+    days.sum(day => @watts_at(:new_rate, at, day)),
+  )
 }

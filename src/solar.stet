@@ -1,5 +1,8 @@
 // The library's entry point. `assess` takes a homeowner's records, and returns the whole report.
 // It reads no clock and no files.
+
+part solar_claims, proofs/solar
+
 import json { Json }
 import time { Date }
 import ./bank { Credit }
@@ -8,7 +11,8 @@ import ./exports { ByRate, Share }
 import ./history { Change, Decision, History, System }
 import ./ledger { Ledger, Rebilling, Statement }
 import ./periods { Period }
-import ./terms { Expansion, Room }
+import ./rulebook { State, Story }
+import ./terms { Expansion, Kind, Room }
 import ./units { Money }
 
 pub data Rules {
@@ -98,6 +102,15 @@ pub fn assess(records: Records) -> Report {
     is_permutation(result.bills.map(bill => bill.meter), records.meter_totals)
   }
 
+  // The verdicts, today's terms, the quote and each bill's shares are those of the rulebook.
+  spec story = records.story(none)
+  claim if succeeds { story.is_decided_as(result.decisions) }
+  claim if succeeds {
+    result.shows(story.on(time.epoch_day(records.today)), records.today)
+  }
+
+  claim if succeeds { result.bills.all(bill => is_apportioned(bill, story)) }
+
   today = records.today
   past = history_of(records)
   all_periods = periods_of(records)
@@ -105,8 +118,10 @@ pub fn assess(records: Records) -> Report {
   var bills = List<Bill>(), books = Ledger.new(records.opening_credits), owed: Money = 0
   for at, period in all_periods {
     invariant bills.size == at and every i in 0..at { bills[i].meter == all_periods[i].meter }
+    invariant bills.all(bill => is_apportioned(bill, story))
 
     statement = period.statement else break
+    proof counts_the_story(past, story, today, period.meter)
     (shares, by_rules) = apply_rules(period, past, records.rules.credit_months)
     (figures, rebilling) = books.rebill(statement, by_rules, past.decisions, () => {
       exports_as_reported(records, period.meter, statement.issued)
@@ -121,8 +136,10 @@ pub fn assess(records: Records) -> Report {
   var bank = copy books.revised
   for at in bills.size..all_periods.size {
     invariant bills.size == at and every i in 0..at { bills[i].meter == all_periods[i].meter }
+    invariant bills.all(bill => is_apportioned(bill, story))
 
     period = all_periods[at]
+    proof counts_the_story(past, story, today, period.meter)
     (shares, charges) = apply_rules(period, past, records.rules.credit_months)
     figures = billing.settle(edit bank, period.meter.to, charges, limit: charges.energy_charge)
     bills.push(Bill { meter: period.meter, shares, figures, rebilling: none })
@@ -155,13 +172,14 @@ pub fn assess(records: Records) -> Report {
   }
 }
 
-spec fn credits_each_export_once(bill: Bill) -> Bool {
-  by_rate = bill.figures.charges.exports
-  bill.shares.sum(share => share.watt_hours) == bill.meter.exported_wh
-    and by_rate.old_rate_wh + by_rate.new_rate_wh == bill.meter.exported_wh
-}
-
 fn history_of(records: Records, reported_before: Date? = none) -> History {
+  spec story = records.story(reported_before)
+  claim if succeeds {
+    result.is_in_order() and result.follows(story, records.today)
+  }
+
+  claim if succeeds and reported_before is none { story.is_decided_as(result.decisions) }
+
   connected = records.system.connected
   if connected > records.today { fail Problem.not_connected_yet }
 
@@ -175,6 +193,8 @@ fn history_of(records: Records, reported_before: Date? = none) -> History {
 }
 
 fn periods_of(records: Records) -> List<Period> {
+  claim if succeeds { result.all(period => period.meter.to <= records.today) }
+
   lined_up = periods.line_up(
     records.meter_totals, records.rules.prices, records.statements, records.today,
   ) catch e {
@@ -196,10 +216,22 @@ fn periods_of(records: Records) -> List<Period> {
 // Apportions a period's exports by the changes that were reported before `issued`. Returns none if
 // there were exports, but nothing that the utility knew of was running.
 fn exports_as_reported(records: Records, meter: MeterTotal, issued: Date) -> ByRate? {
+  spec known_stakes = records.story(issued).stakes(meter)
+  claim if meter.to <= records.today {
+    match result {
+      none => meter.exported_wh > 0 and known_stakes.is_empty()
+      some(by_rate) => any shares: List<Share> {
+        exports.are_fair(shares, meter.exported_wh, known_stakes)
+          and by_rate.new_rate_wh == exports.watt_hours_at(:new_rate, shares)
+      }
+    }
+  }
+
   known = history_of(records, reported_before: issued) catch _ {
     panic("the whole history was accepted")
   }
 
+  proof counts_the_story(known, records.story(issued), records.today, meter)
   stakes = exports.stakes(known.timelines, known.terms.end, meter.from, meter.to)
   exports.by_rate(try exports.apportion(meter.exported_wh, stakes))
 }
@@ -207,6 +239,10 @@ fn exports_as_reported(records: Records, meter: MeterTotal, issued: Date) -> ByR
 // Works out a period by the utility's rules, given the whole history.
 fn apply_rules(period: Period, past: History, credit_months: Size) -> (List<Share>, Charges) {
   proved require past.is_in_order()
+
+  claim if succeeds {
+    exports.are_fair(result.0, period.meter.exported_wh, stakes_in(past, period.meter))
+  }
 
   meter = period.meter
   stakes = exports.stakes(past.timelines, past.terms.end, meter.from, meter.to)

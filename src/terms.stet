@@ -41,6 +41,14 @@ pub table Reason      | verdict: Verdict | explanation: Str {
 // The largest addition that keeps the old rate.
 pub type Room = nothing | up_to(Int) | any_size
 
+pub spec fn Room.admits(self, watts: Int) -> Bool {
+  match self {
+    :nothing => false
+    :up_to(largest) => watts <= largest
+    :any_size => true
+  }
+}
+
 pub Kind is Json
 pub Expansion is Json
 pub Verdict is Json
@@ -167,6 +175,15 @@ pub fn Terms.grow(edit self, date: Date, kind: Kind, watts: Watts) -> Reason {
 pub fn Terms.largest_addition(self, date: Date, kind: Kind) -> Room {
   claim if result is :up_to(watts) { watts > 0 }
 
+  // Every addition up to the quoted size keeps the old rate, and no larger one does.
+  claim every watts: Int {
+    if watts > 0 {
+      result.admits(watts)
+        == (date < @end
+          and @expansion.verdict_on(@original_watts, @added_watts, kind, watts) == :keeps)
+    }
+  }
+
   if date >= @end or (kind != :panels and @expansion.batteries == :end) { return :nothing }
   if not @expansion.counts(kind) { return :any_size }
 
@@ -176,16 +193,4 @@ pub fn Terms.largest_addition(self, date: Date, kind: Kind) -> Room {
   }
 
   if watts > 0 { :up_to(watts) } else { :nothing }
-}
-
-// Every addition up to the quoted size keeps the old rate, and no larger one does.
-pub proof fn largest_addition_is_exact(terms: Terms, date: Date, kind: Kind, watts: Watts) {
-  require watts > 0
-
-  claim (terms.judge(date, kind, watts).verdict == :keeps)
-    == match terms.largest_addition(date, kind) {
-      :nothing => false
-      :up_to(largest) => watts <= largest
-      :any_size => true
-    }
 }
