@@ -136,7 +136,7 @@ pub fn Roof.apply(edit self, date: Date, work: Work) -> Outcome {
   claim succeeds == before.can_do(work)
   claim @state() == before.after(date, work)
   claim if succeeds {
-    result.reason.verdict == before.verdict_on(date, work)
+    before.has_reason(date, work, result.reason)
       and result.added_watts == before.growth_from(work)
       and @find(work.name()) == before.place_of(work)
   }

@@ -6,7 +6,7 @@ import ./billing { MeterTotal }
 import ./exports { ExactStake, Rate }
 import ./history { Change, Decision, System }
 import ./roof { Equipment, Work }
-import ./terms { Expansion, Kind, Verdict }
+import ./terms { Expansion, Kind, Reason, Verdict }
 
 // A piece of equipment, in watts. `kept` is how many of its `peak` were given the old rate.
 pub spec data Piece { name: Text, kind: Kind, running: Int, peak: Int, kept: Int }
@@ -69,6 +69,13 @@ pub spec fn State.growth_from(self, work: Work) -> Int {
 pub spec fn State.verdict_on(self, date: Date, work: Work) -> Verdict {
   if date >= @end { return :already_ended }
   @expansion.verdict_on(@original_watts, @added_watts, @worked_on(work).kind, @growth_from(work))
+}
+
+// Whether a reason fits the verdict, and says "within the allowance" just if the work uses some.
+pub spec fn State.has_reason(self, date: Date, work: Work, reason: Reason) -> Bool {
+  uses_allowance = @growth_from(work) > 0 and @expansion.counts(@worked_on(work).kind)
+  reason.verdict == @verdict_on(date, work)
+    and (reason == :within_allowance) == (reason.verdict == :keeps and uses_allowance)
 }
 
 // Work that can't be done changes nothing.
@@ -171,6 +178,7 @@ pub spec fn State.decides(self, decision: Decision) -> Bool {
   @can_do(work)
     and decision.verdict == @verdict_on(date, work)
     and decision.added_watts == @growth_from(work)
+    and @has_reason(date, work, decision.reason)
 }
 
 // The watts of the piece at `at` that earn this rate on a day.

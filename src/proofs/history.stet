@@ -62,7 +62,7 @@ proof fn sorts_as_the_rulebook(sorted: [Change], changes: [Change]) {
   stable_sorts_agree(sorted, rulebook.by_date(changes), changes, is_earlier)
 }
 
-proof fn all_by(start: State, changes: [Change], day: Int) {
+pub proof fn all_by(start: State, changes: [Change], day: Int) {
   require changes.all(each => time.epoch_day(each.date) <= day)
 
   claim start.on(day, changes) == start.after_all(changes)

@@ -1,0 +1,133 @@
+// The rules in NOTES.md, as the homeowner would put them. Each is proved of `solar.assess`, for all
+// the records that it accepts.
+
+part proofs/promises
+
+import time { Date }
+import ./history { Change, Decision }
+import ./roof { Equipment, Work }
+import ./rulebook { State, Story }
+import ./solar { Records, Report }
+
+// Rule 2. The additions that keep the old rate fit the allowance together, and on no day do more
+// watts earn the old rate than the original system plus the allowance.
+pub proof fn additions_count_together(records: Records, day: Int) {
+  spec story = records.story(none)
+  spec allowance = records.rules.expansion.allowance
+  spec original = story.start.original_watts
+  claim if solar.assess(records) returns report {
+    allowance.allows(original, report.decisions.sum(each => kept_watts(each)))
+  }
+
+  spec places = range_list(0, story.on(day).pieces.size)
+  claim allowance.allows(original, places.sum(at => story.watts_at(:old_rate, at, day)) - original)
+
+  starts_sound(records)
+  stays_sound(story.start, story.changes, day)
+  earns_no_more_than_kept(story, day, story.on(day).pieces.size)
+  if solar.assess(records) returns report {
+    decisions_fit(story, report.decisions, report.decisions.size)
+  }
+}
+
+spec fn kept_watts(decision: Decision) -> Int {
+  if decision.reason == :within_allowance { decision.added_watts } else { 0 }
+}
+
+// Rule 3. The old terms run their full term, unless a change is shown as ending them, and a repair
+// that puts in no more than it takes out never is.
+pub proof fn only_growth_ends_the_terms(records: Records) {
+  claim if solar.assess(records) returns report {
+    end = report.old_terms.end
+    end == records.full_term()
+      or (end < records.full_term()
+        and report.decisions.any(each => each.verdict == :ends and each.change.date == end))
+  }
+
+  claim if solar.assess(records) returns report {
+    every decision in report.decisions {
+      if decision.change.work is :repair(repair)
+          and repair.installed_watts <= repair.removed_watts {
+        decision.added_watts == 0 and decision.verdict is :keeps | :already_ended
+      }
+    }
+  }
+
+  spec story = records.story(none)
+  starts_sound(records)
+  if solar.assess(records) returns report {
+    ends_by_a_decision(
+      story,
+      report.decisions,
+      report.decisions.size,
+      time.epoch_day(records.today),
+    )
+    prove every i in 0..report.decisions.size {
+      is_sound(story.start.after_all(story.changes[..i]))
+    } by {
+      all_stay_sound(story.start, story.changes[..i])
+    }
+  }
+}
+
+// Whether `later` is `records` with one more change, and the same system, terms and day.
+spec fn has_one_more(later: Records, records: Records, change: Change) -> Bool {
+  later.changes == records.changes + [change]
+    and later.system == records.system
+    and later.rules == records.rules
+    and later.today == records.today
+}
+
+// Rule 3 again. Swapping like for like, on any day, changes neither the terms nor any stake in the
+// exports.
+pub proof fn an_even_swap_changes_nothing(records: Records, swap: Change, later: Records) {
+  require has_one_more(later, records, swap) and swap.work.is_even_swap()
+
+  claim if solar.assess(records) returns before and solar.assess(later) returns after {
+    after.old_terms == before.old_terms
+  }
+
+  starts_sound(records)
+  story_is_by_date(records)
+  story_is_by_date(later)
+  spec sorted = rulebook.by_date(records.changes)
+  spec at = rulebook.place_for(swap.date, sorted)
+  swap_is_idle(
+    records.story(none).start,
+    sorted[..at],
+    swap,
+    sorted[at..],
+    time.epoch_day(records.today),
+  )
+}
+
+// Rule 4. An addition that's made today keeps the old rate just if it's within today's quote.
+pub proof fn the_quote_is_honored(
+  records: Records,
+  equipment: Equipment,
+  addition: Change,
+  later: Records,
+) {
+  require has_one_more(later, records, addition)
+  require addition.date == records.today and addition.work == :add(equipment)
+
+  claim if solar.assess(records) returns before and solar.assess(later) returns after {
+    quote = before.largest_addition.of_kind(equipment.kind)
+    after.decisions.any(
+      each => each.change == addition and (each.verdict == :keeps) == quote.admits(equipment.watts)
+    )
+  }
+
+  story_is_by_date(records)
+  story_is_by_date(later)
+  spec start = records.story(none).start
+  spec sorted = rulebook.by_date(records.changes)
+  spec at = rulebook.place_for(records.today, sorted)
+  up_to_today(start, sorted, records.today)
+  prove later.story(none).changes[..at] == sorted[..at]
+    and later.story(none).changes[at] == addition
+  if solar.assess(later) returns after {
+    prove after.decisions[at].change == addition
+      and start.after_all(sorted[..at]).decides(after.decisions[at])
+  }
+}

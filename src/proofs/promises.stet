@@ -1,0 +1,130 @@
+// What the rulebook keeps true from one change to the next.
+
+part of promises
+
+spec fn kept_in(state: State) -> Int { state.pieces.sum(piece => piece.kept) }
+
+spec fn is_sound(state: State) -> Bool {
+  growth = kept_in(state) - state.original_watts
+  state.pieces.all(piece => 0 <= piece.running <= piece.peak and piece.kept >= 0)
+    and growth <= state.added_watts
+    and state.expansion.allowance.allows(state.original_watts, growth)
+}
+
+spec fn has_same_start(state: State, start: State) -> Bool {
+  state.expansion == start.expansion and state.original_watts == start.original_watts
+}
+
+proof fn starts_sound(records: Records) {
+  spec start = records.story(none).start
+  claim is_sound(start) and kept_in(start) == start.original_watts
+}
+
+proof fn story_is_by_date(records: Records) {
+  claim records.story(none).changes == rulebook.by_date(records.changes)
+
+  filter_all(rulebook.by_date(records.changes), each => rulebook.is_known(each, none))
+}
+
+proof fn one_stays_sound(state: State, date: Date, work: Work) {
+  require is_sound(state)
+
+  spec next = state.after(date, work)
+  spec is_kept = state.can_do(work)
+    and state.verdict_on(date, work) == :keeps
+    and state.expansion.counts(state.worked_on(work).kind)
+  claim kept_in(next) == kept_in(state) + if is_kept { state.growth_from(work) } else { 0 }
+  claim is_sound(next) and has_same_start(next, state)
+}
+
+proof fn all_stay_sound(start: State, changes: [Change]) {
+  require is_sound(start)
+
+  claim is_sound(start.after_all(changes)) and has_same_start(start.after_all(changes), start)
+
+  if changes.last() is some(last) {
+    earlier = changes[..changes.size - 1]
+    all_stay_sound(start, earlier)
+    one_stays_sound(start.after_all(earlier), last.date, last.work)
+  }
+}
+
+proof fn stays_sound(start: State, changes: [Change], day: Int) {
+  require is_sound(start)
+
+  claim is_sound(start.on(day, changes)) and has_same_start(start.on(day, changes), start)
+
+  if changes.last() is some(last) {
+    earlier = changes[..changes.size - 1]
+    stays_sound(start, earlier, day)
+    one_stays_sound(start.on(day, earlier), last.date, last.work)
+  }
+}
+
+proof fn earns_no_more_than_kept(story: Story, day: Int, count: Int) {
+  require is_sound(story.on(day)) and 0 <= count <= story.on(day).pieces.size
+
+  claim range_list(0, count).sum(at => story.watts_at(:old_rate, at, day))
+    <= story.on(day).pieces[..count].sum(piece => piece.kept)
+
+  if count > 0 { earns_no_more_than_kept(story, day, count - 1) }
+}
+
+proof fn decisions_fit(story: Story, decisions: [Decision], count: Int) {
+  require is_sound(story.start) and story.is_decided_as(decisions) and 0 <= count <= decisions.size
+
+  spec state = story.start.after_all(story.changes[..count])
+  claim is_sound(state) and has_same_start(state, story.start)
+  claim kept_in(state) == kept_in(story.start) + decisions[..count].sum(each => kept_watts(each))
+
+  if count > 0 {
+    decisions_fit(story, decisions, count - 1)
+    last = story.changes[count - 1]
+    one_stays_sound(story.start.after_all(story.changes[..count - 1]), last.date, last.work)
+  }
+}
+
+proof fn ends_by_a_decision(story: Story, decisions: [Decision], count: Int, day: Int) {
+  require story.is_decided_as(decisions)
+    and rulebook.are_by_date(story.changes)
+    and 0 <= count <= decisions.size
+
+  spec end = story.start.on(day, story.changes[..count]).end
+  claim end == story.start.end
+    or (end < story.start.end
+      and decisions.any(each => each.verdict == :ends and each.change.date == end))
+
+  if count > 0 {
+    ends_by_a_decision(story, decisions, count - 1, day)
+    if time.epoch_day(story.changes[count - 1].date) <= day {
+      history.all_by(story.start, story.changes[..count - 1], day)
+      prove story.start.after_all(story.changes[..count - 1]).decides(decisions[count - 1])
+    }
+  }
+}
+
+proof fn swap_is_idle(start: State, earlier: [Change], swap: Change, later: [Change], day: Int) {
+  require is_sound(start) and swap.work.is_even_swap()
+
+  claim start.on(day, earlier + [swap] + later) == start.on(day, earlier + later)
+
+  if later.size > 0 {
+    swap_is_idle(start, earlier, swap, later[..later.size - 1], day)
+  } else {
+    stays_sound(start, earlier, day)
+    prove start.on(day, earlier).after(swap.date, swap.work) == start.on(day, earlier)
+  }
+}
+
+proof fn up_to_today(start: State, changes: [Change], today: Date) {
+  require rulebook.are_by_date(changes)
+
+  spec at = rulebook.place_for(today, changes)
+  claim start.on(time.epoch_day(today), changes) == start.after_all(changes[..at])
+
+  if at == changes.size {
+    history.all_by(start, changes, time.epoch_day(today))
+  } else {
+    up_to_today(start, changes[..changes.size - 1], today)
+  }
+}
