@@ -24,7 +24,14 @@ pub spec fn Bank.cents_expiring_on(self, day: Date) -> Int {
   @credits.sum(credit => if credit.expires == day { credit.amount.units } else { 0 })
 }
 
-pub spec fn Bank.cents(self) -> Int { @credits.sum(credit => credit.amount.units) }
+pub spec fn Bank.cents(self) -> Int { cents_in(@credits) }
+
+pub spec fn cents_in(credits: [Credit]) -> Int { credits.sum(credit => credit.amount.units) }
+
+// The cents that can still be spent on a day, which is counted as by `time.epoch_day`.
+pub spec fn cents_good_on(credits: [Credit], day: Int) -> Int {
+  credits.sum(credit => if day <= time.epoch_day(credit.expires) { credit.amount.units } else { 0 })
+}
 
 pub fn Bank.deposit(edit self, credit: Credit) {
   claim @cents() == (old self).cents() + credit.amount.units
@@ -32,6 +39,10 @@ pub fn Bank.deposit(edit self, credit: Credit) {
     @cents_expiring_on(day)
       == (old self).cents_expiring_on(day)
         + if day == credit.expires { credit.amount.units } else { 0 }
+  }
+
+  claim every day: Int {
+    cents_good_on(@credits, day) == cents_good_on(old @credits, day) + cents_good_on([credit], day)
   }
 
   if credit.amount == 0 { return }
@@ -46,6 +57,11 @@ pub fn Bank.lapse(edit self, date: Date) -> Money {
     @cents_expiring_on(day) == if day < date { 0 } else { (old self).cents_expiring_on(day) }
   }
 
+  claim @cents() == cents_good_on(old @credits, time.epoch_day(date))
+  claim every day: Int {
+    cents_good_on(@credits, day) == cents_good_on(old @credits, max(day, time.epoch_day(date)))
+  }
+
   before = @balance()
   @credits.retain(credit => credit.expires >= date)
   before - @balance()
@@ -58,10 +74,22 @@ pub fn Bank.spend(edit self, amount: Amount) {
   claim @cents() == (old self).cents() - amount.units
   claim every day: Date { @cents_expiring_on(day) <= (old self).cents_expiring_on(day) }
 
+  // Credit that lasts longer is touched only once the rest is gone.
+  claim every day: Int {
+    cents_good_on(@credits, day) == min(cents_good_on(old @credits, day), @cents())
+  }
+
   var owed: Money = amount
   while owed > 0 {
     invariant 0 <= owed and @cents() == (old self).cents() - amount.units + owed.units
     invariant every day: Date { @cents_expiring_on(day) <= (old self).cents_expiring_on(day) }
+    invariant every day: Int {
+      cents_good_on(@credits, day) == min(cents_good_on(old @credits, day), @cents())
+    }
+
+    prove every day: Int {
+      day > time.epoch_day(@credits[0].expires) or cents_good_on(@credits, day) == @cents()
+    }
 
     if @credits[0].amount > owed {
       @credits[0].amount -= owed

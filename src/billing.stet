@@ -27,6 +27,10 @@ pub data Charges {
   credit_expires: Date,
 }
 
+pub spec fn Charges.cents_good_on(self, day: Int) -> Int {
+  if day <= time.epoch_day(@credit_expires) { @credit_earned.units } else { 0 }
+}
+
 pub data Figures {
   charges: Charges,
   credit_lapsed: Money,
@@ -99,6 +103,20 @@ pub fn charges_for(
   }
 }
 
+// Whether a bill with these figures takes the bank's credits from `before` to `after`.
+pub spec fn is_settled(before: [Credit], after: [Credit], date: Date, figures: Figures) -> Bool {
+  Figures { charges, credit_lapsed, credit_used, balance, .. } = figures
+  carried = bank.cents_good_on(before, time.epoch_day(date))
+  credit_lapsed.units == bank.cents_in(before) - carried
+    and balance.units == carried + charges.credit_earned.units - credit_used.units
+    and balance.units == bank.cents_in(after)
+    and every day: Int {
+      lasting =
+        bank.cents_good_on(before, max(day, time.epoch_day(date))) + charges.cents_good_on(day)
+      bank.cents_good_on(after, day) == min(lasting, balance.units)
+    }
+}
+
 // Banks the credit of a period that ends on `date`, and spends up to `limit` on its energy charge.
 pub fn settle(edit bank: Bank, date: Date, charges: Charges, limit: Amount) -> Figures {
   claim result.charges == charges and result.balance.units == bank.cents()
@@ -116,6 +134,8 @@ pub fn settle(edit bank: Bank, date: Date, charges: Charges, limit: Amount) -> F
       <= (if day < date { 0 } else { (old bank).cents_expiring_on(day) })
         + (if day == charges.credit_expires { charges.credit_earned.units } else { 0 })
   }
+
+  claim is_settled(old bank.credits, bank.credits, date, result)
 
   credit_lapsed = bank.lapse(date)
   bank.deposit(Credit {

@@ -8,6 +8,7 @@ import ./bank { Bank, Credit }
 import ./billing { Charges, Figures }
 import ./exports { ByRate }
 import ./history { Change, Decision }
+import ./passbook { Passbook }
 import ./units { Amount, Money, WattHours }
 
 // A settled bill, as the utility issued it.
@@ -78,6 +79,7 @@ pub type Ledger { pub readonly as_issued: Bank, pub readonly revised: Bank }
 
 pub fn Ledger.new(opening_credits: [Credit]) -> Ledger {
   claim result.as_issued == result.revised
+  claim Passbook { opening: opening_credits, entries: [] }.leaves(result.revised.credits)
 
   var bank = Bank.new()
   for credit in opening_credits { bank.deposit(credit) }
@@ -119,6 +121,11 @@ pub fn Ledger.rebill(
   // was issued, whatever is wrong with the statement.
   claim if succeeds and not is_moved and old @as_issued == old @revised {
     result.1.owed == 0 and result.0 == result.1.as_issued and @as_issued == @revised
+  }
+
+  claim if succeeds {
+    billing.is_settled(old @as_issued.credits, @as_issued.credits, statement.to, result.1.as_issued)
+      and billing.is_settled(old @revised.credits, @revised.credits, statement.to, result.0)
   }
 
   stated = stated_charges(statement, by_rules)

@@ -43,6 +43,9 @@ pub fn line_up(
   }
 
   claim if succeeds { result.all(period => period.meter.to <= today) }
+  claim if succeeds {
+    result.all(period => (period.statement?.to else period.meter.to) == period.meter.to)
+  }
 
   meters = in_sequence(meter_totals)
   if meters.last() is some(last) and last.to > today { fail Problem.after_today(last.to) }
@@ -54,6 +57,8 @@ pub fn line_up(
 
   settled = statements.sorted_by(each => each.to)
   for i, statement in settled {
+    invariant i <= meters.size and every j in 0..i { meters[j].to == settled[j].to }
+
     if meters.get(i)?.to == statement.to { continue }
     if i > 0 and settled[i - 1].to == statement.to { fail Problem.statement_twice(statement.to) }
     if not meters.any(meter => meter.to == statement.to) {
@@ -66,6 +71,7 @@ pub fn line_up(
   var periods = List<Period>()
   for i, meter in meters {
     invariant periods.map(period => period.meter) == meters[..i]
+    invariant every j in 0..i { periods[j].statement == settled.get(j) }
 
     in_force =
       schedule.last_where(each => each.from <= meter.from) else fail Problem.no_prices(meter.from)

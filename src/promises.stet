@@ -4,10 +4,11 @@
 part proofs/promises
 
 import time { Date }
+import ./bank { Credit }
 import ./history { Change, Decision }
 import ./roof { Equipment, Work }
 import ./rulebook { State, Story }
-import ./solar { Records, Report }
+import ./solar { Bill, Records }
 
 // Rule 2. The additions that keep the old rate fit the allowance together, and on no day do more
 // watts earn the old rate than the original system plus the allowance.
@@ -130,4 +131,43 @@ pub proof fn the_quote_is_honored(
     prove after.decisions[at].change == addition
       and start.after_all(sorted[..at]).decides(after.decisions[at])
   }
+}
+
+// Rule 5. Each cent of credit is spent, lapsed or still there.
+pub proof fn every_cent_is_accounted_for(records: Records) {
+  claim if solar.assess(records) returns report {
+    bank.cents_in(records.opening_credits)
+        + report.bills.sum(bill => bill.figures.charges.credit_earned.units)
+      == report.bills.sum(bill => bill.figures.credit_used.units + bill.figures.credit_lapsed.units)
+        + report.credits.lapsed_since_last_period.units
+        + bank.cents_in(report.credits.today)
+  }
+
+  if solar.assess(records) returns report { balances(records, report.bills) }
+}
+
+// Rule 5 again. No more credit expires on a day than was banked to expire then, and none that has
+// expired is shown as banked today.
+pub proof fn credits_keep_their_expiry_dates(records: Records, day: Date) {
+  claim if solar.assess(records) returns report {
+    cents_expiring(report.credits.today, day)
+      <= if day < records.today { 0 } else { banked_to_expire(records, report.bills, day) }
+  }
+
+  time.epoch_day_round_trip(day)
+  if solar.assess(records) returns report {
+    expiring_is_the_drop(report.credits.today, day)
+    drops_by_no_more(records, report.bills, day)
+  }
+}
+
+spec fn cents_expiring(credits: [Credit], day: Date) -> Int {
+  credits.sum(credit => if credit.expires == day { credit.amount.units } else { 0 })
+}
+
+spec fn banked_to_expire(records: Records, bills: [Bill], day: Date) -> Int {
+  cents_expiring(records.opening_credits, day) + bills.sum(bill => {
+    charges = bill.figures.charges
+    if charges.credit_expires == day { charges.credit_earned.units } else { 0 }
+  })
 }

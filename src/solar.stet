@@ -5,11 +5,12 @@ part solar_claims, proofs/solar
 
 import json { Json }
 import time { Date }
-import ./bank { Credit }
+import ./bank { Bank, Credit }
 import ./billing { Charges, Figures, MeterTotal, Prices }
 import ./exports { ByRate, Share }
 import ./history { Change, Decision, History, System }
 import ./ledger { Ledger, Rebilling, Statement }
+import ./passbook { Entry, Passbook }
 import ./periods { Period }
 import ./rulebook { State, Story }
 import ./terms { Expansion, Kind, Room }
@@ -111,6 +112,9 @@ pub fn assess(records: Records) -> Report {
 
   claim if succeeds { result.bills.all(bill => is_apportioned(bill, story)) }
 
+  // Each of the three banks is what its bills leave of the opening credits, date for date.
+  claim if succeeds { result.keeps_books(records) }
+
   today = records.today
   past = history_of(records)
   all_periods = periods_of(records)
@@ -119,30 +123,30 @@ pub fn assess(records: Records) -> Report {
   for at, period in all_periods {
     invariant bills.size == at and every i in 0..at { bills[i].meter == all_periods[i].meter }
     invariant bills.all(bill => is_apportioned(bill, story))
+    invariant bills.all(bill => bill.rebilling is not none)
+    invariant passbook_as_issued(records, bills).leaves(books.as_issued.credits)
+    invariant passbook_of(records, bills).leaves(books.revised.credits)
 
     statement = period.statement else break
-    proof counts_the_story(past, story, today, period.meter)
-    (shares, by_rules) = apply_rules(period, past, records.rules.credit_months)
-    (figures, rebilling) = books.rebill(statement, by_rules, past.decisions, () => {
-      exports_as_reported(records, period.meter, statement.issued)
-    }) catch e {
-      fail Problem.in_statement(e)
-    }
-
-    owed += rebilling.owed
-    bills.push(Bill { meter: period.meter, shares, figures, rebilling })
+    spec before = books
+    bill = rebill_period(edit books, period, statement, past, records)
+    proof enters_statement(records, bills, bill, before, books)
+    owed += bill.rebilling?.owed else 0
+    bills.push(bill)
   }
 
+  spec settled = bills
   var bank = copy books.revised
   for at in bills.size..all_periods.size {
     invariant bills.size == at and every i in 0..at { bills[i].meter == all_periods[i].meter }
     invariant bills.all(bill => is_apportioned(bill, story))
+    invariant bills.filter(bill => bill.rebilling is not none) == settled
+    invariant passbook_of(records, bills).leaves(bank.credits)
 
-    period = all_periods[at]
-    proof counts_the_story(past, story, today, period.meter)
-    (shares, charges) = apply_rules(period, past, records.rules.credit_months)
-    figures = billing.settle(edit bank, period.meter.to, charges, limit: charges.energy_charge)
-    bills.push(Bill { meter: period.meter, shares, figures, rebilling: none })
+    spec before = bank
+    bill = bill_period(edit bank, all_periods[at], past, records)
+    proof enters(records, bills, bill, before, bank)
+    bills.push(bill)
   }
 
   prove bills.map(bill => bill.meter) == all_periods.map(period => period.meter)
@@ -172,6 +176,60 @@ pub fn assess(records: Records) -> Report {
   }
 }
 
+// The bill for a period that has a statement.
+fn rebill_period(
+  edit books: Ledger,
+  period: Period,
+  statement: Statement,
+  past: History,
+  records: Records,
+) -> Bill {
+  proved require is_ready(period, past, records) and period.statement == statement
+
+  claim if succeeds {
+    result.meter == period.meter
+      and is_apportioned(result, records.story(none))
+      and billing.is_settled(
+        old books.revised.credits,
+        books.revised.credits,
+        period.meter.to,
+        result.figures,
+      )
+      and result.rebilling is some(rebilling)
+      and billing.is_settled(
+        old books.as_issued.credits,
+        books.as_issued.credits,
+        period.meter.to,
+        rebilling.as_issued,
+      )
+  }
+
+  (shares, by_rules) = apply_rules(period, past, records)
+  (figures, rebilling) = books.rebill(statement, by_rules, past.decisions, () => {
+    exports_as_reported(records, period.meter, statement.issued)
+  }) catch e {
+    fail Problem.in_statement(e)
+  }
+
+  Bill { meter: period.meter, shares, figures, rebilling }
+}
+
+// The bill for a period that has none yet.
+fn bill_period(edit bank: Bank, period: Period, past: History, records: Records) -> Bill {
+  proved require is_ready(period, past, records)
+
+  claim if succeeds {
+    result.meter == period.meter
+      and is_apportioned(result, records.story(none))
+      and billing.is_settled(old bank.credits, bank.credits, period.meter.to, result.figures)
+      and result.rebilling is none
+  }
+
+  (shares, charges) = apply_rules(period, past, records)
+  figures = billing.settle(edit bank, period.meter.to, charges, limit: charges.energy_charge)
+  Bill { meter: period.meter, shares, figures, rebilling: none }
+}
+
 fn history_of(records: Records, reported_before: Date? = none) -> History {
   spec story = records.story(reported_before)
   claim if succeeds {
@@ -193,7 +251,14 @@ fn history_of(records: Records, reported_before: Date? = none) -> History {
 }
 
 fn periods_of(records: Records) -> List<Period> {
+  claim if succeeds {
+    is_permutation(result.map(period => period.meter), records.meter_totals)
+  }
+
   claim if succeeds { result.all(period => period.meter.to <= records.today) }
+  claim if succeeds {
+    result.all(period => (period.statement?.to else period.meter.to) == period.meter.to)
+  }
 
   lined_up = periods.line_up(
     records.meter_totals, records.rules.prices, records.statements, records.today,
@@ -237,18 +302,21 @@ fn exports_as_reported(records: Records, meter: MeterTotal, issued: Date) -> ByR
 }
 
 // Works out a period by the utility's rules, given the whole history.
-fn apply_rules(period: Period, past: History, credit_months: Size) -> (List<Share>, Charges) {
-  proved require past.is_in_order()
+fn apply_rules(period: Period, past: History, records: Records) -> (List<Share>, Charges) {
+  proved require is_ready(period, past, records)
 
+  spec exported = period.meter.exported_wh
   claim if succeeds {
-    exports.are_fair(result.0, period.meter.exported_wh, stakes_in(past, period.meter))
+    exports.are_fair(result.0, exported, records.story(none).stakes(period.meter))
   }
 
   meter = period.meter
+  proof counts_the_story(past, records.story(none), records.today, meter)
   stakes = exports.stakes(past.timelines, past.terms.end, meter.from, meter.to)
   shares =
     exports.apportion(meter.exported_wh, stakes) else fail Problem.exports_from_nothing(meter.to)
-  expires = billing.expiry(meter.to, credit_months) else fail Problem.past_the_calendar
+  expires =
+    billing.expiry(meter.to, records.rules.credit_months) else fail Problem.past_the_calendar
   charges = billing.charges_for(period.prices, meter.imported_wh, exports.by_rate(shares), expires)
   (shares, charges)
 }

@@ -47,4 +47,36 @@ pub spec fn Report.shows(self, state: State, today: Date) -> Bool {
 
 pub spec fn is_apportioned(bill: Bill, story: Story) -> Bool {
   exports.are_fair(bill.shares, bill.meter.exported_wh, story.stakes(bill.meter))
+    and credits_each_export_once(bill)
+}
+
+pub spec fn passbook_of(records: Records, bills: [Bill]) -> Passbook {
+  entries = bills.map(bill => Entry { date: bill.meter.to, figures: bill.figures })
+  Passbook { opening: records.opening_credits, entries }
+}
+
+pub spec fn passbook_as_issued(records: Records, bills: [Bill]) -> Passbook {
+  entries = bills.map(bill => Entry {
+    date: bill.meter.to,
+    figures: bill.rebilling?.as_issued else bill.figures,
+  })
+
+  Passbook { opening: records.opening_credits, entries }
+}
+
+pub spec fn Report.settled_bills(self) -> [Bill] {
+  @bills.filter(bill => bill.rebilling is not none)
+}
+
+pub spec fn Report.keeps_books(self, records: Records) -> Bool {
+  book = passbook_of(records, @bills)
+  today = time.epoch_day(records.today)
+  passbook_as_issued(records, @settled_bills()).leaves(@credits.as_issued)
+    and passbook_of(records, @settled_bills()).leaves(@credits.revised)
+    and book.adds_up()
+    and @credits.lapsed_since_last_period.units == book.balance() - book.good_on(today)
+    and bank.cents_in(@credits.today) == book.good_on(today)
+    and every day: Int {
+      bank.cents_good_on(@credits.today, day) == book.good_on(max(day, today))
+    }
 }

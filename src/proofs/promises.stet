@@ -1,4 +1,4 @@
-// What the rulebook keeps true from one change to the next.
+// What stays true from one change, or one bill, to the next.
 
 part of promises
 
@@ -126,5 +126,53 @@ proof fn up_to_today(start: State, changes: [Change], today: Date) {
     history.all_by(start, changes, time.epoch_day(today))
   } else {
     up_to_today(start, changes[..changes.size - 1], today)
+  }
+}
+
+proof fn one_bill_earlier(records: Records, bills: [Bill]) {
+  require bills.size > 0
+
+  claim solar.passbook_of(records, bills).earlier()
+    == solar.passbook_of(records, bills[..bills.size - 1])
+}
+
+proof fn balances(records: Records, bills: [Bill]) {
+  require solar.passbook_of(records, bills).adds_up()
+
+  claim bank.cents_in(records.opening_credits)
+      + bills.sum(bill => bill.figures.charges.credit_earned.units)
+    == bills.sum(bill => bill.figures.credit_used.units + bill.figures.credit_lapsed.units)
+      + solar.passbook_of(records, bills).balance()
+
+  if bills.size > 0 {
+    one_bill_earlier(records, bills)
+    balances(records, bills[..bills.size - 1])
+  }
+}
+
+proof fn expiring_is_the_drop(credits: [Credit], day: Date) {
+  spec n = time.epoch_day(day)
+  claim cents_expiring(credits, day)
+    == bank.cents_good_on(credits, n) - bank.cents_good_on(credits, n + 1)
+
+  if credits.last() is some(last) {
+    time.epoch_day_round_trip(day)
+    time.epoch_day_round_trip(last.expires)
+    expiring_is_the_drop(credits[..credits.size - 1], day)
+  }
+}
+
+proof fn drops_by_no_more(records: Records, bills: [Bill], day: Date) {
+  spec book = solar.passbook_of(records, bills)
+  spec n = time.epoch_day(day)
+  claim 0 <= book.good_on(n) - book.good_on(n + 1) <= banked_to_expire(records, bills, day)
+
+  if bills.last() is some(last) {
+    time.epoch_day_round_trip(day)
+    time.epoch_day_round_trip(last.figures.charges.credit_expires)
+    one_bill_earlier(records, bills)
+    drops_by_no_more(records, bills[..bills.size - 1], day)
+  } else {
+    expiring_is_the_drop(records.opening_credits, day)
   }
 }

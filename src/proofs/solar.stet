@@ -70,3 +70,49 @@ proof fn counts_one(
     day => story.watts_at(rate, at, day),
   )
 }
+
+// Whether a period and a history were worked out from these records.
+spec fn is_ready(period: Period, past: History, records: Records) -> Bool {
+  past.is_in_order()
+    and past.follows(records.story(none), records.today)
+    and period.meter.to <= records.today
+    and (period.statement?.to else period.meter.to) == period.meter.to
+}
+
+proof fn enters(records: Records, bills: [Bill], bill: Bill, before: Bank, after: Bank) {
+  require passbook_of(records, bills).leaves(before.credits)
+  require billing.is_settled(before.credits, after.credits, bill.meter.to, bill.figures)
+
+  claim passbook_of(records, bills + [bill]).leaves(after.credits)
+
+  entry = Entry { date: bill.meter.to, figures: bill.figures }
+  passbook.enter(passbook_of(records, bills), entry, before.credits, after.credits)
+}
+
+proof fn enters_statement(
+  records: Records,
+  bills: [Bill],
+  bill: Bill,
+  before: Ledger,
+  after: Ledger,
+) {
+  spec date = bill.meter.to
+  spec figures = bill.rebilling?.as_issued else bill.figures
+
+  require passbook_of(records, bills).leaves(before.revised.credits)
+  require passbook_as_issued(records, bills).leaves(before.as_issued.credits)
+  require billing.is_settled(before.revised.credits, after.revised.credits, date, bill.figures)
+  require billing.is_settled(before.as_issued.credits, after.as_issued.credits, date, figures)
+
+  claim passbook_of(records, bills + [bill]).leaves(after.revised.credits)
+  claim passbook_as_issued(records, bills + [bill]).leaves(after.as_issued.credits)
+
+  enters(records, bills, bill, before.revised, after.revised)
+  entry = Entry { date, figures }
+  passbook.enter(
+    passbook_as_issued(records, bills),
+    entry,
+    before.as_issued.credits,
+    after.as_issued.credits,
+  )
+}
