@@ -1,4 +1,7 @@
 // Lines up the meter totals with their prices and statements, and refuses records that don't fit.
+
+part proofs/periods
+
 import time { Date }
 import ./billing { MeterTotal, Prices }
 import ./ledger { Statement }
@@ -30,6 +33,23 @@ pub Problem is Shown {
   }
 }
 
+// The latest prices that had begun by this day.
+pub spec fn prices_on(day: Date, prices: [Prices]) -> Prices? {
+  prices.first_where(
+    one => one.from <= day and prices.all(other => other.from <= one.from or day < other.from)
+  )
+}
+
+pub spec fn statement_for(meter: MeterTotal, statements: [Statement]) -> Statement? {
+  statements.first_where(statement => statement.to == meter.to)
+}
+
+pub spec fn Period.is_from(self, prices: [Prices], statements: [Statement], today: Date) -> Bool {
+  @meter.to <= today
+    and prices_on(@meter.from, prices) == @prices
+    and statement_for(@meter, statements) == @statement
+}
+
 // The lists may be in any order. An overlap would credit exports twice, and a gap in the meter
 // totals or the statements would leave the bank wrong from then on.
 pub fn line_up(
@@ -42,9 +62,14 @@ pub fn line_up(
     is_permutation(result.map(period => period.meter), meter_totals)
   }
 
-  claim if succeeds { result.all(period => period.meter.to <= today) }
   claim if succeeds {
-    result.all(period => (period.statement?.to else period.meter.to) == period.meter.to)
+    result.all(period => period.is_from(prices, statements, today))
+  }
+
+  // Every statement is used, and they belong to the earliest periods.
+  claim if succeeds {
+    statements.size <= result.size
+      and every i in 0..result.size { (result[i].statement is not none) == (i < statements.size) }
   }
 
   meters = in_sequence(meter_totals)
@@ -52,6 +77,8 @@ pub fn line_up(
 
   schedule = prices.sorted_by(each => each.from)
   for i in 1..schedule.size {
+    invariant every j in 1..i { schedule[j - 1].from < schedule[j].from }
+
     if schedule[i].from == schedule[i - 1].from { fail Problem.prices_twice(schedule[i].from) }
   }
 
@@ -72,9 +99,12 @@ pub fn line_up(
   for i, meter in meters {
     invariant periods.map(period => period.meter) == meters[..i]
     invariant every j in 0..i { periods[j].statement == settled.get(j) }
+    invariant periods.all(period => period.is_from(prices, statements, today))
 
     in_force =
       schedule.last_where(each => each.from <= meter.from) else fail Problem.no_prices(meter.from)
+    proof finds_the_prices(prices, schedule, meter.from, in_force)
+    proof finds_the_statement(statements, settled, meters, i)
     periods.push(Period { meter, prices: in_force, statement: settled.get(i) })
   }
 
@@ -87,6 +117,8 @@ fn in_sequence(meter_totals: [MeterTotal]) -> List<MeterTotal> {
     is_permutation(result, meter_totals)
       and every i in 1..result.size { time.days_between(result[i - 1].to, result[i].from) == 1 }
   }
+
+  claim if succeeds { end_in_order(result) }
 
   meters = meter_totals.sorted_by(each => each.from)
   for i in 1..meters.size {

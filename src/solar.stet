@@ -255,9 +255,11 @@ fn periods_of(records: Records) -> List<Period> {
     is_permutation(result.map(period => period.meter), records.meter_totals)
   }
 
-  claim if succeeds { result.all(period => period.meter.to <= records.today) }
   claim if succeeds {
-    result.all(period => (period.statement?.to else period.meter.to) == period.meter.to)
+    every i, period in result {
+      period.is_from(records.rules.prices, records.statements, records.today)
+        and (period.statement is not none) == (i < records.statements.size)
+    }
   }
 
   lined_up = periods.line_up(

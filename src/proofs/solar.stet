@@ -75,8 +75,7 @@ proof fn counts_one(
 spec fn is_ready(period: Period, past: History, records: Records) -> Bool {
   past.is_in_order()
     and past.follows(records.story(none), records.today)
-    and period.meter.to <= records.today
-    and (period.statement?.to else period.meter.to) == period.meter.to
+    and period.is_from(records.rules.prices, records.statements, records.today)
 }
 
 proof fn enters(records: Records, bills: [Bill], bill: Bill, before: Bank, after: Bank) {
