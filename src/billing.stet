@@ -39,6 +39,14 @@ pub data Figures {
   balance: Money,  // The credit that's left after this bill.
 }
 
+// Whether the bill spends all the credit that it can, up to `limit`, and asks for the rest.
+pub spec fn Figures.spends_up_to(self, limit: Amount) -> Bool {
+  most = min(limit, @charges.energy_charge)
+  @amount_due == @charges.fixed_charge + @charges.energy_charge - @credit_used
+    and @credit_used <= most
+    and (@credit_used == most or @balance == 0)
+}
+
 pub Prices is Json
 pub MeterTotal is Json
 pub Figures is Json
@@ -120,9 +128,7 @@ pub spec fn is_settled(before: [Credit], after: [Credit], date: Date, figures: F
 // Banks the credit of a period that ends on `date`, and spends up to `limit` on its energy charge.
 pub fn settle(edit bank: Bank, date: Date, charges: Charges, limit: Amount) -> Figures {
   claim result.charges == charges and result.balance.units == bank.cents()
-  claim result.amount_due == charges.fixed_charge + charges.energy_charge - result.credit_used
-  claim result.credit_used <= min(limit, charges.energy_charge)
-  claim result.credit_used == min(limit, charges.energy_charge) or result.balance == 0
+  claim result.spends_up_to(limit)
 
   // Each cent of credit is spent, lapsed or still there.
   claim (old bank).cents() + charges.credit_earned.units

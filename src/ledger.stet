@@ -9,6 +9,7 @@ import ./billing { Charges, Figures }
 import ./exports { ByRate }
 import ./history { Change, Decision }
 import ./passbook { Passbook }
+import ./rulebook
 import ./units { Amount, Money, WattHours }
 
 // A settled bill, as the utility issued it.
@@ -55,10 +56,42 @@ pub Problem is Shown {
 }
 
 // Whether a statement was issued without knowing of a change that was made by its period's end.
+pub spec fn Statement.missed(self, change: Change) -> Bool {
+  change.date <= @to and not rulebook.is_known(change, @issued)
+}
+
+// Whether these figures have the statement's charges and expiry date.
+pub spec fn Statement.charges_stand_in(self, figures: Figures) -> Bool {
+  charges = figures.charges
+  charges.energy_charge == @energy_charge
+    and charges.fixed_charge == @fixed_charge
+    and charges.credit_expires == (@credit_expires else charges.credit_expires)
+}
+
+pub spec fn Statement.credit_stands_in(self, figures: Figures) -> Bool {
+  figures.charges.credit_earned == @credit_earned
+    and figures.charges.exports.new_rate_wh == @new_rate_wh
+}
+
+// Whether a rebilling starts from the statement as it was issued, and asks for the difference.
+// Credit that the statement chose to leave banked isn't spent.
+pub spec fn Rebilling.leads_to(self, revised: Figures, statement: Statement) -> Bool {
+  limit = if @as_issued.balance > 0 { statement.credit_used } else { statement.energy_charge }
+  statement.charges_stand_in(@as_issued)
+    and statement.credit_stands_in(@as_issued)
+    and @as_issued.credit_used == statement.credit_used
+    and @as_issued.spends_up_to(statement.credit_used)
+    and statement.charges_stand_in(revised)
+    and revised.charges.credit_expires == @as_issued.charges.credit_expires
+    and revised.spends_up_to(limit)
+    and @owed == revised.amount_due - @as_issued.amount_due
+    and (@status == :repriced
+      or (statement.credit_stands_in(revised) and (@status == :stands) == (@owed == 0)))
+}
+
 pub fn is_late(decision: Decision, statement: Statement) -> Bool {
   // A change that was reported before the statement, or made after its period, never reopens it.
-  claim if decision.change.reported is some(day) and day < statement.issued { not result }
-  claim if decision.change.date > statement.to { not result }
+  claim result == statement.missed(decision.change)
 
   decision.change.date <= statement.to and not decision.change.is_reported_before(statement.issued)
 }
@@ -110,16 +143,22 @@ pub fn Ledger.rebill(
   // the wrong new-rate watt-hours. Then it earns what the rules give, and otherwise what it says.
   spec is_moved = decisions.any(decision => is_late(decision, statement))
     and as_reported()?.new_rate_wh != by_rules.exports.new_rate_wh
-  spec is_reopened = is_moved and statement.new_rate_wh != by_rules.exports.new_rate_wh
+  spec is_reopened = statement.new_rate_wh != by_rules.exports.new_rate_wh and is_moved
   claim if succeeds { (result.1.status == :repriced) == is_reopened }
   claim if succeeds {
     result.0.charges.credit_earned
       == if is_reopened { by_rules.credit_earned } else { statement.credit_earned }
   }
 
-  // If no exports moved and no earlier statement was changed, nothing is owed and the bank is as it
-  // was issued, whatever is wrong with the statement.
-  claim if succeeds and not is_moved and old @as_issued == old @revised {
+  claim if succeeds { result.1.leads_to(result.0, statement) }
+  claim if succeeds and is_reopened { result.0.charges.exports == by_rules.exports }
+  claim if succeeds {
+    result.1.unexplained_credit == by_rules.credit_earned - result.0.charges.credit_earned
+  }
+
+  // If neither it nor an earlier statement was repriced, nothing is owed and the bank is as it was
+  // issued, whatever is wrong with the statement.
+  claim if succeeds and not is_reopened and old @as_issued == old @revised {
     result.1.owed == 0 and result.0 == result.1.as_issued and @as_issued == @revised
   }
 

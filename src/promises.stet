@@ -89,8 +89,8 @@ pub proof fn an_even_swap_changes_nothing(records: Records, swap: Change, later:
   }
 
   starts_sound(records)
-  story_is_by_date(records)
-  story_is_by_date(later)
+  solar.story_is_by_date(records)
+  solar.story_is_by_date(later)
   spec sorted = rulebook.by_date(records.changes)
   spec at = rulebook.place_for(swap.date, sorted)
   swap_is_idle(
@@ -119,8 +119,8 @@ pub proof fn the_quote_is_honored(
     )
   }
 
-  story_is_by_date(records)
-  story_is_by_date(later)
+  solar.story_is_by_date(records)
+  solar.story_is_by_date(later)
   spec start = records.story(none).start
   spec sorted = rulebook.by_date(records.changes)
   spec at = rulebook.place_for(records.today, sorted)

@@ -112,6 +112,13 @@ pub fn assess(records: Records) -> Report {
 
   claim if succeeds { result.bills.all(bill => is_apportioned(bill, story)) }
 
+  // Each bill is priced by the rules or by its statement, and what's owed is the total difference.
+  claim if succeeds { result.bills.all(bill => is_charged(bill, records)) }
+  claim if succeeds { stand_until_repriced(result.bills) }
+  claim if succeeds {
+    result.owed.units == result.bills.sum(bill => bill.cents_owed())
+  }
+
   // Each of the three banks is what its bills leave of the opening credits, date for date.
   claim if succeeds { result.keeps_books(records) }
 
@@ -122,8 +129,10 @@ pub fn assess(records: Records) -> Report {
   var bills = List<Bill>(), books = Ledger.new(records.opening_credits), owed: Money = 0
   for at, period in all_periods {
     invariant bills.size == at and every i in 0..at { bills[i].meter == all_periods[i].meter }
-    invariant bills.all(bill => is_apportioned(bill, story))
-    invariant bills.all(bill => bill.rebilling is not none)
+    invariant bills.all(bill => is_apportioned(bill, story) and is_charged(bill, records))
+    invariant bills.all(bill => bill.rebilling is not none) and stand_until_repriced(bills)
+    invariant books.as_issued == books.revised or bills.any(bill => bill.is_repriced())
+    invariant owed.units == bills.sum(bill => bill.cents_owed())
     invariant passbook_as_issued(records, bills).leaves(books.as_issued.credits)
     invariant passbook_of(records, bills).leaves(books.revised.credits)
 
@@ -139,7 +148,8 @@ pub fn assess(records: Records) -> Report {
   var bank = copy books.revised
   for at in bills.size..all_periods.size {
     invariant bills.size == at and every i in 0..at { bills[i].meter == all_periods[i].meter }
-    invariant bills.all(bill => is_apportioned(bill, story))
+    invariant bills.all(bill => is_apportioned(bill, story) and is_charged(bill, records))
+    invariant stand_until_repriced(bills) and owed.units == bills.sum(bill => bill.cents_owed())
     invariant bills.filter(bill => bill.rebilling is not none) == settled
     invariant passbook_of(records, bills).leaves(bank.credits)
 
@@ -186,6 +196,11 @@ fn rebill_period(
 ) -> Bill {
   proved require is_ready(period, past, records) and period.statement == statement
 
+  claim if succeeds { is_charged(result, records) }
+  claim if succeeds and old books.as_issued == old books.revised and not result.is_repriced() {
+    result.figures == result.rebilling?.as_issued and books.as_issued == books.revised
+  }
+
   claim if succeeds {
     result.meter == period.meter
       and is_apportioned(result, records.story(none))
@@ -204,6 +219,7 @@ fn rebill_period(
       )
   }
 
+  proof has_every_change(records, past, statement)
   (shares, by_rules) = apply_rules(period, past, records)
   (figures, rebilling) = books.rebill(statement, by_rules, past.decisions, () => {
     exports_as_reported(records, period.meter, statement.issued)
@@ -216,8 +232,9 @@ fn rebill_period(
 
 // The bill for a period that has none yet.
 fn bill_period(edit bank: Bank, period: Period, past: History, records: Records) -> Bill {
-  proved require is_ready(period, past, records)
+  proved require is_ready(period, past, records) and period.statement is none
 
+  claim if succeeds { is_charged(result, records) }
   claim if succeeds {
     result.meter == period.meter
       and is_apportioned(result, records.story(none))
@@ -310,6 +327,10 @@ fn apply_rules(period: Period, past: History, records: Records) -> (List<Share>,
   spec exported = period.meter.exported_wh
   claim if succeeds {
     exports.are_fair(result.0, exported, records.story(none).stakes(period.meter))
+  }
+
+  claim if succeeds {
+    records.rules.charges(period.meter, result.0, result.1) and result.1.exports.total() == exported
   }
 
   meter = period.meter

@@ -80,3 +80,68 @@ pub spec fn Report.keeps_books(self, records: Records) -> Bool {
       bank.cents_good_on(@credits.today, day) == book.good_on(max(day, today))
     }
 }
+
+pub spec fn new_rate_wh_in(shares: [Share]) -> Int { exports.watt_hours_at(:new_rate, shares) }
+
+// Whether these charges have the watt-hours and the credit that the rules give for these shares.
+pub spec fn Rules.credits(self, meter: MeterTotal, shares: [Share], charges: Charges) -> Bool {
+  charges.exports.new_rate_wh == new_rate_wh_in(shares)
+    and charges.credit_earned.units == @credit_for(meter, new_rate_wh_in(shares))
+}
+
+// The cents that a period's exports earn, if so many of them have the new rate.
+pub spec fn Rules.credit_for(self, meter: MeterTotal, new_rate_wh: Int) -> Int {
+  prices = periods.prices_on(meter.from, @prices) else return 0
+  prices.credit_for(meter.exported_wh - new_rate_wh, new_rate_wh)
+}
+
+// Whether these are, in full, the charges that the rules give.
+pub spec fn Rules.charges(self, meter: MeterTotal, shares: [Share], charges: Charges) -> Bool {
+  prices = periods.prices_on(meter.from, @prices) else return false
+  @credits(meter, shares, charges)
+    and charges.energy_charge.units == billing.cents_for(meter.imported_wh, prices.import_price)
+    and charges.fixed_charge == prices.fixed_charge
+    and billing.is_months_after(charges.credit_expires, meter.to, @credit_months)
+}
+
+// Whether late reporting moved some of a bill's exports between the rates.
+pub spec fn Records.has_moved(self, bill: Bill, statement: Statement) -> Bool {
+  @changes.any(change => statement.missed(change))
+    and exports_as_reported(self, bill.meter, statement.issued)?.new_rate_wh
+      != new_rate_wh_in(bill.shares)
+}
+
+// A period with no statement is billed by the rules. One that has a statement is repriced just when
+// late reporting moved its exports, and it has the wrong watt-hours.
+pub spec fn is_charged(bill: Bill, records: Records) -> Bool {
+  Bill { meter, shares, figures, .. } = bill
+  rules = records.rules
+  charges = figures.charges
+  statement = periods.statement_for(meter, records.statements)
+    else return bill.rebilling is none
+      and rules.charges(meter, shares, charges)
+      and figures.spends_up_to(charges.energy_charge)
+
+  rebilling = bill.rebilling else return false
+  is_repriced =
+    statement.new_rate_wh != new_rate_wh_in(shares) and records.has_moved(bill, statement)
+  rebilling.leads_to(figures, statement)
+    and (rebilling.status == :repriced) == is_repriced
+    and (not is_repriced or rules.credits(meter, shares, charges))
+    and charges.credit_earned.units + rebilling.unexplained_credit.units
+      == rules.credit_for(meter, new_rate_wh_in(shares))
+    and (statement.credit_expires is not none
+      or billing.is_months_after(charges.credit_expires, meter.to, rules.credit_months))
+}
+
+pub spec fn Bill.is_repriced(self) -> Bool { @rebilling?.status == :repriced }
+pub spec fn Bill.cents_owed(self) -> Int { @rebilling?.owed.units else 0 }
+
+// Whether each statement before the first repriced one is just as it was issued.
+pub spec fn stand_until_repriced(bills: [Bill]) -> Bool {
+  every i, bill in bills {
+    if bill.rebilling is some(rebilling) and every j in 0..=i { not bills[j].is_repriced() } {
+      bill.figures == rebilling.as_issued
+    }
+  }
+}

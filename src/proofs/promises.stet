@@ -20,12 +20,6 @@ proof fn starts_sound(records: Records) {
   claim is_sound(start) and kept_in(start) == start.original_watts
 }
 
-proof fn story_is_by_date(records: Records) {
-  claim records.story(none).changes == rulebook.by_date(records.changes)
-
-  filter_all(rulebook.by_date(records.changes), each => rulebook.is_known(each, none))
-}
-
 proof fn one_stays_sound(state: State, date: Date, work: Work) {
   require is_sound(state)
 

@@ -75,6 +75,7 @@ proof fn counts_one(
 spec fn is_ready(period: Period, past: History, records: Records) -> Bool {
   past.is_in_order()
     and past.follows(records.story(none), records.today)
+    and records.story(none).is_decided_as(past.decisions)
     and period.is_from(records.rules.prices, records.statements, records.today)
 }
 
@@ -114,4 +115,28 @@ proof fn enters_statement(
     before.as_issued.credits,
     after.as_issued.credits,
   )
+}
+
+proof fn has_every_change(records: Records, past: History, statement: Statement) {
+  require records.story(none).is_decided_as(past.decisions)
+
+  claim past.decisions.any(each => statement.missed(each.change))
+    == records.changes.any(each => statement.missed(each))
+
+  story_is_by_date(records)
+  by_date_loses_none(records.changes, statement)
+  prove past.decisions.map(each => each.change) == rulebook.by_date(records.changes)
+}
+
+proof fn by_date_loses_none(changes: [Change], statement: Statement) {
+  claim rulebook.by_date(changes).count(each => statement.missed(each))
+    == changes.count(each => statement.missed(each))
+
+  if changes.size > 0 { by_date_loses_none(changes[..changes.size - 1], statement) }
+}
+
+pub proof fn story_is_by_date(records: Records) {
+  claim records.story(none).changes == rulebook.by_date(records.changes)
+
+  filter_all(rulebook.by_date(records.changes), each => rulebook.is_known(each, none))
 }
