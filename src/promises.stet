@@ -5,7 +5,10 @@ part proofs/promises
 
 import time { Date }
 import ./bank { Credit }
+import ./exports { ExactStake, Rate, Share }
 import ./history { Change, Decision }
+import ./ledger { Statement }
+import ./periods
 import ./roof { Equipment, Work }
 import ./rulebook { State, Story }
 import ./solar { Bill, Records }
@@ -79,10 +82,14 @@ spec fn has_one_more(later: Records, records: Records, change: Change) -> Bool {
     and later.today == records.today
 }
 
-// Rule 3 again. Swapping like for like, on any day, changes neither the terms nor any stake in the
-// exports.
+spec fn is_even_swap(work: Work) -> Bool {
+  work is :repair(repair) and repair.removed_watts == repair.installed_watts
+}
+
+// Rule 3 again. Swapping like for like, on any day, leaves the old terms and the allowance as they
+// were.
 pub proof fn an_even_swap_changes_nothing(records: Records, swap: Change, later: Records) {
-  require has_one_more(later, records, swap) and swap.work.is_even_swap()
+  require has_one_more(later, records, swap) and is_even_swap(swap.work)
 
   claim if solar.assess(records) returns before and solar.assess(later) returns after {
     after.old_terms == before.old_terms
@@ -170,4 +177,91 @@ spec fn banked_to_expire(records: Records, bills: [Bill], day: Date) -> Int {
     charges = bill.figures.charges
     if charges.credit_expires == day { charges.credit_earned.units } else { 0 }
   })
+}
+
+// Rule 6. If each change was reported before every statement that it could bear on, then they all
+// stand as issued and nothing is owed, whatever is wrong with them.
+pub proof fn timely_reports_reopen_nothing(records: Records) {
+  require every statement in records.statements {
+    every change in records.changes {
+      change.date > statement.to or (change.reported is some(day) and day < statement.issued)
+    }
+  }
+
+  claim if solar.assess(records) returns report {
+    report.owed == 0 and every bill in report.bills {
+      if bill.rebilling is some(rebilling) {
+        rebilling.status == :stands and bill.figures == rebilling.as_issued
+      }
+    }
+  }
+
+  if solar.assess(records) returns report {
+    prove report.bills.all(bill => not bill.is_repriced())
+    prove report.bills.all(bill => bill.cents_owed() == 0)
+  }
+}
+
+// Rule 6 again. A statement isn't repriced if all of its exports earn the same one rate with the
+// late changes and without them, as after a small addition or once the old terms are over.
+pub proof fn harmless_changes_reprice_nothing(
+  records: Records,
+  bill: Bill,
+  statement: Statement,
+  rate: Rate,
+) {
+  spec known = records.story(statement.issued).stakes(bill.meter)
+
+  require periods.statement_for(bill.meter, records.statements) == statement
+  require known.size > 0 and known.all(stake => stake.rate == rate)
+  require records.story(none).stakes(bill.meter).all(stake => stake.rate == rate)
+
+  claim if solar.assess(records) returns report and report.bills.has(bill) {
+    not bill.is_repriced()
+  }
+
+  if solar.assess(records) returns report and report.bills.has(bill) {
+    prove solar.is_charged(bill, records) and solar.is_apportioned(bill, records.story(none))
+    all_at_one_rate(
+      bill.shares,
+      bill.meter.exported_wh,
+      records.story(none).stakes(bill.meter),
+      rate,
+    )
+    prove every shares: List<Share> {
+      if exports.are_fair(shares, bill.meter.exported_wh, known) {
+        solar.new_rate_wh_in(shares) == solar.new_rate_wh_in(bill.shares)
+      }
+    } by {
+      all_at_one_rate(shares, bill.meter.exported_wh, known, rate)
+    }
+  }
+}
+
+// Whether a statement's credit is right for its watt-hours, and those are right too unless late
+// reporting moved them.
+spec fn has_no_slip(statement: Statement, bill: Bill, records: Records) -> Bool {
+  by_rules = solar.new_rate_wh_in(bill.shares)
+  statement.credit_earned.units == records.rules.credit_for(bill.meter, statement.new_rate_wh)
+    and (statement.new_rate_wh == by_rules or records.has_moved(bill, statement))
+}
+
+// Rule 7. Where the utility made no slip, a bill ends up with just the credit that the rules give
+// from all the changes, however late they were reported. What she paid on the statement and what
+// she now owes come to that bill, with nothing added.
+pub proof fn lateness_costs_nothing_extra(records: Records, bill: Bill, statement: Statement) {
+  require periods.statement_for(bill.meter, records.statements) == statement
+
+  spec paid =
+    statement.fixed_charge.units + statement.energy_charge.units - statement.credit_used.units
+  claim if solar.assess(records) returns report and report.bills.has(bill) {
+    paid + bill.cents_owed() == bill.figures.amount_due.units
+      and if has_no_slip(statement, bill, records) {
+        records.rules.credits(bill.meter, bill.shares, bill.figures.charges)
+      }
+  }
+
+  if solar.assess(records) returns report and report.bills.has(bill) {
+    prove solar.is_charged(bill, records)
+  }
 }

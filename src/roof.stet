@@ -20,6 +20,9 @@ pub Equipment is Json
 pub Work is Json
 
 pub fn Work.name(self) -> Str {
+  claim if self is :add(equipment) { result == equipment.name }
+  claim if self is :repair(repair) { result == repair.name }
+
   match self {
     :add(equipment) => equipment.name
     :repair(repair) => repair.name

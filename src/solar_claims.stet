@@ -107,6 +107,7 @@ pub spec fn Rules.charges(self, meter: MeterTotal, shares: [Share], charges: Cha
 // Whether late reporting moved some of a bill's exports between the rates.
 pub spec fn Records.has_moved(self, bill: Bill, statement: Statement) -> Bool {
   @changes.any(change => statement.missed(change))
+    and exports_as_reported(self, bill.meter, statement.issued) returns _
     and exports_as_reported(self, bill.meter, statement.issued)?.new_rate_wh
       != new_rate_wh_in(bill.shares)
 }
@@ -115,6 +116,8 @@ pub spec fn Records.has_moved(self, bill: Bill, statement: Statement) -> Bool {
 // late reporting moved its exports, and it has the wrong watt-hours.
 pub spec fn is_charged(bill: Bill, records: Records) -> Bool {
   Bill { meter, shares, figures, .. } = bill
+  if meter.to > records.today { return false }
+
   rules = records.rules
   charges = figures.charges
   statement = periods.statement_for(meter, records.statements)

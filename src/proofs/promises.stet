@@ -98,7 +98,7 @@ proof fn ends_by_a_decision(story: Story, decisions: [Decision], count: Int, day
 }
 
 proof fn swap_is_idle(start: State, earlier: [Change], swap: Change, later: [Change], day: Int) {
-  require is_sound(start) and swap.work.is_even_swap()
+  require is_sound(start) and is_even_swap(swap.work)
 
   claim start.on(day, earlier + [swap] + later) == start.on(day, earlier + later)
 
@@ -169,4 +169,12 @@ proof fn drops_by_no_more(records: Records, bills: [Bill], day: Date) {
   } else {
     expiring_is_the_drop(records.opening_credits, day)
   }
+}
+
+proof fn all_at_one_rate(shares: [Share], exported: Int, stakes: [ExactStake], rate: Rate) {
+  require exports.are_fair(shares, exported, stakes) and stakes.all(stake => stake.rate == rate)
+
+  claim solar.new_rate_wh_in(shares) == if rate == :new_rate { exported } else { 0 }
+
+  prove shares.all(share => share.rate == rate)
 }
