@@ -33,6 +33,10 @@ pub Problem is Shown {
   }
 }
 
+pub spec fn are_consecutive(meters: [MeterTotal]) -> Bool {
+  every i in 1..meters.size { time.days_between(meters[i - 1].to, meters[i].from) == 1 }
+}
+
 // The latest prices that had begun by this day.
 pub spec fn prices_on(day: Date, prices: [Prices]) -> Prices? {
   prices.first_where(
@@ -60,6 +64,7 @@ pub fn line_up(
 ) -> List<Period> {
   claim if succeeds {
     is_permutation(result.map(period => period.meter), meter_totals)
+      and are_consecutive(result.map(period => period.meter))
   }
 
   claim if succeeds {
@@ -114,8 +119,7 @@ pub fn line_up(
 fn in_sequence(meter_totals: [MeterTotal]) -> List<MeterTotal> {
   // No meter total is dropped, and each begins on the day after the one before it.
   claim if succeeds {
-    is_permutation(result, meter_totals)
-      and every i in 1..result.size { time.days_between(result[i - 1].to, result[i].from) == 1 }
+    is_permutation(result, meter_totals) and are_consecutive(result)
   }
 
   claim if succeeds { end_in_order(result) }

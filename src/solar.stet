@@ -98,9 +98,10 @@ pub fn assess(records: Records) -> Report {
   // On every bill, the generations' shares and the two rates each add up to what was exported.
   claim if succeeds { result.bills.all(bill => credits_each_export_once(bill)) }
 
-  // No meter total is left out or billed twice.
+  // No meter total is left out or billed twice, and nor is any day.
   claim if succeeds {
     is_permutation(result.bills.map(bill => bill.meter), records.meter_totals)
+      and periods.are_consecutive(result.bills.map(bill => bill.meter))
   }
 
   // The verdicts, today's terms, the quote and each bill's shares are those of the rulebook.
@@ -270,6 +271,7 @@ fn history_of(records: Records, reported_before: Date? = none) -> History {
 fn periods_of(records: Records) -> List<Period> {
   claim if succeeds {
     is_permutation(result.map(period => period.meter), records.meter_totals)
+      and periods.are_consecutive(result.map(period => period.meter))
   }
 
   claim if succeeds {
