@@ -66,6 +66,89 @@ test "bad records are refused with the reason" with scenarios {
   })
 }
 
+test "each refusal says what's wrong, and where" with scenarios {
+  refusals = [
+    (
+      `"2023-04-10", "reported"`,
+      `"2018-04-30", "reported"`,
+      "the change of 2018-04-30 is before the system was connected",
+    ),
+    (
+      `5000}]`,
+      `5000}, {"name": "south", "watts": 1}]`,
+      "in the original system, two pieces of equipment are named south",
+    ),
+    (
+      `5000}]`,
+      `5000}, {"name": "farm", "watts": 999995001}]`,
+      "in the original system, farm brings the size to over a gigawatt",
+    ),
+    (
+      `"south", "removed`,
+      `"north", "removed`,
+      "in the change of 2025-02-03, nothing named north was there to repair",
+    ),
+    (
+      `"removed_watts": 500`,
+      `"removed_watts": 5001`,
+      "in the change of 2025-02-03, the repair removes more watts than south had",
+    ),
+    (
+      `"from": "2026-08-01"`,
+      `"from": "2026-08-02"`,
+      "the meter totals skip the day after 2026-07-31",
+    ),
+    ("2026-09-15", "2026-08-30", "the meter total to 2026-08-31 ends after today"),
+    ("2026-09-15", "2018-04-30", "the system was connected after today"),
+    ("2026-01-01", "2026-04-02", "no prices are in force on 2026-04-01"),
+    (
+      `"2026-05-31", "issued"`,
+      `"2026-05-30", "issued"`,
+      "the statement to 2026-05-30 has no meter total that ends that day",
+    ),
+    (`"2026-05-31", "issued"`, `"2026-04-30", "issued"`, "there are two statements to 2026-04-30"),
+    (
+      `"2026-07-31", "issued": "2026-08-05"`,
+      `"2026-08-31", "issued": "2026-09-05"`,
+      "the statement to 2026-07-31 is missing, though a later one is there",
+    ),
+    (
+      `"amount": 20`,
+      `"amount": 16.79`,
+      "the statement to 2026-07-31 uses more credit than was banked",
+    ),
+    (
+      `"amount": 20`,
+      `"amount": 20, "earned": "2026-04-01"`,
+      "the opening credit of 2026-04-01 isn't from before the meter totals",
+    ),
+    (
+      `"credit_used": 75`,
+      `"credit_used": 75, "new_rate_wh": 464001`,
+      "the statement to 2026-05-31 credits more watt-hours than were exported",
+    ),
+    (
+      `"credit_used": 75`,
+      `"credit_used": 75, "credit_expires": "2026-05-30"`,
+      "\"statements[1]\": `credit_expires` is before `to`",
+    ),
+    ("2026-06-05", "2026-05-30", "\"statements[1]\": `issued` is before `to`"),
+    (
+      `"credit_months": 12`,
+      `"credit_months": 96000`,
+      "the old terms or a credit would last past the year 9999",
+    ),
+  ]
+
+  with_tool(
+    () => for (from, to, message) in refusals { expect run_edited(from, to) == refusal(message) }
+  )
+}
+
+test "a wrong option exits with 2" with scenarios {
+  with_tool(() => { expect run_command("in --xml").exit_code == 2 })
+}
+
 test "a missing file, and help" with scenarios {
   with_tool(() => {
     expect run_command("x")

@@ -501,6 +501,11 @@ test "which statements are repriced matches the model" (world: World, slips: [Sl
     rebilling = bill.rebilling else panic("each period has a statement")
     expect (rebilling.status == :repriced) == is_repriced
     expect rebilling.late_changes.is_empty() == not is_repriced
+    for change in rebilling.late_changes {
+      expect records.changes.has(change) and change.date <= statement.to
+      expect (change.reported else statement.issued) >= statement.issued
+      expect not (change.work is :repair(repair) and repair.removed_watts == repair.installed_watts)
+    }
 
     credit = bill.figures.charges.credit_earned
     credit_by_rules = credit_for(world, bill.meter, by_rules)

@@ -1,0 +1,97 @@
+// No proof covers the summary, so these check that it shows what the report says.
+import json
+import ./ledger { Statement }
+import ./roof { Equipment }
+import ./samples { change_on, day, swap_panels }
+import ./solar { Records }
+
+const late_garage_json: [u8] = embed "../examples/late-garage.json"
+
+fn late_garage() -> Records { json.decode_strict<Records>(late_garage_json) }
+
+// The garage is still a plan.
+fn before_any_bill() -> Records {
+  Records { ..late_garage(), today: day("2026-05-16"), meter_totals: [], statements: [] }
+}
+
+test "each kind of equipment is shown with its own quote" {
+  var report = solar.assess(before_any_bill())
+  report.largest_addition.exporting_battery = :nothing
+  expect terms_section(report) == """
+    Old terms on 2026-05-16
+      They end on 2038-05-01.
+      The original 5,000 W may grow by 1,000 W. Added so far: 600 W.
+      The largest addition that keeps the old rate:
+        panels: 400 W
+        exporting battery: none
+        backup battery: any size
+
+    """
+}
+
+test "the old terms are shown as ended from their end date on" {
+  expect terms_section(solar.assess(Records { ..late_garage(), today: day("2038-04-30") }))
+    .contains("They end on 2038-05-01.")
+  expect terms_section(solar.assess(Records { ..late_garage(), today: day("2038-05-01") }))
+    == "Old terms on 2038-05-01\n  They ended on 2038-05-01.\n"
+}
+
+test "a repair that grows, an ending and a plan" {
+  var records = before_any_bill()
+  records.rules.expansion.batteries = :end
+  records.changes = [
+    change_on("2026-01-01", swap_panels("south", 300, 400)),
+    change_on("2026-05-16", :add(Equipment { name: "wall", kind: :backup_battery, watts: 3000 })),
+    change_on("2026-05-17", swap_panels("south", 400, 400)),
+  ]
+
+  expect changes_section(solar.assess(records)) == """
+    Changes
+      Date               Work                                Old terms  Why
+      2026-01-01         repair south (100 W larger)         keeps      within the allowance
+      2026-05-16         add wall (backup battery, 3,000 W)  ends       the old terms allow no added battery
+      2026-05-17 (plan)  repair south                        over       they had already ended
+
+    """
+}
+
+// The garage's 30 kWh of May earn 20 cents more each, and July's bill spends that.
+test "a refund is called one, and a bill that's only adjusted is listed" {
+  var records = late_garage()
+  records.rules.prices[0].new_rate = 0.50
+  records.statements[2].issued = day("2026-08-21")
+  records.statements[3] = Statement {
+    ..records.statements[3],
+    issued: day("2026-08-21"),
+    energy_charge: 300,
+    credit_used: 273.20,
+  }
+
+  expect rebilling_section(solar.assess(records)) == """
+    Rebilled statements
+      Period to   Credit was  Credit now  Bill was  Bill now   Owed
+      2026-05-31      139.20      145.20     10.00     10.00   0.00
+      2026-07-31      120.00      120.00     36.80     30.80  -6.00
+      Refund                                                  -6.00
+      Not reported in time: garage (2026-05-17)
+
+    """
+}
+
+test "with no bills, nothing is said of rebilling and the opening credit is still banked" {
+  report = solar.assess(before_any_bill())
+  expect rebilling_section(report) == ""
+  expect credits_section(report) == """
+    Banked credit on 2026-05-16: 20.00
+      Earned   Expires     Amount
+      earlier  2026-10-31   20.00
+
+    """
+}
+
+test "the credit that lapsed on the bills and since is added up" {
+  var records = Records { ..late_garage(), today: day("2027-09-01") }
+  records.opening_credits.push(Credit { expires: day("2026-04-29"), amount: 1.50 })
+  expect credits_section(solar.assess(records))
+    .ends_with("\n  29.75 expired before it could be spent.\n")
+}
