@@ -76,10 +76,7 @@ pub fn stakes(timelines: [Timeline], terms_end: Date, first: Date, last: Date) -
     == counted_stakes(timelines, terms_end, time.epoch_day(first), time.epoch_day(last) + 1)
 
   var found = List<Stake>()
-  for at, Timeline { name, capacities } in timelines {
-    invariant found.map(stake => exact(stake))
-      == counted_stakes(timelines[..at], terms_end, time.epoch_day(first), time.epoch_day(last) + 1)
-
+  for Timeline { name, capacities } in timelines {
     (on_old_rate, on_new_rate) = count_watt_days(capacities, terms_end, first, last)
     if on_old_rate > 0 {
       found.push(Stake { equipment: name, rate: :old_rate, watt_days: on_old_rate })

@@ -101,7 +101,6 @@ pub fn Roof.new(expansion: Expansion, original: [Equipment], end: Date) -> Roof 
 
   var generations = List<Generation>(), places = Map<Text, Size>(), total: Watts = 0
   for at, Equipment { name, kind, watts } in original {
-    invariant are_indexed(generations, places)
     invariant generations.map(each => each.piece())
       == original[..at].map(each => rulebook.as_approved(expansion, each))
 

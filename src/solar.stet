@@ -150,8 +150,9 @@ pub fn assess(records: Records) -> Report {
   for at in bills.size..all_periods.size {
     invariant bills.size == at and every i in 0..at { bills[i].meter == all_periods[i].meter }
     invariant bills.all(bill => is_apportioned(bill, story) and is_charged(bill, records))
-    invariant stand_until_repriced(bills) and owed.units == bills.sum(bill => bill.cents_owed())
     invariant bills.filter(bill => bill.rebilling is not none) == settled
+
+    // The revised bank carries on from the last statement.
     invariant passbook_of(records, bills).leaves(bank.credits)
 
     spec before = bank

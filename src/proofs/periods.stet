@@ -19,9 +19,7 @@ proof fn finds_the_prices(prices: [Prices], schedule: [Prices], day: Date, found
     every i in 0..j { schedule[i].from < schedule[j].from }
   }
 
-  prove schedule.all(other => other == found or other.from < found.from or day < other.from)
   prove prices.all(other => other == found or other.from < found.from or day < other.from)
-  prove prices.has(found)
 }
 
 proof fn finds_the_statement(
@@ -35,8 +33,4 @@ proof fn finds_the_statement(
   require every i in 0..settled.size { meters[i].to == settled[i].to }
 
   claim statement_for(meters[at], statements) == settled.get(at)
-
-  prove settled.all(each => each.to != meters[at].to or each == settled.get(at))
-  prove statements.all(each => each.to != meters[at].to or each == settled.get(at))
-  prove at >= settled.size or statements.has(settled[at])
 }

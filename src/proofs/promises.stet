@@ -39,7 +39,6 @@ proof fn all_stay_sound(start: State, changes: [Change]) {
   if changes.last() is some(last) {
     earlier = changes[..changes.size - 1]
     all_stay_sound(start, earlier)
-    one_stays_sound(start.after_all(earlier), last.date, last.work)
   }
 }
 
@@ -51,7 +50,6 @@ proof fn stays_sound(start: State, changes: [Change], day: Int) {
   if changes.last() is some(last) {
     earlier = changes[..changes.size - 1]
     stays_sound(start, earlier, day)
-    one_stays_sound(start.on(day, earlier), last.date, last.work)
   }
 }
 
@@ -92,7 +90,6 @@ proof fn ends_by_a_decision(story: Story, decisions: [Decision], count: Int, day
     ends_by_a_decision(story, decisions, count - 1, day)
     if time.epoch_day(story.changes[count - 1].date) <= day {
       history.all_by(story.start, story.changes[..count - 1], day)
-      prove story.start.after_all(story.changes[..count - 1]).decides(decisions[count - 1])
     }
   }
 }
@@ -106,7 +103,6 @@ proof fn swap_is_idle(start: State, earlier: [Change], swap: Change, later: [Cha
     swap_is_idle(start, earlier, swap, later[..later.size - 1], day)
   } else {
     stays_sound(start, earlier, day)
-    prove start.on(day, earlier).after(swap.date, swap.work) == start.on(day, earlier)
   }
 }
 
@@ -116,11 +112,7 @@ proof fn up_to_today(start: State, changes: [Change], today: Date) {
   spec at = rulebook.place_for(today, changes)
   claim start.on(time.epoch_day(today), changes) == start.after_all(changes[..at])
 
-  if at == changes.size {
-    history.all_by(start, changes, time.epoch_day(today))
-  } else {
-    up_to_today(start, changes[..changes.size - 1], today)
-  }
+  if at < changes.size { up_to_today(start, changes[..changes.size - 1], today) }
 }
 
 proof fn one_bill_earlier(records: Records, bills: [Bill]) {
@@ -138,10 +130,7 @@ proof fn balances(records: Records, bills: [Bill]) {
     == bills.sum(bill => bill.figures.credit_used.units + bill.figures.credit_lapsed.units)
       + solar.passbook_of(records, bills).balance()
 
-  if bills.size > 0 {
-    one_bill_earlier(records, bills)
-    balances(records, bills[..bills.size - 1])
-  }
+  if bills.size > 0 { balances(records, bills[..bills.size - 1]) }
 }
 
 proof fn expiring_is_the_drop(credits: [Credit], day: Date) {
@@ -149,11 +138,7 @@ proof fn expiring_is_the_drop(credits: [Credit], day: Date) {
   claim cents_expiring(credits, day)
     == bank.cents_good_on(credits, n) - bank.cents_good_on(credits, n + 1)
 
-  if credits.last() is some(last) {
-    time.epoch_day_round_trip(day)
-    time.epoch_day_round_trip(last.expires)
-    expiring_is_the_drop(credits[..credits.size - 1], day)
-  }
+  if credits.last() is some(last) { expiring_is_the_drop(credits[..credits.size - 1], day) }
 }
 
 proof fn drops_by_no_more(records: Records, bills: [Bill], day: Date) {
@@ -162,12 +147,8 @@ proof fn drops_by_no_more(records: Records, bills: [Bill], day: Date) {
   claim 0 <= book.good_on(n) - book.good_on(n + 1) <= banked_to_expire(records, bills, day)
 
   if bills.last() is some(last) {
-    time.epoch_day_round_trip(day)
-    time.epoch_day_round_trip(last.figures.charges.credit_expires)
     one_bill_earlier(records, bills)
     drops_by_no_more(records, bills[..bills.size - 1], day)
-  } else {
-    expiring_is_the_drop(records.opening_credits, day)
   }
 }
 

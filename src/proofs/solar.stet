@@ -37,6 +37,8 @@ proof fn counts_the_oldest(
 
   if count > 0 {
     counts_the_oldest(past, story, today, meter, count - 1)
+
+    // The newest of them adds a stake on each rate.
     counts_one(past, story, today, meter, count - 1, :old_rate)
     counts_one(past, story, today, meter, count - 1, :new_rate)
   }
@@ -59,16 +61,6 @@ proof fn counts_one(
     == range_list(start, stop).sum(day => story.watts_at(rate, at, day))
 
   time.epoch_day_round_trip(meter.from)
-  time.epoch_day_round_trip(today)
-  prove every day in start..stop {
-    exports.watts_at(rate, capacities, past.terms.end, day) == story.watts_at(rate, at, day)
-  }
-
-  sum_same(
-    range_list(start, stop),
-    day => exports.watts_at(rate, capacities, past.terms.end, day),
-    day => story.watts_at(rate, at, day),
-  )
 }
 
 // Whether a period and a history were worked out from these records.
@@ -137,6 +129,4 @@ proof fn by_date_loses_none(changes: [Change], statement: Statement) {
 
 pub proof fn story_is_by_date(records: Records) {
   claim records.story(none).changes == rulebook.by_date(records.changes)
-
-  filter_all(rulebook.by_date(records.changes), each => rulebook.is_known(each, none))
 }
