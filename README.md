@@ -65,27 +65,52 @@ a gigawatt-hour for a period, 10,000 for a price and 10,000,000,000.00 for an am
 
 ## What's proved, and what's tested
 
-Proved, for every call that returns:
+The proofs go from the `Records` to the `Report`, and cover every call of `assess` that returns one.
+They don't say which records it accepts.
 
-- Each meter total is on exactly one bill. There the generations' shares add up to the exports, and so
-  do the two rates' watt-hours. Each share is within a watt-hour of its proportion of the watt-days.
-  Counting the watt-days, and so which rate a share gets, is only tested.
-- The watts that the old terms cover never exceed the original system plus the allowance, however
-  the additions are cut up. Working out the allowance from the rules is only tested.
-- No work makes the old terms end later, and a repair that puts in no more watts than it takes out
-  leaves them exactly as they were.
-- Every addition up to the quoted size is judged to keep the old rate, and no larger one is.
-- When a bill is paid from the bank, each cent of credit is spent, lapsed or still there, none moves
-  to another expiry date, and none that had expired stays banked. A rebilled credit has the expiry
-  date that its statement gives. Working one out from `credit_months` is only tested.
-- A statement keeps its credit if every change was reported before it or made after its period, or if
-  the reported changes give the same new-rate watt-hours as all of them do. If rebilling hasn't
-  changed the bank by then either, nothing more is owed. Otherwise it's repriced to the rules' credit
-  just when its own new-rate watt-hours differ from theirs. Working out the watt-hours that the
-  reported changes give is only tested.
+**The rules in [NOTES.md](NOTES.md).** Rule 1 is claimed on `assess`, and the rest in
+[src/promises.stet](src/promises.stet).
 
-Only tested: the verdicts themselves, prices and rounding, the order of spending, refusing bad
-records, which late changes are named, the printed summary, and that reporting late costs just what
-reporting on time would have where the utility made no slip. Besides examples worked by hand, the
-tests compare generated years, with and without slips in their statements, with a day-by-day model.
-Overflow is checked at run time.
+1. Each meter total is on exactly one bill, and no two bills share a day. There the generations'
+   shares add up to the exports, and so do the two rates' watt-hours.
+2. The additions that keep the old rate fit the allowance together. On no day do more watts earn the
+   old rate than the original system plus the allowance.
+3. The old terms never run past their full term, and stop sooner only on the day of a change that's
+   shown as ending them. A repair that puts in no more watts than it takes out is never shown so.
+   One more even swap, on any day, leaves the end date and the allowance as they were.
+4. An addition of any kind that's made today keeps the old rate if it's within today's quote, and
+   not otherwise.
+5. Each cent of credit is spent, lapsed or still there. Of today's credit, none has expired, and no
+   more expires on any date than was banked to expire then.
+6. If every change was reported before each statement that it could bear on, they all stand as issued
+   and nothing is owed. A statement is never repriced if all its exports earn the same one rate both
+   with and without the late changes. Those before the first repriced one stand as issued.
+7. A statement ends up with the credit that the rules give from all the changes, unless it has a
+   slip: wrong credit for its watt-hours, or wrong watt-hours where late reporting moved none. What
+   was paid on it and what's now owed come to the revised bill. That the totals then match those of
+   a timely report is only tested.
+
+**The figures.** These are proved against plain statements of the rules, mostly in
+[src/rulebook.stet](src/rulebook.stet), [src/passbook.stet](src/passbook.stet) and
+[src/solar_claims.stet](src/solar_claims.stet). A rule that's misread there would be wrong in both.
+
+- Each verdict, the allowance, today's terms and the quotes are what the rules give from the changes,
+  taken in order of date. Plans count toward none of today's terms, quotes or shares.
+- Each share is within a watt-hour of its proportion of the watt-days, counted a day at a time. So are
+  the shares from just the reported changes. Which shares get the watt-hours left over from rounding
+  is only tested.
+- A period with no statement is charged and credited at the prices of its first day, to the nearest
+  cent. A credit has the expiry date that its statement gives, or else that `credit_months` does.
+- A statement is repriced on just the two conditions above. Its charges stand, and a rebilling spends
+  no more than it did if it left credit banked. What's owed is the total change in the amounts due.
+- Each bill spends what expires soonest, and lapses just the credit that has expired. The banks as
+  issued, as revised and today hold what their bills leave, date for date.
+
+**Only tested:** accepting good records and refusing bad ones, the reason that's given beside a
+verdict (other than "within the allowance"), which late changes are named, each credit's `earned`
+date, reading and writing JSON, and the printed summary. Besides examples worked by hand, the tests
+compare generated years with a day-by-day model. Those have odd periods, price changes, opening
+credits and plans. Their statements come late, give their own expiry dates, leave credit unspent
+and have slips.
+
+**Checked at run time:** overflow, and the ranges of amounts.

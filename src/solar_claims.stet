@@ -29,7 +29,8 @@ pub spec fn LargestAddition.of_kind(self, kind: Kind) -> Room {
 pub spec fn Report.shows(self, state: State, today: Date) -> Bool {
   Standing { end, original_watts, allowance_watts, added_watts } = @old_terms
   allowance = state.expansion.allowance
-  end == state.end
+  @today == today
+    and end == state.end
     and original_watts == state.original_watts
     and added_watts == state.added_watts
     and allowance.allows(original_watts, allowance_watts)
