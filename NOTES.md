@@ -41,6 +41,7 @@ The spec leaves these open. Each says what the program does today.
 - A credit can pay a bill whose period ends on or before its expiry date. Credit earned on the last day
   of a month expires on the last day of a month.
 - Rebilling never changes a statement's charges, and doesn't spend credit that it chose to leave banked.
+  One that emptied the bank shows no such choice, so its rebilling spends all that it can.
 - What's owed after rebilling is reported as money, and isn't taken from credit that was earned later.
 - A statement that uses more credit than was banked is refused. The opening credits are probably missing.
 - A statement is listed to query only if its credit differs from the rules'. Wrong watt-hours alone

@@ -101,8 +101,9 @@ They don't say which records it accepts.
   is only tested.
 - A period with no statement is charged and credited at the prices of its first day, to the nearest
   cent. A credit has the expiry date that its statement gives, or else that `credit_months` does.
-- A statement is repriced on just the two conditions above. Its charges stand, and a rebilling spends
-  no more than it did if it left credit banked. What's owed is the total change in the amounts due.
+- A statement is repriced just when some change was late for it and both conditions above hold. Its
+  charges stand, and if it left credit banked, a rebilling spends no more than it did. What's owed is
+  the total change in the amounts due.
 - Each bill spends what expires soonest, and lapses just the credit that has expired. The banks as
   issued, as revised and today hold what their bills leave, date for date.
 
