@@ -243,14 +243,16 @@ test "repricing corrects any other slip in the statement's credit" {
   expect_garage_repriced(assess(records))
 }
 
-// The terms run out during May, whose new-rate watt-hours come to 314,323 without the porch.
-test "a watt-hour that moves only by rounding counts as moved" {
+// The porch has the same rate as the rest of the roof on every day.
+test "an unreported porch reopens nothing, whichever day of a period the terms run out" {
   var records = late_garage()
-  records.system.connected = day("2006-05-11")
+  records.system.connected = Date { year: 2006, month: 5, day: each(1..32) }
   records.changes = [change_on("2023-04-10", add_panels("porch", 100))]
-  report = assess(records)
-  expect report.bills[1].figures.charges.exports.new_rate_wh == 314_322
-  expect outcomes(report)[1] == "repriced 60.62" and report.owed == 75.38
+  late = assess(records)
+  expect late.owed == 0 and late.bills.all(bill => late_work(bill).is_empty())
+
+  records.changes = [reported_at_once(records.changes[0])]
+  expect late.bills == assess(records).bills
 }
 
 // The utility heard only of the second repair, so it saw the battery grow and ended the terms.
