@@ -130,14 +130,28 @@ fn count_watt_days(capacities: [Capacity], terms_end: Date, first: Date, last: D
   (on_old_rate, on_new_rate)
 }
 
+pub spec fn total_watt_days(stakes: [ExactStake]) -> Int { stakes.sum(stake => stake.watt_days) }
+
+pub spec fn new_rate_watt_days(stakes: [ExactStake]) -> Int {
+  stakes.sum(stake => if stake.rate == :new_rate { stake.watt_days } else { 0 })
+}
+
+// Whether this is the new rate's proportion of the exports, to the nearest watt-hour. Half of one
+// goes to the old rate.
+pub spec fn is_new_rate_part(watt_hours: Int, exported: Int, stakes: [ExactStake]) -> Bool {
+  whole = total_watt_days(stakes)
+  -whole <= 2 * (watt_hours * whole - exported * new_rate_watt_days(stakes)) < whole
+}
+
 pub spec fn are_fair(shares: [Share], exported: Int, stakes: [ExactStake]) -> Bool {
-  whole = stakes.sum(stake => stake.watt_days)
+  whole = total_watt_days(stakes)
 
   // Every watt-hour is in exactly one share, and so under exactly one rate. Each share is its
   // stake's, and is less than a watt-hour from the exact proportion.
   shares.all(share => share.watt_hours >= 0)
     and shares.sum(share => share.watt_hours) == exported
     and shares.size == stakes.size
+    and (stakes.is_empty() or is_new_rate_part(watt_hours_at(:new_rate, shares), exported, stakes))
     and every i in 0..stakes.size {
       shares[i].equipment == stakes[i].equipment
         and shares[i].rate == stakes[i].rate

@@ -367,19 +367,9 @@ fn new_rate_wh_from(world: World, changes: [Change], meter: MeterTotal) -> Int? 
     return if exported == 0 { 0 } else { none }
   }
 
-  // The watt-hours that are left over go to those that lost the most, and then to the older.
-  stakes = slot_days.entry_list().sorted_by(each => {
-    (-(exported * each.value % whole), each.key.0.to_int() else panic("no number"), not each.key.1)
-  })
-
-  left_over = exported - stakes.sum(each => exported * each.value / whole)
-  var total = 0
-  for at, stake in stakes {
-    if stake.key.1 { continue }
-    total += exported * stake.value / whole + if at < left_over { 1 } else { 0 }
-  }
-
-  total
+  // It's the nearest watt-hour, and half of one goes to the old rate.
+  part = slot_days.entry_list().sum(each => if each.key.1 { 0 } else { each.value })
+  exported * part / whole + if 2 * (exported * part % whole) > whole { 1 } else { 0 }
 }
 
 fn day_of_issue(world: World, records: Records, i: Int) -> Date {

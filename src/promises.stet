@@ -5,7 +5,7 @@ part proofs/promises
 
 import time { Date }
 import ./bank { Credit }
-import ./exports { ExactStake, Rate, Share }
+import ./exports { ExactStake, Share }
 import ./history { Change, Decision }
 import ./ledger { Statement }
 import ./periods
@@ -202,19 +202,16 @@ pub proof fn timely_reports_reopen_nothing(records: Records) {
   }
 }
 
-// Rule 6 again. A statement isn't repriced if all of its exports earn the same one rate with the
-// late changes and without them, as after a small addition or once the old terms are over.
-pub proof fn harmless_changes_reprice_nothing(
-  records: Records,
-  bill: Bill,
-  statement: Statement,
-  rate: Rate,
-) {
+// Rule 6 again. A statement isn't repriced if the same proportion of its watt-days earns the new
+// rate with the late changes and without them, however those are divided among the equipment.
+pub proof fn harmless_changes_reprice_nothing(records: Records, bill: Bill, statement: Statement) {
   spec known = records.story(statement.issued).stakes(bill.meter)
+  spec actual = records.story(none).stakes(bill.meter)
 
   require periods.statement_for(bill.meter, records.statements) == statement
-  require known.size > 0 and known.all(stake => stake.rate == rate)
-  require records.story(none).stakes(bill.meter).all(stake => stake.rate == rate)
+  require known.size > 0
+  require exports.new_rate_watt_days(known) * exports.total_watt_days(actual)
+    == exports.new_rate_watt_days(actual) * exports.total_watt_days(known)
 
   claim if solar.assess(records) returns report and report.bills.has(bill) {
     not bill.is_repriced()
@@ -222,18 +219,12 @@ pub proof fn harmless_changes_reprice_nothing(
 
   if solar.assess(records) returns report and report.bills.has(bill) {
     prove solar.is_charged(bill, records) and solar.is_apportioned(bill, records.story(none))
-    all_at_one_rate(
-      bill.shares,
-      bill.meter.exported_wh,
-      records.story(none).stakes(bill.meter),
-      rate,
-    )
     prove every shares: List<Share> {
       if exports.are_fair(shares, bill.meter.exported_wh, known) {
         solar.new_rate_wh_in(shares) == solar.new_rate_wh_in(bill.shares)
       }
     } by {
-      all_at_one_rate(shares, bill.meter.exported_wh, known, rate)
+      in_the_same_proportion(bill.meter.exported_wh, shares, known, bill.shares, actual)
     }
   }
 }

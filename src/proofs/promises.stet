@@ -152,10 +152,47 @@ proof fn drops_by_no_more(records: Records, bills: [Bill], day: Date) {
   }
 }
 
-proof fn all_at_one_rate(shares: [Share], exported: Int, stakes: [ExactStake], rate: Rate) {
-  require exports.are_fair(shares, exported, stakes) and stakes.all(stake => stake.rate == rate)
+proof fn in_the_same_proportion(
+  exported: Int,
+  shares: [Share],
+  stakes: [ExactStake],
+  other_shares: [Share],
+  other_stakes: [ExactStake],
+) {
+  spec whole = exports.total_watt_days(stakes)
+  spec part = exports.new_rate_watt_days(stakes)
+  spec other_whole = exports.total_watt_days(other_stakes)
+  spec other_part = exports.new_rate_watt_days(other_stakes)
 
-  claim solar.new_rate_wh_in(shares) == if rate == :new_rate { exported } else { 0 }
+  require exports.are_fair(shares, exported, stakes) and stakes.size > 0
+  require exports.are_fair(other_shares, exported, other_stakes)
+  require part * other_whole == other_part * whole
 
-  prove shares.all(share => share.rate == rate)
+  claim solar.new_rate_wh_in(shares) == solar.new_rate_wh_in(other_shares)
+
+  if other_stakes.size > 0 {
+    spec wh = solar.new_rate_wh_in(shares)
+    spec other_wh = solar.new_rate_wh_in(other_shares)
+    rounds_no_higher(exported, wh, part, whole, other_wh, other_part, other_whole)
+    rounds_no_higher(exported, other_wh, other_part, other_whole, wh, part, whole)
+  }
+}
+
+proof fn rounds_no_higher(
+  total: Int,
+  rounded: Int,
+  part: Int,
+  whole: Int,
+  other_rounded: Int,
+  other_part: Int,
+  other_whole: Int,
+) {
+  require whole > 0 and other_whole > 0 and part * other_whole == other_part * whole
+  require 2 * (rounded * whole - total * part) < whole
+  require -other_whole <= 2 * (other_rounded * other_whole - total * other_part)
+
+  claim rounded <= other_rounded
+
+  prove (2 * rounded - 1) * whole * other_whole < 2 * total * part * other_whole
+  prove 2 * total * other_part * whole <= (2 * other_rounded + 1) * whole * other_whole
 }
