@@ -3,9 +3,6 @@
 ## Open questions
 The spec leaves these open. Each says what the program does today.
 
-- **Does a watt-hour that moves only by rounding count as moved?** Yes. Each share is rounded, so in
-  the period when the old terms end, a late addition on the old rate can move one watt-hour. If the
-  utility also missed the end of the terms, that statement is repriced in full.
 - **Does an addition that was split off still use up the allowance?** Yes, so once one addition has
   gone over, no later one keeps the old rate. Wrongly promising the old rate is the costlier mistake.
 - **When an addition goes over the allowance, does the part that fits keep the old rate?** No. The
@@ -35,7 +32,8 @@ The spec leaves these open. Each says what the program does today.
   They can be put back on the same array as a like-for-like repair.
 - An array with watts on both rates gives up its new-rate watts first when it shrinks.
 - When the old terms end, everything earns the new rate from that day. Banked credit is untouched.
-- Watt-hours left over from rounding go to the shares that lost the most, and in a tie to the older.
+- Exports are rounded between the rates first, to the nearest watt-hour, with half of one going to the
+  old rate. What's then left over at a rate goes to its shares that lost the most, in a tie the older.
 - A period has the prices that were in force on its first day.
 - The energy charge and each rate's credit are rounded to the nearest cent, with half a cent going up.
 - A credit can pay a bill whose period ends on or before its expiry date. Credit earned on the last day

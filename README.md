@@ -83,8 +83,8 @@ They don't say which records it accepts.
 5. Each cent of credit is spent, lapsed or still there. Of today's credit, none has expired, and no
    more expires on any date than was banked to expire then.
 6. If every change was reported before each statement that it could bear on, they all stand as issued
-   and nothing is owed. A statement is never repriced if all its exports earn the same one rate both
-   with and without the late changes. Those before the first repriced one stand as issued.
+   and nothing is owed. A statement is never repriced if the same proportion of its exports earns the
+   new rate with and without the late changes. Those before the first repriced one stand as issued.
 7. A statement ends up with the credit that the rules give from all the changes, unless it has a
    slip: wrong credit for its watt-hours, or wrong watt-hours where late reporting moved none. What
    was paid on it and what's now owed come to the revised bill. That the totals then match those of
@@ -96,9 +96,9 @@ They don't say which records it accepts.
 
 - Each verdict, the allowance, today's terms and the quotes are what the rules give from the changes,
   taken in order of date. Plans count toward none of today's terms, quotes or shares.
-- Each share is within a watt-hour of its proportion of the watt-days, counted a day at a time. So are
-  the shares from just the reported changes. Which shares get the watt-hours left over from rounding
-  is only tested.
+- Each rate gets its proportion of the watt-days, counted a day at a time, to the nearest watt-hour.
+  That holds from all the changes and from just the reported ones. Each share is within a watt-hour
+  of its own proportion. Which of a rate's shares are rounded up is only tested.
 - A period with no statement is charged and credited at the prices of its first day, to the nearest
   cent. A credit has the expiry date that its statement gives, or else that `credit_months` does.
 - A statement is repriced just when some change was late for it and both conditions above hold. Its

@@ -2,7 +2,6 @@
 
 part proofs/exports
 
-import decimal
 import json { Json }
 import time { Date }
 import ./history { Capacity, Timeline }
@@ -160,6 +159,9 @@ pub spec fn are_fair(shares: [Share], exported: Int, stakes: [ExactStake]) -> Bo
 }
 
 // Gives each stake its share of the exports. Returns none if there are exports but no stakes.
+//
+// The exports are rounded between the rates first, so that what each rate gets doesn't depend on
+// how its watts are divided among the equipment.
 pub fn apportion(exported: WattHours, stakes: [Stake]) -> List<Share>? {
   require stakes.all(stake => stake.watt_days > 0)
 
@@ -173,13 +175,56 @@ pub fn apportion(exported: WattHours, stakes: [Stake]) -> List<Share>? {
     return if exported == 0 { List<Share>() } else { none }
   }
 
-  amounts = decimal.split_by_weights(exported, stakes.map(stake => stake.watt_days))
-    else panic("the stakes are positive")
-  List.filled_by(stakes.size, i => Share {
+  whole = stakes.sum(stake => i128(stake.watt_days))
+  part = stakes.sum(stake => if stake.rate == :new_rate { i128(stake.watt_days) } else { 0 })
+  new_rate_wh = Int((2 * part * exported + whole - 1) / (2 * whole))
+  prove whole > 0 and is_new_rate_part(new_rate_wh, exported, stakes.map(stake => exact(stake)))
+
+  var portions = stakes.map(stake => {
+    scaled = i128(exported) * stake.watt_days
+    Portion { rate: stake.rate, watt_hours: Int(scaled / whole), lost: scaled % whole }
+  })
+
+  spec rounded_down = portions
+  proof both_can_be_reached(portions, stakes, exported, new_rate_wh)
+  round_up(edit portions, :old_rate, exported - new_rate_wh)
+  proof leaves_alone(portions, rounded_down, :old_rate, :new_rate)
+  spec half_done = portions
+  round_up(edit portions, :new_rate, new_rate_wh)
+  proof leaves_alone(portions, half_done, :new_rate, :old_rate)
+  shares = List.filled_by(stakes.size, i => Share {
     equipment: stakes[i].equipment,
     rate: stakes[i].rate,
-    watt_hours: amounts[i],
+    watt_hours: portions[i].watt_hours,
   })
+
+  proof has_the_same_totals(shares, portions)
+  proof each_is_near(portions, half_done, rounded_down, stakes, exported)
+  shares
+}
+
+// A share while it's being rounded. `lost` measures the fraction that it has been rounded down by.
+data Portion { rate: Rate, watt_hours: Int, lost: i128 }
+
+// Brings a rate's portions up to `total`, starting with those that lost the most.
+fn round_up(edit portions: List<Portion>, rate: Rate, total: Int) {
+  proved require can_reach(portions, rate, total)
+
+  claim given_at(rate, portions) == total and are_rounded_from(portions, old portions, rate)
+
+  var left_over = total - portions.sum(each => if each.rate == rate { each.watt_hours } else { 0 })
+  order = List.filled_by(portions.size, i => i).sorted_by(i => -portions[i].lost)
+  prove every i in 0..portions.size { order.has(i) }
+  for done, at in order {
+    invariant left_over == total - given_at(rate, portions) and can_reach(portions, rate, total)
+    invariant are_rounded_from(portions, old portions, rate)
+    invariant left_over == 0 or order[..done].all(i => not is_short(portions[i], rate))
+
+    if left_over > 0 and portions[at].rate == rate and portions[at].lost > 0 {
+      portions[at] = Portion { rate, watt_hours: portions[at].watt_hours + 1, lost: 0 }
+      left_over -= 1
+    }
+  }
 }
 
 pub data ByRate { old_rate_wh: WattHours, new_rate_wh: WattHours }

@@ -51,6 +51,49 @@ test "a watt-hour that can't be halved goes to the older generation" {
     == "south old_rate 2, shed new_rate 1"
 }
 
+fn stake(rate: Rate, watt_days: Int) -> Stake { Stake { equipment: "any", rate, watt_days } }
+
+fn watt_hours(exported: WattHours, stakes: [Stake]) -> List<Int> {
+  shares = apportion(exported, stakes) else panic("there are stakes")
+  shares.map(share => share.watt_hours)
+}
+
+test "the exports are rounded between the rates, and then among each rate's shares" {
+  small = stake(:new_rate, 3)
+  expect watt_hours(2, [stake(:old_rate, 7), stake(:old_rate, 4), small, small, small])
+    == [1, 0, 1, 0, 0]
+  expect watt_hours(10, [stake(:old_rate, 11), stake(:old_rate, 23), stake(:new_rate, 16)])
+    == [2, 5, 3]
+}
+
+test "a watt-hour that can't be halved between the rates goes to the old one" {
+  expect watt_hours(3, [stake(:new_rate, 1), stake(:old_rate, 1)]) == [1, 2]
+}
+
+test "within a rate, those that lost the most are rounded up, and in a tie the older" (
+  exported: WattHours,
+  drawn: List<(Rate, u8)>,
+) {
+  all = [stake(:old_rate, 1)] + drawn.map(((rate, size)) => stake(rate, Int(size) + 1))
+  whole = all.sum(each => each.watt_days)
+  amounts = watt_hours(exported, all)
+  is_up = List.filled_by(all.size, i => amounts[i] * whole > exported * all[i].watt_days)
+  lost = all.map(each => exported * each.watt_days % whole)
+  for up in 0..all.size {
+    for down in 0..all.size {
+      if all[up].rate == all[down].rate and is_up[up] and not is_up[down] {
+        expect (-lost[up], up) < (-lost[down], down)
+      }
+    }
+  }
+}
+
+test "stakes that add up to more than an Int holds" {
+  most = Int.max_value()
+  expect watt_hours(1_000_000_000, [stake(:old_rate, most), stake(:new_rate, most)])
+    == [500_000_000, 500_000_000]
+}
+
 test "exports need equipment to come from" {
   later = timeline("south", [("2025-07-01", 5000, 0)])
   expect june_shares([later], "2040-01-01", 1) == "refused"
