@@ -18,8 +18,10 @@ records, it works out:
 With no file, it reads standard input. It exits with 1 if the records are refused, with 2 for a wrong
 option or a file that can't be read, and with 3 if output was lost.
 
-From Stet, call `solar.assess(records)` in [src/solar.stet](src/solar.stet). It returns a `Report`, or
-fails with a `Problem`. [examples/quote.stet](examples/quote.stet) is a whole program that does so.
+To call it from another Stet project, run `stet add DIR home/solar` there, where DIR is this folder,
+and write `import home/solar`. `solar.assess(records)` returns a `Report`, or fails with a `Problem`.
+[solar.stet](solar.stet) lists the types, and [examples/quote.stet](examples/quote.stet) is a whole
+program.
 
 ## The records
 

@@ -1,9 +1,6 @@
 // Calls the library from Stet: how many more watts of panels fit after a 600 W addition?
+import solar { Allowance, Change, Equipment, Expansion, Records, Rules, System }
 import time { Date }
-import /src/history { Change, System }
-import /src/roof { Equipment }
-import /src/solar { Records, Rules }
-import /src/terms { Allowance, Expansion }
 
 fn main() {
   expansion = Expansion {

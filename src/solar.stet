@@ -1,5 +1,5 @@
-// The library's entry point. `assess` takes a homeowner's records, and returns the whole report.
-// It reads no clock and no files.
+// `assess` takes a homeowner's records, and returns the whole report. Other projects reach it
+// through ../solar.stet.
 
 part solar_claims, proofs/solar
 

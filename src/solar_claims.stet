@@ -13,7 +13,7 @@ pub spec fn Records.full_term(self) -> Date {
   @system.connected.plus_months(@rules.old_terms_years * 12) else @system.connected
 }
 
-pub spec fn Records.story(self, reported_before: Date?) -> Story {
+internal spec fn Records.story(self, reported_before: Date?) -> Story {
   rulebook.story_of(@rules.expansion, @system, @full_term(), @changes, reported_before)
 }
 
@@ -26,7 +26,7 @@ pub spec fn LargestAddition.of_kind(self, kind: Kind) -> Room {
 }
 
 // Whether the report's terms and quotes are those of this state.
-pub spec fn Report.shows(self, state: State, today: Date) -> Bool {
+internal spec fn Report.shows(self, state: State, today: Date) -> Bool {
   Standing { end, original_watts, allowance_watts, added_watts } = @old_terms
   allowance = state.expansion.allowance
   @today == today

@@ -1,0 +1,73 @@
+// Shows what adding panels or a battery does to a homeowner's old export rate, banked credits and
+// settled bills. This is all that a caller sees. Each type is described where it's declared.
+
+pub module
+
+import ./src/bank
+import ./src/billing
+import ./src/exports
+import ./src/history
+import ./src/ledger
+import ./src/periods
+import ./src/roof
+import ./src/solar as assessment
+import ./src/terms
+import ./src/units
+
+// Works out the whole report. It reads no clock and no files.
+pub fn assess(records: Records) -> Report fails Problem { assessment.assess(records) }
+
+// The records.
+pub type Records = assessment.Records
+pub type Rules = assessment.Rules
+pub type Expansion = terms.Expansion
+pub type Allowance = terms.Allowance
+pub type Whichever = terms.Whichever
+pub type OverAllowance = terms.OverAllowance
+pub type BatteryRule = terms.BatteryRule
+pub type Prices = billing.Prices
+pub type System = history.System
+pub type Original = history.Original
+pub type Equipment = roof.Equipment
+pub type Kind = terms.Kind
+pub type Change = history.Change
+pub type Work = roof.Work
+pub type Repair = roof.Repair
+pub type Credit = bank.Credit
+pub type MeterTotal = billing.MeterTotal
+pub type Statement = ledger.Statement
+
+// The report.
+pub type Report = assessment.Report
+pub type Decision = history.Decision
+pub type Verdict = terms.Verdict
+pub type Reason = terms.Reason
+pub type Standing = assessment.Standing
+pub type LargestAddition = assessment.LargestAddition
+pub type Room = terms.Room
+pub type Bill = assessment.Bill
+pub type Share = exports.Share
+pub type Rate = exports.Rate
+pub type Figures = billing.Figures
+pub type Charges = billing.Charges
+pub type ByRate = exports.ByRate
+pub type Rebilling = ledger.Rebilling
+pub type Status = ledger.Status
+pub type Credits = assessment.Credits
+
+// Why records are refused.
+pub type Problem = assessment.Problem
+pub type HistoryProblem = history.Problem
+pub type RoofProblem = roof.Problem
+pub type PeriodProblem = periods.Problem
+pub type StatementProblem = ledger.Problem
+
+// Names and quantities.
+pub type Name = roof.Name
+pub type Rating = roof.Rating
+pub type Watts = units.Watts
+pub type WattHours = units.WattHours
+pub type Percent = units.Percent
+pub type Money = units.Money
+pub type Amount = units.Amount
+pub type Price = units.Price
