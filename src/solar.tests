@@ -256,7 +256,7 @@ test "an unreported porch reopens nothing, whichever day of a period the terms r
 }
 
 // The utility heard only of the second repair, so it saw the battery grow and ended the terms.
-test "an unreported repair that takes no share of the exports can still move them" {
+fn with_a_misjudged_battery() -> Records {
   var records = late_garage()
   records.rules.expansion.batteries = :end
   records.system.equipment = records.system.equipment + [backup_battery("wall")]
@@ -275,7 +275,17 @@ test "an unreported repair that takes no share of the exports can still move the
     },
   ]
 
-  report = assess(records)
+  records
+}
+
+test "an unreported repair that takes no share of the exports can still move them" {
+  report = assess(with_a_misjudged_battery())
   expect outcomes(report) == ["repriced 105.00"] and report.owed == -52.50
   expect late_work(report.bills[0]) == ["wall 2026-03-01"]
+}
+
+test "a harmless porch doesn't hide the repair that a statement was repriced for" {
+  var records = with_a_misjudged_battery()
+  records.changes.push(change_on("2025-01-01", add_panels("porch", 100)))
+  expect late_work(assess(records).bills[0]) == ["porch 2025-01-01", "wall 2026-03-01"]
 }
