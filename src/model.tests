@@ -504,6 +504,46 @@ test "which statements are repriced matches the model" (world: World, slips: [Sl
   }
 }
 
+// Had she reported just the named changes in time, the utility would have got the exports right.
+fn expect_the_named_changes_to_explain(world: World) {
+  var records = records_of(world)
+  records.statements = statements_of(world, records, List.filled(8, none))
+  for i, bill in solar.assess(records).bills {
+    rebilling = bill.rebilling else panic("each period has a statement")
+    if rebilling.status != :repriced { continue }
+
+    var told = copy records
+    for edit change in told.changes {
+      if rebilling.late_changes.has(change) { change.reported = days_after(change.date, -1) }
+    }
+
+    expect known_new_rate_wh(world, told, i) == new_rate_wh_from(world, records.changes, bill.meter)
+  }
+}
+
+test "the late changes that are named explain each repricing" (world: World) {
+  expect_the_named_changes_to_explain(world)
+}
+
+// A battery's size bears on the old terms here, though it takes no share of the exports.
+test "they explain it too where a battery is repaired, and a larger one ends the terms" (
+  world: World,
+  repairs: [(DayOfYear, Bool, Steps, Steps); 4],
+) {
+  events = repairs.map(((on, is_reported, removed, installed)) => Event {
+    on,
+    report_delay: if is_reported { 0 } else { none },
+    job: :repair(which: 1, removed: removed, installed: installed),
+  })
+
+  expect_the_named_changes_to_explain(World {
+    ..world,
+    batteries: :end,
+    second_original: Kind.backup_battery,
+    events: events + world.events,
+  })
+}
+
 // This takes each revised credit from the report, as the test above checks those.
 test "what's owed and both banks match the model" (
   world: World,
