@@ -11,8 +11,8 @@ The spec leaves these open. Each says what the program does today.
   that the equipment has had is judged as an addition.
 - **How far back may bills be reopened?** To the day of the change, with no interest or penalty.
 - **Which late changes are named for a repriced statement?** All that ended the terms or changed the
-  watts that share the exports, even one that would have been harmless alone. If there are none, it
-  names the other late changes, apart from even swaps.
+  watts that share the exports, even one that would have been harmless alone. So is a late repair that
+  resized a battery, if a later one that's reported or named resized it again.
 
 ## Rules that must always hold
 1. Every watt-hour that I export is credited under exactly one rate.

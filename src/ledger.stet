@@ -96,16 +96,24 @@ pub fn is_late(decision: Decision, statement: Statement) -> Bool {
   decision.change.date <= statement.to and not decision.change.is_reported_before(statement.issued)
 }
 
-// The late changes to name for a repriced statement. If none of them shifted exports itself, then
-// one resized a battery, and that changed the verdict on a later repair.
+// The late changes to name for a repriced statement. Resizing a battery may shift no exports
+// itself, and still change the verdict on a later repair of it that's reported or named.
 fn late_changes(decisions: [Decision], statement: Statement) -> List<Change> {
-  var named = decisions.filter(each => is_late(each, statement) and each.shifts_exports)
-  if named.is_empty() {
-    named =
-      decisions.filter(each => is_late(each, statement) and not each.change.work.is_even_swap())
+  var named = List<Change>(), resized_later = Set<Text>()
+  for decision in reverse decisions {
+    Change { date, work, .. } = decision.change
+    if date > statement.to or work.is_even_swap() { continue }
+
+    if is_late(decision, statement) {
+      bears_on_a_repair = work is :repair(repair) and resized_later.has(repair.name)
+      if not decision.shifts_exports and not bears_on_a_repair { continue }
+      named.push(decision.change)
+    }
+
+    if work is :repair(repair) { resized_later.add(repair.name) }
   }
 
-  named.map(each => each.change)
+  named.reversed()
 }
 
 pub type Ledger { pub readonly as_issued: Bank, pub readonly revised: Bank }
