@@ -77,6 +77,23 @@ test "records that can't be right are refused" {
   expect assess(unplugged) fails Problem.exports_from_nothing(day("2026-04-30"))
 }
 
+test "exports from an exempt battery alone are refused, for that reason" {
+  var records = late_garage()
+  records.changes = [
+    change_on("2026-01-01", :add(Equipment {
+      name: "wall",
+      kind: :exporting_battery,
+      watts: 5000,
+    })),
+    change_on("2026-07-25", swap_panels("south", 5000, 0)),
+  ]
+
+  problem = Problem.exports_from_nothing(day("2026-08-31"))
+  expect assess(records) fails Problem.exports_from_nothing(day("2026-08-31"))
+  expect problem.text()
+    == "the period to 2026-08-31 has exports, but no panels or counted battery to credit them to"
+}
+
 test "terms and credits have to end within the calendar" {
   var long_terms = late_garage(), long_credits = late_garage()
   long_terms.rules.old_terms_years = each(8000, 1 << 56)
