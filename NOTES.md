@@ -3,6 +3,8 @@
 ## Open questions
 The spec leaves these open. Each says what the program does today.
 
+- **Which rate do a battery's exports earn when no panels are up, if it isn't counted?** None is
+  guessed. Records with such a period, as during a new roof, are refused.
 - **Does an addition that was split off still use up the allowance?** Yes, so once one addition has
   gone over, no later one keeps the old rate. Wrongly promising the old rate is the costlier mistake.
 - **When an addition goes over the allowance, does the part that fits keep the old rate?** No. The

@@ -88,7 +88,8 @@ pub Problem is Shown {
       :not_connected_yet => "the system was connected after today"
       :not_an_opening_credit(earned) =>
         "the opening credit of {earned} isn't from before the meter totals"
-      :exports_from_nothing(to) => "the period to {to} has exports, but nothing was running"
+      :exports_from_nothing(to) =>
+        "the period to {to} has exports, but no panels or counted battery to credit them to"
       :past_the_calendar => "the old terms or a credit would last past the year 9999"
     }
   }
