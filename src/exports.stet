@@ -214,7 +214,6 @@ fn round_up(edit portions: List<Portion>, rate: Rate, total: Int) {
 
   var left_over = total - portions.sum(each => if each.rate == rate { each.watt_hours } else { 0 })
   order = List.filled_by(portions.size, i => i).sorted_by(i => -portions[i].lost)
-  prove every i in 0..portions.size { order.has(i) }
   for done, at in order {
     invariant left_over == total - given_at(rate, portions) and can_reach(portions, rate, total)
     invariant are_rounded_from(portions, old portions, rate)

@@ -131,11 +131,19 @@ pub fn assess(records: Records) -> Report {
   var bills = List<Bill>(), books = Ledger.new(records.opening_credits), owed: Money = 0
   for at, period in all_periods {
     invariant bills.size == at and every i in 0..at { bills[i].meter == all_periods[i].meter }
+
+    // The bills so far meet the claims above.
     invariant bills.all(bill => is_apportioned(bill, story) and is_charged(bill, records))
+
+    // They all have statements, which stand until one is repriced.
     invariant bills.all(bill => bill.rebilling is not none) and stand_until_repriced(bills)
     invariant books.as_issued == books.revised or bills.any(bill => bill.is_repriced())
     invariant owed.units == bills.sum(bill => bill.cents_owed())
+
+    // One bank follows the statements as they were issued.
     invariant passbook_as_issued(records, bills).leaves(books.as_issued.credits)
+
+    // The other follows the revised bills.
     invariant passbook_of(records, bills).leaves(books.revised.credits)
 
     statement = period.statement else break
@@ -149,7 +157,10 @@ pub fn assess(records: Records) -> Report {
   spec settled = bills
   var bank = copy books.revised
   for at in bills.size..all_periods.size {
+    // Each period so far has one bill.
     invariant bills.size == at and every i in 0..at { bills[i].meter == all_periods[i].meter }
+
+    // Those bills meet the claims above.
     invariant bills.all(bill => is_apportioned(bill, story) and is_charged(bill, records))
     invariant bills.filter(bill => bill.rebilling is not none) == settled
 

@@ -18,8 +18,6 @@ proof fn finds_the_prices(prices: [Prices], schedule: [Prices], day: Date, found
   prove every j in 0..schedule.size {
     every i in 0..j { schedule[i].from < schedule[j].from }
   }
-
-  prove prices.all(other => other == found or other.from < found.from or day < other.from)
 }
 
 proof fn finds_the_statement(

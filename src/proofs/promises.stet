@@ -192,7 +192,4 @@ proof fn rounds_no_higher(
   require -other_whole <= 2 * (other_rounded * other_whole - total * other_part)
 
   claim rounded <= other_rounded
-
-  prove (2 * rounded - 1) * whole * other_whole < 2 * total * part * other_whole
-  prove 2 * total * other_part * whole <= (2 * other_rounded + 1) * whole * other_whole
 }
