@@ -3,6 +3,14 @@
 ## Open questions
 The spec leaves these open. Each says what the program does today.
 
+- **What if a late change is older than the first meter total?** Only the statements that are given
+  are rebilled, and the report doesn't warn that earlier ones may add to what's owed.
+- **Should a late change that moves very little still reprice a statement in full?** It does. A small
+  addition made in the period when the old terms end moves a few watt-hours. If the utility also
+  missed the end of the terms, she's charged for that slip.
+- **Do panels that were taken down still count toward the allowance and the system's limit?** Yes.
+  They can be put back on the same array as a like-for-like repair, but they free no room for other
+  equipment. So moving panels to a new array can end the terms while the system is under the limit.
 - **Which rate do a battery's exports earn when no panels are up, if it isn't counted?** None is
   guessed. Records with such a period, as during a new roof, are refused.
 - **Does an addition that was split off still use up the allowance?** Yes, so once one addition has
@@ -30,9 +38,8 @@ The spec leaves these open. Each says what the program does today.
 ## Other rules
 - Changes of one day are judged in the order listed, and a change counts for the whole of its day.
 - An allowance that's a percentage is rounded down to a whole watt.
-- Taking panels down frees no allowance, and no room under the system's limit, for other equipment.
-  They can be put back on the same array as a like-for-like repair.
 - An array with watts on both rates gives up its new-rate watts first when it shrinks.
+- For a system connected on 29 February, the new rate starts on the 28th if that year has no 29th.
 - When the old terms end, everything earns the new rate from that day. Banked credit is untouched.
 - Exports are rounded between the rates first, to the nearest watt-hour, with half of one going to the
   old rate. What's then left over at a rate goes to its shares that lost the most, in a tie the older.

@@ -40,8 +40,8 @@ Start from [examples/late-garage.json](examples/late-garage.json). Fields marked
 | `system` | The day that it was `connected`, and its `equipment` as approved under the old terms. Each piece has a `name`, `watts` and a `kind?`: `panels` (the default), `exporting_battery` or `backup_battery`. |
 | `changes?` | A list of `date`, `reported?` (left out if the utility hasn't been told) and `work`. That's `add` with a piece of equipment, or `repair` with its `name`, `removed_watts?` and `installed_watts?`. |
 | `opening_credits?` | What was banked before the first meter total: `amount`, `expires` and `earned?`. |
-| `meter_totals?` | One for each billing period, with no gaps: `from`, `to` (included), `imported_wh` and `exported_wh`. Go back as far as the earliest late change. |
-| `statements?` | The settled bills, from the first period on: `to`, `issued`, `energy_charge`, `fixed_charge?`, `credit_earned`, `credit_used`, `credit_expires?` and `new_rate_wh?` (the exports that it credited at the new rate). |
+| `meter_totals?` | One for each billing period, with no gaps: `from`, `to` (included), `imported_wh` and `exported_wh`. Go back as far as the earliest late change, since what's owed leaves out any earlier bills. |
+| `statements?` | The settled bills, from the first period on: `to`, `issued`, `energy_charge`, `fixed_charge?`, `credit_earned`, `credit_used`, `credit_expires?` and `new_rate_wh?` (the exports that it credited at the new rate, taken as 0 if left out). |
 
 All arithmetic is exact. It takes up to a gigawatt for a piece of equipment or the original system,
 a gigawatt-hour for a period, 10,000 for a price and 10,000,000,000.00 for an amount.
@@ -85,7 +85,7 @@ They don't say which records it accepts.
 5. Each cent of credit is spent, lapsed or still there. Of today's credit, none has expired, and no
    more expires on any date than was banked to expire then.
 6. If every change was reported before each statement that it could bear on, they all stand as issued
-   and nothing is owed. A statement is never repriced if the same proportion of its exports earns the
+   and nothing is owed. A statement is never repriced if the same proportion of its watt-days earns the
    new rate with and without the late changes. Those before the first repriced one stand as issued.
 7. A statement ends up with the credit that the rules give from all the changes, unless it has a
    slip: wrong credit for its watt-hours, or wrong watt-hours where late reporting moved none. What
