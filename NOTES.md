@@ -6,7 +6,7 @@ The spec leaves these open. Each says what the program does today.
 - **What if a late change is older than the first meter total?** Only the statements that are given
   are rebilled, and the report doesn't warn that earlier ones may add to what's owed.
 - **Should a late change that moves very little still reprice a statement in full?** It does. A small
-  addition made in the period when the old terms end moves a few watt-hours. If the utility also
+  addition made in the period when the old terms end moves a few cents' worth. If the utility also
   missed the end of the terms, she's charged for that slip.
 - **Do panels that were taken down still count toward the allowance and the system's limit?** Yes.
   They can be put back on the same array as a like-for-like repair, but they free no room for other
@@ -21,8 +21,8 @@ The spec leaves these open. Each says what the program does today.
   that the equipment has had is judged as an addition.
 - **How far back may bills be reopened?** To the day of the change, with no interest or penalty.
 - **Which late changes are named for a repriced statement?** All that ended the terms or changed the
-  watts that share the exports, even one that would have been harmless alone. So is a late repair that
-  resized a battery, if a later one that's reported or named resized it again.
+  watts that share the exports, even one that would have been harmless alone. It also names a late
+  repair that resized a battery, if a later one that's reported or named resized it again.
 
 ## Rules that must always hold
 1. Every watt-hour that I export is credited under exactly one rate.
