@@ -5,24 +5,11 @@ The spec leaves these open. Each says what the program does today.
 
 - **What if a late change is older than the first meter total?** Only the statements that are given
   are rebilled, and the report doesn't warn that earlier ones may add to what's owed.
-- **Should a late change that moves very little still reprice a statement in full?** It does. A small
-  addition made in the period when the old terms end moves a few cents' worth. If the utility also
-  missed the end of the terms, she's charged for that slip.
 - **Do panels that were taken down still count toward the allowance and the system's limit?** Yes.
   They can be put back on the same array as a like-for-like repair, but they free no room for other
   equipment. So moving panels to a new array can end the terms while the system is under the limit.
 - **Which rate do a battery's exports earn when no panels are up, if it isn't counted?** None is
   guessed. Records with such a period, as during a new roof, are refused.
-- **Does an addition that was split off still use up the allowance?** Yes, so once one addition has
-  gone over, no later one keeps the old rate. Wrongly promising the old rate is the costlier mistake.
-- **When an addition goes over the allowance, does the part that fits keep the old rate?** No. The
-  whole addition goes on the new rate.
-- **How much bigger may a like-for-like repair be?** Not at all. Each watt beyond the largest size
-  that the equipment has had is judged as an addition.
-- **How far back may bills be reopened?** To the day of the change, with no interest or penalty.
-- **Which late changes are named for a repriced statement?** All that ended the terms or changed the
-  watts that share the exports, even one that would have been harmless alone. It also names a late
-  repair that resized a battery, if a later one that's reported or named resized it again.
 
 ## Rules that must always hold
 1. Every watt-hour that I export is credited under exactly one rate.
@@ -38,6 +25,10 @@ The spec leaves these open. Each says what the program does today.
 ## Other rules
 - Changes of one day are judged in the order listed, and a change counts for the whole of its day.
 - An allowance that's a percentage is rounded down to a whole watt.
+- An addition that's over the allowance goes wholly on the new rate, and still uses up the allowance.
+  So once one has gone over, no later one keeps the old rate.
+- A like-for-like repair goes up to the largest size that the equipment has had. Each watt beyond that
+  is judged as an addition.
 - An array with watts on both rates gives up its new-rate watts first when it shrinks.
 - For a system connected on 29 February, the new rate starts on the 28th if that year has no 29th.
 - When the old terms end, everything earns the new rate from that day. Banked credit is untouched.
@@ -47,6 +38,11 @@ The spec leaves these open. Each says what the program does today.
 - The energy charge and each rate's credit are rounded to the nearest cent, with half a cent going up.
 - A credit can pay a bill whose period ends on or before its expiry date. Credit earned on the last day
   of a month expires on the last day of a month.
+- Bills are reopened back to the day of the change, with no interest or penalty.
+- A late change that moves very little still reprices a statement in full.
+- A repriced statement names each late change that ended the terms or changed the watts that share the
+  exports, even one that would have been harmless alone. It also names a late repair that resized a
+  battery, if a later one that's reported or named resized it again.
 - Rebilling never changes a statement's charges, and doesn't spend credit that it chose to leave banked.
   One that emptied the bank shows no such choice, so its rebilling spends all that it can.
 - What's owed after rebilling is reported as money, and isn't taken from credit that was earned later.
