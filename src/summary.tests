@@ -95,3 +95,23 @@ test "the credit that lapsed on the bills and since is added up" {
   expect credits_section(solar.assess(records))
     .ends_with("\n  29.75 expired before it could be spent.\n")
 }
+
+test "a garage that's older than the meter totals brings a warning, whatever is rebilled" {
+  var records = late_garage()
+  records.changes[2].date = day("2024-05-17")
+  expect summarize(solar.assess(records)).contains("""
+      Total                                                   49.73
+      Not reported in time: garage (2024-05-17)
+
+    Warning: bills between 2024-05-17 and 2026-03-31 may be wrong
+      The utility hadn't been told of a change that bears on their rates.
+      What's owed and the balances leave those bills out.
+      Add their meter totals and statements to the records.
+
+    """)
+
+  records.changes[2].reported = day("2026-03-20")
+  expect summarize(solar.assess(records)).contains(
+    "No statement is rebilled.\n\nWarning: bills between 2024-05-17 and 2026-03-19 may be wrong\n"
+  )
+}
