@@ -8,6 +8,7 @@ import ./ledger { Statement }
 import ./roof { Equipment, Repair, Work }
 import ./samples
 import ./solar { Bill, LargestAddition, Records, Report, Rules }
+import ./summary
 import ./terms { Allowance, BatteryRule, Expansion, Kind, OverAllowance, Room, Verdict, Whichever }
 import ./units { Money, Price }
 
@@ -656,4 +657,42 @@ test "the order of the records matters only within a day" (world: World, slips: 
   records.meter_totals.reverse()
   records.statements.reverse()
   expect solar.assess(records) == in_order
+}
+
+// The slots that ran on a day: those on the new rate, and all of them.
+fn slots_on(world: World, changes: [Change], date: Date) -> (Int, Int) {
+  (_, slots) = run_model(world, changes, date, date)
+  (slots.entry_list().sum(each => if each.key.1 { 0 } else { each.value }), slots.values().sum())
+}
+
+// The model has no change before its first day, so no earlier day is unchecked.
+fn unchecked_days(world: World, records: Records) -> List<Date> {
+  last = records.meter_totals.first().map(meter => days_after(meter.from, -1)) else records.today
+  date_of(0).through(last).filter(date => {
+    (part, whole) = slots_on(world, records.changes, date)
+    known = known_changes(world, records.changes, days_after(date, 1))
+    (known_part, known_whole) = slots_on(world, known, date)
+    whole > 0 and (known_whole == 0 or part * known_whole != known_part * whole)
+  })
+}
+
+test "there's a warning just when a day is unchecked, from the first such day to the last" (
+  world: World,
+  left_out: SettledPeriods,
+  is_reported_ahead: [Bool; 4],
+) {
+  var records = records_of(world)
+  records.meter_totals.remove_range(0, left_out)
+  for i, edit change in records.changes {
+    if is_reported_ahead.get(i) == true { change.reported = days_after(change.date, -20) }
+  }
+
+  days = unchecked_days(world, records)
+  warnings =
+    summary.summarize(solar.assess(records)).lines().filter(line => line.starts_with("Warning"))
+  if days.first() is some(first) and days.last() is some(last) {
+    expect warnings == ["Warning: bills between {first} and {last} may be wrong"]
+  } else {
+    expect warnings.is_empty()
+  }
 }
