@@ -3,8 +3,8 @@
 ## Open questions
 The spec leaves these open. Each says what the program does today.
 
-- **What if a late change is older than the first meter total?** Only the statements that are given
-  are rebilled, and the report doesn't warn that earlier ones may add to what's owed.
+- **Is a day unchecked if the utility knew only of an exempt battery, while panels ran?** Yes. It knew
+  of no counted watts, so it had no proportion to compare, and a missing warning is the costlier mistake.
 - **Do panels that were taken down still count toward the allowance and the system's limit?** Yes.
   They can be put back on the same array as a like-for-like repair, but they free no room for other
   equipment. So moving panels to a new array can end the terms while the system is under the limit.
@@ -21,6 +21,7 @@ The spec leaves these open. Each says what the program does today.
 6. A bill that I've settled is reopened only because a change was reported late. A late report that
    moves no exports between the rates reopens no bill, whatever else is wrong with my statements.
 7. Where the utility made no slip, reporting late costs just what reporting on time would have.
+8. I'm warned whenever I have an unchecked day, and never otherwise. The warning's dates cover them all.
 
 ## Other rules
 - Changes of one day are judged in the order listed, and a change counts for the whole of its day.

@@ -40,7 +40,7 @@ Start from [examples/late-garage.json](examples/late-garage.json). Fields marked
 | `system` | The day that it was `connected`, and its `equipment` as approved under the old terms. Each piece has a `name`, `watts` and a `kind?`: `panels` (the default), `exporting_battery` or `backup_battery`. |
 | `changes?` | A list of `date`, `reported?` (left out if the utility hasn't been told) and `work`. That's `add` with a piece of equipment, or `repair` with its `name`, `removed_watts?` and `installed_watts?`. |
 | `opening_credits?` | What was banked before the first meter total: `amount`, `expires` and `earned?`. |
-| `meter_totals?` | One for each billing period, with no gaps: `from`, `to` (included), `imported_wh` and `exported_wh`. Go back as far as the earliest late change, since what's owed leaves out any earlier bills. |
+| `meter_totals?` | One for each billing period, with no gaps: `from`, `to` (included), `imported_wh` and `exported_wh`. Go back as far as the earliest late change, since what's owed leaves out any earlier bills. The report's `unchecked_days` say when that matters. |
 | `statements?` | The settled bills, from the first period on: `to`, `issued`, `energy_charge`, `fixed_charge?`, `credit_earned`, `credit_used`, `credit_expires?` and `new_rate_wh?` (the exports that it credited at the new rate, taken as 0 if left out). |
 
 All arithmetic is exact. It takes up to a gigawatt for a piece of equipment or the original system,
@@ -62,6 +62,11 @@ a gigawatt-hour for a period, 10,000 for a price and 10,000,000,000.00 for an am
   corrected too. What's owed can then be more or less than the late report alone accounts for.
 - **Any other statement keeps its credit,** and a difference from the rules is listed to query. It's
   still adjusted if an earlier rebilling changed the credit that there was to pay it.
+- **A day is unchecked** if it's before the first meter total (with none, no later than today), some
+  counted watts ran on it, and the proportion of them on the new rate differs between all the changes
+  and just those reported on or before that day. It differs too if the utility knew of none running.
+  Counted watts are those of panels and counted batteries. The report's `unchecked_days` has the
+  `first` and `last` such day, and the summary warns that the figures leave out those bills.
 
 [NOTES.md](NOTES.md) has the open questions and the finer rules.
 

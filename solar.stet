@@ -12,6 +12,7 @@ import ./src/periods
 import ./src/roof
 import ./src/solar as assessment
 import ./src/terms
+import ./src/unchecked
 import ./src/units
 
 // Works out the whole report. It reads no clock and no files.
@@ -53,6 +54,7 @@ pub type Charges = billing.Charges
 pub type ByRate = exports.ByRate
 pub type Rebilling = ledger.Rebilling
 pub type Status = ledger.Status
+pub type UncheckedDays = unchecked.UncheckedDays
 pub type Credits = assessment.Credits
 
 // Why records are refused.

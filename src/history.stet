@@ -23,6 +23,10 @@ pub data Change {
 // A report on the day itself is too late.
 pub fn Change.is_reported_before(self, day: Date) -> Bool { (@reported else day) < day }
 
+pub fn Change.is_reported_by(self, day: Date) -> Bool {
+  @reported is some(reported) and reported <= day
+}
+
 pub data Decision {
   change: Change,
   verdict: Verdict,
@@ -71,6 +75,7 @@ pub spec fn watts_on(capacities: [Capacity], day: Int) -> (Int, Int) {
 pub data History {
   decisions: List<Decision>,  // In order of date.
   timelines: List<Timeline>,  // One for each generation, oldest first.
+  approved: Roof,             // As it was before any change.
   terms: Terms,               // As they stand today, leaving out changes that are only planned.
 }
 
@@ -104,7 +109,7 @@ pub spec fn are_those_of(terms: Terms, state: State) -> Bool {
 }
 
 // Equipment that runs below its peak gives up its new-rate watts first.
-fn capacity_of(generation: Generation, expansion: Expansion, from: Date) -> Capacity {
+pub fn capacity_of(generation: Generation, expansion: Expansion, from: Date) -> Capacity {
   watts = if expansion.counts(generation.kind) { generation.running_watts } else { 0 }
   old_rate_watts = min(watts, generation.old_rate_watts)
   Capacity { from, old_rate_watts, new_rate_watts: watts - old_rate_watts }
@@ -169,7 +174,7 @@ pub fn replay(
   claim if succeeds and reported_before is none { story.is_decided_as(result.decisions) }
 
   var current = Roof.new(expansion, system.equipment, end) catch e { fail Problem.in_original(e) }
-  var history = History { decisions: [], timelines: [], terms: current.terms }
+  var history = History { decisions: [], timelines: [], approved: current, terms: current.terms }
   for at, generation in current.generations {
     invariant history.timelines.size == at
     invariant every i in 0..at {

@@ -14,6 +14,7 @@ import ./passbook { Entry, Passbook }
 import ./periods { Period }
 import ./rulebook { State, Story }
 import ./terms { Expansion, Kind, Room }
+import ./unchecked { UncheckedDays }
 import ./units { Money }
 
 pub data Rules {
@@ -64,6 +65,7 @@ pub data Report {
   largest_addition: LargestAddition,
   bills: List<Bill>,
   owed: Money,  // What rebilling adds to the settled bills, in all. A refund is negative.
+  unchecked_days: UncheckedDays?,  // Their bills may be wrong, and no figure here covers them.
   credits: Credits,
 }
 
@@ -191,6 +193,7 @@ pub fn assess(records: Records) -> Report {
     },
     bills,
     owed,
+    unchecked_days: unchecked_days(past, all_periods, records),
     credits: Credits {
       as_issued: books.as_issued.credits,
       revised: books.revised.credits,
@@ -198,6 +201,16 @@ pub fn assess(records: Records) -> Report {
       lapsed_since_last_period,
     },
   }
+}
+
+fn unchecked_days(past: History, all_periods: [Period], records: Records) -> UncheckedDays? {
+  last = match all_periods.first() {
+    some(period) => try period.meter.from.plus_days(-1)
+    none => records.today
+  }
+
+  changes = past.decisions.map(each => each.change)
+  unchecked.find(past.approved, changes, records.system.connected, last)
 }
 
 // The bill for a period that has a statement.

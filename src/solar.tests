@@ -306,3 +306,86 @@ test "a harmless porch doesn't hide the repair that a statement was repriced for
   records.changes.push(change_on("2025-01-01", add_panels("porch", 100)))
   expect late_work(assess(records).bills[0]) == ["porch 2025-01-01", "wall 2026-03-01"]
 }
+
+fn bare() -> Records {
+  Records { ..late_garage(), opening_credits: [], meter_totals: [], statements: [] }
+}
+
+fn unchecked_in(records: Records) -> Text {
+  days = assess(records).unchecked_days else return "none"
+  "{days.first} to {days.last}"
+}
+
+test "the days from a late garage to the meter totals, or to its report, are unchecked" {
+  var records = late_garage()
+  records.changes[2].date = day("2024-05-17")
+  expect unchecked_in(records) == "2024-05-17 to 2026-03-31" and assess(records).owed == 49.73
+
+  records.changes[2].reported = day("2026-03-20")
+  expect unchecked_in(records) == "2024-05-17 to 2026-03-19"
+  expect assess(records).bills.all(bill => (bill.rebilling?.status else :stands) == :stands)
+}
+
+test "an unreported porch leaves days unchecked only once it puts the garage over" {
+  var records = late_garage()
+  records.changes[0].reported = none
+  expect unchecked_in(records) == "none"
+
+  records.changes[2].date = day("2024-05-17")
+  records.changes[2].reported = day("2024-05-17")
+  expect unchecked_in(records) == "2024-05-17 to 2026-03-31"
+}
+
+test "the unchecked days stop with the old terms" {
+  var records = late_garage()
+  records.system.connected = day("2005-05-01")
+  records.changes[2].date = day("2024-05-17")
+  expect unchecked_in(records) == "2024-05-17 to 2025-04-30"
+}
+
+test "with no meter totals, the unchecked days can run to today" {
+  expect unchecked_in(late_garage()) == "none"
+
+  var records = bare()
+  expect unchecked_in(records) == "2026-05-17 to 2026-08-19"
+  records.changes[2].reported = none
+  expect unchecked_in(records) == "2026-05-17 to 2026-09-15"
+  records.today = day("2026-05-16")
+  expect unchecked_in(records) == "none"
+}
+
+test "a day is unchecked if the utility knew of no counted watts, unless none ran" {
+  var records = bare()
+  records.changes = [
+    reported_at_once(change_on("2026-02-01", swap_panels("south", 5000, 0))),
+    change_on("2026-03-01", swap_panels("south", 0, 5000)),
+    change_on("2026-04-01", swap_panels("south", 5000, 0)),
+  ]
+
+  expect unchecked_in(records) == "2026-03-01 to 2026-03-31"
+
+  // An exempt battery has no counted watts.
+  wall = Equipment { name: "wall", kind: :exporting_battery, watts: 5000 }
+  records.system.equipment = records.system.equipment + [wall]
+  expect unchecked_in(records) == "2026-03-01 to 2026-03-31"
+}
+
+test "unchecked days at both ends of the calendar" {
+  var records = Records { ..bare(), today: day("9999-12-31") }
+  records.rules.old_terms_years = 9999
+  records.system.connected = day("0000-01-01")
+  records.changes = [change_on("0000-01-01", add_panels("garage", 2000))]
+  expect unchecked_in(records) == "0000-01-01 to 9998-12-31"
+
+  records.rules.prices[0].from = day("0000-01-01")
+  expect unchecked_in(Records { ..records, meter_totals: [month("0000-01")] }) == "none"
+
+  records.changes = [
+    reported_at_once(change_on("9999-12-30", swap_panels("south", 5000, 0))),
+    change_on("9999-12-31", add_panels("garage", 2000)),
+  ]
+
+  expect unchecked_in(records) == "9999-12-31 to 9999-12-31"
+  records.changes[1].reported = records.today
+  expect unchecked_in(records) == "none"
+}

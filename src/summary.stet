@@ -15,6 +15,7 @@ pub fn summarize(report: Report) -> Text {
     terms_section(report),
     exports_section(report.bills),
     rebilling_section(report),
+    unchecked_section(report),
     discrepancies_section(report.bills),
     open_bills_section(report.bills),
     credits_section(report),
@@ -143,6 +144,17 @@ fn rebilling_section(report: Report) -> Text {
   heading: List<Text> = ["Period to", "Credit was", "Credit now", "Bill was", "Bill now", "Owed"]
   section("Rebilled statements", heading, rows, 1)
     + "  Not reported in time: {printf.replace_control_chars(causes.keys().join(", "))}\n"
+}
+
+fn unchecked_section(report: Report) -> Text {
+  days = report.unchecked_days else return ""
+  """
+    Warning: bills between {days.first} and {days.last} may be wrong
+      The utility hadn't been told of a change that bears on their rates.
+      What's owed and the balances leave those bills out.
+      Add their meter totals and statements to the records.
+
+    """
 }
 
 fn discrepancies_section(bills: [Bill]) -> Text {
