@@ -2,7 +2,7 @@
 import json
 import ./ledger { Statement }
 import ./roof { Equipment }
-import ./samples { change_on, day, swap_panels }
+import ./samples { add_panels, change_on, day, swap_panels }
 import ./solar { Records }
 
 const late_garage_json: [u8] = embed "../examples/late-garage.json"
@@ -114,4 +114,30 @@ test "a garage that's older than the meter totals brings a warning, whatever is 
   expect summarize(solar.assess(records)).contains(
     "No statement is rebilled.\n\nWarning: bills between 2024-05-17 and 2026-03-19 may be wrong\n"
   )
+}
+
+// 4,000 W of the 5,000 come down, and a garage is added on the next day.
+fn with_panels_moved(garage: Str, watts: Int) -> Records {
+  var records = Records { ..late_garage(), opening_credits: [], meter_totals: [], statements: [] }
+  records.rules.expansion.max_system_watts = 6000
+  records.changes = [
+    change_on("2026-03-01", swap_panels("south", 4000, 0)),
+    change_on("2026-03-02", add_panels(garage, watts)),
+  ]
+
+  for edit change in records.changes { change.reported = change.date }
+  records
+}
+
+test "a change that's over the limit is shown with the watts that were down" {
+  expect changes_section(solar.assess(with_panels_moved("garage", 1500))) == """
+    Changes
+      Date        Work                          Old terms  Why
+      2026-03-01  repair south                  keeps      a like-for-like repair
+      2026-03-02  add garage (panels, 1,500 W)  ends       over the limit on the system's size
+      garage (2026-03-02) was judged with 4,000 W down.
+      Watts that are down still count toward the allowance and the limit. Equipment that replaces
+      them should be recorded as a repair of what it replaces, wherever it's mounted.
+
+    """
 }
