@@ -153,7 +153,13 @@ fn records_of(world: World) -> Records {
 // The model holds each piece of equipment as a row of 200 W slots. A slot gets its rate when it's
 // first filled, and keeps it.
 data Row { name: Text, kind: Kind, is_old: List<Bool>, filled: Int }
-data Model { rows: List<Row>, is_over: Bool = false, verdicts: List<Verdict> = [] }
+
+data Model {
+  rows: List<Row>,
+  is_over: Bool = false,
+  verdicts: List<Verdict> = [],
+  down_watts: List<Int> = [],  // After each change, the empty slots that take part.
+}
 
 fn takes_part(world: World, kind: Kind) -> Bool {
   kind == :panels or (kind == :exporting_battery and world.batteries == :counted)
@@ -189,6 +195,10 @@ fn Model.change(edit self, world: World, work: Work) {
   while @rows[at].is_old.size < filled { @rows[at].is_old.push(verdict == :keeps) }
   if verdict == :ends { @is_over = true }
   @verdicts.push(verdict)
+  @down_watts.push(
+    200
+      * @rows.sum(row => if takes_part(world, row.kind) { row.is_old.size - row.filled } else { 0 })
+  )
 }
 
 // Returns the model after the day `last`, and the slot-days from `first` until then, by equipment
@@ -695,4 +705,24 @@ test "there's a warning just when a day is unchecked, from the first such day to
   } else {
     expect warnings.is_empty()
   }
+}
+
+test "each change that's over the allowance or the limit is shown with any watts that were down" (
+  world: World,
+) {
+  records = records_of(world)
+  model = model_on(world, records.changes, date_of(300))
+  var remarks = ""
+  for i, change in records.changes {
+    row = model.rows.first_where(each => each.name == change.work.name()) else panic("no such row")
+    is_over = model.verdicts[i] is :splits | :ends and takes_part(world, row.kind)
+    down = model.down_watts[i]
+    if is_over and down > 0 {
+      remarks.add("  {row.name} ({change.date}) was judged with {down.with_commas()} W down.\n")
+    }
+  }
+
+  text = summary.summarize(solar.assess(records))
+  expect text.contains(remarks) and text.count("was judged with") == remarks.lines().size
+  expect text.contains("recorded as a repair") == not remarks.is_empty()
 }
