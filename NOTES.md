@@ -5,9 +5,6 @@ The spec leaves these open. Each says what the program does today.
 
 - **Is a day unchecked if the utility knew only of an exempt battery, while panels ran?** Yes. It knew
   of no counted watts, so it had no proportion to compare, and a missing warning is the costlier mistake.
-- **Do panels that were taken down still count toward the allowance and the system's limit?** Yes.
-  They can be put back on the same array as a like-for-like repair, but they free no room for other
-  equipment. So moving panels to a new array can end the terms while the system is under the limit.
 - **Which rate do a battery's exports earn when no panels are up, if it isn't counted?** None is
   guessed. Records with such a period, as during a new roof, are refused.
 

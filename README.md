@@ -49,6 +49,11 @@ a gigawatt-hour for a period, 10,000 for a price and 10,000,000,000.00 for an am
 ## How it works
 
 - **Changes** are judged in the order that they were made, whenever they were reported.
+- **Counted watts** are those of panels and counted batteries. Any that are taken down still count
+  toward the allowance and the limit, since they may go back up. **So record equipment that replaces
+  them as a `repair` of what it replaces, wherever it's mounted,** and not as an `add`. Each decision's
+  `down_watts` says how many are down, as does the summary for a change that's over the allowance or
+  the limit.
 - **Exports** come through one meter, so a period's total is shared by watt-days: each generation's
   watts times the days that they ran. A battery takes a share only if it's counted.
 - **Credit** pays the energy charge but not the fixed charge. What expires soonest is spent first.
@@ -65,8 +70,8 @@ a gigawatt-hour for a period, 10,000 for a price and 10,000,000,000.00 for an am
 - **A day is unchecked** if it's before the first meter total (with none, no later than today), some
   counted watts ran on it, and the proportion of them on the new rate differs between all the changes
   and just those reported on or before that day. It differs too if the utility knew of none running.
-  Counted watts are those of panels and counted batteries. The report's `unchecked_days` has the
-  `first` and `last` such day, and the summary warns that the figures leave out those bills.
+  The report's `unchecked_days` has the `first` and `last` such day, and the summary warns that the
+  figures leave out those bills.
 
 [NOTES.md](NOTES.md) has the open questions and the finer rules.
 

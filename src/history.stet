@@ -31,7 +31,9 @@ pub data Decision {
   change: Change,
   verdict: Verdict,
   reason: Reason,
-  added_watts: Watts,    // For a repair, the watts beyond like for like.
+  added_watts: Watts,  // For a repair, the watts beyond like for like.
+  // The counted watts that are down once it's done. They still count as installed.
+  down_watts: Int,
   shifts_exports: Bool,  // Whether it ended the terms or changed the watts that share the exports.
 }
 
@@ -230,6 +232,7 @@ pub fn replay(
       verdict: outcome.reason.verdict,
       reason: outcome.reason,
       added_watts: outcome.added_watts,
+      down_watts: current.down_watts,
       shifts_exports: is_resized or outcome.reason.verdict == :ends,
     })
   }

@@ -46,6 +46,7 @@ fn shed(reported: Date?) -> Decision {
     verdict: :splits,
     reason: :split_off,
     added_watts: 5000,
+    down_watts: 0,
     shifts_exports: true,
   }
 }

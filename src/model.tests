@@ -243,8 +243,9 @@ fn model_on(world: World, changes: [Change], date: Date) -> Model {
 test "verdicts, shares and the largest addition match the model" (world: World) {
   records = records_of(world)
   report = solar.assess(records)
-  expect report.decisions.map(each => each.verdict)
-    == model_on(world, records.changes, date_of(300)).verdicts
+  at_last = model_on(world, records.changes, date_of(300))
+  expect report.decisions.map(each => each.verdict) == at_last.verdicts
+  expect report.decisions.map(each => each.down_watts) == at_last.down_watts
 
   for bill in report.bills {
     (_, stakes) = run_model(world, records.changes, bill.meter.from, bill.meter.to)

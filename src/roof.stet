@@ -58,7 +58,8 @@ pub data Generation {
 pub type Roof {
   pub readonly terms: Terms,
   pub readonly generations: List<Generation>,
-  places: Map<Text, Size>,  // Each name's position in `generations`.
+  pub readonly down_watts: Int,  // The counted watts by which the equipment is below its peak.
+  places: Map<Text, Size>,       // Each name's position in `generations`.
 }
   // The old rate covers just the original system and the additions that kept it.
   claim @generations.sum(each => each.old_rate_watts) == @terms.original_watts + @terms.kept_watts
@@ -117,7 +118,7 @@ pub fn Roof.new(expansion: Expansion, original: [Equipment], end: Date) -> Roof 
     })
   }
 
-  Roof { terms: Terms.new(expansion, total, end), generations, places }
+  Roof { terms: Terms.new(expansion, total, end), generations, down_watts: 0, places }
 }
 
 // The position in `generations` of the equipment with this name.
@@ -187,6 +188,10 @@ fn Roof.resize(edit self, date: Date, at: Size, watts: Watts) -> Outcome {
   edit generation = @generations[at]
   added_watts: Watts = max(watts - generation.peak_watts, 0)
   reason = @terms.grow(date, generation.kind, added_watts)
+  if @terms.expansion.counts(generation.kind) {
+    @down_watts += generation.running_watts + added_watts - watts
+  }
+
   generation.running_watts = watts
   generation.peak_watts += added_watts
   if reason == :within_allowance { generation.old_rate_watts += added_watts }

@@ -68,6 +68,22 @@ fn changes_section(report: Report) -> Text {
   ])
 
   section("Changes", ["Date", "Work", "Old terms", "Why"], rows, 4)
+    + down_watts_remarks(report.decisions)
+}
+
+fn down_watts_remarks(decisions: [Decision]) -> Text {
+  var remarks = ""
+  for Decision { change, reason, down_watts, .. } in decisions {
+    if down_watts > 0 and reason is :split_off | :over_allowance | :over_system_limit {
+      name = printf.replace_control_chars(change.work.name())
+      remarks.add("  {name} ({change.date}) was judged with {watts(down_watts)} down.\n")
+    }
+  }
+
+  if remarks.is_empty() { return "" }
+  remarks
+    + "  Watts that are down still count toward the allowance and the limit. Equipment that replaces\n"
+    + "  them should be recorded as a repair of what it replaces, wherever it's mounted.\n"
 }
 
 fn room_text(room: Room) -> Text {

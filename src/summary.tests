@@ -1,5 +1,6 @@
 // No proof covers the summary, so these check that it shows what the report says.
 import json
+import ./history { Change }
 import ./ledger { Statement }
 import ./roof { Equipment }
 import ./samples { add_panels, change_on, day, swap_panels }
@@ -140,4 +141,27 @@ test "a change that's over the limit is shown with the watts that were down" {
       them should be recorded as a repair of what it replaces, wherever it's mounted.
 
     """
+}
+
+fn judgments(report: Report) -> List<(Verdict, Int)> {
+  report.decisions.map(each => (each.verdict, each.down_watts))
+}
+
+test "watts that are down are in each decision, but bring no remark if the change fits" {
+  expect judgments(solar.assess(with_panels_moved("garage", 1500)))
+    == [(:keeps, 4000), (:ends, 4000)]
+
+  var records = with_panels_moved("garage", 500)
+  small = solar.assess(records)
+  expect judgments(small) == [(:keeps, 4000), (:keeps, 4000)]
+  expect not summarize(small).contains("down")
+
+  records.changes = [Change { ..records.changes[0], work: swap_panels("south", 4000, 1500) }]
+  as_a_repair = solar.assess(records)
+  expect judgments(as_a_repair) == [(:keeps, 2500)]
+  expect not summarize(as_a_repair).contains("down")
+}
+
+test "a name in a remark can't put control characters on the terminal" {
+  expect not summarize(solar.assess(with_panels_moved("gar\u{1b}age", 1500))).bytes.has(0x1b)
 }
