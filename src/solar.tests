@@ -77,23 +77,6 @@ test "records that can't be right are refused" {
   expect assess(unplugged) fails Problem.exports_from_nothing(day("2026-04-30"))
 }
 
-test "exports from an exempt battery alone are refused, for that reason" {
-  var records = late_garage()
-  records.changes = [
-    change_on("2026-01-01", :add(Equipment {
-      name: "wall",
-      kind: :exporting_battery,
-      watts: 5000,
-    })),
-    change_on("2026-07-25", swap_panels("south", 5000, 0)),
-  ]
-
-  problem = Problem.exports_from_nothing(day("2026-08-31"))
-  expect assess(records) fails Problem.exports_from_nothing(day("2026-08-31"))
-  expect problem.text()
-    == "the period to 2026-08-31 has exports, but no panels or counted battery to credit them to"
-}
-
 test "terms and credits have to end within the calendar" {
   var long_terms = late_garage(), long_credits = late_garage()
   long_terms.rules.old_terms_years = each(8000, 1 << 56)
@@ -388,4 +371,52 @@ test "unchecked days at both ends of the calendar" {
   expect unchecked_in(records) == "9999-12-31 to 9999-12-31"
   records.changes[1].reported = records.today
   expect unchecked_in(records) == "none"
+}
+
+// The panels are down for all of April, and the wall is exempt.
+fn with_a_new_roof(wall: Kind = :exporting_battery) -> Records {
+  changes = [
+    change_on("2025-06-01", :add(Equipment { name: "wall", kind: wall, watts: 5000 })),
+    change_on("2026-03-25", swap_panels("south", 5000, 0)),
+    change_on("2026-05-01", swap_panels("south", 0, 5000)),
+  ]
+
+  Records {
+    ..bare(),
+    changes: changes.map(change => reported_at_once(change)),
+    meter_totals: [month("2026-04", imported_wh: 300_000, exported_wh: 30_000)],
+  }
+}
+
+fn april(records: Records) -> Text {
+  Bill { shares, figures, .. } = assess(records).bills[0]
+  listed = shares.map(share => "{share.equipment} {share.rate.name} {share.watt_hours}").join(", ")
+  "{listed}; earns {figures.charges.credit_earned}, pays {figures.amount_due}"
+}
+
+test "with the panels down, an exempt battery's exports earn the old rate while it lasts" {
+  var records = with_a_new_roof()
+  expect april(records) == "wall old_rate 30000; earns 9.00, pays 91.00"
+  expect assess(records).largest_addition.panels == :up_to(1000)
+
+  records.system.connected = day("2006-04-11")
+  expect april(records) == "wall old_rate 10000, wall new_rate 20000; earns 4.00, pays 96.00"
+}
+
+test "an exempt battery has no share if the panels ran on any day, or nothing was exported" {
+  var one_day = with_a_new_roof(), idle = with_a_new_roof()
+  one_day.changes[2] = reported_at_once(Change { ..one_day.changes[2], date: day("2026-04-30") })
+  expect april(one_day) == "south old_rate 30000; earns 9.00, pays 91.00"
+
+  idle.meter_totals[0].exported_wh = 0
+  expect assess(idle).bills[0].shares.is_empty()
+}
+
+test "exports with only a backup battery running are refused, for that reason" {
+  problem = Problem.exports_from_nothing(day("2026-04-30"))
+  expect assess(with_a_new_roof(:backup_battery)) fails Problem.exports_from_nothing(
+    day("2026-04-30")
+  )
+  expect problem.text()
+    == "the period to 2026-04-30 has exports, but no panels or exporting battery to credit them to"
 }
