@@ -19,7 +19,9 @@ type Usage = Int where 0 <= it <= 900_000
 type CreditMonths = Int where 0 <= it <= 4
 type Days = Int where 0 <= it <= 45
 type CentsPerKwh = Int where 0 <= it <= 60
-type Job = add(Kind, Steps) | repair(which: u8, removed: Steps, installed: Steps)
+
+type Job = add(Kind, Steps) | repair(which: u8, removed: Steps, installed: Steps) | take_down_panels
+
 data Event { on: DayOfYear, report_delay: DayOfYear?, job: Job }
 data Tariff { from: DayOfYear, cents: [CentsPerKwh; 3], fixed_charge: u8 }
 
@@ -62,27 +64,39 @@ fn original_watts(world: World) -> Int {
   original_equipment(world).sum(each => if takes_part(world, each.kind) { each.watts } else { 0 })
 }
 
+data Piece { name: Text, kind: Kind, watts: Int }
+
+fn Piece.repair(edit self, removed_watts: Int, installed_watts: Int) -> Work {
+  @watts += installed_watts - removed_watts
+  :repair(Repair { name: @name, removed_watts, installed_watts })
+}
+
 // Turns the events into changes that can have happened, in order of date.
 fn changes_of(world: World) -> List<Change> {
-  var changes = List<Change>(), sizes = original_equipment(world).map(each => Int(each.watts))
+  var changes = List<Change>()
+  var pieces = original_equipment(world)
+    .map(each => Piece { name: each.name, kind: each.kind, watts: each.watts })
   for event in world.events.first_items(8).sorted_by(each => each.on) {
-    work: Work = match event.job {
+    var works = List<Work>()
+    match event.job {
       :add(kind, steps) => {
-        sizes.push(200 * (steps + 1))
-        :add(Equipment { name: "{sizes.size - 1}", kind, watts: 200 * (steps + 1) })
+        name = "{pieces.size}"
+        pieces.push(Piece { name, kind, watts: 200 * (steps + 1) })
+        works.push(:add(Equipment { name, kind, watts: 200 * (steps + 1) }))
       }
       :repair(which, removed, installed) => {
-        at = which % sizes.size
-
-        // Something is always left, so that there's equipment to export from.
-        removed_watts = min(200 * removed, sizes[at] - 200)
-        sizes[at] += 200 * installed - removed_watts
-        :repair(Repair { name: "{at}", removed_watts, installed_watts: 200 * installed })
+        at = which % pieces.size
+        works.push(pieces[at].repair(min(200 * removed, pieces[at].watts), 200 * installed))
+      }
+      :take_down_panels => for edit piece in pieces {
+        if piece.kind == :panels { works.push(piece.repair(piece.watts, 0)) }
       }
     }
 
     reported = event.report_delay.map(delay => date_of(event.on + delay))
-    changes.push(Change { date: date_of(event.on), reported, work })
+    for work in works {
+      changes.push(Change { date: date_of(event.on), reported, work })
+    }
   }
 
   changes
@@ -90,13 +104,17 @@ fn changes_of(world: World) -> List<Change> {
 
 fn meter_totals_of(world: World) -> List<MeterTotal> {
   var meters = List<MeterTotal>(), from = date_of(0)
+  changes = changes_of(world)
   for i, (imported_wh, exported_wh) in world.usage {
     to = match world.days_short {
       some(short) => days_after(from, 45 - short[i])
       none => from.year_month().last_day()
     }
 
-    meters.push(MeterTotal { from, to, imported_wh, exported_wh })
+    // Exports need equipment to come from.
+    var meter = MeterTotal { from, to, imported_wh, exported_wh }
+    if stakes_in(world, changes, meter).is_empty() { meter.exported_wh = 0 }
+    meters.push(meter)
     from = days_after(to, 1)
   }
 
@@ -202,12 +220,14 @@ fn Model.change(edit self, world: World, work: Work) {
 }
 
 // Returns the model after the day `last`, and the slot-days from `first` until then, by equipment
-// and by whether they had the old rate.
+// and by whether they had the old rate. They're those of the equipment that takes part, or with
+// `of_batteries`, of the exporting batteries.
 fn run_model(
   world: World,
   changes: [Change],
   first: Date,
   last: Date,
+  of_batteries: Bool = false,
 ) -> (Model, Map<(Text, Bool), Int>) {
   var model = Model {
     rows: original_equipment(world).map(each => {
@@ -225,9 +245,17 @@ fn run_model(
 
     if date < first { continue }
     for row in model.rows {
-      if not takes_part(world, row.kind) { continue }
+      is_wanted = if of_batteries {
+        row.kind == :exporting_battery
+      } else {
+        takes_part(world, row.kind)
+      }
+
+      if not is_wanted { continue }
       for is_old in [true, false] {
-        slots = row.is_old[..row.filled].count(each => (each and not model.is_over) == is_old)
+        slots = row.is_old[..row.filled].count(
+          each => ((each or of_batteries) and not model.is_over) == is_old
+        )
         if slots > 0 { slot_days.get_or_insert((row.name, is_old), 0) += slots }
       }
     }
@@ -236,11 +264,18 @@ fn run_model(
   (model, slot_days)
 }
 
+// The slot-days that share a period's exports.
+fn stakes_in(world: World, changes: [Change], meter: MeterTotal) -> Map<(Text, Bool), Int> {
+  (_, counted) = run_model(world, changes, meter.from, meter.to)
+  if meter.exported_wh == 0 or not counted.is_empty() { return counted }
+  run_model(world, changes, meter.from, meter.to, of_batteries: true).1
+}
+
 fn model_on(world: World, changes: [Change], date: Date) -> Model {
   run_model(world, changes, date, date).0
 }
 
-test "verdicts, shares and the largest addition match the model" (world: World) {
+fn expect_verdicts_shares_and_quotes_to_match(world: World) {
   records = records_of(world)
   report = solar.assess(records)
   at_last = model_on(world, records.changes, date_of(300))
@@ -248,7 +283,7 @@ test "verdicts, shares and the largest addition match the model" (world: World) 
   expect report.decisions.map(each => each.down_watts) == at_last.down_watts
 
   for bill in report.bills {
-    (_, stakes) = run_model(world, records.changes, bill.meter.from, bill.meter.to)
+    stakes = stakes_in(world, records.changes, bill.meter)
     whole = stakes.values().sum()
     expect bill.shares.size == stakes.size
     for share in bill.shares {
@@ -267,6 +302,10 @@ test "verdicts, shares and the largest addition match the model" (world: World) 
       else => :up_to(200 * slots)
     }
   }
+}
+
+test "verdicts, shares and the largest addition match the model" (world: World) {
+  expect_verdicts_shares_and_quotes_to_match(world)
 }
 
 fn quotes(report: Report) -> List<(Kind, Room)> {
@@ -333,7 +372,8 @@ test "bills and banked credit match the model" (world: World) {
     expect figures.credit_lapsed == jar.worth_on(last_looked) - jar.worth_on(meter.to)
     last_looked = meter.to
 
-    new_wh = new_rate_wh_from(world, records.changes, meter) else panic("something is always left")
+    new_wh = new_rate_wh_from(world, records.changes, meter)
+      else panic("exports have equipment to come from")
     amount = credit_for(world, meter, new_wh)
     jar.credits.push(Credit { earned: meter.to, expires: expiry_for(world, meter), amount })
 
@@ -372,7 +412,7 @@ fn known_changes(world: World, changes: [Change], issued: Date) -> List<Change> 
 
 // A period's new-rate watt-hours from these changes, or none if it has exports and nothing ran.
 fn new_rate_wh_from(world: World, changes: [Change], meter: MeterTotal) -> Int? {
-  (_, slot_days) = run_model(world, changes, meter.from, meter.to)
+  slot_days = stakes_in(world, changes, meter)
   exported = meter.exported_wh
   whole = slot_days.values().sum()
   if whole == 0 {
@@ -490,13 +530,13 @@ test "statements that follow the rules give the bills that the rules do" (
     == unbilled.bills[..settled].sum(bill => bill.figures.amount_due)
 }
 
-test "which statements are repriced matches the model" (world: World, slips: [Slip?; 8]) {
+fn expect_repricing_to_match(world: World, slips: [Slip?]) {
   var records = records_of(world)
   records.statements = statements_of(world, records, slips)
   for i, bill in solar.assess(records).bills {
     statement = records.statements[i]
-    by_rules =
-      new_rate_wh_from(world, records.changes, bill.meter) else panic("something is always left")
+    by_rules = new_rate_wh_from(world, records.changes, bill.meter)
+      else panic("exports have equipment to come from")
     is_repriced =
       known_new_rate_wh(world, records, i) != by_rules and statement.new_rate_wh != by_rules
 
@@ -514,6 +554,10 @@ test "which statements are repriced matches the model" (world: World, slips: [Sl
     expect credit == if is_repriced { credit_by_rules } else { statement.credit_earned }
     expect credit + rebilling.unexplained_credit == credit_by_rules
   }
+}
+
+test "which statements are repriced matches the model" (world: World, slips: [Slip?; 8]) {
+  expect_repricing_to_match(world, slips)
 }
 
 // Had she reported just the named changes in time, the utility would have got the exports right.
@@ -625,7 +669,8 @@ test "an unreported like-for-like repair changes nothing else" (
   records.statements = statements_of(world, records, slips)
   without = solar.assess(records)
 
-  records.changes.push(Change { date: date_of(on), work: samples.swap_panels("0", 200, 200) })
+  watts = min(200, 200 * model_on(world, records.changes, date_of(on)).rows[0].filled)
+  records.changes.push(Change { date: date_of(on), work: samples.swap_panels("0", watts, watts) })
   expect Report { ..solar.assess(records), decisions: without.decisions } == without
 }
 
@@ -726,4 +771,44 @@ test "each change that's over the allowance or the limit is shown with any watts
   text = summary.summarize(solar.assess(records))
   expect text.contains(remarks) and text.count("was judged with") == remarks.lines().size
   expect text.contains("recorded as a repair") == not remarks.is_empty()
+}
+
+test "periods with the panels down match the model, and name the changes that reprice them" (
+  world: World,
+  steps: [(DayOfYear, Bool, Steps); 5],
+  slips: [Slip?; 8],
+) {
+  jobs: List<Job> = [
+    :take_down_panels,
+    :add(:exporting_battery, steps[1].2),
+    :repair(which: 2, removed: steps[2].2, installed: steps[0].2),
+    :repair(which: 1, removed: steps[3].2, installed: 0),
+    :repair(which: 0, removed: 0, installed: steps[4].2),
+  ]
+
+  events = List.filled_by(5, i => Event {
+    on: if i < 2 { steps[i].0 / 3 } else { steps[i].0 },
+    report_delay: if steps[i].1 { 0 } else { none },
+    job: jobs[i],
+  })
+
+  reroofed = World { ..world, events: events + world.events }
+  expect_verdicts_shares_and_quotes_to_match(reroofed)
+  expect_repricing_to_match(reroofed, slips)
+  expect_the_named_changes_to_explain(reroofed)
+}
+
+test "a period's exports are refused just when no panels or exporting battery ran" (
+  world: World,
+  period: u8,
+) {
+  var records = records_of(world)
+  which = Int(period) % 8
+  records.meter_totals[which].exported_wh = 1
+  meter = records.meter_totals[which]
+  if stakes_in(world, records.changes, meter).is_empty() {
+    expect solar.assess(records) fails solar.Problem.exports_from_nothing(meter.to)
+  } else {
+    expect solar.assess(records).bills[which].shares.sum(share => share.watt_hours) == 1
+  }
 }
