@@ -5,13 +5,12 @@ The spec leaves these open. Each says what the program does today.
 
 - **Is a day unchecked if the utility knew only of an exempt battery, while panels ran?** Yes. It knew
   of no counted watts, so it had no proportion to compare, and a missing warning is the costlier mistake.
-- **Which rate do a battery's exports earn when no panels are up, if it isn't counted?** None is
-  guessed. Records with such a period, as during a new roof, are refused.
 
 ## Rules that must always hold
-1. Every watt-hour that I export is credited under exactly one rate.
-2. My small additions count together: I never have more on the old rate than my original system
-   plus the allowed expansion.
+1. Every watt-hour that I export is credited under exactly one rate, and none earns the old rate by
+   the rules once the old terms are over.
+2. My small additions count together: I never have more counted watts on the old rate than my
+   original system plus the allowed expansion.
 3. A like-for-like repair never ends my old terms, and nothing extends them.
 4. The largest addition that I'm quoted keeps the old rate, and one more watt doesn't.
 5. My banked credits keep their original expiry dates, and each cent is spent, lapsed or still there.
@@ -40,7 +39,8 @@ The spec leaves these open. Each says what the program does today.
 - A late change that moves very little still reprices a statement in full.
 - A repriced statement names each late change that ended the terms or changed the watts that share the
   exports, even one that would have been harmless alone. It also names a late repair that resized a
-  battery, if a later one that's reported or named resized it again.
+  battery, if a later one that's reported or named resized it again. An uncounted exporting battery's
+  watts share the exports only in a period with no counted watts, so that's where adding one is named.
 - Rebilling never changes a statement's charges, and doesn't spend credit that it chose to leave banked.
   One that emptied the bank shows no such choice, so its rebilling spends all that it can.
 - What's owed after rebilling is reported as money, and isn't taken from credit that was earned later.

@@ -55,13 +55,17 @@ a gigawatt-hour for a period, 10,000 for a price and 10,000,000,000.00 for an am
   `down_watts` says how many are down, as does the summary for a change that's over the allowance or
   the limit.
 - **Exports** come through one meter, so a period's total is shared by watt-days: each generation's
-  watts times the days that they ran. A battery takes a share only if it's counted.
+  watts times the days that they ran. Only counted watts take a share, unless a period has exports
+  and none ran on any of its days. Then the exporting batteries share them, at the old rate on the
+  days that the old terms last and the new rate after that. They still count toward neither the
+  allowance nor the limit. If no exporting battery ran either, the records are refused.
 - **Credit** pays the energy charge but not the fixed charge. What expires soonest is spent first.
 - **A statement is repriced** only if both of these are true:
   - Late reporting moved some of its period's exports between the rates. That is, the rules give a
     different number of new-rate watt-hours from all the changes than from only those reported before
     its day of issue. A reported repair that couldn't have been done without an unreported change
-    counts as unreported. Exports count as moved if nothing that the utility knew of was running.
+    counts as unreported. Exports count as moved if the utility knew of no panels or exporting
+    battery running.
   - It credited a different number of new-rate watt-hours than the rules give from all the changes.
 - **Repricing starts afresh** from the rules, so any other slip in that statement's credit is
   corrected too. What's owed can then be more or less than the late report alone accounts for.

@@ -4,10 +4,16 @@ part proofs/exports
 
 import json { Json }
 import time { Date }
+import ./billing { MeterTotal }
 import ./history { Capacity, Timeline }
 import ./units { WattHours }
 
 pub type Rate = old_rate | new_rate
+
+// Whose watts share a period's exports.
+pub type Source =
+  | counted    // The panels and the counted batteries.
+  | batteries  // The exporting batteries that aren't counted.
 
 // What one generation had on one rate during a period: its watts, added up over the days.
 pub data Stake { equipment: Text, rate: Rate, watt_days: Int }
@@ -16,8 +22,14 @@ pub data Share { equipment: Text, rate: Rate, watt_hours: Int }
 pub Share is Json
 
 // A generation's watts that earn this rate on a day. Days are counted as by `time.epoch_day`.
-pub spec fn watts_at(rate: Rate, capacities: [Capacity], terms_end: Date, day: Int) -> Int {
-  (old_rate_watts, new_rate_watts) = history.watts_on(capacities, day)
+pub spec fn watts_at(
+  source: Source,
+  rate: Rate,
+  capacities: [Capacity],
+  terms_end: Date,
+  day: Int,
+) -> Int {
+  (old_rate_watts, new_rate_watts) = history.watts_on(source, capacities, day)
   earning_old_rate = if day < time.epoch_day(terms_end) { old_rate_watts } else { 0 }
   if rate == :old_rate {
     earning_old_rate
@@ -28,13 +40,14 @@ pub spec fn watts_at(rate: Rate, capacities: [Capacity], terms_end: Date, day: I
 
 // Adds up those watts a day at a time, from `start` until the day before `stop`.
 pub spec fn watt_days_at(
+  source: Source,
   rate: Rate,
   capacities: [Capacity],
   terms_end: Date,
   start: Int,
   stop: Int,
 ) -> Int {
-  range_list(start, stop).sum(day => watts_at(rate, capacities, terms_end, day))
+  range_list(start, stop).sum(day => watts_at(source, rate, capacities, terms_end, day))
 }
 
 // A Stake as a proof has it, with no limit on its number.
@@ -51,32 +64,63 @@ pub spec fn stakes_of(equipment: Text, on_old_rate: Int, on_new_rate: Int) -> [E
   (if on_old_rate > 0 { [first] } else { [] }) + (if on_new_rate > 0 { [second] } else { [] })
 }
 
-pub spec fn counted_stakes(
+pub spec fn daily_stakes(
+  source: Source,
   timelines: [Timeline],
   terms_end: Date,
   start: Int,
   stop: Int,
 ) -> [ExactStake] {
   last = timelines.last() else return []
-  counted_stakes(timelines[..timelines.size - 1], terms_end, start, stop) + stakes_of(
+  daily_stakes(source, timelines[..timelines.size - 1], terms_end, start, stop) + stakes_of(
     last.name,
-    watt_days_at(:old_rate, last.capacities, terms_end, start, stop),
-    watt_days_at(:new_rate, last.capacities, terms_end, start, stop),
+    watt_days_at(source, :old_rate, last.capacities, terms_end, start, stop),
+    watt_days_at(source, :new_rate, last.capacities, terms_end, start, stop),
   )
 }
 
-// Returns the stakes for the days `first` to `last`, leaving out any that are empty. `terms_end` is
-// the first day without the old rate.
-pub fn stakes(timelines: [Timeline], terms_end: Date, first: Date, last: Date) -> List<Stake> {
+pub spec fn period_stakes(
+  timelines: [Timeline],
+  terms_end: Date,
+  meter: MeterTotal,
+) -> [ExactStake] {
+  start = time.epoch_day(meter.from)
+  stop = time.epoch_day(meter.to) + 1
+  usual = daily_stakes(:counted, timelines, terms_end, start, stop)
+  if meter.exported_wh == 0 or usual.size > 0 { return usual }
+  daily_stakes(:batteries, timelines, terms_end, start, stop)
+}
+
+// Returns the stakes in a period's exports. The uncounted batteries have them only if there were
+// exports and no counted watts ran. `terms_end` is the first day without the old rate.
+pub fn stakes_in(timelines: [Timeline], terms_end: Date, meter: MeterTotal) -> List<Stake> {
+  proved require timelines.all(each => history.are_in_order(each.capacities))
+
+  claim result.all(stake => stake.watt_days > 0)
+  claim result.map(stake => exact(stake)) == period_stakes(timelines, terms_end, meter)
+
+  usual = stakes(:counted, timelines, terms_end, meter.from, meter.to)
+  if meter.exported_wh == 0 or not usual.is_empty() { return usual }
+  stakes(:batteries, timelines, terms_end, meter.from, meter.to)
+}
+
+// Returns a source's stakes for the days `first` to `last`, leaving out any that are empty.
+fn stakes(
+  source: Source,
+  timelines: [Timeline],
+  terms_end: Date,
+  first: Date,
+  last: Date,
+) -> List<Stake> {
   proved require first <= last and timelines.all(each => history.are_in_order(each.capacities))
 
   claim result.all(stake => stake.watt_days > 0)
   claim result.map(stake => exact(stake))
-    == counted_stakes(timelines, terms_end, time.epoch_day(first), time.epoch_day(last) + 1)
+    == daily_stakes(source, timelines, terms_end, time.epoch_day(first), time.epoch_day(last) + 1)
 
   var found = List<Stake>()
   for Timeline { name, capacities } in timelines {
-    (on_old_rate, on_new_rate) = count_watt_days(capacities, terms_end, first, last)
+    (on_old_rate, on_new_rate) = count_watt_days(source, capacities, terms_end, first, last)
     if on_old_rate > 0 {
       found.push(Stake { equipment: name, rate: :old_rate, watt_days: on_old_rate })
     }
@@ -90,18 +134,25 @@ pub fn stakes(timelines: [Timeline], terms_end: Date, first: Date, last: Date) -
 }
 
 // One generation's watt-days on the old rate and on the new.
-fn count_watt_days(capacities: [Capacity], terms_end: Date, first: Date, last: Date) -> (Int, Int) {
+fn count_watt_days(
+  source: Source,
+  capacities: [Capacity],
+  terms_end: Date,
+  first: Date,
+  last: Date,
+) -> (Int, Int) {
   proved require first <= last and history.are_in_order(capacities)
 
   spec first_day = time.epoch_day(first)
   claim result.0
-    == watt_days_at(:old_rate, capacities, terms_end, first_day, time.epoch_day(last) + 1)
+    == watt_days_at(source, :old_rate, capacities, terms_end, first_day, time.epoch_day(last) + 1)
   claim result.1
-    == watt_days_at(:new_rate, capacities, terms_end, first_day, time.epoch_day(last) + 1)
+    == watt_days_at(source, :new_rate, capacities, terms_end, first_day, time.epoch_day(last) + 1)
 
   var on_old_rate = 0, on_new_rate = 0
   after_last = last.day_number() + 1
   proof nothing_before_the_first(
+    source,
     capacities,
     terms_end,
     first_day,
@@ -110,20 +161,23 @@ fn count_watt_days(capacities: [Capacity], terms_end: Date, first: Date, last: D
   for at, capacity in capacities {
     spec reached = start_of(capacities, at, first_day, after_last)
 
-    invariant on_old_rate == watt_days_at(:old_rate, capacities, terms_end, first_day, reached)
-    invariant on_new_rate == watt_days_at(:new_rate, capacities, terms_end, first_day, reached)
+    invariant on_old_rate
+      == watt_days_at(source, :old_rate, capacities, terms_end, first_day, reached)
+    invariant on_new_rate
+      == watt_days_at(source, :new_rate, capacities, terms_end, first_day, reached)
 
     start = max(capacity.from, first).day_number()
     replaced = capacities.get(at + 1)?.from.day_number() else after_last
     stop = min(replaced, after_last)
     if stop <= start { continue }
 
-    proof steady_stretch(capacities, at, terms_end, first_day, start, stop)
+    proof steady_stretch(source, capacities, at, terms_end, first_day, start, stop)
+    (old_rate_watts, new_rate_watts) = capacity.watts_of(source)
     days = stop - start
     days_under_terms = max(min(stop, terms_end.day_number()) - start, 0)
-    on_old_rate += capacity.old_rate_watts * days_under_terms
-    on_new_rate += capacity.old_rate_watts * (days - days_under_terms)
-    on_new_rate += capacity.new_rate_watts * days
+    on_old_rate += old_rate_watts * days_under_terms
+    on_new_rate += old_rate_watts * (days - days_under_terms)
+    on_new_rate += new_rate_watts * days
   }
 
   (on_old_rate, on_new_rate)

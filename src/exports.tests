@@ -1,5 +1,5 @@
 import ./history { Capacity }
-import ./samples { day }
+import ./samples { day, month }
 
 fn timeline(name: Str, capacities: [(Str, Int, Int)]) -> Timeline {
   Timeline {
@@ -13,7 +13,7 @@ fn timeline(name: Str, capacities: [(Str, Int, Int)]) -> Timeline {
 }
 
 fn june_shares(timelines: [Timeline], terms_end: Str, exported: WattHours) -> Text {
-  in_june = stakes(timelines, day(terms_end), day("2025-06-01"), day("2025-06-30"))
+  in_june = stakes_in(timelines, day(terms_end), month("2025-06", exported_wh: exported))
   shares = apportion(exported, in_june) else return "refused"
   shares.map(share => "{share.equipment} {share.rate.name} {share.watt_hours}").join(", ")
 }

@@ -4,7 +4,7 @@ part proofs/history
 
 import json { Json }
 import time { Date }
-import ./exports { Rate }
+import ./exports { Rate, Source }
 import ./roof { Equipment, Generation, Roof, Work }
 import ./rulebook { State, Story }
 import ./terms { Expansion, Reason, Terms, Verdict }
@@ -34,7 +34,7 @@ pub data Decision {
   added_watts: Watts,  // For a repair, the watts beyond like for like.
   // The counted watts that are down once it's done. They still count as installed.
   down_watts: Int,
-  shifts_exports: Bool,  // Whether it ended the terms or changed the watts that share the exports.
+  shifts_exports: Bool,  // Whether it ended the terms or changed the counted watts that run.
 }
 
 pub System is Json
@@ -56,9 +56,22 @@ pub Problem is Shown {
   }
 }
 
-// The watts that share the exports, from this day until the generation's next change. The old
-// rate's watts earn the new rate too once the old terms are over.
-pub data Capacity { from: Date, old_rate_watts: Watts, new_rate_watts: Watts }
+// The watts that can share the exports, from this day until the generation's next change.
+pub data Capacity {
+  from: Date,
+  old_rate_watts: Watts,
+  new_rate_watts: Watts,
+  battery_watts: Watts = 0,  // Those of an exporting battery that isn't counted.
+}
+
+// A source's old-rate and new-rate watts. They all earn the new rate once the old terms are over.
+pub fn Capacity.watts_of(self, source: Source) -> (Watts, Watts) {
+  match source {
+    :counted => (@old_rate_watts, @new_rate_watts)
+    :batteries => (@battery_watts, 0)
+  }
+}
+
 pub data Timeline { name: Text, capacities: List<Capacity> }
 
 pub spec fn are_in_order(capacities: [Capacity]) -> Bool {
@@ -68,10 +81,10 @@ pub spec fn are_in_order(capacities: [Capacity]) -> Bool {
 }
 
 // The old-rate and the new-rate watts on a day, which is counted as by `time.epoch_day`.
-pub spec fn watts_on(capacities: [Capacity], day: Int) -> (Int, Int) {
+pub spec fn watts_on(source: Source, capacities: [Capacity], day: Int) -> (Int, Int) {
   last = capacities.last() else return (0, 0)
-  if time.epoch_day(last.from) <= day { return (last.old_rate_watts, last.new_rate_watts) }
-  watts_on(capacities[..capacities.size - 1], day)
+  if time.epoch_day(last.from) <= day { return last.watts_of(source) }
+  watts_on(source, capacities[..capacities.size - 1], day)
 }
 
 pub data History {
@@ -93,10 +106,12 @@ pub spec fn History.follows(self, story: Story, today: Date) -> Bool {
       == story.start.after_all(story.changes).pieces.map(each => each.name)
     and every at, timeline in @timelines {
       every day: Int {
-        every rate: Rate {
-          if day <= time.epoch_day(today) {
-            exports.watts_at(rate, timeline.capacities, @terms.end, day)
-              == story.watts_at(rate, at, day)
+        every source: Source {
+          every rate: Rate {
+            if day <= time.epoch_day(today) {
+              exports.watts_at(source, rate, timeline.capacities, @terms.end, day)
+                == story.watts_at(source, rate, at, day)
+            }
           }
         }
       }
@@ -112,13 +127,18 @@ pub spec fn are_those_of(terms: Terms, state: State) -> Bool {
 
 // Equipment that runs below its peak gives up its new-rate watts first.
 pub fn capacity_of(generation: Generation, expansion: Expansion, from: Date) -> Capacity {
-  watts = if expansion.counts(generation.kind) { generation.running_watts } else { 0 }
+  watts = generation.running_watts
+  if not expansion.counts(generation.kind) {
+    battery_watts: Watts = if generation.kind == :exporting_battery { watts } else { 0 }
+    return Capacity { from, old_rate_watts: 0, new_rate_watts: 0, battery_watts }
+  }
+
   old_rate_watts = min(watts, generation.old_rate_watts)
   Capacity { from, old_rate_watts, new_rate_watts: watts - old_rate_watts }
 }
 
-// Adds a generation's new capacity to its timeline, and returns whether its watts have changed.
-// `at` is the generation's position, which is also its timeline's.
+// Adds a generation's new capacity to its timeline, and returns whether its counted watts have
+// changed. `at` is the generation's position, which is also its timeline's.
 fn record(edit timelines: List<Timeline>, at: Size, name: Str, capacity: Capacity) -> Bool {
   proved require at <= timelines.size and is_recorded_through(timelines, capacity.from)
 
@@ -127,12 +147,14 @@ fn record(edit timelines: List<Timeline>, at: Size, name: Str, capacity: Capacit
     == names_of(old timelines) + if at < old timelines.size { [] } else { [name] }
   claim every other: Int {
     every day: Int {
-      recorded(timelines, other, day)
-        == if other == at and day >= time.epoch_day(capacity.from) {
-          (capacity.old_rate_watts, capacity.new_rate_watts)
-        } else {
-          recorded(old timelines, other, day)
-        }
+      every source: Source {
+        recorded(source, timelines, other, day)
+          == if other == at and day >= time.epoch_day(capacity.from) {
+            capacity.watts_of(source)
+          } else {
+            recorded(source, old timelines, other, day)
+          }
+      }
     }
   }
 
@@ -141,13 +163,9 @@ fn record(edit timelines: List<Timeline>, at: Size, name: Str, capacity: Capacit
     return capacity.old_rate_watts + capacity.new_rate_watts > 0
   }
 
-  if timeline.capacities.last() is some(last)
-      and capacity == (Capacity { ..last, from: capacity.from }) {
-    return false
-  }
-
-  timeline.capacities.push(capacity)
-  true
+  last = timeline.capacities.last() else panic("a timeline begins with a capacity")
+  if capacity != (Capacity { ..last, from: capacity.from }) { timeline.capacities.push(capacity) }
+  capacity.watts_of(:counted) != last.watts_of(:counted)
 }
 
 fn in_order_of_date(changes: [Change]) -> List<Change> {

@@ -98,7 +98,11 @@ pub fn is_late(decision: Decision, statement: Statement) -> Bool {
 
 // The late changes to name for a repriced statement. Resizing a battery may shift no exports
 // itself, and still change the verdict on a later repair of it that's reported or named.
-fn late_changes(decisions: [Decision], statement: Statement) -> List<Change> {
+fn late_changes(
+  decisions: [Decision],
+  sharing_batteries: Set<Text>,
+  statement: Statement,
+) -> List<Change> {
   var named = List<Change>(), resized_later = Set<Text>()
   for decision in reverse decisions {
     Change { date, work, .. } = decision.change
@@ -106,7 +110,8 @@ fn late_changes(decisions: [Decision], statement: Statement) -> List<Change> {
 
     if is_late(decision, statement) {
       bears_on_a_repair = work is :repair(repair) and resized_later.has(repair.name)
-      if not decision.shifts_exports and not bears_on_a_repair { continue }
+      shifts_exports = decision.shifts_exports or sharing_batteries.has(work.name())
+      if not shifts_exports and not bears_on_a_repair { continue }
       named.push(decision.change)
     }
 
@@ -130,12 +135,14 @@ pub fn Ledger.new(opening_credits: [Credit]) -> Ledger {
 // Enters the next past statement, and returns its revised figures. `by_rules` is what its period
 // comes to, given the whole history. `as_reported` apportions its exports by just the changes that
 // the utility knew of, or gives none if nothing that it knew of was running. That takes another
-// replay of the history, so it's only called where the answer matters.
+// replay of the history, so it's only called where the answer matters. `sharing_batteries` names
+// the uncounted batteries, if the period's exports are theirs.
 pub fn Ledger.rebill(
   edit self,
   statement: Statement,
   by_rules: Charges,
   decisions: [Decision],
+  sharing_batteries: Set<Text>,
   as_reported: pure fn() -> ByRate?,
 ) -> (Figures, Rebilling) {
   // The same watt-hours are credited, the charges stand, and the credit keeps its expiry date.
@@ -197,7 +204,11 @@ pub fn Ledger.rebill(
   rebilling = Rebilling {
     status: if is_repriced { :repriced } else if owed != 0 { :credit_adjusted } else { :stands },
     as_issued,
-    late_changes: if is_repriced { late_changes(decisions, statement) } else { [] },
+    late_changes: if is_repriced {
+      late_changes(decisions, sharing_batteries, statement)
+    } else {
+      []
+    },
     owed,
     unexplained_credit: by_rules.credit_earned - charges.credit_earned,
   }

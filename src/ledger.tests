@@ -34,7 +34,7 @@ fn Ledger.enter(
   charges: Charges,
   decisions: [Decision],
 ) -> (Figures, Rebilling) {
-  @rebill(statement, charges, decisions, () => ByRate {
+  @rebill(statement, charges, decisions, Set(), () => ByRate {
     old_rate_wh: charges.exports.total(),
     new_rate_wh: 0,
   })

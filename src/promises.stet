@@ -14,7 +14,7 @@ import ./rulebook { State, Story }
 import ./solar { Bill, Records }
 
 // Rule 2. The additions that keep the old rate fit the allowance together, and on no day do more
-// watts earn the old rate than the original system plus the allowance.
+// counted watts earn the old rate than the original system plus the allowance.
 pub proof fn additions_count_together(records: Records, day: Int) {
   spec story = records.story(none)
   spec allowance = records.rules.expansion.allowance
@@ -24,7 +24,10 @@ pub proof fn additions_count_together(records: Records, day: Int) {
   }
 
   spec places = range_list(0, story.on(day).pieces.size)
-  claim allowance.allows(original, places.sum(at => story.watts_at(:old_rate, at, day)) - original)
+  claim allowance.allows(
+    original,
+    places.sum(at => story.watts_at(:counted, :old_rate, at, day)) - original,
+  )
 
   starts_sound(records)
   stays_sound(story.start, story.changes, day)

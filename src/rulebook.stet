@@ -3,7 +3,7 @@
 // can't change both.
 import time { Date }
 import ./billing { MeterTotal }
-import ./exports { ExactStake, Rate }
+import ./exports { ExactStake, Rate, Source }
 import ./history { Change, Decision, System }
 import ./roof { Equipment, Work }
 import ./terms { Expansion, Kind, Reason, Verdict }
@@ -100,9 +100,14 @@ pub spec fn State.after(self, date: Date, work: Work) -> State {
   }
 }
 
-// A piece's watts that share the exports: those that were given the old rate, and the rest.
-pub spec fn State.sharing(self, at: Int) -> (Int, Int) {
+// A piece's watts in a source: those that have the old rate while the terms last, and the rest.
+pub spec fn State.sharing(self, source: Source, at: Int) -> (Int, Int) {
   piece = @pieces.get(at) else return (0, 0)
+  if source == :batteries {
+    is_uncounted = piece.kind == :exporting_battery and @expansion.batteries != :counted
+    return (if is_uncounted { piece.running } else { 0 }, 0)
+  }
+
   if not @expansion.counts(piece.kind) { return (0, 0) }
   (min(piece.running, piece.kept), max(piece.running - piece.kept, 0))
 }
@@ -182,29 +187,40 @@ pub spec fn State.decides(self, decision: Decision) -> Bool {
 }
 
 // The watts of the piece at `at` that earn this rate on a day.
-pub spec fn Story.watts_at(self, rate: Rate, at: Int, day: Int) -> Int {
+pub spec fn Story.watts_at(self, source: Source, rate: Rate, at: Int, day: Int) -> Int {
   if day < time.epoch_day(@connected) { return 0 }
 
   state = @on(day)
-  (kept, rest) = state.sharing(at)
+  (kept, rest) = state.sharing(source, at)
   match rate {
     :old_rate => if day < time.epoch_day(state.end) { kept } else { 0 }
     :new_rate => if day < time.epoch_day(state.end) { rest } else { kept + rest }
   }
 }
 
-// The stakes in a period's exports, oldest first.
+// The stakes in a period's exports, oldest first. Exports with no counted watts are the batteries'.
 pub spec fn Story.stakes(self, meter: MeterTotal) -> [ExactStake] {
-  @stakes_of(@start.after_all(@changes).pieces.map(each => each.name), meter)
+  names = @start.after_all(@changes).pieces.map(each => each.name)
+  counted = @stakes_of(:counted, names, meter)
+  if meter.exported_wh > 0 and counted.is_empty() {
+    @stakes_of(:batteries, names, meter)
+  } else {
+    counted
+  }
 }
 
-pub spec fn Story.stakes_of(self, names: [Text], meter: MeterTotal) -> [ExactStake] {
+pub spec fn Story.stakes_of(
+  self,
+  source: Source,
+  names: [Text],
+  meter: MeterTotal,
+) -> [ExactStake] {
   name = names.last() else return []
   at = names.size - 1
   days = range_list(time.epoch_day(meter.from), time.epoch_day(meter.to) + 1)
-  @stakes_of(names[..at], meter) + exports.stakes_of(
+  @stakes_of(source, names[..at], meter) + exports.stakes_of(
     name,
-    days.sum(day => @watts_at(:old_rate, at, day)),
-    days.sum(day => @watts_at(:new_rate, at, day)),
+    days.sum(day => @watts_at(source, :old_rate, at, day)),
+    days.sum(day => @watts_at(source, :new_rate, at, day)),
   )
 }

@@ -8,7 +8,7 @@ import time { Date }
 import ./bank { Bank, Credit }
 import ./billing { Charges, Figures, MeterTotal, Prices }
 import ./exports { ByRate, Share }
-import ./history { Change, Decision, History, System }
+import ./history { Change, Decision, History, System, Timeline }
 import ./ledger { Ledger, Rebilling, Statement }
 import ./passbook { Entry, Passbook }
 import ./periods { Period }
@@ -91,7 +91,7 @@ pub Problem is Shown {
       :not_an_opening_credit(earned) =>
         "the opening credit of {earned} isn't from before the meter totals"
       :exports_from_nothing(to) =>
-        "the period to {to} has exports, but no panels or counted battery to credit them to"
+        "the period to {to} has exports, but no panels or exporting battery to credit them to"
       :past_the_calendar => "the old terms or a credit would last past the year 9999"
     }
   }
@@ -248,13 +248,24 @@ fn rebill_period(
 
   proof has_every_change(records, past, statement)
   (shares, by_rules) = apply_rules(period, past, records)
-  (figures, rebilling) = books.rebill(statement, by_rules, past.decisions, () => {
+  batteries = batteries_behind(shares, past)
+  (figures, rebilling) = books.rebill(statement, by_rules, past.decisions, batteries, () => {
     exports_as_reported(records, period.meter, statement.issued)
   }) catch e {
     fail Problem.in_statement(e)
   }
 
   Bill { meter: period.meter, shares, figures, rebilling }
+}
+
+// If the uncounted batteries have these shares, returns all of their names, even one that was down.
+fn batteries_behind(shares: [Share], past: History) -> Set<Text> {
+  var names = Set<Text>()
+  for Timeline { name, capacities } in past.timelines {
+    if capacities.any(each => each.battery_watts > 0) { names.add(name) }
+  }
+
+  if shares.any(share => names.has(share.equipment)) { names } else { Set() }
 }
 
 // The bill for a period that has none yet.
@@ -326,7 +337,7 @@ fn periods_of(records: Records) -> List<Period> {
 }
 
 // Apportions a period's exports by the changes that were reported before `issued`. Returns none if
-// there were exports, but nothing that the utility knew of was running.
+// there were exports, but nothing that the utility knew of could have made them.
 fn exports_as_reported(records: Records, meter: MeterTotal, issued: Date) -> ByRate? {
   spec known_stakes = records.story(issued).stakes(meter)
   claim if meter.to <= records.today {
@@ -344,7 +355,7 @@ fn exports_as_reported(records: Records, meter: MeterTotal, issued: Date) -> ByR
   }
 
   proof counts_the_story(known, records.story(issued), records.today, meter)
-  stakes = exports.stakes(known.timelines, known.terms.end, meter.from, meter.to)
+  stakes = exports.stakes_in(known.timelines, known.terms.end, meter)
   exports.by_rate(try exports.apportion(meter.exported_wh, stakes))
 }
 
@@ -363,7 +374,7 @@ fn apply_rules(period: Period, past: History, records: Records) -> (List<Share>,
 
   meter = period.meter
   proof counts_the_story(past, records.story(none), records.today, meter)
-  stakes = exports.stakes(past.timelines, past.terms.end, meter.from, meter.to)
+  stakes = exports.stakes_in(past.timelines, past.terms.end, meter)
   shares =
     exports.apportion(meter.exported_wh, stakes) else fail Problem.exports_from_nothing(meter.to)
   expires =

@@ -420,3 +420,48 @@ test "exports with only a backup battery running are refused, for that reason" {
   expect problem.text()
     == "the period to 2026-04-30 has exports, but no panels or exporting battery to credit them to"
 }
+
+// April's statement, with so many of its 30,000 Wh at the new rate.
+fn with_april_settled(records: Records, new_rate_wh: Int, credit: Money) -> Report {
+  statement = Statement {
+    to: day("2026-04-30"),
+    issued: day("2026-05-05"),
+    energy_charge: 90,
+    new_rate_wh,
+    credit_earned: credit,
+    credit_used: credit,
+  }
+
+  assess(Records { ..records, statements: [statement] })
+}
+
+test "a battery that the utility knew of keeps a late porch from reopening the bill" {
+  var records = with_a_new_roof()
+  records.changes.push(change_on("2026-04-10", add_panels("porch", 100)))
+  expect outcomes(with_april_settled(records, 30_000, 1.50)) == ["stands 1.50, query 9.00"]
+}
+
+test "an unreported battery is named only where the batteries share the exports" {
+  var records = with_a_new_roof()
+  records.changes[0].reported = none
+  records.changes.push(change_on("2026-01-01", :add(backup_battery("cellar"))))
+  alone = with_april_settled(records, 30_000, 1.50)
+  expect outcomes(alone) == ["repriced 9.00"] and late_work(alone.bills[0]) == ["wall 2025-06-01"]
+
+  records.changes.push(change_on("2026-04-10", add_panels("porch", 100)))
+  expect late_work(with_april_settled(records, 30_000, 1.50).bills[0]) == ["porch 2026-04-10"]
+}
+
+// The utility thought that the cellar ran all month, and the wall from the day that the terms
+// ended.
+test "a battery whose removal wasn't reported is named, though it has no share" {
+  var records = with_a_new_roof()
+  records.system.connected = day("2006-04-16")
+  records.changes[0] = reported_at_once(Change { ..records.changes[0], date: day("2026-04-16") })
+  cellar = Equipment { name: "cellar", kind: :exporting_battery, watts: 5000 }
+  records.system.equipment = records.system.equipment + [cellar]
+  records.changes.push(change_on("2026-03-01", swap_panels("cellar", 5000, 0)))
+  report = with_april_settled(records, 20_000, 4)
+  expect outcomes(report) == ["repriced 1.50"]
+    and late_work(report.bills[0]) == ["cellar 2026-03-01"]
+}

@@ -9,37 +9,40 @@ spec fn start_of(capacities: [Capacity], at: Int, start: Int, stop: Int) -> Int 
   min(max(time.epoch_day(capacity.from), start), stop)
 }
 
-proof fn in_force(capacities: [Capacity], at: Int, day: Int) {
+proof fn in_force(source: Source, capacities: [Capacity], at: Int, day: Int) {
   require -1 <= at < capacities.size
   require at < 0 or time.epoch_day(capacities[at].from) <= day
   require every later in at + 1..capacities.size { day < time.epoch_day(capacities[later].from) }
 
-  claim history.watts_on(capacities, day)
-    == if at < 0 {
-      (0, 0)
-    } else {
-      (capacities[at].old_rate_watts, capacities[at].new_rate_watts)
-    }
+  claim history.watts_on(source, capacities, day)
+    == if at < 0 { (0, 0) } else { capacities[at].watts_of(source) }
 
-  if at < capacities.size - 1 { in_force(capacities[..capacities.size - 1], at, day) }
+  if at < capacities.size - 1 { in_force(source, capacities[..capacities.size - 1], at, day) }
 }
 
-proof fn nothing_before_the_first(capacities: [Capacity], terms_end: Date, start: Int, stop: Int) {
+proof fn nothing_before_the_first(
+  source: Source,
+  capacities: [Capacity],
+  terms_end: Date,
+  start: Int,
+  stop: Int,
+) {
   require history.are_in_order(capacities)
   require stop <= start or capacities.is_empty() or stop <= time.epoch_day(capacities[0].from)
   decreases stop - start
 
-  claim watt_days_at(:old_rate, capacities, terms_end, start, stop) == 0
-  claim watt_days_at(:new_rate, capacities, terms_end, start, stop) == 0
+  claim watt_days_at(source, :old_rate, capacities, terms_end, start, stop) == 0
+  claim watt_days_at(source, :new_rate, capacities, terms_end, start, stop) == 0
 
   if start < stop {
-    nothing_before_the_first(capacities, terms_end, start, stop - 1)
-    in_force(capacities, -1, stop - 1)
+    nothing_before_the_first(source, capacities, terms_end, start, stop - 1)
+    in_force(source, capacities, -1, stop - 1)
   }
 }
 
 // What the days `start..stop` add, if the capacity at `at` is in force on all of them.
 proof fn steady_stretch(
+  source: Source,
   capacities: [Capacity],
   at: Int,
   terms_end: Date,
@@ -52,19 +55,19 @@ proof fn steady_stretch(
   require at + 1 == capacities.size or stop <= time.epoch_day(capacities[at + 1].from)
   decreases stop - start
 
-  spec capacity = capacities[at]
+  spec watts = capacities[at].watts_of(source)
   spec days_under_terms = max(min(stop, time.epoch_day(terms_end)) - start, 0)
-  claim watt_days_at(:old_rate, capacities, terms_end, first, stop)
-    == watt_days_at(:old_rate, capacities, terms_end, first, start)
-      + capacity.old_rate_watts * days_under_terms
-  claim watt_days_at(:new_rate, capacities, terms_end, first, stop)
-    == watt_days_at(:new_rate, capacities, terms_end, first, start)
-      + capacity.old_rate_watts * (stop - start - days_under_terms)
-      + capacity.new_rate_watts * (stop - start)
+  claim watt_days_at(source, :old_rate, capacities, terms_end, first, stop)
+    == watt_days_at(source, :old_rate, capacities, terms_end, first, start)
+      + watts.0 * days_under_terms
+  claim watt_days_at(source, :new_rate, capacities, terms_end, first, stop)
+    == watt_days_at(source, :new_rate, capacities, terms_end, first, start)
+      + watts.0 * (stop - start - days_under_terms)
+      + watts.1 * (stop - start)
 
   if start < stop {
-    steady_stretch(capacities, at, terms_end, first, start, stop - 1)
-    in_force(capacities, at, stop - 1)
+    steady_stretch(source, capacities, at, terms_end, first, start, stop - 1)
+    in_force(source, capacities, at, stop - 1)
   }
 }
 

@@ -11,16 +11,22 @@ spec fn is_recorded_through(timelines: [Timeline], date: Date) -> Bool {
 
 spec fn names_of(timelines: [Timeline]) -> [Text] { timelines.map(each => each.name) }
 
-spec fn recorded(timelines: [Timeline], at: Int, day: Int) -> (Int, Int) {
+spec fn recorded(source: Source, timelines: [Timeline], at: Int, day: Int) -> (Int, Int) {
   timeline = timelines.get(at) else return (0, 0)
-  watts_on(timeline.capacities, day)
+  watts_on(source, timeline.capacities, day)
 }
 
 spec fn records_each_day(timelines: [Timeline], story: Story) -> Bool {
   every at: Int {
     every day: Int {
-      recorded(timelines, at, day)
-        == if day < time.epoch_day(story.connected) { (0, 0) } else { story.on(day).sharing(at) }
+      every source: Source {
+        recorded(source, timelines, at, day)
+          == if day < time.epoch_day(story.connected) {
+            (0, 0)
+          } else {
+            story.on(day).sharing(source, at)
+          }
+      }
     }
   }
 }
@@ -115,12 +121,14 @@ proof fn still_recorded(story: Story, change: Change, before: [Timeline], after:
   require records_each_day(before, story)
   require every at: Int {
     every day: Int {
-      recorded(after, at, day)
-        == if day < time.epoch_day(change.date) {
-          recorded(before, at, day)
-        } else {
-          next.sharing(at)
-        }
+      every source: Source {
+        recorded(source, after, at, day)
+          == if day < time.epoch_day(change.date) {
+            recorded(source, before, at, day)
+          } else {
+            next.sharing(source, at)
+          }
+      }
     }
   }
 

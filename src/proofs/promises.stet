@@ -56,7 +56,7 @@ proof fn stays_sound(start: State, changes: [Change], day: Int) {
 proof fn earns_no_more_than_kept(story: Story, day: Int, count: Int) {
   require is_sound(story.on(day)) and 0 <= count <= story.on(day).pieces.size
 
-  claim range_list(0, count).sum(at => story.watts_at(:old_rate, at, day))
+  claim range_list(0, count).sum(at => story.watts_at(:counted, :old_rate, at, day))
     <= story.on(day).pieces[..count].sum(piece => piece.kept)
 
   if count > 0 { earns_no_more_than_kept(story, day, count - 1) }

@@ -2,22 +2,16 @@
 
 part of solar
 
-spec fn stakes_in(past: History, meter: MeterTotal) -> [exports.ExactStake] {
-  exports.counted_stakes(
-    past.timelines,
-    past.terms.end,
-    time.epoch_day(meter.from),
-    time.epoch_day(meter.to) + 1,
-  )
-}
-
 proof fn counts_the_story(past: History, story: Story, today: Date, meter: MeterTotal) {
   require past.follows(story, today)
 
-  claim if meter.to <= today { stakes_in(past, meter) == story.stakes(meter) }
+  claim if meter.to <= today {
+    exports.period_stakes(past.timelines, past.terms.end, meter) == story.stakes(meter)
+  }
 
   if meter.to <= today {
-    counts_the_oldest(past, story, today, meter, past.timelines.size)
+    counts_the_oldest(past, story, today, meter, :counted, past.timelines.size)
+    counts_the_oldest(past, story, today, meter, :batteries, past.timelines.size)
   }
 }
 
@@ -26,21 +20,22 @@ proof fn counts_the_oldest(
   story: Story,
   today: Date,
   meter: MeterTotal,
+  source: exports.Source,
   count: Int,
 ) {
   require past.follows(story, today) and meter.to <= today and 0 <= count <= past.timelines.size
 
   spec start = time.epoch_day(meter.from)
   spec stop = time.epoch_day(meter.to) + 1
-  claim exports.counted_stakes(past.timelines[..count], past.terms.end, start, stop)
-    == story.stakes_of(past.timelines.map(each => each.name)[..count], meter)
+  claim exports.daily_stakes(source, past.timelines[..count], past.terms.end, start, stop)
+    == story.stakes_of(source, past.timelines.map(each => each.name)[..count], meter)
 
   if count > 0 {
-    counts_the_oldest(past, story, today, meter, count - 1)
+    counts_the_oldest(past, story, today, meter, source, count - 1)
 
     // The newest of them adds a stake on each rate.
-    counts_one(past, story, today, meter, count - 1, :old_rate)
-    counts_one(past, story, today, meter, count - 1, :new_rate)
+    counts_one(past, story, today, meter, source, count - 1, :old_rate)
+    counts_one(past, story, today, meter, source, count - 1, :new_rate)
   }
 }
 
@@ -49,6 +44,7 @@ proof fn counts_one(
   story: Story,
   today: Date,
   meter: MeterTotal,
+  source: exports.Source,
   at: Int,
   rate: exports.Rate,
 ) {
@@ -57,8 +53,8 @@ proof fn counts_one(
   spec start = time.epoch_day(meter.from)
   spec stop = time.epoch_day(meter.to) + 1
   spec capacities = past.timelines[at].capacities
-  claim exports.watt_days_at(rate, capacities, past.terms.end, start, stop)
-    == range_list(start, stop).sum(day => story.watts_at(rate, at, day))
+  claim exports.watt_days_at(source, rate, capacities, past.terms.end, start, stop)
+    == range_list(start, stop).sum(day => story.watts_at(source, rate, at, day))
 
   time.epoch_day_round_trip(meter.from)
 }
