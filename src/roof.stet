@@ -67,6 +67,18 @@ pub type Roof {
     each.running_watts <= each.peak_watts and each.old_rate_watts <= each.peak_watts
   }
   claim are_indexed(@generations, @places)
+  // The watts that are down explain all the difference between what's judged and what's running.
+  claim @terms.original_watts + @terms.added_watts - @down_watts
+    == @generations.sum(each => if @terms.expansion.counts(each.kind) {
+      each.running_watts
+    } else {
+      0
+    })
+  claim @down_watts == @generations.sum(each => if @terms.expansion.counts(each.kind) {
+    each.peak_watts - each.running_watts
+  } else {
+    0
+  })
 
 spec fn are_indexed(generations: [Generation], places: Map<Text, Size>) -> Bool {
   (every at, each in generations { places.get(each.name) == at })
@@ -141,6 +153,7 @@ pub fn Roof.apply(edit self, date: Date, work: Work) -> Outcome {
   claim if succeeds {
     before.has_reason(date, work, result.reason)
       and result.added_watts == before.growth_from(work)
+      and @down_watts == @state().down_watts()
       and @find(work.name()) == before.place_of(work)
   }
 

@@ -112,6 +112,11 @@ pub spec fn State.sharing(self, source: Source, at: Int) -> (Int, Int) {
   (min(piece.running, piece.kept), max(piece.running - piece.kept, 0))
 }
 
+// The counted watts by which the pieces are short of the most that they've had.
+pub spec fn State.down_watts(self) -> Int {
+  @pieces.sum(piece => if @expansion.counts(piece.kind) { piece.peak - piece.running } else { 0 })
+}
+
 pub spec fn State.after_all(self, changes: [Change]) -> State {
   last = changes.last() else return self
   @after_all(changes[..changes.size - 1]).after(last.date, last.work)
@@ -183,6 +188,7 @@ pub spec fn State.decides(self, decision: Decision) -> Bool {
   @can_do(work)
     and decision.verdict == @verdict_on(date, work)
     and decision.added_watts == @growth_from(work)
+    and decision.down_watts == @after(date, work).down_watts()
     and @has_reason(date, work, decision.reason)
 }
 
