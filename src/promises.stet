@@ -5,13 +5,49 @@ part proofs/promises
 
 import time { Date }
 import ./bank { Credit }
-import ./exports { ExactStake, Share }
+import ./billing { MeterTotal }
+import ./exports { ExactStake, Share, Source }
 import ./history { Change, Decision }
 import ./ledger { Statement }
 import ./periods
 import ./roof { Equipment, Work }
 import ./rulebook { State, Story }
 import ./solar { Bill, Records }
+
+// Rule 1. From the day that the old terms end, no watts earn the old rate, whether they're counted
+// or not.
+pub proof fn no_old_rate_after_the_terms(records: Records, source: Source, at: Int, day: Date) {
+  spec story = records.story(none)
+  claim if solar.assess(records) returns report and report.old_terms.end <= day <= records.today {
+    story.watts_at(source, :old_rate, at, time.epoch_day(day)) == 0
+  }
+
+  solar.story_is_by_date(records)
+  if day <= records.today {
+    stays_over(story, time.epoch_day(records.today), time.epoch_day(day))
+  }
+}
+
+// Rule 1 again. A period that begins once the old terms are over has no share at the old rate.
+pub proof fn later_periods_earn_the_new_rate(records: Records, bill: Bill) {
+  claim if solar.assess(records) returns report
+      and report.bills.has(bill)
+      and report.old_terms.end <= bill.meter.from {
+    bill.shares.all(share => share.rate == :new_rate)
+  }
+
+  spec story = records.story(none)
+  solar.story_is_by_date(records)
+  if solar.assess(records) returns report
+      and report.bills.has(bill)
+      and report.old_terms.end <= bill.meter.from {
+    prove solar.is_charged(bill, records) and solar.is_apportioned(bill, story)
+    names = story.start.after_all(story.changes).pieces.map(each => each.name)
+    all_on_the_new_rate(story, records.today, :counted, names, bill.meter)
+    all_on_the_new_rate(story, records.today, :batteries, names, bill.meter)
+    prove story.stakes(bill.meter).all(stake => stake.rate == :new_rate)
+  }
+}
 
 // Rule 2. The additions that keep the old rate fit the allowance together, and on no day do more
 // counted watts earn the old rate than the original system plus the allowance.

@@ -97,7 +97,7 @@ proof fn one_more(start: State, earlier: [Change], change: Change) {
 }
 
 // A later change can't end the terms on an earlier day, so today's end serves for every past day.
-proof fn ends_once(start: State, changes: [Change], today: Int) {
+pub proof fn ends_once(start: State, changes: [Change], today: Int) {
   require rulebook.are_by_date(changes)
 
   claim every day: Int {

@@ -62,6 +62,39 @@ proof fn earns_no_more_than_kept(story: Story, day: Int, count: Int) {
   if count > 0 { earns_no_more_than_kept(story, day, count - 1) }
 }
 
+proof fn stays_over(story: Story, today: Int, day: Int) {
+  require rulebook.are_by_date(story.changes) and day <= today
+
+  claim if time.epoch_day(story.on(today).end) <= day { time.epoch_day(story.on(day).end) <= day }
+
+  history.ends_once(story.start, story.changes, today)
+}
+
+proof fn all_on_the_new_rate(
+  story: Story,
+  today: Date,
+  source: Source,
+  names: [Text],
+  meter: MeterTotal,
+) {
+  require rulebook.are_by_date(story.changes)
+  require story.on(time.epoch_day(today)).end <= meter.from and meter.to <= today
+
+  claim story.stakes_of(source, names, meter).all(stake => stake.rate == :new_rate)
+
+  if names.size > 0 {
+    all_on_the_new_rate(story, today, source, names[..names.size - 1], meter)
+    history.ends_once(story.start, story.changes, time.epoch_day(today))
+    prove every day: Int {
+      if time.epoch_day(meter.from) <= day <= time.epoch_day(today) {
+        story.watts_at(source, :old_rate, names.size - 1, day) == 0
+      }
+    }
+
+    time.epoch_day_round_trip(meter.from)
+  }
+}
+
 proof fn decisions_fit(story: Story, decisions: [Decision], count: Int) {
   require is_sound(story.start) and story.is_decided_as(decisions) and 0 <= count <= decisions.size
 
