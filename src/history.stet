@@ -102,6 +102,7 @@ pub spec fn History.is_in_order(self) -> Bool {
 // are the story's on that day.
 pub spec fn History.follows(self, story: Story, today: Date) -> Bool {
   are_those_of(@terms, story.on(time.epoch_day(today)))
+    and @approved.state() == story.start
     and @timelines.map(each => each.name)
       == story.start.after_all(story.changes).pieces.map(each => each.name)
     and every at, timeline in @timelines {
@@ -219,7 +220,7 @@ pub fn replay(
     invariant rulebook.are_by_date(known)
     invariant is_recorded_through(history.timelines, latest)
     invariant current.state() == story.start.after_all(known)
-    invariant current.terms.expansion == expansion
+    invariant current.terms.expansion == expansion and history.approved.state() == story.start
     invariant names_of(history.timelines) == current.state().pieces.map(each => each.name)
     invariant are_those_of(history.terms, story.start.on(time.epoch_day(today), known))
     invariant records_each_day(history.timelines, so_far)

@@ -230,3 +230,29 @@ pub spec fn Story.stakes_of(
     days.sum(day => @watts_at(source, :new_rate, at, day)),
   )
 }
+
+pub spec fn reported_by(changes: [Change], day: Int) -> [Change] {
+  changes.filter(each => each.reported is some(reported) and time.epoch_day(reported) <= day)
+}
+
+pub spec fn Story.as_known_on(self, day: Int) -> Story {
+  Story { ..self, changes: reported_by(@changes, day) }
+}
+
+// The counted watts that are running: those that earn the new rate on this day, and all of them.
+pub spec fn State.counted_watts(self, day: Int) -> (Int, Int) {
+  places = range_list(0, @pieces.size)
+  kept = places.sum(at => @sharing(:counted, at).0)
+  rest = places.sum(at => @sharing(:counted, at).1)
+  (if day < time.epoch_day(@end) { rest } else { kept + rest }, kept + rest)
+}
+
+// Whether counted watts ran on a day, and the utility then knew of none, or had the wrong
+// proportion of them on the new rate.
+pub spec fn Story.is_misjudged_on(self, day: Int) -> Bool {
+  (part, whole) = @on(day).counted_watts(day)
+  (known_part, known_whole) = @as_known_on(day).on(day).counted_watts(day)
+  day >= time.epoch_day(@connected)
+    and whole > 0
+    and (known_whole == 0 or part * known_whole != known_part * whole)
+}

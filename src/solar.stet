@@ -126,6 +126,9 @@ pub fn assess(records: Records) -> Report {
   // Each of the three banks is what its bills leave of the opening credits, date for date.
   claim if succeeds { result.keeps_books(records) }
 
+  // There's a warning just when some day is unchecked, and its dates cover them all.
+  claim if succeeds { records.has_unchecked_days(result.unchecked_days) }
+
   today = records.today
   past = history_of(records)
   all_periods = periods_of(records)
@@ -204,12 +207,24 @@ pub fn assess(records: Records) -> Report {
 }
 
 fn unchecked_days(past: History, all_periods: [Period], records: Records) -> UncheckedDays? {
+  spec story = records.story(none)
+  spec meters = all_periods.map(period => period.meter)
+
+  proved require past.approved.state() == story.start and story.is_decided_as(past.decisions)
+  proved require is_permutation(meters, records.meter_totals) and periods.are_consecutive(meters)
+
+  claim records.has_unchecked_days(result)
+
+  proof story_is_by_date(records)
+  proof begins_with_the_first(meters)
+  proof time.epoch_day_round_trip(records.system.connected)
   last = match all_periods.first() {
     some(period) => try period.meter.from.plus_days(-1)
     none => records.today
   }
 
   changes = past.decisions.map(each => each.change)
+  prove changes == story.changes
   unchecked.find(past.approved, changes, records.system.connected, last)
 }
 

@@ -17,6 +17,26 @@ internal spec fn Records.story(self, reported_before: Date?) -> Story {
   rulebook.story_of(@rules.expansion, @system, @full_term(), @changes, reported_before)
 }
 
+pub spec fn Records.is_unchecked(self, day: Int) -> Bool {
+  is_unmetered = if @meter_totals.is_empty() {
+    day <= time.epoch_day(@today)
+  } else {
+    @meter_totals.all(meter => day < time.epoch_day(meter.from))
+  }
+
+  is_unmetered and @story(none).is_misjudged_on(day)
+}
+
+// Whether these are the first and the last unchecked day, or none just if there's no such day.
+pub spec fn Records.has_unchecked_days(self, found: UncheckedDays?) -> Bool {
+  days = found else return every day: Int { not @is_unchecked(day) }
+  first = time.epoch_day(days.first)
+  last = time.epoch_day(days.last)
+  @is_unchecked(first) and @is_unchecked(last) and every day: Int {
+    if @is_unchecked(day) { first <= day <= last }
+  }
+}
+
 pub spec fn LargestAddition.of_kind(self, kind: Kind) -> Room {
   match kind {
     :panels => @panels

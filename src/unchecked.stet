@@ -1,38 +1,84 @@
 // Finds the days before the meter totals whose bills a late report may have made wrong.
+
+part proofs/unchecked
+
 import json { Json }
 import time { Date }
 import ./history { Change }
 import ./roof { Roof }
+import ./rulebook { State, Story }
 
 // The first and the last unchecked day. Some of those between them may not be.
 pub data UncheckedDays { first: Date, last: Date }
 
 pub UncheckedDays is Json
 
-// Looks at the days `first` to `last`. `approved` is the roof before any of the changes, which are
-// in order of date.
-pub fn find(approved: Roof, changes: [Change], first: Date, last: Date) -> UncheckedDays? {
+// Whether these are the first and the last of the story's misjudged days before `stop`.
+pub spec fn spans(found: UncheckedDays?, story: Story, stop: Int) -> Bool {
+  days = found else return every day: Int { day >= stop or not story.is_misjudged_on(day) }
+  first = time.epoch_day(days.first)
+  last = time.epoch_day(days.last)
+  story.is_misjudged_on(first)
+    and story.is_misjudged_on(last)
+    and first <= last < stop
+    and every day: Int {
+      if day < stop and story.is_misjudged_on(day) { first <= day <= last }
+    }
+}
+
+// Looks at the days from `connected` to `last`. `approved` is the roof before any of the changes,
+// which are in order of date.
+pub fn find(approved: Roof, changes: [Change], connected: Date, last: Date) -> UncheckedDays? {
+  proved require rulebook.are_by_date(changes)
+
+  spec start = approved.state()
+  spec story = Story { connected, start, changes }
+  claim spans(result, story, time.epoch_day(last) + 1)
+
   var actual = copy approved, known = copy approved, done = 0
-  var found: UncheckedDays? = none, day = first
+  var found: UncheckedDays? = none, day = connected
   while day <= last {
+    spec n = time.epoch_day(day)
+
+    invariant connected <= day and (day <= last or (day == connected and found is none))
+    invariant 0 <= done <= changes.size and changes[..done].all(each => each.date <= day)
+    invariant actual.state() == start.after_all(changes[..done])
+    invariant known.state() == start.after_all(rulebook.reported_by(changes[..done], n - 1))
+    invariant spans(found, story, n)
+
     made = changes.partition_point(each => each.date <= day)
+    prove are_made_by(changes, made, n) and done <= made
+    proof carries_on(start, changes, done, made, n)
     carry_out(edit actual, changes[done..made])
 
     // A late report can alter the verdict on every change since, so they're all judged again.
     if changes[..done].any(each => each.reported == day) {
       known = approved
       done = 0
+    } else {
+      proof no_news(changes[..done], n - 1, n)
     }
+
+    proof carries_on(start, changes, done, made, n)
 
     carry_out(edit known, changes[done..made], reported_by: day)
     done = made
 
     next = next_turn(changes, approved.terms.end, day, last)
+    spec stop = stop_of(next, last)
+    proof states_on(story, made, n)
+    proof all_alike(story, made, n, stop)
+    proof no_news(changes[..made], n, stop - 1)
+    spec before = found
     if is_misjudged(actual, known, day) {
       until = next?.plus_days(-1) else last
+      proof time.epoch_day_round_trip(day)
+      proof time.date_round_trip_from_day(stop - 1)
+      prove time.epoch_day(until) == stop - 1
       found = UncheckedDays { first: found?.first else day, last: until }
     }
 
+    proof extends(before, found, story, n, stop)
     day = next else break
   }
 
@@ -42,7 +88,12 @@ pub fn find(approved: Roof, changes: [Change], first: Date, last: Date) -> Unche
 // With `reported_by`, it leaves out the changes that the utility hadn't been told of by that day,
 // and any repair that couldn't have been done without one.
 fn carry_out(edit roof: Roof, changes: [Change], reported_by: Date? = none) {
-  for change in changes {
+  claim roof.state() == (old roof).state().after_all(those_known(changes, reported_by))
+
+  for done, change in changes {
+    invariant roof.state()
+      == (old roof).state().after_all(those_known(changes[..done], reported_by))
+
     if reported_by is some(day) and not change.is_reported_by(day) { continue }
     _ = roof.apply(change.date, change.work) catch _ { continue }
   }
@@ -51,8 +102,14 @@ fn carry_out(edit roof: Roof, changes: [Change], reported_by: Date? = none) {
 // The next day, up to `last`, on which a change is made or reported, or the old terms run out. Each
 // day until then is just like `day`.
 fn next_turn(changes: [Change], full_term: Date, day: Date, last: Date) -> Date? {
+  claim if result is some(turn) { day < turn <= last }
+  claim is_quiet(changes, full_term, time.epoch_day(day), stop_of(result, last))
+
   var next = sooner(none, full_term, day, last)
-  for change in changes {
+  for done, change in changes {
+    invariant if next is some(turn) { day < turn <= last }
+    invariant is_quiet(changes[..done], full_term, time.epoch_day(day), stop_of(next, last))
+
     next = sooner(next, change.date, day, last)
     if change.reported is some(reported) { next = sooner(next, reported, day, last) }
   }
@@ -72,8 +129,14 @@ fn is_misjudged(actual: Roof, known: Roof, day: Date) -> Bool {
 
 // The counted watts that are running: those that earn the new rate on this day, and all of them.
 fn counted_watts(roof: Roof, day: Date) -> (Int, Int) {
+  spec state = roof.state()
+  claim result == state.counted_watts(time.epoch_day(day))
+
   var on_new_rate = 0, total = 0
-  for generation in roof.generations {
+  for done, generation in roof.generations {
+    invariant on_new_rate == range_list(0, done).sum(at => state.sharing(:counted, at).1)
+    invariant total - on_new_rate == range_list(0, done).sum(at => state.sharing(:counted, at).0)
+
     capacity = history.capacity_of(generation, roof.terms.expansion, day)
     on_new_rate += capacity.new_rate_watts
     total += capacity.old_rate_watts + capacity.new_rate_watts

@@ -139,6 +139,7 @@ proof fn still_recorded(story: Story, change: Change, before: [Timeline], after:
 
 proof fn follows_the_story(history: History, story: Story, today: Date) {
   require rulebook.are_by_date(story.changes) and records_each_day(history.timelines, story)
+  require history.approved.state() == story.start
   require are_those_of(history.terms, story.on(time.epoch_day(today)))
   require names_of(history.timelines)
     == story.start.after_all(story.changes).pieces.map(each => each.name)

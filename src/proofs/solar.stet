@@ -126,3 +126,11 @@ proof fn by_date_loses_none(changes: [Change], statement: Statement) {
 pub proof fn story_is_by_date(records: Records) {
   claim records.story(none).changes == rulebook.by_date(records.changes)
 }
+
+proof fn begins_with_the_first(meters: [MeterTotal]) {
+  require periods.are_consecutive(meters)
+
+  claim every meter in meters { meters[0].from <= meter.from }
+
+  if meters.size > 1 { begins_with_the_first(meters[..meters.size - 1]) }
+}

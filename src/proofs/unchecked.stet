@@ -1,0 +1,140 @@
+// Why looking at the turns comes to the same as looking at every day.
+
+part of unchecked
+
+spec fn those_known(changes: [Change], reported_by: Date?) -> [Change] {
+  day = reported_by else return changes
+  rulebook.reported_by(changes, time.epoch_day(day))
+}
+
+spec fn stop_of(next: Date?, last: Date) -> Int {
+  turn = next else return time.epoch_day(last) + 1
+  time.epoch_day(turn)
+}
+
+// Whether no change is made or reported, and the terms don't run out, after `day` and before
+// `stop`.
+spec fn is_quiet(changes: [Change], full_term: Date, day: Int, stop: Int) -> Bool {
+  not (day < time.epoch_day(full_term) < stop) and every change in changes {
+    not (day < time.epoch_day(change.date) < stop)
+      and not (change.reported is some(reported) and day < time.epoch_day(reported) < stop)
+  }
+}
+
+// Whether the first `made` changes are just those that were made by this day.
+spec fn are_made_by(changes: [Change], made: Int, day: Int) -> Bool {
+  0 <= made <= changes.size
+    and every i in 0..changes.size { (i < made) == (time.epoch_day(changes[i].date) <= day) }
+}
+
+proof fn in_two_parts(start: State, earlier: [Change], later: [Change]) {
+  claim start.after_all(earlier + later) == start.after_all(earlier).after_all(later)
+
+  if later.size > 0 { in_two_parts(start, earlier, later[..later.size - 1]) }
+}
+
+proof fn carries_on(start: State, changes: [Change], done: Int, made: Int, day: Int) {
+  require 0 <= done <= made <= changes.size
+
+  spec earlier = rulebook.reported_by(changes[..done], day)
+  spec later = rulebook.reported_by(changes[done..made], day)
+  claim start.after_all(changes[..made])
+    == start.after_all(changes[..done]).after_all(changes[done..made])
+  claim start.after_all(rulebook.reported_by(changes[..made], day))
+    == start.after_all(earlier).after_all(later)
+
+  prove changes[..made] == changes[..done] + changes[done..made]
+  in_two_parts(start, changes[..done], changes[done..made])
+  in_two_parts(start, earlier, later)
+}
+
+proof fn no_news(changes: [Change], day: Int, later: Int) {
+  require day <= later and every change in changes {
+    not (change.reported is some(reported) and day < time.epoch_day(reported) <= later)
+  }
+
+  claim rulebook.reported_by(changes, later) == rulebook.reported_by(changes, day)
+}
+
+proof fn none_yet(start: State, earlier: [Change], later: [Change], day: Int) {
+  require earlier.all(each => time.epoch_day(each.date) <= day)
+  require later.all(each => time.epoch_day(each.date) > day)
+
+  claim start.on(day, earlier + later) == start.after_all(earlier)
+
+  if later.size > 0 {
+    none_yet(start, earlier, later[..later.size - 1], day)
+  } else {
+    history.all_by(start, earlier, day)
+  }
+}
+
+proof fn states_on(story: Story, made: Int, day: Int) {
+  require are_made_by(story.changes, made, day)
+
+  spec earlier = story.changes[..made]
+  spec later = story.changes[made..]
+  claim story.on(day) == story.start.after_all(earlier)
+  claim story.as_known_on(day).on(day) == story.start.after_all(rulebook.reported_by(earlier, day))
+
+  prove story.changes == earlier + later
+  none_yet(story.start, earlier, later, day)
+  none_yet(story.start, rulebook.reported_by(earlier, day), rulebook.reported_by(later, day), day)
+}
+
+proof fn ends_by(start: State, changes: [Change], day: Int) {
+  require changes.all(each => time.epoch_day(each.date) <= day)
+
+  spec end = start.after_all(changes).end
+  claim end == start.end or time.epoch_day(end) <= day
+
+  if changes.size > 0 { ends_by(start, changes[..changes.size - 1], day) }
+}
+
+proof fn is_like(story: Story, made: Int, day: Int, stop: Int, later: Int) {
+  require are_made_by(story.changes, made, day) and time.epoch_day(story.connected) <= day
+  require is_quiet(story.changes, story.start.end, day, stop)
+
+  claim if day <= later < stop { story.is_misjudged_on(later) == story.is_misjudged_on(day) }
+
+  if day <= later < stop {
+    earlier = story.changes[..made]
+    states_on(story, made, day)
+    states_on(story, made, later)
+    no_news(earlier, day, later)
+    ends_by(story.start, earlier, day)
+    ends_by(story.start, rulebook.reported_by(earlier, day), day)
+  }
+}
+
+proof fn all_alike(story: Story, made: Int, day: Int, stop: Int) {
+  require are_made_by(story.changes, made, day) and time.epoch_day(story.connected) <= day
+  require is_quiet(story.changes, story.start.end, day, stop)
+
+  claim every later: Int {
+    if day <= later < stop { story.is_misjudged_on(later) == story.is_misjudged_on(day) }
+  } by {
+    is_like(story, made, day, stop, later)
+  }
+}
+
+proof fn extends(before: UncheckedDays?, after: UncheckedDays?, story: Story, day: Int, stop: Int) {
+  require spans(before, story, day) and day < stop
+  require every later: Int {
+    if day <= later < stop { story.is_misjudged_on(later) == story.is_misjudged_on(day) }
+  }
+
+  require if story.is_misjudged_on(day) {
+    after is some(days)
+      and time.epoch_day(days.last) == stop - 1
+      and if before is some(earlier) {
+        days.first == earlier.first
+      } else {
+        time.epoch_day(days.first) == day
+      }
+  } else {
+    after == before
+  }
+
+  claim spans(after, story, stop)
+}
