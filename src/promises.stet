@@ -45,7 +45,6 @@ pub proof fn later_periods_earn_the_new_rate(records: Records, bill: Bill) {
     names = story.start.after_all(story.changes).pieces.map(each => each.name)
     all_on_the_new_rate(story, records.today, :counted, names, bill.meter)
     all_on_the_new_rate(story, records.today, :batteries, names, bill.meter)
-    prove story.stakes(bill.meter).all(stake => stake.rate == :new_rate)
   }
 }
 

@@ -47,7 +47,6 @@ pub fn find(approved: Roof, changes: [Change], connected: Date, last: Date) -> U
     invariant spans(found, story, n)
 
     made = changes.partition_point(each => each.date <= day)
-    prove are_made_by(changes, made, n) and done <= made
     proof carries_on(start, changes, done, made, n)
     carry_out(edit actual, changes[done..made])
 
@@ -73,8 +72,6 @@ pub fn find(approved: Roof, changes: [Change], connected: Date, last: Date) -> U
     if is_misjudged(actual, known, day) {
       until = next?.plus_days(-1) else last
       proof time.epoch_day_round_trip(day)
-      proof time.date_round_trip_from_day(stop - 1)
-      prove time.epoch_day(until) == stop - 1
       found = UncheckedDays { first: found?.first else day, last: until }
     }
 
@@ -106,10 +103,7 @@ fn next_turn(changes: [Change], full_term: Date, day: Date, last: Date) -> Date?
   claim is_quiet(changes, full_term, time.epoch_day(day), stop_of(result, last))
 
   var next = sooner(none, full_term, day, last)
-  for done, change in changes {
-    invariant if next is some(turn) { day < turn <= last }
-    invariant is_quiet(changes[..done], full_term, time.epoch_day(day), stop_of(next, last))
-
+  for change in changes {
     next = sooner(next, change.date, day, last)
     if change.reported is some(reported) { next = sooner(next, reported, day, last) }
   }

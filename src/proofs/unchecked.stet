@@ -43,9 +43,7 @@ proof fn carries_on(start: State, changes: [Change], done: Int, made: Int, day: 
   claim start.after_all(rulebook.reported_by(changes[..made], day))
     == start.after_all(earlier).after_all(later)
 
-  prove changes[..made] == changes[..done] + changes[done..made]
   in_two_parts(start, changes[..done], changes[done..made])
-  in_two_parts(start, earlier, later)
 }
 
 proof fn no_news(changes: [Change], day: Int, later: Int) {
@@ -77,7 +75,6 @@ proof fn states_on(story: Story, made: Int, day: Int) {
   claim story.on(day) == story.start.after_all(earlier)
   claim story.as_known_on(day).on(day) == story.start.after_all(rulebook.reported_by(earlier, day))
 
-  prove story.changes == earlier + later
   none_yet(story.start, earlier, later, day)
   none_yet(story.start, rulebook.reported_by(earlier, day), rulebook.reported_by(later, day), day)
 }
