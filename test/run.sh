@@ -41,3 +41,27 @@ PYTHON
 grep -qF '"owed": 11760000000000.00' report.json
 "$PROGRAM" records.json > summary.txt
 grep -q 'Total  *11760000000000.00' summary.txt
+
+# With no meter totals, it looks over eight thousand years, and 2,000 panels that were each reported
+# two days late. All but the first two are over the allowance.
+python3 - > unmetered.json <<'PYTHON'
+import json
+
+with open("records.json") as file:
+    records = json.load(file)
+
+records.update(today="9999-12-31", meter_totals=[], statements=[])
+records["rules"]["old_terms_years"] = 7999
+records["rules"]["expansion"]["over_allowance"] = "split"
+records["changes"] = [
+    {
+        "date": f"{year}-01-01", "reported": f"{year}-01-03",
+        "work": {"add": {"name": f"panel {year}", "watts": 400}},
+    }
+    for year in range(2000, 10000, 4)
+]
+print(json.dumps(records))
+PYTHON
+
+"$PROGRAM" unmetered.json > summary.txt
+grep -qx 'Warning: bills between 2008-01-01 and 9996-01-02 may be wrong' summary.txt
