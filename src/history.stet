@@ -74,6 +74,10 @@ pub fn Capacity.watts_of(self, source: Source) -> (Watts, Watts) {
 
 pub data Timeline { name: Text, capacities: List<Capacity> }
 
+pub fn Timeline.is_uncounted_battery(self) -> Bool {
+  @capacities.any(each => each.battery_watts > 0)
+}
+
 pub spec fn are_in_order(capacities: [Capacity]) -> Bool {
   every j in 0..capacities.size {
     every i in 0..j { capacities[i].from <= capacities[j].from }

@@ -8,7 +8,7 @@ import time { Date }
 import ./bank { Bank, Credit }
 import ./billing { Charges, Figures, MeterTotal, Prices }
 import ./exports { ByRate, Share }
-import ./history { Change, Decision, History, System, Timeline }
+import ./history { Change, Decision, History, System }
 import ./ledger { Ledger, Rebilling, Statement }
 import ./passbook { Entry, Passbook }
 import ./periods { Period }
@@ -276,11 +276,14 @@ fn rebill_period(
 // If the uncounted batteries have these shares, returns all of their names, even one that was down.
 fn batteries_behind(shares: [Share], past: History) -> Set<Text> {
   var names = Set<Text>()
-  for Timeline { name, capacities } in past.timelines {
-    if capacities.any(each => each.battery_watts > 0) { names.add(name) }
+  share = shares.first() else return names
+  if past.timelines.any(each => each.name == share.equipment and each.is_uncounted_battery()) {
+    for timeline in past.timelines {
+      if timeline.is_uncounted_battery() { names.add(timeline.name) }
+    }
   }
 
-  if shares.any(share => names.has(share.equipment)) { names } else { Set() }
+  names
 }
 
 // The bill for a period that has none yet.

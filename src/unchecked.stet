@@ -59,7 +59,6 @@ pub fn find(approved: Roof, changes: [Change], connected: Date, last: Date) -> U
     }
 
     proof carries_on(start, changes, done, made, n)
-
     carry_out(edit known, changes[done..made], reported_by: day)
     done = made
 
@@ -111,6 +110,7 @@ fn next_turn(changes: [Change], full_term: Date, day: Date, last: Date) -> Date?
   next
 }
 
+// Takes `turn` in place of `next` if it's sooner, so long as it's after `day` and by `last`.
 fn sooner(next: Date?, turn: Date, day: Date, last: Date) -> Date? {
   if day < turn <= (next else last) { turn } else { next }
 }
