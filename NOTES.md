@@ -5,6 +5,9 @@ The spec leaves these open. Each says what the program does today.
 
 - **Is a day unchecked if the utility knew only of an exempt battery, while panels ran?** Yes. It knew
   of no counted watts, so it had no proportion to compare, and a missing warning is the costlier mistake.
+- **Should a day be unchecked if only an uncounted battery ran?** It isn't, since an unchecked day needs
+  counted watts. But the battery's exports earn credit, so if a late change ended the terms during an
+  unmetered new roof, that bill may be wrong and yet fall outside the warning's dates.
 
 ## Rules that must always hold
 1. Every watt-hour that I export is credited under exactly one rate, and none earns the old rate by

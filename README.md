@@ -75,7 +75,7 @@ a gigawatt-hour for a period, 10,000 for a price and 10,000,000,000.00 for an am
   counted watts ran on it, and the proportion of them on the new rate differs between all the changes
   and just those reported on or before that day. It differs too if the utility knew of none running.
   The report's `unchecked_days` has the `first` and `last` such day, and the summary warns that the
-  figures leave out those bills.
+  figures leave out those bills. With no such day it's none, and is left out of the JSON.
 
 [NOTES.md](NOTES.md) has the open questions and the finer rules.
 
@@ -84,13 +84,15 @@ a gigawatt-hour for a period, 10,000 for a price and 10,000,000,000.00 for an am
 The proofs go from the `Records` to the `Report`, and cover every call of `assess` that returns one.
 They don't say which records it accepts.
 
-**The rules in [NOTES.md](NOTES.md).** Rule 1 is claimed on `assess`, and the rest in
-[src/promises.stet](src/promises.stet).
+**The rules in [NOTES.md](NOTES.md).** Rule 8 and the first half of rule 1 are claimed on `assess`,
+and the rest in [src/promises.stet](src/promises.stet).
 
 1. Each meter total is on exactly one bill, and no two bills share a day. There the generations'
-   shares add up to the exports, and so do the two rates' watt-hours.
-2. The additions that keep the old rate fit the allowance together. On no day do more watts earn the
-   old rate than the original system plus the allowance.
+   shares add up to the exports, and so do the two rates' watt-hours. From the day that the old terms
+   end, no watts count toward the old rate's proportion, and a period that begins on or after it has
+   no share at that rate.
+2. The additions that keep the old rate fit the allowance together. On no day do more counted watts
+   earn the old rate than the original system plus the allowance.
 3. The old terms never run past their full term, and stop sooner only on the day of a change that's
    shown as ending them. A repair that puts in no more watts than it takes out is never shown so.
    One more even swap, on any day, leaves the end date and the allowance as they were.
@@ -105,16 +107,19 @@ They don't say which records it accepts.
    slip: wrong credit for its watt-hours, or wrong watt-hours where late reporting moved none. What
    was paid on it and what's now owed come to the revised bill. That the totals then match those of
    a timely report is only tested.
+8. The report has `unchecked_days` just when some day is unchecked. Its `first` and `last` are both
+   unchecked, and every other such day is between them. That the summary then warns is only tested.
 
 **The figures.** These are proved against plain statements of the rules, mostly in
 [src/rulebook.stet](src/rulebook.stet), [src/passbook.stet](src/passbook.stet) and
 [src/solar_claims.stet](src/solar_claims.stet). A rule that's misread there would be wrong in both.
 
-- Each verdict, the allowance, today's terms and the quotes are what the rules give from the changes,
-  taken in order of date. Plans count toward none of today's terms, quotes or shares.
+- Each verdict and its `down_watts`, the allowance, today's terms and the quotes are what the rules give
+  from the changes, taken in order of date. Plans count toward none of today's terms, quotes or shares.
 - Each rate gets its proportion of the watt-days, counted a day at a time, to the nearest watt-hour.
-  That holds from all the changes and from just the reported ones. Each share is within a watt-hour
-  of its own proportion. Which of a rate's shares are rounded up is only tested.
+  Those are the counted watts', or the exporting batteries' if there were exports and no counted watts
+  ran. That holds from all the changes and from just the reported ones. Each share is within a
+  watt-hour of its own proportion. Which of a rate's shares are rounded up is only tested.
 - A period with no statement is charged and credited at the prices of its first day, to the nearest
   cent. A credit has the expiry date that its statement gives, or else that `credit_months` does.
 - A statement is repriced just when some change was late for it and both conditions above hold. Its
@@ -127,7 +132,7 @@ They don't say which records it accepts.
 verdict (other than "within the allowance"), which late changes are named, each credit's `earned`
 date, reading and writing JSON, and the printed summary. Besides examples worked by hand, the tests
 compare generated years with a day-by-day model. Those have odd periods, price changes, opening
-credits and plans. Their statements come late, give their own expiry dates, leave credit unspent
-and have slips.
+credits, plans and months with the panels down. Their statements come late, give their own expiry
+dates, leave credit unspent and have slips.
 
 **Checked at run time:** overflow, and the ranges of amounts.
