@@ -64,10 +64,19 @@ proof fn earns_no_more_than_kept(story: Story, day: Int, count: Int) {
 
 proof fn stays_over(story: Story, today: Int, day: Int) {
   require rulebook.are_by_date(story.changes) and day <= today
+  decreases story.changes.size
 
   claim if time.epoch_day(story.on(today).end) <= day { time.epoch_day(story.on(day).end) <= day }
 
-  history.ends_once(story.start, story.changes, today)
+  // This is `history.ends_once` for one day, which is much quicker to prove afresh than to cite.
+  if story.changes.last() is some(last) {
+    earlier = story.changes[..story.changes.size - 1]
+    stays_over(Story { ..story, changes: earlier }, today, day)
+    if time.epoch_day(last.date) <= day {
+      history.all_by(story.start, earlier, day)
+      history.all_by(story.start, earlier, today)
+    }
+  }
 }
 
 proof fn all_on_the_new_rate(
