@@ -3,11 +3,9 @@
 ## Open questions
 The spec leaves these open. Each says what the program does today.
 
-- **Is a day unchecked if the utility knew only of an exempt battery, while panels ran?** Yes. It knew
-  of no counted watts, so it had no proportion to compare, and a missing warning is the costlier mistake.
-- **Should a day be unchecked if only an uncounted battery ran?** It isn't, since an unchecked day needs
-  counted watts. But the battery's exports earn credit, so if a late change ended the terms during an
-  unmetered new roof, that bill may be wrong and yet fall outside the warning's dates.
+- **If a planned repair is cut or left out, are later repairs of that equipment left out of `trimmed`?**
+  Yes, as they are after an addition. They were planned for a size that it no longer reaches, and may
+  remove watts that aren't there. But this also drops a later swap that could still have been done.
 
 ## Rules that must always hold
 1. Every watt-hour that I export is credited under exactly one rate, and none earns the old rate by
@@ -21,6 +19,9 @@ The spec leaves these open. Each says what the program does today.
    moves no exports between the rates reopens no bill, whatever else is wrong with my statements.
 7. Where the utility made no slip, reporting late costs just what reporting on time would have.
 8. I'm warned whenever I have an unchecked day, and never otherwise. The warning's dates cover them all.
+9. No trimmed plan ever splits or ends my old terms, and a cut one would with one more watt.
+10. A forecast bill is just what the same changes, meter total and banked credit would give as a real one.
+11. Asking for a forecast changes no other figure in my report.
 
 ## Other rules
 - Changes of one day are judged in the order listed, and a change counts for the whole of its day.
@@ -51,3 +52,11 @@ The spec leaves these open. Each says what the program does today.
 - A statement is listed to query only if its credit differs from the rules'. Wrong watt-hours alone
   don't list it.
 - The shares that are shown are always the rules' own, even for a statement that stands as issued.
+- A day on which panels ran is unchecked if the utility knew only of an exempt battery.
+- A day on which only an uncounted battery ran is never unchecked, though its exports earn credit.
+- An outlook's `plans` and `old_terms_end` take in the plans after the forecast's last day, though its
+  `cost` doesn't.
+- A repair that's cut still removes all the watts that it was going to.
+- Credit that expires between today and the end of the forecast's first month lapses on that month's bill.
+- A forecast is refused if any outlook's month imports or exports over a gigawatt-hour, or if a month or
+  its credit would last past the year 9999. What the panels make, and an outlook's totals, have no limit.
