@@ -10,10 +10,11 @@ import ./units { WattHours }
 
 pub type Rate = old_rate | new_rate
 
-// Whose watts share a period's exports.
+// Whose watts are added up. The first two can share a period's exports.
 pub type Source =
   | counted    // The panels and the counted batteries.
   | batteries  // The exporting batteries that aren't counted.
+  | panels     // Just the panels, which make all of a forecast's energy.
 
 // What one generation had on one rate during a period: its watts, added up over the days.
 pub data Stake { equipment: Text, rate: Rate, watt_days: Int }
@@ -131,6 +132,13 @@ fn stakes(
   }
 
   found
+}
+
+// The watt-days of all the panels, on either rate, for the days `first` to `last`.
+pub fn panel_watt_days(timelines: [Timeline], terms_end: Date, first: Date, last: Date) -> Int {
+  proved require first <= last and timelines.all(each => history.are_in_order(each.capacities))
+
+  stakes(:panels, timelines, terms_end, first, last).sum(stake => stake.watt_days)
 }
 
 // One generation's watt-days on the old rate and on the new.

@@ -62,6 +62,7 @@ pub data Capacity {
   old_rate_watts: Watts,
   new_rate_watts: Watts,
   battery_watts: Watts = 0,  // Those of an exporting battery that isn't counted.
+  are_panels: Bool = false,
 }
 
 // A source's old-rate and new-rate watts. They all earn the new rate once the old terms are over.
@@ -69,6 +70,7 @@ pub fn Capacity.watts_of(self, source: Source) -> (Watts, Watts) {
   match source {
     :counted => (@old_rate_watts, @new_rate_watts)
     :batteries => (@battery_watts, 0)
+    :panels => if @are_panels { (@old_rate_watts, @new_rate_watts) } else { (0, 0) }
   }
 }
 
@@ -139,7 +141,8 @@ pub fn capacity_of(generation: Generation, expansion: Expansion, from: Date) -> 
   }
 
   old_rate_watts = min(watts, generation.old_rate_watts)
-  Capacity { from, old_rate_watts, new_rate_watts: watts - old_rate_watts }
+  are_panels = generation.kind == :panels
+  Capacity { from, old_rate_watts, new_rate_watts: watts - old_rate_watts, are_panels }
 }
 
 // Adds a generation's new capacity to its timeline, and returns whether its counted watts have

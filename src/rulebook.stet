@@ -109,6 +109,7 @@ pub spec fn State.sharing(self, source: Source, at: Int) -> (Int, Int) {
   }
 
   if not @expansion.counts(piece.kind) { return (0, 0) }
+  if source == :panels and piece.kind != :panels { return (0, 0) }
   (min(piece.running, piece.kept), max(piece.running - piece.kept, 0))
 }
 

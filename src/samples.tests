@@ -1,6 +1,7 @@
 // Values that several modules' tests start from.
 import time { Date }
 import ./billing { MeterTotal, Prices }
+import ./estimate { Forecast, TypicalMonth }
 import ./history { Change, System }
 import ./roof { Equipment, Repair, Work }
 import ./terms { Allowance, Expansion }
@@ -43,4 +44,10 @@ pub fn usual_prices() -> Prices {
 pub fn month(name: Str, imported_wh: Int = 0, exported_wh: Int = 0) -> MeterTotal {
   from = day("{name}-01")
   MeterTotal { from, to: from.year_month().last_day(), imported_wh, exported_wh }
+}
+
+// Each kilowatt of panels makes 100 kWh a month. She uses 200 by day and 500 by night.
+pub fn steady_forecast(months: Int) -> Forecast {
+  typical = TypicalMonth { wh_per_kw: 100_000, day_wh: 200_000, night_wh: 500_000 }
+  Forecast { months, typical_year: List.filled(12, typical) }
 }
