@@ -5,9 +5,11 @@ pub module
 
 import ./src/bank
 import ./src/billing
+import ./src/estimate
 import ./src/exports
 import ./src/history
 import ./src/ledger
+import ./src/outlooks
 import ./src/periods
 import ./src/roof
 import ./src/solar as assessment
@@ -37,6 +39,10 @@ pub type Repair = roof.Repair
 pub type Credit = bank.Credit
 pub type MeterTotal = billing.MeterTotal
 pub type Statement = ledger.Statement
+pub type Forecast = estimate.Forecast
+pub type Months = estimate.Months
+pub type TypicalYear = estimate.TypicalYear
+pub type TypicalMonth = estimate.TypicalMonth
 
 // The report.
 pub type Report = assessment.Report
@@ -56,6 +62,8 @@ pub type Rebilling = ledger.Rebilling
 pub type Status = ledger.Status
 pub type UncheckedDays = unchecked.UncheckedDays
 pub type Credits = assessment.Credits
+pub type Outlooks = outlooks.Outlooks
+pub type Outlook = outlooks.Outlook
 
 // Why records are refused.
 pub type Problem = assessment.Problem
@@ -63,6 +71,7 @@ pub type HistoryProblem = history.Problem
 pub type RoofProblem = roof.Problem
 pub type PeriodProblem = periods.Problem
 pub type StatementProblem = ledger.Problem
+pub type ForecastProblem = estimate.Problem
 
 // Names and quantities.
 pub type Name = roof.Name

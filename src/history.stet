@@ -8,7 +8,7 @@ import ./exports { Rate, Source }
 import ./roof { Equipment, Generation, Roof, Work }
 import ./rulebook { State, Story }
 import ./terms { Expansion, Reason, Terms, Verdict }
-import ./units { Watts }
+import ./units { Amount, Watts }
 
 // The system as it was approved under the old terms.
 pub data System { connected: Date, equipment: Original }
@@ -18,6 +18,7 @@ pub data Change {
   date: Date,              // The first day that the equipment ran as changed.
   reported: Date? = none,  // The day that the utility was told, if it has been.
   work: Work,
+  cost: Amount = 0,  // Only a plan's matters, and only to a forecast.
 }
 
 // A report on the day itself is too late.

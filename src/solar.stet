@@ -7,9 +7,11 @@ import json { Json }
 import time { Date }
 import ./bank { Bank, Credit }
 import ./billing { Charges, Figures, MeterTotal, Prices }
+import ./estimate { Forecast }
 import ./exports { ByRate, Share }
 import ./history { Change, Decision, History, System }
 import ./ledger { Ledger, Rebilling, Statement }
+import ./outlooks { Outlooks }
 import ./passbook { Entry, Passbook }
 import ./periods { Period }
 import ./rulebook { State, Story }
@@ -32,6 +34,7 @@ pub data Records {
   opening_credits: List<Credit> = [],  // What was in the bank before the first meter total.
   meter_totals: List<MeterTotal> = [],
   statements: List<Statement> = [],
+  forecast: Forecast? = none,
 }
 
 // The old terms as they stand today, without the changes that are only planned.
@@ -67,6 +70,7 @@ pub data Report {
   owed: Money,  // What rebilling adds to the settled bills, in all. A refund is negative.
   unchecked_days: UncheckedDays?,  // Their bills may be wrong, and no figure here covers them.
   credits: Credits,
+  forecast: Outlooks?,  // This is none unless the records ask for one.
 }
 
 pub Records is Json
@@ -76,6 +80,7 @@ pub type Problem =
   | in_history(history.Problem)
   | in_periods(periods.Problem)
   | in_statement(ledger.Problem)
+  | in_forecast(estimate.Problem)
   | not_connected_yet
   | not_an_opening_credit(Date)
   | exports_from_nothing(Date)
@@ -87,6 +92,7 @@ pub Problem is Shown {
       :in_history(problem) => problem.text()
       :in_periods(problem) => problem.text()
       :in_statement(problem) => problem.text()
+      :in_forecast(problem) => problem.text()
       :not_connected_yet => "the system was connected after today"
       :not_an_opening_credit(earned) =>
         "the opening credit of {earned} isn't from before the meter totals"
@@ -203,6 +209,7 @@ pub fn assess(records: Records) -> Report {
       today: bank.credits,
       lapsed_since_last_period,
     },
+    forecast: outlooks.look_ahead(records, past, bank),
   }
 }
 
@@ -287,7 +294,7 @@ fn batteries_behind(shares: [Share], past: History) -> Set<Text> {
 }
 
 // The bill for a period that has none yet.
-fn bill_period(edit bank: Bank, period: Period, past: History, records: Records) -> Bill {
+internal fn bill_period(edit bank: Bank, period: Period, past: History, records: Records) -> Bill {
   proved require is_ready(period, past, records) and period.statement is none
 
   claim if succeeds { is_charged(result, records) }
@@ -303,7 +310,7 @@ fn bill_period(edit bank: Bank, period: Period, past: History, records: Records)
   Bill { meter: period.meter, shares, figures, rebilling: none }
 }
 
-fn history_of(records: Records, reported_before: Date? = none) -> History {
+internal fn history_of(records: Records, reported_before: Date? = none) -> History {
   spec story = records.story(reported_before)
   claim if succeeds {
     result.is_in_order() and result.follows(story, records.today)
