@@ -5,6 +5,7 @@ import ./estimate { Forecast }
 import ./history { Change, History }
 import ./periods
 import ./solar { Bill, Problem, Records }
+import ./trimming
 import ./units { Money }
 
 pub data Outlook {
@@ -22,6 +23,7 @@ pub data Outlook {
 pub data Outlooks {
   as_is: Outlook,    // No plan is carried out.
   planned: Outlook,  // Every plan is.
+  trimmed: Outlook,  // The plans are cut to what keeps the old terms.
 }
 
 // The months ahead, if some plans are carried out.
@@ -38,7 +40,12 @@ pub fn look_ahead(records: Records, past: History, bank: Bank) -> Outlooks? {
 
   as_is = future_of(records, forecast, made, [], bank)
   planned = future_of(records, forecast, made, plans, bank)
-  Outlooks { as_is: weigh(as_is, as_is.bills), planned: weigh(planned, as_is.bills) }
+  trimmed = future_of(records, forecast, made, trimming.trim(past.approved, made, plans), bank)
+  Outlooks {
+    as_is: weigh(as_is, as_is.bills),
+    planned: weigh(planned, as_is.bills),
+    trimmed: weigh(trimmed, as_is.bills),
+  }
 }
 
 fn future_of(

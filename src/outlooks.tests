@@ -52,17 +52,22 @@ fn expect_every_month(outlook: Outlook, exported_wh: Int, new_rate_wh: Int, due:
 }
 
 test "a year with the barn" {
-  Outlooks { as_is, planned } = outlooks_of(barn())
+  Outlooks { as_is, planned, trimmed } = outlooks_of(barn())
   expect as_is.plans.is_empty() and planned.plans == barn().changes
   expect_every_month(as_is, 300_000, 0, 70)
   expect_every_month(planned, 600_000, 225_000, 36.25)
   expect as_is.totals() == "billed 840.00, cost 0.00, saves 0.00, pays back never"
   expect planned.totals() == "billed 435.00, cost 6000.00, saves -5595.00, pays back never"
+
+  expect trimmed.plans == [costing(2000, "2026-10-01", add_panels("barn", 1000))]
+  expect_every_month(trimmed, 400_000, 0, 40)
+  expect trimmed.totals() == "billed 480.00, cost 2000.00, saves -1640.00, pays back never"
 }
 
 test "twenty years with the barn" {
   split = outlooks_of(barn(240))
   expect split.planned.worth() == "saves 206.25, pays back 2045-08-31"
+  expect split.trimmed.worth() == "saves 2675.00, pays back 2032-04-30"
 
   var records = barn(240)
   records.rules.expansion.over_allowance = :end
@@ -70,7 +75,7 @@ test "twenty years with the barn" {
   expect ended.planned.old_terms_end == day("2026-10-01")
   expect ended.planned.dues() == List.filled(240, Money.units(13_000))
   expect ended.planned.worth() == "saves -12825.00, pays back never"
-  expect ended.as_is == split.as_is
+  expect ended.as_is == split.as_is and ended.trimmed == split.trimmed
   expect solar.assess(records).old_terms.end == day("2038-05-01")
 }
 
@@ -81,9 +86,10 @@ test "a plan, the end of the terms and new prices, each in the middle of a month
   dearer = Prices { ..records.rules.prices[0], from: day("2026-11-20"), import_price: 0.40 }
   records.rules.prices.push(dearer)
 
-  Outlooks { as_is, planned } = outlooks_of(records)
+  Outlooks { as_is, planned, trimmed } = outlooks_of(records)
   expect as_is.dues() == [70, 70, 170.81]
   expect planned.dues() == [70, 50.96, 149.76]
+  expect trimmed.dues() == [70, 55, 157.74]
 
   november = planned.bills[1]
   expect november.meter.exported_wh == 450_000
@@ -95,8 +101,8 @@ test "a plan, the end of the terms and new prices, each in the middle of a month
 fn after_october(due: Money) -> List<Money> { [Money.units(1350)] + List.filled(11, due) }
 
 test "the forecast starts from today's credit, and leaves the rest of the report alone" {
-  Outlooks { as_is, planned } = outlooks_of(late_garage())
-  for outlook in [as_is, planned] {
+  Outlooks { as_is, planned, trimmed } = outlooks_of(late_garage())
+  for outlook in [as_is, planned, trimmed] {
     expect outlook.dues() == after_october(41.75) and outlook.billed == 472.75
   }
 
@@ -116,6 +122,10 @@ test "a battery that ends the terms, or takes a share at the new rate" {
   expect outlooks_of(ending).planned.dues() == after_october(138)
   expect outlooks_of(ending).planned.saving == -10_058.75
   expect outlooks_of(counted).planned.dues() == after_october(83.97)
+  for records in [ending, counted] {
+    trimmed = outlooks_of(records).trimmed
+    expect trimmed.plans.is_empty() and trimmed.saving == 0
+  }
 }
 
 test "summer's credit lapses or is left over, and isn't counted as money" {
@@ -127,10 +137,11 @@ test "summer's credit lapses or is left over, and isn't counted as money" {
 
   var records = Records { ..barn(), forecast: Forecast { months: 12, typical_year } }
   records.rules.credit_months = 1
-  Outlooks { as_is, planned } = outlooks_of(records)
+  Outlooks { as_is, planned, trimmed } = outlooks_of(records)
   expect as_is.bills[0].meter == month("2026-10", 550_000, 0)
   expect as_is.credit() == "billed 1110.00, lapsed 0.00, left 180.00"
   expect planned.credit() == "billed 970.50, lapsed 141.00, left 295.50"
+  expect trimmed.credit() == "billed 1056.00, lapsed 162.00, left 306.00"
   expect planned.saving == -5860.50
 }
 
@@ -143,6 +154,31 @@ test "the days before the first month aren't billed, though credit expires in th
   ]
 
   expect outlooks_of(records).as_is.credit() == "billed 66.00, lapsed 2.00, left 0.00"
+}
+
+test "each plan is judged after the earlier ones were trimmed" {
+  var records = barn()
+  records.rules.expansion.over_allowance = :end
+  records.changes = [
+    costing(1200, "2026-10-01", add_panels("porch", 600)),
+    costing(2000, "2026-11-01", add_panels("barn", 900)),
+    costing(100, "2026-12-01", swap_panels("barn", 900, 900)),
+    costing(300, "2027-01-01", add_panels("shed", 100)),
+    costing(1000, "2027-02-01", swap_panels("south", 500, 800)),
+    costing(9000, "2038-05-01", add_panels("field", 9000)),
+  ]
+
+  Outlooks { planned, trimmed, .. } = outlooks_of(records)
+  expect planned.old_terms_end == day("2026-11-01")
+  expect planned.billed == 1548 and planned.cost == 4600
+  expect trimmed.old_terms_end == day("2038-05-01")
+  expect trimmed.billed == 492 and trimmed.cost == 2713.89
+  expect trimmed.plans == [
+    records.changes[0],
+    costing(888.89, "2026-11-01", add_panels("barn", 400)),
+    costing(625, "2027-02-01", swap_panels("south", 500, 500)),
+    records.changes[5],
+  ]
 }
 
 test "it pays back once the saving is above 0 and stays there" {
@@ -162,10 +198,11 @@ test "panels that are down make nothing, and the cost of a past change doesn't c
     costing(0, "2026-11-01", swap_panels("south", 0, 5000)),
   ]
 
-  Outlooks { as_is, planned } = outlooks_of(Records { ..barn(2), changes })
+  Outlooks { as_is, planned, trimmed } = outlooks_of(Records { ..barn(2), changes })
   expect as_is.bills.all(bill => bill.meter.imported_wh == 700_000) and as_is.dues() == [220, 220]
   expect planned.dues() == [220, 70]
   expect planned.totals() == "billed 290.00, cost 0.00, saves 150.00, pays back 2026-11-30"
+  expect trimmed == planned
 }
 
 test "a plan after the last day costs nothing yet, but can end the terms" {

@@ -29,6 +29,13 @@ pub fn Work.name(self) -> Str {
   }
 }
 
+pub fn Work.installed_watts(self) -> Watts {
+  match self {
+    :add(equipment) => equipment.watts
+    :repair(repair) => repair.installed_watts
+  }
+}
+
 pub fn Work.is_even_swap(self) -> Bool {
   self is :repair(repair) and repair.removed_watts == repair.installed_watts
 }
@@ -135,6 +142,26 @@ pub fn Roof.new(expansion: Expansion, original: [Equipment], end: Date) -> Roof 
 
 // The position in `generations` of the equipment with this name.
 pub fn Roof.find(self, name: Str) -> Size? { @places.get(name) }
+
+// How many fewer watts the work would have to install, so as not to split or end the old terms.
+pub fn Roof.excess_watts(self, date: Date, work: Work) -> Int {
+  if date >= @terms.end { return 0 }
+
+  (kind, growth) = match work {
+    :add(equipment) => (equipment.kind, Int(equipment.watts))
+    :repair(repair) => {
+      at = @find(repair.name) else panic("a repair is of equipment that's there")
+      Generation { kind, running_watts, peak_watts, .. } = @generations[at]
+      (kind, running_watts - repair.removed_watts + repair.installed_watts - peak_watts)
+    }
+  }
+
+  match @terms.largest_addition(date, kind) {
+    :nothing => max(growth, 0)
+    :up_to(room) => max(growth - room, 0)
+    :any_size => 0
+  }
+}
 
 // What a piece of work did.
 pub data Outcome {

@@ -1,0 +1,50 @@
+// Cuts the plans down to what keeps the old terms.
+import ./history { Change }
+import ./roof { Equipment, Repair, Roof, Work }
+import ./units { Watts }
+
+// Judges each plan after the earlier ones were trimmed. `approved` is the roof before the changes
+// that were `made`. Those and the plans are in order of date, and can all be done as they stand.
+pub fn trim(approved: Roof, made: [Change], plans: [Change]) -> List<Change> {
+  var roof = copy approved
+  for change in made { carry_out(edit roof, change) }
+
+  var trimmed = List<Change>(), cut_names = Set<Text>()
+  for plan in plans {
+    // This is a repair of equipment that's smaller than was planned, or isn't there.
+    if cut_names.has(plan.work.name()) { continue }
+
+    fitted = fit(plan, roof)
+    if fitted != plan { cut_names.add(plan.work.name()) }
+    if fitted is some(change) {
+      carry_out(edit roof, change)
+      trimmed.push(change)
+    }
+  }
+
+  trimmed
+}
+
+fn carry_out(edit roof: Roof, change: Change) {
+  _ = roof.apply(change.date, change.work) catch _ {
+    panic("equipment that wasn't cut is as it was planned")
+  }
+}
+
+// Returns the plan with the most of its watts that keep the old terms, or none if none do.
+fn fit(plan: Change, roof: Roof) -> Change? {
+  excess = roof.excess_watts(plan.date, plan.work)
+  if excess == 0 { return plan }
+
+  whole = plan.work.installed_watts()
+  watts: Watts = whole - excess
+  if watts == 0 { return none }
+
+  work: Work = match plan.work {
+    :add(equipment) => :add(Equipment { ..equipment, watts })
+    :repair(repair) => :repair(Repair { ..repair, installed_watts: watts })
+  }
+
+  cost = plan.cost.mul_div(watts, whole, :half_up) else panic("a part costs less than the whole")
+  Change { ..plan, work, cost }
+}
