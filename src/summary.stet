@@ -2,7 +2,8 @@
 import printf
 import unicode { Align }
 import ./bank { Credit }
-import ./history { Decision }
+import ./history { Change, Decision }
+import ./outlooks { Outlook, Outlooks }
 import ./solar { Bill, Report }
 import ./terms { Kind, Room, Verdict }
 import ./units { Money }
@@ -19,6 +20,7 @@ pub fn summarize(report: Report) -> Text {
     discrepancies_section(report.bills),
     open_bills_section(report.bills),
     credits_section(report),
+    forecast_section(report),
   ]
 
   sections.filter(each => not each.is_empty()).join("\n")
@@ -228,4 +230,55 @@ fn credits_section(report: Report) -> Text {
   lapsed = report.bills.sum(bill => bill.figures.credit_lapsed) + credits.lapsed_since_last_period
   if lapsed > 0 { text += "  {lapsed} expired before it could be spent.\n" }
   text
+}
+
+fn forecast_section(report: Report) -> Text {
+  Outlooks { as_is, planned, trimmed } = report.forecast else return ""
+  var heading: List<Text> = ["", "As is"], shown: List<Outlook> = [as_is]
+  if not planned.plans.is_empty() {
+    heading += ["Planned", "Trimmed"]
+    shown += [planned, trimmed]
+  }
+
+  rows: Rows = [
+    row("Billed", shown, each => "{each.billed}"),
+    row("Cost of plans", shown, each => "{each.cost}"),
+    row("Saving", shown, each => "{each.saving}"),
+    row("Credit lapsed", shown, each => "{each.credit_lapsed}"),
+    row("Credit left", shown, each => "{each.credit_left}"),
+    row("Old terms end", shown, each => "{each.old_terms_end}"),
+    row("Pays back", shown, each => payback_text(each)),
+  ]
+
+  from = as_is.bills[0].meter.from
+  to = as_is.bills[as_is.bills.size - 1].meter.to
+  section("Forecast for {from} to {to} (these are estimates)", heading, rows, 1)
+    + trimming_remarks(planned.plans, trimmed.plans)
+}
+
+fn row(label: Text, outlooks: [Outlook], cell: fn(Outlook) -> Text) -> List<Text> {
+  [label] + outlooks.map(outlook => cell(outlook))
+}
+
+fn payback_text(outlook: Outlook) -> Text {
+  if outlook.plans.is_empty() { return "-" }
+  outlook.pays_back.map(date => "{date}") else "not by then"
+}
+
+// Names are enough to pair the plans up, since none follows a left-out one of the same equipment.
+fn trimming_remarks(planned: [Change], trimmed: [Change]) -> Text {
+  var remarks = "", paired = 0
+  for plan in planned {
+    name = printf.replace_control_chars(plan.work.name())
+    what = (if plan.work is :repair(_) { "the repair of " } else { "" }) + "{name} ({plan.date})"
+    if trimmed.get(paired) is some(kept) and kept.work.name() == plan.work.name() {
+      paired += 1
+      size = watts(kept.work.installed_watts())
+      if kept != plan { remarks.add("  Trimming cuts {what} to {size} installed.\n") }
+    } else {
+      remarks.add("  Trimming leaves out {what}.\n")
+    }
+  }
+
+  remarks
 }

@@ -3,7 +3,7 @@ import json
 import ./history { Change }
 import ./ledger { Statement }
 import ./roof { Equipment }
-import ./samples { add_panels, change_on, day, swap_panels }
+import ./samples { add_panels, change_on, day, steady_forecast, swap_panels }
 import ./solar { Records }
 
 const late_garage_json: [u8] = embed "../examples/late-garage.json"
@@ -164,4 +164,72 @@ test "watts that are down are in each decision, but bring no remark if the chang
 
 test "a name in a remark can't put control characters on the terminal" {
   expect not summarize(solar.assess(with_panels_moved("gar\u{1b}age", 1500))).bytes.has(0x1b)
+}
+
+fn with_plans(changes: List<Change>) -> Report {
+  solar.assess(Records { ..before_any_bill(), changes, forecast: steady_forecast(2) })
+}
+
+test "with no plans, the forecast shows just how things are" {
+  expect forecast_section(with_plans([change_on("2026-05-16", add_panels("porch", 500))])) == """
+    Forecast for 2026-06-01 to 2026-07-31 (these are estimates)
+                          As is
+      Billed              90.00
+      Cost of plans        0.00
+      Saving               0.00
+      Credit lapsed        0.00
+      Credit left          0.00
+      Old terms end  2038-05-01
+      Pays back               -
+
+    """
+}
+
+test "each of an outlook's figures is in its own row and column" {
+  var report = with_plans([change_on("2026-06-01", add_panels("porch", 500))])
+  edit forecast = report.forecast else panic("the records ask for a forecast")
+  forecast.planned = Outlook {
+    ..forecast.planned,
+    old_terms_end: day("2026-06-01"),
+    billed: 1,
+    cost: 2,
+    saving: -3,
+    credit_lapsed: 4,
+    credit_left: 5,
+    pays_back: none,
+  }
+
+  expect forecast_section(report) == """
+    Forecast for 2026-06-01 to 2026-07-31 (these are estimates)
+                          As is      Planned     Trimmed
+      Billed             120.00         1.00       90.00
+      Cost of plans        0.00         2.00        0.00
+      Saving               0.00        -3.00       30.00
+      Credit lapsed        0.00         4.00        0.00
+      Credit left          0.00         5.00        0.00
+      Old terms end  2038-05-01   2026-06-01  2038-05-01
+      Pays back               -  not by then  2026-06-30
+
+    """
+}
+
+test "each plan that's cut or left out is named, even among repairs of one day" {
+  text = summarize(with_plans([
+    change_on("2026-10-01", add_panels("porch", 600)),
+    change_on("2026-11-01", add_panels("barn", 900)),
+    change_on("2026-12-01", swap_panels("barn", 900, 900)),
+    change_on("2027-01-01", add_panels("sh\u{1b}ed", 100)),
+    change_on("2027-02-01", swap_panels("south", 1500, 1500)),
+    change_on("2027-02-01", swap_panels("south", 1500, 1800)),
+    change_on("2027-02-01", swap_panels("south", 1500, 1500)),
+    change_on("2038-05-01", add_panels("field", 9000)),
+  ]))
+
+  expect text.lines().filter(line => line.contains("Trimming")) == [
+    "  Trimming cuts barn (2026-11-01) to 400 W installed.",
+    "  Trimming leaves out the repair of barn (2026-12-01).",
+    "  Trimming leaves out sh\u{fffd}ed (2027-01-01).",
+    "  Trimming cuts the repair of south (2027-02-01) to 1,500 W installed.",
+    "  Trimming leaves out the repair of south (2027-02-01).",
+  ]
 }
