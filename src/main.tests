@@ -4,6 +4,8 @@ import server/scenarios { CommandResult, run_command, start_command }
 
 const example: [u8] = embed "../examples/late-garage.json"
 const example_summary: [u8] = embed "../examples/late-garage.txt"
+const barn: [u8] = embed "../examples/barn.json"
+const barn_summary: [u8] = embed "../examples/barn.txt"
 
 fn example_text() -> Str { example.utf8() else panic("the example is text") }
 
@@ -145,6 +147,43 @@ test "each refusal says what's wrong, and where" with scenarios {
   )
 }
 
+test "a forecast's summary and JSON, and none unless it's asked for" with scenarios {
+  with_tool(() => {
+    expect run_command("", input: barn).stdout.bytes == barn_summary
+    expect json.decode_strict<solar.Report>(run_command("--json", input: barn).stdout)
+      == solar.assess(json.decode<Records>(barn))
+    expect not run_command("in --json").stdout.contains("forecast")
+  })
+}
+
+test "a forecast that can't be made is refused with the reason" with scenarios {
+  entry = `{"wh_per_kw": 100000, "day_wh": 200000, "night_wh": 500000}`
+  refusals = [
+    ("240", "0", `"forecast.months": must be 1 to 600`),
+    ("240", "601", `"forecast.months": must be 1 to 600`),
+    ("[\n      {entry},", "[", `"forecast.typical_year": must have twelve entries`),
+    ("{entry}\n", "{entry}, {entry}", `"forecast.typical_year": must have twelve entries`),
+    ("100000", "-1", `"forecast.typical_year[0].wh_per_kw": must be 0 to 1000000000`),
+    ("200000", "1000000001", `"forecast.typical_year[0].day_wh": must be 0 to 1000000000`),
+    ("500000", "0.5", `"forecast.typical_year[0].night_wh": must be a whole number`),
+    ("6000", "-1", `"changes[0].cost": must be 0 to 10000000000`),
+    ("2026-01-01", "2026-10-02", "no prices are in force on 2026-10-01"),
+    ("100000", "150000000", "the forecast's month to 2026-10-31 would export over a gigawatt-hour"),
+    (
+      `200000, "night_wh": 500000`,
+      `500001, "night_wh": 1000000000`,
+      "the forecast's month to 2026-10-31 would import over a gigawatt-hour",
+    ),
+    ("2026-09-15", "9980-01-01", "the forecast would run past the year 9999"),
+  ]
+
+  with_tool(
+    () => for (from, to, message) in refusals {
+      expect run_command("", input: barn.replace(from, to)) == refusal(message)
+    }
+  )
+}
+
 test "a wrong option exits with 2" with scenarios {
   with_tool(() => { expect run_command("in --xml").exit_code == 2 })
 }
@@ -157,9 +196,17 @@ test "a missing file, and help" with scenarios {
   })
 }
 
-// Changes one byte of the example, or cuts it off there.
 test "damaged input doesn't crash or hang the program" (position: u16, new_byte: u8?) {
-  var input = copy example
+  expect_no_crash(example, position, new_byte)
+}
+
+test "nor does a damaged forecast" (position: u16, new_byte: u8?) {
+  expect_no_crash(barn, position, new_byte)
+}
+
+// Changes one byte of the text, or cuts it off there.
+fn expect_no_crash(text: [u8], position: u16, new_byte: u8?) {
+  var input = copy text
   index = Int(position) % input.size
   if new_byte is some(byte) { input[index] = byte } else { input.truncate(index) }
   _ = tasks.isolated(limits: tasks.Limits { cpu: :total(1s), memory: 1 << 28 }, () => {
