@@ -3,8 +3,10 @@
 import time { Date }
 import ./bank { Credit }
 import ./billing { MeterTotal, Prices }
+import ./estimate { Forecast, TypicalMonth }
 import ./history { Change, System }
 import ./ledger { Statement }
+import ./outlooks { Outlook, Outlooks }
 import ./roof { Equipment, Repair, Work }
 import ./samples
 import ./solar { Bill, LargestAddition, Records, Report, Rules }
@@ -811,4 +813,219 @@ test "a period's exports are refused just when no panels or exporting battery ra
   } else {
     expect solar.assess(records).bills[which].shares.sum(share => share.watt_hours) == 1
   }
+}
+
+type MonthsAhead = Int where 1 <= it <= 8
+type PeriodsSoFar = Int where 1 <= it <= 4
+
+// A forecast that's asked for early in the year, so that most of the changes are still plans.
+data Inquiry {
+  periods: PeriodsSoFar,
+  months: MonthsAhead,
+  typical_year: [(Usage, Usage, Usage); 12],
+  costs: [u16; 8],
+  jobs: [(DayOfYear, Job); 4],  // These come before the world's own events, which may be none.
+}
+
+fn busier(world: World, inquiry: Inquiry) -> World {
+  events = inquiry.jobs.map(((on, job)) => Event { on, report_delay: none, job })
+  World { ..world, events: events + world.events }
+}
+
+fn records_asking(world: World, inquiry: Inquiry) -> Records {
+  var records = records_of(world)
+  records.meter_totals.truncate(inquiry.periods)
+  records.today = days_after(records.meter_totals[inquiry.periods - 1].to, world.days_since)
+  records.statements = statements_of(world, records, List.filled(inquiry.periods - 1, none))
+  for i, edit change in records.changes { change.cost = Money.units(inquiry.costs[i % 8]) }
+  records.forecast = Forecast {
+    months: inquiry.months,
+    typical_year: inquiry.typical_year.map(((made, day_wh, night_wh)) => TypicalMonth {
+      wh_per_kw: made / 4,
+      day_wh,
+      night_wh,
+    }),
+  }
+
+  records
+}
+
+fn outlooks_in(report: Report) -> List<Outlook> {
+  Outlooks { as_is, planned, trimmed } = report.forecast else panic("the records ask for one")
+  [as_is, planned, trimmed]
+}
+
+fn already_made(records: Records) -> List<Change> {
+  records.changes.filter(change => change.date <= records.today)
+}
+
+fn installed_by(change: Change) -> Int {
+  match change.work {
+    :add(equipment) => equipment.watts
+    :repair(repair) => repair.installed_watts
+  }
+}
+
+fn installing(watts: Int, change: Change) -> Change {
+  var resized = copy change
+  match edit resized.work {
+    :add(equipment) => equipment.watts = watts
+    :repair(repair) => repair.installed_watts = watts
+  }
+
+  resized
+}
+
+fn does_harm(world: World, earlier: [Change], change: Change) -> Bool {
+  model_on(world, earlier + [change], change.date).verdicts[earlier.size] is :splits | :ends
+}
+
+// Takes a slot at a time off each plan, until it does no harm.
+fn trimmed_plans(world: World, records: Records) -> List<Change> {
+  made = already_made(records)
+  var done = copy made, cut_names = List<Text>()
+  for plan in records.changes[made.size..] {
+    if plan.work is :repair(repair) and cut_names.has(repair.name) { continue }
+    if not does_harm(world, done, plan) {
+      done.push(plan)
+      continue
+    }
+
+    cut_names.push(plan.work.name())
+    whole = installed_by(plan)
+    var watts = whole
+    while watts > 0 and does_harm(world, done, installing(watts, plan)) { watts -= 200 }
+    if watts > 0 {
+      cost = Money.units((2 * plan.cost.units * watts + whole) / (2 * whole))
+      done.push(Change { ..installing(watts, plan), cost })
+    }
+  }
+
+  copy done[made.size..]
+}
+
+fn estimated_meters(
+  world: World,
+  inquiry: Inquiry,
+  today: Date,
+  changes: [Change],
+) -> List<MeterTotal> {
+  var meters = List<MeterTotal>(), to = today.year_month().last_day()
+  for _ in 0..inquiry.months {
+    from = days_after(to, 1)
+    to = from.year_month().last_day()
+    (model, slot_days) = run_model(world, changes, from, to)
+    watt_days = 200 * slot_days.entry_list().sum(each => {
+      are_panels = model.rows.any(row => row.name == each.key.0 and row.kind == :panels)
+      if are_panels { each.value } else { 0 }
+    })
+
+    (usage, day_wh, night_wh) = inquiry.typical_year[from.month - 1]
+    divisor = 1000 * from.through(to).size
+    spare = (watt_days * (usage / 4) + divisor / 2) / divisor - day_wh
+    meters.push(
+      if spare > 0 {
+        MeterTotal { from, to, imported_wh: night_wh, exported_wh: spare }
+      } else {
+        MeterTotal { from, to, imported_wh: night_wh - spare, exported_wh: 0 }
+      }
+    )
+  }
+
+  meters
+}
+
+fn cost_until(day: Date, plans: [Change]) -> Money {
+  plans.filter(plan => plan.date <= day).sum(plan => plan.cost)
+}
+
+fn total_due(bills: [Bill]) -> Money { bills.sum(bill => bill.figures.amount_due) }
+
+test "a forecast's plans, meter totals and worth match the model" (quiet: World, inquiry: Inquiry) {
+  world = busier(quiet, inquiry)
+  records = records_asking(world, inquiry)
+  outlooks = outlooks_in(solar.assess(records))
+  made = already_made(records)
+  expect outlooks.map(outlook => outlook.plans)
+    == [[], copy records.changes[made.size..], trimmed_plans(world, records)]
+
+  for outlook in outlooks {
+    Outlook { plans, bills, .. } = outlook
+    meters = estimated_meters(world, inquiry, records.today, made + plans)
+    expect bills.map(bill => bill.meter) == meters
+
+    savings = List.filled_by(bills.size, i => {
+      total_due(outlooks[0].bills[..=i]) - total_due(bills[..=i]) - cost_until(meters[i].to, plans)
+    })
+
+    last = bills.size - 1
+    expect outlook.billed == total_due(bills) and outlook.saving == savings[last]
+    expect outlook.cost == cost_until(meters[last].to, plans)
+    expect outlook.pays_back
+      == List
+        .filled_by(bills.size, i => i)
+        .first_where(i => savings[i..].all(saving => saving > 0))
+        .map(i => meters[i].to)
+  }
+}
+
+test "a forecast's bills, credit and terms are what they'd be once the months were real" (
+  quiet: World,
+  inquiry: Inquiry,
+) {
+  records = records_asking(busier(quiet, inquiry), inquiry)
+  report = solar.assess(records)
+  for outlook in outlooks_in(report) {
+    meter_totals = outlook.bills.map(bill => bill.meter)
+    then = Records {
+      today: meter_totals[inquiry.months - 1].to,
+      rules: records.rules,
+      system: records.system,
+      changes: already_made(records) + outlook.plans,
+      opening_credits: report.credits.today,
+      meter_totals,
+    }
+
+    real = solar.assess(then)
+    expect outlook.bills == real.bills
+    expect outlook.credit_lapsed == real.bills.sum(bill => bill.figures.credit_lapsed)
+    expect outlook.credit_left == real.credits.today.sum(credit => credit.amount)
+    expect outlook.old_terms_end
+      == solar.assess(Records { ..then, today: date_of(999) }).old_terms.end
+  }
+}
+
+// The verdict that the last of these changes would really get.
+fn last_verdict(records: Records, changes: List<Change>) -> Verdict {
+  decisions = solar.assess(Records { ..records, changes, forecast: none }).decisions
+  decisions[decisions.size - 1].verdict
+}
+
+test "no trimmed plan harms the old terms, and a cut one would with one more watt" (
+  quiet: World,
+  inquiry: Inquiry,
+) {
+  records = records_asking(busier(quiet, inquiry), inquiry)
+  report = solar.assess(records)
+  trimmed = outlooks_in(report)[2]
+  expect trimmed.old_terms_end == report.old_terms.end
+
+  var done = already_made(records)
+  for plan in trimmed.plans {
+    expect last_verdict(records, done + [plan]) is :keeps | :already_ended
+    if not records.changes.has(plan) {
+      larger = installing(installed_by(plan) + 1, plan)
+      expect last_verdict(records, done + [larger]) is :splits | :ends
+    }
+
+    done.push(plan)
+  }
+}
+
+test "asking for a forecast changes nothing else" (quiet: World, inquiry: Inquiry) {
+  records = records_asking(busier(quiet, inquiry), inquiry)
+  with_one = solar.assess(records)
+  without = solar.assess(Records { ..records, forecast: none })
+  expect without == Report { ..with_one, forecast: none }
+  expect summary.summarize(with_one).starts_with(summary.summarize(without))
 }
