@@ -65,3 +65,32 @@ PYTHON
 
 "$PROGRAM" unmetered.json > summary.txt
 grep -qx 'Warning: bills between 2008-01-01 and 9996-01-02 may be wrong' summary.txt
+
+# The longest forecast, at the largest amounts, with a panel planned for each of its months. The
+# first two fit the allowance, the third is cut to 200 W and the rest are left out.
+python3 - > forecast.json <<'PYTHON'
+import json
+
+with open("records.json") as file:
+    records = json.load(file)
+
+records.update(today="2099-12-31", meter_totals=[], statements=[])
+records["changes"] = [
+    {
+        "date": f"{year}-{month:02}-01", "cost": 10**10,
+        "work": {"add": {"name": f"panel {year}-{month}", "watts": 400}},
+    }
+    for year in range(2100, 2150) for month in range(1, 13)
+]
+typical = {"wh_per_kw": 4 * 10**6, "day_wh": 0, "night_wh": 10**9}
+records["forecast"] = {"months": 600, "typical_year": [typical] * 12}
+print(json.dumps(records))
+PYTHON
+
+"$PROGRAM" forecast.json > summary.txt
+grep -q 'Billed  *5880000000000.00  *5999552000000.00  *5856032000000.00$' summary.txt
+grep -q 'Cost of plans  *0.00  *6000000000000.00  *25000000000.00$' summary.txt
+grep -qF 'Trimming cuts panel 2100-3 (2100-03-01) to 200 W installed.' summary.txt
+test "$(grep -c 'Trimming leaves out' summary.txt)" = 597
+"$PROGRAM" --json forecast.json > report.json
+grep -qF '"saving": -1032000000.00' report.json
