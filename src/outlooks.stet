@@ -1,8 +1,9 @@
 // What the plans are worth: the coming months' bills with them and without them.
 import time { Date }
-import ./bank { Bank }
+import ./bank { Credit }
 import ./estimate { Forecast }
-import ./history { Change, History }
+import ./history { Change }
+import ./ledger { Ledger }
 import ./periods
 import ./solar { Bill, Problem, Records }
 import ./trimming
@@ -31,16 +32,16 @@ data Future { plans: List<Change>, old_terms_end: Date, bills: List<Bill> }
 
 const end_of_calendar = Date { year: 9999, month: 12, day: 31 }
 
-// Returns none if the records ask for no forecast. `bank` is today's.
-pub fn look_ahead(records: Records, past: History, bank: Bank) -> Outlooks? {
-  forecast = try records.forecast
+// `banked` is today's credit.
+pub fn look_ahead(forecast: Forecast, records: Records, banked: [Credit]) -> Outlooks {
+  past = solar.history_of(records)
   changes = past.decisions.map(each => each.change)
   made = changes.filter(each => each.date <= records.today)
   plans = changes.filter(each => each.date > records.today)
 
-  as_is = future_of(records, forecast, made, [], bank)
-  planned = future_of(records, forecast, made, plans, bank)
-  trimmed = future_of(records, forecast, made, trimming.trim(past.approved, made, plans), bank)
+  as_is = future_of(records, forecast, made, [], banked)
+  planned = future_of(records, forecast, made, plans, banked)
+  trimmed = future_of(records, forecast, made, trimming.trim(past.approved, made, plans), banked)
   Outlooks {
     as_is: weigh(as_is, as_is.bills),
     planned: weigh(planned, as_is.bills),
@@ -53,7 +54,7 @@ fn future_of(
   forecast: Forecast,
   made: [Change],
   plans: [Change],
-  bank: Bank,
+  banked: [Credit],
 ) -> Future {
   // Seen from the end of the calendar, the plans are history, and the months are real periods that
   // have no statements.
@@ -73,9 +74,9 @@ fn future_of(
     fail Problem.in_periods(e)
   }
 
-  var bills = List<Bill>(), credit = copy bank
+  var bills = List<Bill>(), bank = Ledger.new(banked).revised
   for month in months {
-    bills.push(solar.bill_period(edit credit, month, history, later))
+    bills.push(solar.bill_period(edit bank, month, history, later))
   }
 
   Future { plans, old_terms_end: history.terms.end, bills }

@@ -1,6 +1,5 @@
 // The figures here are the owner's, or were worked out by hand.
 import json
-import ./bank { Credit }
 import ./billing { Prices }
 import ./estimate { TypicalMonth }
 import ./roof { Work }

@@ -12,7 +12,7 @@ import ./ledger { Statement }
 import ./periods
 import ./roof { Equipment, Work }
 import ./rulebook { State, Story }
-import ./solar { Bill, Records }
+import ./solar { Bill, Records, Report }
 
 // Rule 1. From the day that the old terms end, no watts earn the old rate, whether they're counted
 // or not.
@@ -292,5 +292,13 @@ pub proof fn lateness_costs_nothing_extra(records: Records, bill: Bill, statemen
 
   if solar.assess(records) returns report and report.bills.has(bill) {
     prove solar.is_charged(bill, records)
+  }
+}
+
+// Rule 11. Asking for a forecast changes no other figure in the report.
+pub proof fn a_forecast_changes_nothing_else(records: Records) {
+  spec unasked = Records { ..records, forecast: none }
+  claim if solar.assess(records) returns report and solar.assess(unasked) returns without {
+    without == Report { ..report, forecast: none }
   }
 }

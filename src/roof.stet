@@ -145,6 +145,13 @@ pub fn Roof.find(self, name: Str) -> Size? { @places.get(name) }
 
 // How many fewer watts the work would have to install, so as not to split or end the old terms.
 pub fn Roof.excess_watts(self, date: Date, work: Work) -> Int {
+  spec state = @state()
+  spec whole = rulebook.installed_by(work)
+  claim 0 <= result <= whole and (result > 0) == state.harms_with(date, work, whole)
+  claim every watts: Int {
+    result == 0 or state.harms_with(date, work, watts) == (watts > whole - result)
+  }
+
   if date >= @terms.end { return 0 }
 
   (kind, growth) = match work {

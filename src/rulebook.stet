@@ -257,3 +257,78 @@ pub spec fn Story.is_misjudged_on(self, day: Int) -> Bool {
     and whole > 0
     and (known_whole == 0 or part * known_whole != known_part * whole)
 }
+
+pub spec fn installed_by(work: Work) -> Int {
+  match work {
+    :add(equipment) => equipment.watts
+    :repair(repair) => repair.installed_watts
+  }
+}
+
+// Whether the work would split or end the old terms, if it installed this many watts instead.
+pub spec fn State.harms_with(self, date: Date, work: Work, watts: Int) -> Bool {
+  piece = @worked_on(work)
+  growth = max(piece.running - installed_by(work) + watts - piece.peak, 0)
+  date < @end
+    and @expansion.verdict_on(@original_watts, @added_watts, piece.kind, growth) is :splits | :ends
+}
+
+// Whether `cut` is the plan with fewer installed watts, and its cost in proportion to the nearest
+// cent, with half of one going up.
+pub spec fn is_cut_from(cut: Change, plan: Change) -> Bool {
+  whole = installed_by(plan.work)
+  part = installed_by(cut.work)
+  is_same_work = match plan.work {
+    :add(planned) =>
+      cut.work is :add(done) and done.name == planned.name and done.kind == planned.kind
+    :repair(planned) => cut.work is :repair(done)
+      and done.name == planned.name
+      and done.removed_watts == planned.removed_watts
+  }
+
+  is_same_work
+    and cut.date == plan.date
+    and cut.reported == plan.reported
+    and 0 < part < whole
+    and -whole < 2 * (cut.cost.units * whole - plan.cost.units * part) <= whole
+}
+
+// Whether a plan is whole if it does no harm, and otherwise cut to the most watts that do none.
+pub spec fn State.fits(self, plan: Change, fitted: Change?) -> Bool {
+  Change { date, work, .. } = plan
+  if not @harms_with(date, work, installed_by(work)) { return fitted == plan }
+
+  cut = fitted else return every watts: Int { watts <= 0 or @harms_with(date, work, watts) }
+  is_cut_from(cut, plan) and every watts: Int {
+    @harms_with(date, work, watts) == (watts > installed_by(cut.work))
+  }
+}
+
+pub spec fn installed_on(name: Text, changes: [Change]) -> Int {
+  changes.sum(each => if each.work.name() == name { installed_by(each.work) } else { 0 })
+}
+
+// Whether trimming these plans gives `trimmed`.
+pub spec fn State.trims(self, plans: [Change], trimmed: [Change]) -> Bool {
+  decreases plans.size
+
+  plan = plans.last() else return trimmed.is_empty()
+  earlier = plans[..plans.size - 1]
+  (@trims(earlier, trimmed) and @trims_next(earlier, trimmed, plan, none))
+    or (trimmed.last() is some(last)
+      and @trims(earlier, trimmed[..trimmed.size - 1])
+      and @trims_next(earlier, trimmed[..trimmed.size - 1], plan, last))
+}
+
+// Whether `fitted` is what becomes of a plan, after the earlier ones were trimmed.
+pub spec fn State.trims_next(
+  self,
+  earlier: [Change],
+  trimmed: [Change],
+  plan: Change,
+  fitted: Change?,
+) -> Bool {
+  name = plan.work.name()
+  was_cut = installed_on(name, trimmed) < installed_on(name, earlier)
+  if was_cut { fitted is none } else { @after_all(trimmed).fits(plan, fitted) }
+}

@@ -135,6 +135,30 @@ pub fn assess(records: Records) -> Report {
   // There's a warning just when some day is unchecked, and its dates cover them all.
   claim if succeeds { records.has_unchecked_days(result.unchecked_days) }
 
+  // The rest of the report is worked out without sight of the forecast.
+  claim if succeeds {
+    assess_to_date(records.without_forecast()) returns rest
+      and rest == Report { ..result, forecast: none }
+  }
+
+  var report = assess_to_date(records.without_forecast())
+  if records.forecast is some(forecast) {
+    report.forecast = outlooks.look_ahead(forecast, records, report.credits.today)
+  }
+
+  report
+}
+
+pub fn Records.without_forecast(self) -> Records { Records { ..self, forecast: none } }
+
+// The report, apart from any forecast.
+internal fn assess_to_date(records: Records) -> Report {
+  proved require records.forecast is none
+
+  // The other claims on `assess` follow from the loops below without being repeated here.
+  claim if succeeds { result.keeps_books(records) }
+
+  spec story = records.story(none)
   today = records.today
   past = history_of(records)
   all_periods = periods_of(records)
@@ -209,7 +233,7 @@ pub fn assess(records: Records) -> Report {
       today: bank.credits,
       lapsed_since_last_period,
     },
-    forecast: outlooks.look_ahead(records, past, bank),
+    forecast: none,
   }
 }
 

@@ -128,8 +128,8 @@ pub spec fn Rules.charges(self, meter: MeterTotal, shares: [Share], charges: Cha
 // Whether late reporting moved some of a bill's exports between the rates.
 pub spec fn Records.has_moved(self, bill: Bill, statement: Statement) -> Bool {
   @changes.any(change => statement.missed(change))
-    and exports_as_reported(self, bill.meter, statement.issued) returns _
-    and exports_as_reported(self, bill.meter, statement.issued)?.new_rate_wh
+    and exports_as_reported(@without_forecast(), bill.meter, statement.issued) returns _
+    and exports_as_reported(@without_forecast(), bill.meter, statement.issued)?.new_rate_wh
       != new_rate_wh_in(bill.shares)
 }
 

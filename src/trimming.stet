@@ -1,16 +1,30 @@
 // Cuts the plans down to what keeps the old terms.
 import ./history { Change }
 import ./roof { Equipment, Repair, Roof, Work }
+import ./rulebook
 import ./units { Watts }
 
 // Judges each plan after the earlier ones were trimmed. `approved` is the roof before the changes
 // that were `made`. Those and the plans are in order of date, and can all be done as they stand.
 pub fn trim(approved: Roof, made: [Change], plans: [Change]) -> List<Change> {
+  spec start = approved.state().after_all(made)
+  claim start.trims(plans, result)
+
   var roof = copy approved
-  for change in made { carry_out(edit roof, change) }
+  for done, change in made {
+    invariant roof.state() == approved.state().after_all(made[..done])
+
+    carry_out(edit roof, change)
+  }
 
   var trimmed = List<Change>(), cut_names = Set<Text>()
-  for plan in plans {
+  for done, plan in plans {
+    invariant roof.state() == start.after_all(trimmed) and start.trims(plans[..done], trimmed)
+    invariant every name: Text {
+      spec lost = rulebook.installed_on(name, plans[..done]) - rulebook.installed_on(name, trimmed)
+      lost >= 0 and cut_names.has(name) == (lost > 0)
+    }
+
     // This is a repair of equipment that's smaller than was planned, or isn't there.
     if cut_names.has(plan.work.name()) { continue }
 
@@ -26,6 +40,8 @@ pub fn trim(approved: Roof, made: [Change], plans: [Change]) -> List<Change> {
 }
 
 fn carry_out(edit roof: Roof, change: Change) {
+  claim roof.state() == (old roof).state().after(change.date, change.work)
+
   _ = roof.apply(change.date, change.work) catch _ {
     panic("equipment that wasn't cut is as it was planned")
   }
@@ -33,6 +49,8 @@ fn carry_out(edit roof: Roof, change: Change) {
 
 // Returns the plan with the most of its watts that keep the old terms, or none if none do.
 fn fit(plan: Change, roof: Roof) -> Change? {
+  claim roof.state().fits(plan, result)
+
   excess = roof.excess_watts(plan.date, plan.work)
   if excess == 0 { return plan }
 

@@ -61,7 +61,8 @@ proof fn counts_one(
 
 // Whether a period and a history were worked out from these records.
 spec fn is_ready(period: Period, past: History, records: Records) -> Bool {
-  past.is_in_order()
+  records.forecast is none
+    and past.is_in_order()
     and past.follows(records.story(none), records.today)
     and records.story(none).is_decided_as(past.decisions)
     and period.is_from(records.rules.prices, records.statements, records.today)
