@@ -4,6 +4,7 @@ import time { Date, YearMonth }
 import ./billing { MeterTotal }
 import ./exports
 import ./history { History }
+import ./rulebook { Story }
 import ./units { WattHours }
 
 pub data TypicalMonth {
@@ -34,11 +35,46 @@ pub Problem is Shown {
   }
 }
 
+// Whether this is the meter total of the month that's so many after today's, if the panels have
+// these watt-days in it.
+pub spec fn Forecast.gives(
+  self,
+  meter: MeterTotal,
+  today: Date,
+  ahead: Int,
+  watt_days: Int,
+) -> Bool {
+  MeterTotal { from, to, imported_wh, exported_wh } = meter
+  TypicalMonth { wh_per_kw, day_wh, night_wh } = @typical_year[from.month - 1]
+  made = day_wh + night_wh + exported_wh - imported_wh  // All the energy has to balance.
+  divisor = 1000 * to.day
+  from.year * 12 + from.month == today.year * 12 + today.month + ahead
+    and from.day == 1
+    and to == from.year_month().last_day()
+    and -divisor < 2 * (made * divisor - watt_days * wh_per_kw) <= divisor
+    and exported_wh == max(made - day_wh, 0)
+}
+
+internal spec fn Forecast.estimates(self, meters: [MeterTotal], today: Date, story: Story) -> Bool {
+  meters.size == @months
+    and every i, meter in meters { @gives(meter, today, i + 1, story.panel_watt_days(meter)) }
+}
+
 pub fn meter_totals(forecast: Forecast, today: Date, history: History) -> List<MeterTotal> {
   proved require history.is_in_order()
 
+  claim if succeeds {
+    result.size == forecast.months and every i, meter in result {
+      forecast.gives(meter, today, i + 1, history.panel_watt_days(meter))
+    }
+  }
+
   var meters = List<MeterTotal>()
   for done in 0..forecast.months {
+    invariant meters.size == done and every i, meter in meters {
+      forecast.gives(meter, today, i + 1, history.panel_watt_days(meter))
+    }
+
     month = today.year_month().plus_months(done + 1) else fail Problem.past_the_calendar
     watt_days = exports.panel_watt_days(
       history.timelines,

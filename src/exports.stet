@@ -138,6 +138,10 @@ fn stakes(
 pub fn panel_watt_days(timelines: [Timeline], terms_end: Date, first: Date, last: Date) -> Int {
   proved require first <= last and timelines.all(each => history.are_in_order(each.capacities))
 
+  spec stop = time.epoch_day(last) + 1
+  claim result
+    == total_watt_days(daily_stakes(:panels, timelines, terms_end, time.epoch_day(first), stop))
+
   stakes(:panels, timelines, terms_end, first, last).sum(stake => stake.watt_days)
 }
 

@@ -4,6 +4,7 @@ part proofs/history
 
 import json { Json }
 import time { Date }
+import ./billing { MeterTotal }
 import ./exports { Rate, Source }
 import ./roof { Equipment, Generation, Roof, Work }
 import ./rulebook { State, Story }
@@ -103,6 +104,12 @@ pub data History {
 
 pub spec fn History.is_in_order(self) -> Bool {
   @timelines.all(each => are_in_order(each.capacities))
+}
+
+pub spec fn History.panel_watt_days(self, meter: MeterTotal) -> Int {
+  start = time.epoch_day(meter.from)
+  stop = time.epoch_day(meter.to) + 1
+  exports.total_watt_days(exports.daily_stakes(:panels, @timelines, @terms.end, start, stop))
 }
 
 // Whether the timelines give each rate the story's watts on every day until `today`, and the terms

@@ -1,11 +1,17 @@
 // What the plans are worth: the coming months' bills with them and without them.
+
+part outlooks_claims, proofs/outlooks
+
 import time { Date }
 import ./bank { Credit }
+import ./billing { MeterTotal }
 import ./estimate { Forecast }
 import ./history { Change }
 import ./ledger { Ledger }
+import ./passbook { Entry, Passbook }
 import ./periods
-import ./solar { Bill, Problem, Records }
+import ./rulebook { State, Story }
+import ./solar { Bill, Problem, Records, Rules }
 import ./trimming
 import ./units { Money }
 
@@ -28,16 +34,21 @@ pub data Outlooks {
 }
 
 // The months ahead, if some plans are carried out.
-data Future { plans: List<Change>, old_terms_end: Date, bills: List<Bill> }
+internal data Future { plans: List<Change>, old_terms_end: Date, bills: List<Bill> }
 
 const end_of_calendar = Date { year: 9999, month: 12, day: 31 }
 
 // `banked` is today's credit.
 pub fn look_ahead(forecast: Forecast, records: Records, banked: [Credit]) -> Outlooks {
+  claim if succeeds { result.answer(forecast, records, banked) }
+
   past = solar.history_of(records)
   changes = past.decisions.map(each => each.change)
   made = changes.filter(each => each.date <= records.today)
   plans = changes.filter(each => each.date > records.today)
+  proof solar.story_is_by_date(records)
+  prove changes == rulebook.by_date(records.changes)
+  proof split_at_today(changes, records.today)
 
   as_is = future_of(records, forecast, made, [], banked)
   planned = future_of(records, forecast, made, plans, banked)
@@ -56,6 +67,12 @@ fn future_of(
   plans: [Change],
   banked: [Credit],
 ) -> Future {
+  proved require made == made_in(records) and rulebook.are_by_date(made + plans)
+
+  claim if succeeds {
+    result.plans == plans and is_foreseen(result, forecast, records, banked)
+  }
+
   // Seen from the end of the calendar, the plans are history, and the months are real periods that
   // have no statements.
   later = Records {
@@ -65,28 +82,51 @@ fn future_of(
     changes: made + plans,
   }
 
-  history = solar.history_of(later)
-  meters = estimate.meter_totals(forecast, records.today, history) catch e {
+  spec story = story_with(records, plans)
+  proof stay_in_order(made + plans)
+  proof solar.story_is_by_date(later)
+  prove later.story(none) == story
+
+  past = solar.history_of(later)
+  meters = estimate.meter_totals(forecast, records.today, past) catch e {
     fail Problem.in_forecast(e)
   }
 
+  proof solar.counts_the_panels(past, story, end_of_calendar)
   months = periods.line_up(meters, later.rules.prices, later.statements, later.today) catch e {
     fail Problem.in_periods(e)
   }
 
   var bills = List<Bill>(), bank = Ledger.new(banked).revised
-  for month in months {
-    bills.push(solar.bill_period(edit bank, month, history, later))
+  prove begin_in_order(meters)
+  proof lined_up_alike(months.map(month => month.meter), meters)
+  for at, month in months {
+    invariant bills.map(bill => bill.meter) == meters[..at]
+    invariant bills.all(bill => is_by_the_rules(bill, story, records.rules))
+    invariant passbook_from(banked, bills).leaves(bank.credits)
+
+    spec before = bank
+    bill = solar.bill_period(edit bank, month, past, later)
+    proof enters(banked, bills, bill, before.credits, bank.credits)
+    bills.push(bill)
   }
 
-  Future { plans, old_terms_end: history.terms.end, bills }
+  proof history.all_by(story.start, story.changes, time.epoch_day(end_of_calendar))
+  Future { plans, old_terms_end: past.terms.end, bills }
 }
 
 // Sets a future against the bills that there would be with no plans.
 fn weigh(future: Future, as_is: [Bill]) -> Outlook {
+  proved require as_is.size == future.bills.size
+
+  claim result.future() == future and result.is_weighed_against(as_is)
+
   Future { plans, old_terms_end, bills } = future
   var avoided: Money = 0, pays_back: Date? = none
   for i, bill in bills {
+    invariant avoided.units == cents_due(as_is[..i]) - cents_due(bills[..i])
+    invariant future.pays_back_on(pays_back, as_is, i)
+
     avoided += as_is[i].figures.amount_due - bill.figures.amount_due
     is_ahead = avoided > cost_by(bill.meter.to, plans)
     pays_back = if is_ahead { pays_back else bill.meter.to } else { none }
@@ -108,5 +148,7 @@ fn weigh(future: Future, as_is: [Bill]) -> Outlook {
 }
 
 fn cost_by(day: Date, plans: [Change]) -> Money {
+  claim result.units == cents_spent_by(day, plans)
+
   plans.sum(plan => if plan.date <= day { plan.cost } else { 0 })
 }

@@ -232,6 +232,11 @@ pub spec fn Story.stakes_of(
   )
 }
 
+pub spec fn Story.panel_watt_days(self, meter: MeterTotal) -> Int {
+  names = @start.after_all(@changes).pieces.map(each => each.name)
+  exports.total_watt_days(@stakes_of(:panels, names, meter))
+}
+
 pub spec fn reported_by(changes: [Change], day: Int) -> [Change] {
   changes.filter(each => each.reported is some(reported) and time.epoch_day(reported) <= day)
 }

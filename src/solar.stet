@@ -135,6 +135,15 @@ pub fn assess(records: Records) -> Report {
   // There's a warning just when some day is unchecked, and its dates cover them all.
   claim if succeeds { records.has_unchecked_days(result.unchecked_days) }
 
+  // There's a forecast just if one is asked for, and it starts from today's credit.
+  claim if succeeds {
+    match records.forecast {
+      some(forecast) =>
+        result.forecast is some(found) and found.answer(forecast, records, result.credits.today)
+      none => result.forecast is none
+    }
+  }
+
   // The rest of the report is worked out without sight of the forecast.
   claim if succeeds {
     assess_to_date(records.without_forecast()) returns rest
@@ -156,7 +165,7 @@ internal fn assess_to_date(records: Records) -> Report {
   proved require records.forecast is none
 
   // The other claims on `assess` follow from the loops below without being repeated here.
-  claim if succeeds { result.keeps_books(records) }
+  claim if succeeds { result.keeps_books(records) and result.forecast is none }
 
   spec story = records.story(none)
   today = records.today

@@ -9,6 +9,7 @@ import ./units { Watts }
 pub fn trim(approved: Roof, made: [Change], plans: [Change]) -> List<Change> {
   spec start = approved.state().after_all(made)
   claim start.trims(plans, result)
+  claim if rulebook.are_by_date(made + plans) { rulebook.are_by_date(made + result) }
 
   var roof = copy approved
   for done, change in made {
@@ -20,6 +21,10 @@ pub fn trim(approved: Roof, made: [Change], plans: [Change]) -> List<Change> {
   var trimmed = List<Change>(), cut_names = Set<Text>()
   for done, plan in plans {
     invariant roof.state() == start.after_all(trimmed) and start.trims(plans[..done], trimmed)
+    invariant if rulebook.are_by_date(made + plans) {
+      rulebook.are_by_date(made + trimmed + plans[done..])
+    }
+
     invariant every name: Text {
       spec lost = rulebook.installed_on(name, plans[..done]) - rulebook.installed_on(name, trimmed)
       lost >= 0 and cut_names.has(name) == (lost > 0)

@@ -15,6 +15,16 @@ proof fn counts_the_story(past: History, story: Story, today: Date, meter: Meter
   }
 }
 
+pub proof fn counts_the_panels(past: History, story: Story, today: Date) {
+  require past.follows(story, today)
+
+  claim every meter: MeterTotal {
+    if meter.to <= today { past.panel_watt_days(meter) == story.panel_watt_days(meter) }
+  } by {
+    counts_the_oldest(past, story, today, meter, :panels, past.timelines.size)
+  }
+}
+
 proof fn counts_the_oldest(
   past: History,
   story: Story,
