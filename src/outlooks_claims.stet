@@ -42,7 +42,8 @@ internal spec fn is_foreseen(
 ) -> Bool {
   Future { plans, old_terms_end, bills } = future
   story = story_with(records, plans)
-  old_terms_end == story.start.after_all(story.changes).end
+  rulebook.are_by_date(story.changes)
+    and old_terms_end == story.start.after_all(story.changes).end
     and forecast.estimates(bills.map(bill => bill.meter), records.today, story)
     and bills.all(bill => is_by_the_rules(bill, story, records.rules))
     and passbook_from(banked, bills).adds_up()

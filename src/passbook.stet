@@ -27,14 +27,15 @@ pub spec fn Passbook.good_on(self, day: Int) -> Int {
   min(carried + figures.charges.cents_good_on(day), figures.balance.units)
 }
 
-// Whether each bill lapses just the credit that has expired, and carries over all that it doesn't
-// spend.
+// Whether each bill lapses just the credit that has expired, spends no more than there is, and
+// carries over the rest.
 pub spec fn Passbook.adds_up(self) -> Bool {
   decreases @entries.size
 
   Entry { date, figures } = @entries.last() else return true
   carried = @earlier().good_on(time.epoch_day(date))
   @earlier().adds_up()
+    and figures.balance >= 0
     and figures.credit_lapsed.units == @earlier().balance() - carried
     and figures.balance.units
       == carried + figures.charges.credit_earned.units - figures.credit_used.units

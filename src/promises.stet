@@ -6,13 +6,15 @@ part proofs/promises
 import time { Date }
 import ./bank { Credit }
 import ./billing { MeterTotal }
+import ./estimate { Forecast }
 import ./exports { ExactStake, Share, Source }
 import ./history { Change, Decision }
 import ./ledger { Statement }
+import ./outlooks { Future, Outlook }
 import ./periods
 import ./roof { Equipment, Work }
 import ./rulebook { State, Story }
-import ./solar { Bill, Records, Report }
+import ./solar { Bill, Records, Report, Rules }
 
 // Rule 1. From the day that the old terms end, no watts earn the old rate, whether they're counted
 // or not.
@@ -292,6 +294,63 @@ pub proof fn lateness_costs_nothing_extra(records: Records, bill: Bill, statemen
 
   if solar.assess(records) returns report and report.bills.has(bill) {
     prove solar.is_charged(bill, records)
+  }
+}
+
+// Rule 9. No trimmed plan splits or ends the old terms, which end when today's do. One that isn't
+// just as it was planned would do so with one more watt.
+pub proof fn trimmed_plans_keep_the_terms(records: Records) {
+  spec today = records.story(none).on(time.epoch_day(records.today))
+  claim if solar.assess(records) returns report and report.forecast is some(forecast) {
+    forecast.trimmed.old_terms_end == report.old_terms.end
+      and are_harmless(today, forecast.trimmed.plans, outlooks.plans_in(records))
+  }
+
+  solar.story_is_by_date(records)
+  spec start = records.story(none).start
+  only_those_made(start, rulebook.by_date(records.changes), records.today)
+  if solar.assess(records) returns report and report.forecast is some(forecast) {
+    trimming_does_no_harm(today, outlooks.plans_in(records), forecast.trimmed.plans)
+    one_after_the_other(start, outlooks.made_in(records), forecast.trimmed.plans)
+  }
+}
+
+spec fn are_harmless(today: State, trimmed: [Change], plans: [Change]) -> Bool {
+  every i in 0..trimmed.size {
+    Change { date, work, .. } = trimmed[i]
+    before = today.after_all(trimmed[..i])
+    before.verdict_on(date, work) is :keeps | :already_ended
+      and (plans.has(trimmed[i]) or before.harms_with(date, work, rulebook.installed_by(work) + 1))
+  }
+}
+
+// Rule 10. Give the library the same changes, meter totals and banked credit as real ones, and each
+// bill has the figures that were forecast.
+pub proof fn forecast_bills_come_true(records: Records, outlook: Outlook, real: Records) {
+  spec meters = outlook.bills.map(bill => bill.meter)
+
+  require real.rules == records.rules and real.system == records.system
+  require real.changes == outlooks.made_in(records) + outlook.plans
+  require real.meter_totals == meters and real.statements.is_empty()
+
+  claim if solar.assess(records) returns report
+      and report.forecast is some(forecast)
+      and [forecast.as_is, forecast.planned, forecast.trimmed].has(outlook)
+      and real.opening_credits == report.credits.today
+      and solar.assess(real) returns later {
+    later.bills.size == outlook.bills.size and every i, bill in later.bills {
+      bill.meter == outlook.bills[i].meter and bill.figures == outlook.bills[i].figures
+    }
+  }
+
+  if solar.assess(records) returns report
+      and report.forecast is some(forecast)
+      and [forecast.as_is, forecast.planned, forecast.trimmed].has(outlook)
+      and real.opening_credits == report.credits.today
+      and solar.assess(real) returns later {
+    asked = records.forecast else return
+    prove outlooks.is_foreseen(outlook.future(), asked, records, real.opening_credits)
+    comes_true(records, asked, outlook.future(), real, later.bills)
   }
 }
 

@@ -235,3 +235,129 @@ proof fn rounds_no_higher(
 
   claim rounded <= other_rounded
 }
+
+proof fn only_those_made(start: State, changes: [Change], today: Date) {
+  claim start.on(time.epoch_day(today), changes)
+    == start.after_all(changes.filter(each => each.date <= today))
+
+  if changes.size > 0 { only_those_made(start, changes[..changes.size - 1], today) }
+}
+
+proof fn one_after_the_other(start: State, earlier: [Change], later: [Change]) {
+  claim start.after_all(earlier + later) == start.after_all(earlier).after_all(later)
+
+  if later.size > 0 { one_after_the_other(start, earlier, later[..later.size - 1]) }
+}
+
+proof fn fits_without_harm(state: State, plan: Change, fitted: Change) {
+  require state.fits(plan, fitted)
+
+  claim state.verdict_on(fitted.date, fitted.work) is :keeps | :already_ended
+  claim fitted == plan
+    or state.harms_with(fitted.date, fitted.work, rulebook.installed_by(fitted.work) + 1)
+
+  spec watts = rulebook.installed_by(fitted.work)
+  prove not state.harms_with(plan.date, plan.work, watts)
+  prove fitted == plan or state.harms_with(plan.date, plan.work, watts + 1)
+  prove fitted.work.name() == plan.work.name()
+  prove state.place_of(fitted.work) == state.place_of(plan.work)
+}
+
+proof fn trimming_does_no_harm(today: State, plans: [Change], trimmed: [Change]) {
+  require today.trims(plans, trimmed)
+  decreases plans.size
+
+  claim are_harmless(today, trimmed, plans) and today.after_all(trimmed).end == today.end
+
+  if plans.last() is some(plan) {
+    earlier = plans[..plans.size - 1]
+    if today.trims(earlier, trimmed) {
+      trimming_does_no_harm(today, earlier, trimmed)
+    } else {
+      before = trimmed[..trimmed.size - 1]
+      trimming_does_no_harm(today, earlier, before)
+      fits_without_harm(today.after_all(before), plan, trimmed[trimmed.size - 1])
+    }
+  }
+}
+
+proof fn charged_alike(story: Story, rules: Rules, bill: Bill, other: Bill) {
+  require outlooks.is_by_the_rules(bill, story, rules)
+  require outlooks.is_by_the_rules(other, story, rules) and bill.meter == other.meter
+
+  claim bill.figures.charges == other.figures.charges
+
+  spec stakes = story.stakes(bill.meter)
+  if stakes.size > 0 {
+    in_the_same_proportion(bill.meter.exported_wh, bill.shares, stakes, other.shares, stakes)
+  }
+}
+
+proof fn billed_alike(story: Story, rules: Rules, banked: [Credit], bills: [Bill], others: [Bill]) {
+  require bills.size == others.size
+    and every i in 0..bills.size { bills[i].meter == others[i].meter }
+  require bills.all(bill => outlooks.is_by_the_rules(bill, story, rules))
+  require others.all(bill => outlooks.is_by_the_rules(bill, story, rules))
+  require outlooks.passbook_from(banked, bills).adds_up()
+  require outlooks.passbook_from(banked, others).adds_up()
+
+  claim every i in 0..bills.size { bills[i].figures == others[i].figures }
+
+  if bills.size > 0 {
+    last = bills.size - 1
+    prove outlooks.passbook_from(banked, bills).earlier()
+      == outlooks.passbook_from(banked, bills[..last])
+    prove outlooks.passbook_from(banked, others).earlier()
+      == outlooks.passbook_from(banked, others[..last])
+    billed_alike(story, rules, banked, bills[..last], others[..last])
+    prove outlooks.passbook_from(banked, bills[..last])
+      == outlooks.passbook_from(banked, others[..last])
+    charged_alike(story, rules, bills[last], others[last])
+  }
+}
+
+proof fn months_are_in_order(forecast: Forecast, meters: [MeterTotal], today: Date, story: Story) {
+  require forecast.estimates(meters, today, story)
+
+  claim outlooks.begin_in_order(meters)
+
+  prove every i in 0..meters.size {
+    meters[i].from.year * 12 + meters[i].from.month == today.year * 12 + today.month + i + 1
+  }
+}
+
+proof fn comes_true(
+  records: Records,
+  asked: Forecast,
+  future: Future,
+  real: Records,
+  bills: [Bill],
+) {
+  spec meters = future.bills.map(bill => bill.meter)
+
+  require outlooks.is_foreseen(future, asked, records, real.opening_credits)
+  require real.rules == records.rules and real.system == records.system
+  require real.changes == outlooks.made_in(records) + future.plans and real.statements.is_empty()
+  require is_permutation(bills.map(bill => bill.meter), meters)
+  require periods.are_consecutive(bills.map(bill => bill.meter))
+  require bills.all(bill => solar.is_apportioned(bill, real.story(none)))
+  require bills.all(bill => solar.is_charged(bill, real))
+  require solar.passbook_of(real, bills).adds_up()
+
+  claim bills.size == future.bills.size and every i, bill in bills {
+    bill.meter == future.bills[i].meter and bill.figures == future.bills[i].figures
+  }
+
+  spec story = outlooks.story_with(records, future.plans)
+  solar.story_is_by_date(real)
+  outlooks.stay_in_order(real.changes)
+  prove real.story(none) == story
+  months_are_in_order(asked, meters, records.today, story)
+  outlooks.lined_up_alike(bills.map(bill => bill.meter), meters)
+  prove every bill in bills { outlooks.is_by_the_rules(bill, story, real.rules) } by {
+    prove periods.statement_for(bill.meter, real.statements) is none
+    prove solar.is_charged(bill, real)
+  }
+
+  billed_alike(story, real.rules, real.opening_credits, bills, future.bills)
+}
