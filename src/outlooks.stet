@@ -84,7 +84,6 @@ fn future_of(
 
   spec story = story_with(records, plans)
   proof stay_in_order(made + plans)
-  proof solar.story_is_by_date(later)
   prove later.story(none) == story
 
   past = solar.history_of(later)
@@ -98,7 +97,6 @@ fn future_of(
   }
 
   var bills = List<Bill>(), bank = Ledger.new(banked).revised
-  prove begin_in_order(meters)
   proof lined_up_alike(months.map(month => month.meter), meters)
   for at, month in months {
     invariant bills.map(bill => bill.meter) == meters[..at]

@@ -24,7 +24,6 @@ pub proof fn no_old_rate_after_the_terms(records: Records, source: Source, at: I
     story.watts_at(source, :old_rate, at, time.epoch_day(day)) == 0
   }
 
-  solar.story_is_by_date(records)
   if day <= records.today {
     stays_over(story, time.epoch_day(records.today), time.epoch_day(day))
   }
@@ -349,7 +348,6 @@ pub proof fn forecast_bills_come_true(records: Records, outlook: Outlook, real: 
       and real.opening_credits == report.credits.today
       and solar.assess(real) returns later {
     asked = records.forecast else return
-    prove outlooks.is_foreseen(outlook.future(), asked, records, real.opening_credits)
     comes_true(records, asked, outlook.future(), real, later.bills)
   }
 }

@@ -259,8 +259,6 @@ proof fn fits_without_harm(state: State, plan: Change, fitted: Change) {
   spec watts = rulebook.installed_by(fitted.work)
   prove not state.harms_with(plan.date, plan.work, watts)
   prove fitted == plan or state.harms_with(plan.date, plan.work, watts + 1)
-  prove fitted.work.name() == plan.work.name()
-  prove state.place_of(fitted.work) == state.place_of(plan.work)
 }
 
 proof fn trimming_does_no_harm(today: State, plans: [Change], trimmed: [Change]) {
@@ -320,10 +318,6 @@ proof fn months_are_in_order(forecast: Forecast, meters: [MeterTotal], today: Da
   require forecast.estimates(meters, today, story)
 
   claim outlooks.begin_in_order(meters)
-
-  prove every i in 0..meters.size {
-    meters[i].from.year * 12 + meters[i].from.month == today.year * 12 + today.month + i + 1
-  }
 }
 
 proof fn comes_true(
@@ -351,12 +345,10 @@ proof fn comes_true(
   spec story = outlooks.story_with(records, future.plans)
   solar.story_is_by_date(real)
   outlooks.stay_in_order(real.changes)
-  prove real.story(none) == story
   months_are_in_order(asked, meters, records.today, story)
   outlooks.lined_up_alike(bills.map(bill => bill.meter), meters)
   prove every bill in bills { outlooks.is_by_the_rules(bill, story, real.rules) } by {
     prove periods.statement_for(bill.meter, real.statements) is none
-    prove solar.is_charged(bill, real)
   }
 
   billed_alike(story, real.rules, real.opening_credits, bills, future.bills)
