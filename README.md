@@ -8,12 +8,14 @@ records, it works out:
 - each generation of equipment's share of the exports, and the rate that it earns
 - the rebilled statements, where a change was reported late, and the revised credit balances
 - the largest addition that still keeps the old rate
+- a forecast of what her plans would save, as they stand and cut down to keep the old terms
 
 ## Running it
 
     stet build
     tmp/main examples/late-garage.json          # prints examples/late-garage.txt
     tmp/main --json examples/late-garage.json   # the whole report
+    tmp/main examples/barn.json                 # a forecast, as in examples/barn.txt
 
 With no file, it reads standard input. It exits with 1 if the records are refused, with 2 for a wrong
 option or a file that can't be read, and with 3 if output was lost.
@@ -29,7 +31,7 @@ Start from [examples/late-garage.json](examples/late-garage.json). Fields marked
 
 | Field | What it holds |
 |-|-|
-| `today` | The day to report on. A change after it is a plan, which is judged but affects nothing else. |
+| `today` | The day to report on. A change after it is a plan, which is judged but affects nothing else, other than a forecast. |
 | `rules.old_terms_years` | How long the old terms last, from the day of connection. |
 | `rules.credit_months` | How long a credit lasts, from the end of the period that earned it. |
 | `rules.expansion.allowance` | The growth that keeps the old rate: `watts`, a `percent` of the original size, and `whichever` is `greater` or `lesser`. |
@@ -38,10 +40,11 @@ Start from [examples/late-garage.json](examples/late-garage.json). Fields marked
 | `rules.expansion.max_system_watts?` | An addition that takes the system past this ends the terms. |
 | `rules.prices` | A list of `from`, `fixed_charge?`, and per kWh `import_price`, `old_rate` and `new_rate`. |
 | `system` | The day that it was `connected`, and its `equipment` as approved under the old terms. Each piece has a `name`, `watts` and a `kind?`: `panels` (the default), `exporting_battery` or `backup_battery`. |
-| `changes?` | A list of `date`, `reported?` (left out if the utility hasn't been told) and `work`. That's `add` with a piece of equipment, or `repair` with its `name`, `removed_watts?` and `installed_watts?`. |
+| `changes?` | A list of `date`, `reported?` (left out if the utility hasn't been told), `cost?` (0 if left out, and only a plan's matters) and `work`. That's `add` with a piece of equipment, or `repair` with its `name`, `removed_watts?` and `installed_watts?`. |
 | `opening_credits?` | What was banked before the first meter total: `amount`, `expires` and `earned?`. |
 | `meter_totals?` | One for each billing period, with no gaps: `from`, `to` (included), `imported_wh` and `exported_wh`. Go back as far as the earliest late change, since what's owed leaves out any earlier bills. The report's `unchecked_days` say when that matters. |
 | `statements?` | The settled bills, from the first period on: `to`, `issued`, `energy_charge`, `fixed_charge?`, `credit_earned`, `credit_used`, `credit_expires?` and `new_rate_wh?` (the exports that it credited at the new rate, taken as 0 if left out). |
+| `forecast?` | `months`, from 1 to 600, and a `typical_year` of twelve entries, January first. Each has `wh_per_kw` (what 1,000 W of panels make that month), `day_wh` (what's used while the sun shines) and `night_wh` (the rest), in whole watt-hours up to a gigawatt-hour. |
 
 All arithmetic is exact. It takes up to a gigawatt for a piece of equipment or the original system,
 a gigawatt-hour for a period, 10,000 for a price and 10,000,000,000.00 for an amount.
@@ -77,6 +80,36 @@ a gigawatt-hour for a period, 10,000 for a price and 10,000,000,000.00 for an am
   The report's `unchecked_days` has the `first` and `last` such day, and the summary warns that the
   figures leave out those bills. With no such day it's none, and is left out of the JSON.
 
+## The forecast
+
+It covers calendar months, starting with the one after today's. The days before then aren't billed.
+
+- **Each month** the panels make their watt-days times `wh_per_kw`, divided by 1,000 and by the month's
+  days, to the nearest watt-hour with half going up. What they make beyond `day_wh` is exported. Any
+  shortfall is imported, along with `night_wh`. That meter total is shared, priced and paid as any
+  period without a statement is. The bank starts as today's, after rebilling.
+- **Batteries make and store nothing here,** so a forecast shows what a battery costs and does to the
+  rates, and none of what it would save.
+- **The report's `forecast` has three outlooks.** In `as_is` no plan is carried out, and in `planned`
+  every plan is. In `trimmed`, each plan is judged after the earlier ones were trimmed. One that would
+  split or end the old terms is cut to the most installed watts that keep them, or left out if that's
+  none. Its cost shrinks in proportion, to the nearest cent with half going up. Later repairs of
+  equipment that was cut or left out are left out too.
+- **The records are refused** if the first month has no prices, or an estimate passes one of the limits
+  above or the year 9999.
+
+| An outlook's | What it holds |
+|-|-|
+| `plans`, `old_terms_end` | The plans as they're carried out, and the end of the old terms after them all. |
+| `bills`, `billed` | One bill a month, and the total due. |
+| `cost` | That of its plans up to the forecast's last day. |
+| `credit_lapsed`, `credit_left` | What lapses on those bills, and what's left after the last. Neither counts as money. |
+| `saving` | What `as_is` is billed, less this outlook's `billed` and `cost`. It can be negative. |
+| `pays_back` | The last day of the first month from which the saving so far is above 0 at every month's end. A cost counts from its plan's date. With no such month it's none, and is left out of the JSON. |
+
+The summary sets the outlooks side by side, and names each plan that was cut or left out. With no
+plans, it shows only `as_is`.
+
 [NOTES.md](NOTES.md) has the open questions and the finer rules.
 
 ## What's proved, and what's tested
@@ -109,10 +142,17 @@ and the rest in [src/promises.stet](src/promises.stet).
    a timely report is only tested.
 8. The report has `unchecked_days` just when some day is unchecked. Its `first` and `last` are both
    unchecked, and every other such day is between them. That the summary then warns is only tested.
+9. Each trimmed plan, judged after the earlier ones, neither splits nor ends the old terms, which end
+   when today's do. One that isn't just as it was planned would with one more watt.
+10. If an outlook's changes and meter totals and today's credit are given as real records, with no
+    statements, each bill has the figures that were forecast. That those records are accepted, and
+    that the shares match to the last watt-hour, is only tested.
+11. The report on the same records without their `forecast` is the same, apart from its `forecast`.
 
 **The figures.** These are proved against plain statements of the rules, mostly in
-[src/rulebook.stet](src/rulebook.stet), [src/passbook.stet](src/passbook.stet) and
-[src/solar_claims.stet](src/solar_claims.stet). A rule that's misread there would be wrong in both.
+[src/rulebook.stet](src/rulebook.stet), [src/passbook.stet](src/passbook.stet),
+[src/solar_claims.stet](src/solar_claims.stet) and [src/outlooks_claims.stet](src/outlooks_claims.stet).
+A rule that's misread there would be wrong in both.
 
 - Each verdict and its `down_watts`, the allowance, today's terms and the quotes are what the rules give
   from the changes, taken in order of date. Plans count toward none of today's terms, quotes or shares.
@@ -127,12 +167,15 @@ and the rest in [src/promises.stet](src/promises.stet).
   the total change in the amounts due.
 - Each bill spends what expires soonest, and lapses just the credit that has expired. The banks as
   issued, as revised and today hold what their bills leave, date for date.
+- There's a forecast just when one is asked for. Each outlook's plans, their cut sizes and costs, its
+  end of terms, months, meter totals, totals and payback are as described above. Its bills are shared,
+  priced and paid by the same rules as a period with no statement, starting from today's credit.
 
 **Only tested:** accepting good records and refusing bad ones, the reason that's given beside a
 verdict (other than "within the allowance"), which late changes are named, each credit's `earned`
 date, reading and writing JSON, and the printed summary. Besides examples worked by hand, the tests
 compare generated years with a day-by-day model. Those have odd periods, price changes, opening
-credits, plans and months with the panels down. Their statements come late, give their own expiry
+credits, plans, forecasts and months with the panels down. Their statements come late, give their own expiry
 dates, leave credit unspent and have slips.
 
-**Checked at run time:** overflow, and the ranges of amounts.
+**Checked at run time:** overflow, the ranges of amounts, and that each trimmed plan can still be done.
