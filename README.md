@@ -175,7 +175,7 @@ A rule that's misread there would be wrong in both.
 verdict (other than "within the allowance"), which late changes are named, each credit's `earned`
 date, reading and writing JSON, and the printed summary. Besides examples worked by hand, the tests
 compare generated years with a day-by-day model. Those have odd periods, price changes, opening
-credits, plans, forecasts and months with the panels down. Their statements come late, give their own expiry
-dates, leave credit unspent and have slips.
+credits, plans, forecasts and months with the panels down. Their statements come late, give their own
+expiry dates, leave credit unspent and have slips.
 
 **Checked at run time:** overflow, the ranges of amounts, and that each trimmed plan can still be done.
