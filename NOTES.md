@@ -3,9 +3,10 @@
 ## Open questions
 The spec leaves these open. Each says what the program does today.
 
-- **If a planned repair is cut or left out, are later repairs of that equipment left out of `trimmed`?**
-  Yes, as they are after an addition. They were planned for a size that it no longer reaches, and may
-  remove watts that aren't there. But this also drops a later swap that could still have been done.
+- **Which rate do a forgiven close match's extra watts earn, if they're over the allowance?**
+  The new rate, even where `over_allowance` is `end`. The old terms go on, by rule 12, but the old rate
+  for those watts could break rule 2. So its verdict is `splits`, and `trimmed` cuts such a plan. If the
+  utility gives them the old rate, rule 2 needs an exception.
 
 ## Rules that must always hold
 1. Every watt-hour that I export is credited under exactly one rate, and none earns the old rate by
@@ -22,6 +23,7 @@ The spec leaves these open. Each says what the program does today.
 9. No trimmed plan ever splits or ends my old terms, and a cut one would with one more watt.
 10. A forecast bill is just what the same changes, meter total and banked credit would give as a real one.
 11. Asking for a forecast changes no other figure in my report.
+12. A close match never ends my old terms.
 
 ## Other rules
 - Changes of one day are judged in the order listed, and a change counts for the whole of its day.
@@ -29,7 +31,9 @@ The spec leaves these open. Each says what the program does today.
 - An addition that's over the allowance goes wholly on the new rate, and still uses up the allowance.
   So once one has gone over, no later one keeps the old rate.
 - A like-for-like repair goes up to the largest size that the equipment has had. Each watt beyond that
-  is judged as an addition.
+  is judged as an addition, except that a close match is forgiven where an addition would end the terms.
+- The tolerance is for each repair, and a close match raises the size that's like for like. So several
+  in a row are each forgiven, even on one day, and so is one that removes nothing.
 - An array with watts on both rates gives up its new-rate watts first when it shrinks.
 - For a system connected on 29 February, the new rate starts on the 28th if that year has no 29th.
 - When the old terms end, everything earns the new rate from that day. Banked credit is untouched.
@@ -57,6 +61,8 @@ The spec leaves these open. Each says what the program does today.
 - An outlook's `plans` and `old_terms_end` take in the plans after the forecast's last day, though its
   `cost` doesn't.
 - A repair that's cut still removes all the watts that it was going to.
+- Once a planned repair is cut or left out, that equipment's later repairs are left out of `trimmed`,
+  even a swap that could still have been done.
 - Credit that expires between today and the end of the forecast's first month lapses on that month's bill.
 - A forecast is refused if any outlook's month imports or exports over a gigawatt-hour, or if a month or
   its credit would last past the year 9999. What the panels make, and an outlook's totals, have no limit.
