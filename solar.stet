@@ -78,6 +78,7 @@ pub type Name = roof.Name
 pub type Rating = roof.Rating
 pub type Watts = units.Watts
 pub type WattHours = units.WattHours
+pub type Tolerance = terms.Tolerance
 pub type Percent = units.Percent
 pub type Money = units.Money
 pub type Amount = units.Amount

@@ -147,6 +147,22 @@ test "each refusal says what's wrong, and where" with scenarios {
   )
 }
 
+fn run_with_tolerance(value: Str) -> CommandResult {
+  run_edited(`"batteries"`, `"repair_tolerance_watts": ` + value + `, "batteries"`)
+}
+
+test "a tolerance is a whole number from 0 to 1,000" with scenarios {
+  field = `"rules.expansion.repair_tolerance_watts"`
+  with_tool(() => {
+    for value in ["0", "1000"] { expect run_with_tolerance(value) == run_command("in") }
+    for value in ["-1", "1001"] {
+      expect run_with_tolerance(value) == refusal("{field}: must be 0 to 1000")
+    }
+
+    expect run_with_tolerance("2.5") == refusal("{field}: must be a whole number")
+  })
+}
+
 test "a forecast's summary and JSON, and none unless it's asked for" with scenarios {
   with_tool(() => {
     expect run_command("", input: barn).stdout.bytes == barn_summary

@@ -216,7 +216,7 @@ fn Roof.add(edit self, date: Date, equipment: Equipment) -> Outcome {
 
   @places[name] = @generations.size
   @generations.push(Generation { name, kind, running_watts: 0, peak_watts: 0, old_rate_watts: 0 })
-  @resize(date, @generations.size - 1, watts)
+  @resize(date, @generations.size - 1, watts, is_repair: false)
 }
 
 fn Roof.repair(edit self, date: Date, repair: Repair) -> Outcome {
@@ -226,21 +226,21 @@ fn Roof.repair(edit self, date: Date, repair: Repair) -> Outcome {
   if left < 0 { fail Problem.removes_too_much(name) }
 
   watts = Watts.of(left + installed_watts) else fail Problem.too_large(name)
-  @resize(date, at, watts)
+  @resize(date, at, watts, is_repair: true)
 }
 
 // Only growth beyond the peak is judged, so panels that were taken down can be put back, and an
 // addition can't pass as a repair.
-fn Roof.resize(edit self, date: Date, at: Size, watts: Watts) -> Outcome {
+fn Roof.resize(edit self, date: Date, at: Size, watts: Watts, is_repair: Bool) -> Outcome {
   edit generation = @generations[at]
   added_watts: Watts = max(watts - generation.peak_watts, 0)
-  reason = @terms.grow(date, generation.kind, added_watts)
+  reason = @terms.grow(date, generation.kind, added_watts, is_repair)
   if @terms.expansion.counts(generation.kind) {
     @down_watts += generation.running_watts + added_watts - watts
+    if reason.verdict == :keeps { generation.old_rate_watts += added_watts }
   }
 
   generation.running_watts = watts
   generation.peak_watts += added_watts
-  if reason == :within_allowance { generation.old_rate_watts += added_watts }
   Outcome { reason, added_watts }
 }

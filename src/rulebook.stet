@@ -68,14 +68,27 @@ pub spec fn State.growth_from(self, work: Work) -> Int {
 
 pub spec fn State.verdict_on(self, date: Date, work: Work) -> Verdict {
   if date >= @end { return :already_ended }
-  @expansion.verdict_on(@original_watts, @added_watts, @worked_on(work).kind, @growth_from(work))
+
+  kind = @worked_on(work).kind
+  @expansion.verdict_on(@original_watts, @added_watts, kind, @growth_from(work), work is :repair(_))
 }
 
-// Whether a reason fits the verdict, and says "within the allowance" just if the work uses some.
+// The verdict that the work would get with no tolerance.
+pub spec fn State.strict_verdict_on(self, date: Date, work: Work) -> Verdict {
+  if date >= @end { return :already_ended }
+
+  kind = @worked_on(work).kind
+  @expansion.verdict_on(@original_watts, @added_watts, kind, @growth_from(work), is_repair: false)
+}
+
+// Whether a reason fits the verdict. It says "forgiven" just if the tolerance saved the terms, and
+// "within the allowance" just if the work uses some and keeps them without the tolerance.
 pub spec fn State.has_reason(self, date: Date, work: Work, reason: Reason) -> Bool {
   uses_allowance = @growth_from(work) > 0 and @expansion.counts(@worked_on(work).kind)
+  strictly = @strict_verdict_on(date, work)
   reason.verdict == @verdict_on(date, work)
-    and (reason == :within_allowance) == (reason.verdict == :keeps and uses_allowance)
+    and reason.is_forgiven() == (strictly == :ends and reason.verdict != :ends)
+    and (reason == :within_allowance) == (strictly == :keeps and uses_allowance)
 }
 
 // Work that can't be done changes nothing.
@@ -274,8 +287,9 @@ pub spec fn installed_by(work: Work) -> Int {
 pub spec fn State.harms_with(self, date: Date, work: Work, watts: Int) -> Bool {
   piece = @worked_on(work)
   growth = max(piece.running - installed_by(work) + watts - piece.peak, 0)
-  date < @end
-    and @expansion.verdict_on(@original_watts, @added_watts, piece.kind, growth) is :splits | :ends
+  verdict =
+    @expansion.verdict_on(@original_watts, @added_watts, piece.kind, growth, is_repair: false)
+  date < @end and verdict is :splits | :ends
 }
 
 // Whether `cut` is the plan with fewer installed watts, and its cost in proportion to the nearest

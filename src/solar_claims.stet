@@ -60,7 +60,13 @@ internal spec fn Report.shows(self, state: State, today: Date) -> Bool {
         if watts > 0 {
           @largest_addition.of_kind(kind).admits(watts)
             == (today < end
-              and state.expansion.verdict_on(original_watts, added_watts, kind, watts) == :keeps)
+              and state.expansion.verdict_on(
+                original_watts,
+                added_watts,
+                kind,
+                watts,
+                is_repair: false,
+              ) == :keeps)
         }
       }
     }

@@ -76,7 +76,8 @@ fn changes_section(report: Report) -> Text {
 fn down_watts_remarks(decisions: [Decision]) -> Text {
   var remarks = ""
   for Decision { change, reason, down_watts, .. } in decisions {
-    if down_watts > 0 and reason is :split_off | :over_allowance | :over_system_limit {
+    if down_watts > 0
+        and reason is :split_off | :close_match_split | :over_allowance | :over_system_limit {
       name = printf.replace_control_chars(change.work.name())
       remarks.add("  {name} ({change.date}) was judged with {watts(down_watts)} down.\n")
     }

@@ -233,3 +233,21 @@ test "each plan that's cut or left out is named, even among repairs of one day" 
     "  Trimming leaves out the repair of south (2027-02-01).",
   ]
 }
+
+test "a close match is said to be forgiven, on either rate" {
+  var records = before_any_bill()
+  records.rules.expansion.max_system_watts = 5000
+  records.rules.expansion.repair_tolerance_watts = 1000
+  records.changes = [
+    change_on("2026-01-01", swap_panels("south", 400, 415)),
+    change_on("2026-02-01", swap_panels("south", 400, 1400)),
+  ]
+
+  expect changes_section(solar.assess(records)) == """
+    Changes
+      Date        Work                           Old terms  Why
+      2026-01-01  repair south (15 W larger)     keeps      forgiven as a close match
+      2026-02-01  repair south (1,000 W larger)  splits     forgiven as a close match, but on the new rate
+
+    """
+}

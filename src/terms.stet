@@ -17,12 +17,16 @@ pub type BatteryRule =
   | counted  // A battery that exports counts as panels do, and a backup battery is exempt.
   | end      // Adding any battery ends the old terms.
 
+// A repair that goes beyond like for like by no more than this many watts is a close match.
+pub type Tolerance = Int where 0 <= it <= 1000
+
 // The utility's rules for enlarging a system.
 pub data Expansion {
   allowance: Allowance,
   over_allowance: OverAllowance,
   batteries: BatteryRule,
   max_system_watts: Watts? = none,  // An addition that takes the system past this ends the terms.
+  repair_tolerance_watts: Tolerance = 0,  // A close match never ends them.
 }
 
 pub type Verdict = keeps | splits | ends | already_ended
@@ -31,12 +35,16 @@ pub table Reason      | verdict: Verdict | explanation: Str {
   like_for_like       | :keeps           | "a like-for-like repair"
   battery_exempt      | :keeps           | "this battery is exempt"
   within_allowance    | :keeps           | "within the allowance"
+  close_match         | :keeps           | "forgiven as a close match"
   split_off           | :splits          | "over the allowance, so on the new rate"
+  close_match_split   | :splits          | "forgiven as a close match, but on the new rate"
   over_allowance      | :ends            | "over the allowance"
   over_system_limit   | :ends            | "over the limit on the system's size"
   battery_not_allowed | :ends            | "the old terms allow no added battery"
   terms_over          | :already_ended   | "they had already ended"
 }
+
+pub spec fn Reason.is_forgiven(self) -> Bool { self is :close_match | :close_match_split }
 
 // The largest addition that keeps the old rate.
 pub type Room = nothing | up_to(Int) | any_size
@@ -95,16 +103,22 @@ pub spec fn Expansion.verdict_on(
   added_watts: Int,
   kind: Kind,
   watts: Int,
+  is_repair: Bool,
 ) -> Verdict {
   if watts == 0 { return :keeps }
+
+  may_end = not is_repair or watts > @repair_tolerance_watts
   if not @counts(kind) {
-    return if @batteries == :end { :ends } else { :keeps }
+    return if may_end and @batteries == :end { :ends } else { :keeps }
   }
 
   growth = added_watts + watts
-  if @max_system_watts is some(limit) and original_watts + growth > limit { return :ends }
+  if may_end and @max_system_watts is some(limit) and original_watts + growth > limit {
+    return :ends
+  }
+
   if @allowance.allows(original_watts, growth) { return :keeps }
-  if @over_allowance == :split { :splits } else { :ends }
+  if may_end and @over_allowance == :end { :ends } else { :splits }
 }
 
 pub type Terms {
@@ -125,17 +139,30 @@ pub fn Terms.new(expansion: Expansion, original_watts: Watts, end: Date) -> Term
 pub fn Terms.allowance_watts(self) -> Int { @expansion.allowance.watts_for(@original_watts) }
 
 // Says what growing by `watts` on this date would do. A repair that adds nothing has 0 watts.
-pub fn Terms.judge(self, date: Date, kind: Kind, watts: Watts) -> Reason {
+pub fn Terms.judge(self, date: Date, kind: Kind, watts: Watts, is_repair: Bool = false) -> Reason {
   claim result.verdict
     == if date >= @end {
       :already_ended
     } else {
-      @expansion.verdict_on(@original_watts, @added_watts, kind, watts)
+      @expansion.verdict_on(@original_watts, @added_watts, kind, watts, is_repair)
     }
 
+  spec as_addition =
+    @expansion.verdict_on(@original_watts, @added_watts, kind, watts, is_repair: false)
+  claim result.is_forgiven() == (as_addition == :ends and result.verdict is :keeps | :splits)
   claim (result == :within_allowance)
-    == (result.verdict == :keeps and watts > 0 and @expansion.counts(kind))
+    == (date < @end and as_addition == :keeps and watts > 0 and @expansion.counts(kind))
 
+  reason = @judge_strictly(date, kind, watts)
+  is_close_match = is_repair and watts <= @expansion.repair_tolerance_watts
+  if reason.verdict != :ends or not is_close_match { return reason }
+
+  // Forgiving it saves the terms, but puts no more than the allowance on the old rate.
+  is_over_allowance = @expansion.counts(kind) and @added_watts + watts > @allowance_watts()
+  if is_over_allowance { :close_match_split } else { :close_match }
+}
+
+fn Terms.judge_strictly(self, date: Date, kind: Kind, watts: Watts) -> Reason {
   if date >= @end { return :terms_over }
   if watts == 0 { return :like_for_like }
   if kind != :panels and @expansion.batteries == :end { return :battery_not_allowed }
@@ -154,20 +181,31 @@ pub fn Terms.judge(self, date: Date, kind: Kind, watts: Watts) -> Reason {
 }
 
 // Judges the growth, and records it.
-pub fn Terms.grow(edit self, date: Date, kind: Kind, watts: Watts) -> Reason {
-  claim result == (old self).judge(date, kind, watts)
+pub fn Terms.grow(
+  edit self,
+  date: Date,
+  kind: Kind,
+  watts: Watts,
+  is_repair: Bool = false,
+) -> Reason {
+  claim result == (old self).judge(date, kind, watts, is_repair)
   claim @expansion == old @expansion and @original_watts == old @original_watts
   claim @added_watts == old @added_watts + if @expansion.counts(kind) { watts } else { 0 }
-  claim @kept_watts == old @kept_watts + if result == :within_allowance { watts } else { 0 }
+  claim @kept_watts
+    == old @kept_watts
+      + if result.verdict == :keeps and @expansion.counts(kind) { watts } else { 0 }
   claim @end == if result.verdict == :ends { date } else { old @end }
 
   // Nothing extends the old terms, and work that adds no watts leaves them as they were.
   claim @end <= old @end
   claim if watts == 0 { self == old self }
 
-  reason = @judge(date, kind, watts)
-  if @expansion.counts(kind) { @added_watts += watts }
-  if reason == :within_allowance { @kept_watts += watts }
+  reason = @judge(date, kind, watts, is_repair)
+  if @expansion.counts(kind) {
+    @added_watts += watts
+    if reason.verdict == :keeps { @kept_watts += watts }
+  }
+
   if reason.verdict == :ends { @end = date }
   reason
 }
@@ -180,7 +218,8 @@ pub fn Terms.largest_addition(self, date: Date, kind: Kind) -> Room {
     if watts > 0 {
       result.admits(watts)
         == (date < @end
-          and @expansion.verdict_on(@original_watts, @added_watts, kind, watts) == :keeps)
+          and @expansion.verdict_on(@original_watts, @added_watts, kind, watts, is_repair: false)
+            == :keeps)
     }
   }
 

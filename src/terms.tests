@@ -65,3 +65,30 @@ test "there's no room once the old terms have run out" {
   expect terms.largest_addition(day("2039-12-31"), :backup_battery) == :any_size
   expect terms.largest_addition(day("2040-01-01"), each(Kind.all)) == :nothing
 }
+
+fn judge_repair(expansion: Expansion, kind: Kind, watts: Watts) -> Reason {
+  five_kilowatts(Expansion { ..expansion, repair_tolerance_watts: 20 })
+    .judge(day("2025-01-01"), kind, watts, is_repair: true)
+}
+
+test "a close match is forgiven whichever rule would have ended the terms" {
+  watts = each(1, 20)
+  limited = Expansion { ..usual_expansion(), batteries: :counted, max_system_watts: 5000 }
+  expect judge_repair(limited, each(:panels, :exporting_battery), watts) == :close_match
+
+  no_growth = Allowance { watts: 0, percent: 0, whichever: :greater }
+  strict = Expansion { allowance: no_growth, over_allowance: :end, batteries: :end }
+  expect judge_repair(strict, each(:exporting_battery, :backup_battery), watts) == :close_match
+  expect judge_repair(strict, :panels, watts) == :close_match_split
+  expect judge_repair(strict, :panels, 0) == :like_for_like
+  expect judge_repair(strict, :panels, 21) == :over_allowance
+}
+
+test "a close match that wouldn't have ended the terms is judged as any repair is" {
+  expect judge_repair(usual_expansion(), :panels, 15) == :within_allowance
+  expect judge_repair(usual_expansion(), :backup_battery, 15) == :battery_exempt
+
+  small = Allowance { watts: 10, percent: 0, whichever: :greater }
+  expect judge_repair(Expansion { ..usual_expansion(), allowance: small }, :panels, 15)
+    == :split_off
+}
