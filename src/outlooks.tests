@@ -238,3 +238,18 @@ test "a forecast is refused if just the plans take it over a gigawatt-hour" {
     :exports_too_much(day("2026-10-31"))
   )
 }
+
+test "a planned repair that would end the terms is trimmed to a close match" {
+  var records = barn()
+  records.changes = [costing(1000, "2026-10-01", swap_panels("south", 500, 800))]
+  records.rules.expansion.max_system_watts = 5000
+  records.rules.expansion.repair_tolerance_watts = 20
+
+  Outlooks { as_is, planned, trimmed } = outlooks_of(records)
+  expect planned.old_terms_end == day("2026-10-01")
+  expect trimmed.plans == [costing(650, "2026-10-01", swap_panels("south", 500, 520))]
+  expect trimmed.old_terms_end == day("2038-05-01")
+  expect_every_month(as_is, 300_000, 0, 70)
+  expect_every_month(planned, 330_000, 330_000, 143.50)
+  expect_every_month(trimmed, 302_000, 0, 69.40)
+}

@@ -154,18 +154,19 @@ pub fn Roof.excess_watts(self, date: Date, work: Work) -> Int {
 
   if date >= @terms.end { return 0 }
 
-  (kind, growth) = match work {
-    :add(equipment) => (equipment.kind, Int(equipment.watts))
+  (room, growth) = match work {
+    :add(equipment) => (@terms.largest_addition(date, equipment.kind), Int(equipment.watts))
     :repair(repair) => {
       at = @find(repair.name) else panic("a repair is of equipment that's there")
       Generation { kind, running_watts, peak_watts, .. } = @generations[at]
-      (kind, running_watts - repair.removed_watts + repair.installed_watts - peak_watts)
+      watts = running_watts - repair.removed_watts + repair.installed_watts
+      (@terms.largest_repair(date, kind), watts - peak_watts)
     }
   }
 
-  match @terms.largest_addition(date, kind) {
+  match room {
     :nothing => max(growth, 0)
-    :up_to(room) => max(growth - room, 0)
+    :up_to(largest) => max(growth - largest, 0)
     :any_size => 0
   }
 }

@@ -288,7 +288,7 @@ pub spec fn State.harms_with(self, date: Date, work: Work, watts: Int) -> Bool {
   piece = @worked_on(work)
   growth = max(piece.running - installed_by(work) + watts - piece.peak, 0)
   verdict =
-    @expansion.verdict_on(@original_watts, @added_watts, piece.kind, growth, is_repair: false)
+    @expansion.verdict_on(@original_watts, @added_watts, piece.kind, growth, work is :repair(_))
   date < @end and verdict is :splits | :ends
 }
 

@@ -233,3 +233,24 @@ pub fn Terms.largest_addition(self, date: Date, kind: Kind) -> Room {
 
   if watts > 0 { :up_to(watts) } else { :nothing }
 }
+
+// The most watts beyond like for like with which a repair keeps the old rate.
+pub fn Terms.largest_repair(self, date: Date, kind: Kind) -> Room {
+  claim if result is :up_to(watts) { watts > 0 }
+  claim every watts: Int {
+    if watts > 0 {
+      verdict = @expansion.verdict_on(@original_watts, @added_watts, kind, watts, is_repair: true)
+      result.admits(watts) == (date < @end and verdict == :keeps)
+    }
+  }
+
+  if date >= @end { return :nothing }
+
+  var forgiven = Int(@expansion.repair_tolerance_watts)
+  if @expansion.counts(kind) { forgiven = min(forgiven, @allowance_watts() - @added_watts) }
+  match @largest_addition(date, kind) {
+    :nothing => if forgiven > 0 { :up_to(forgiven) } else { :nothing }
+    :up_to(watts) => :up_to(max(watts, forgiven))
+    :any_size => :any_size
+  }
+}

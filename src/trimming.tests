@@ -55,3 +55,35 @@ test "a plan is whole from the day that the terms are over" {
   expect trimmed([change_on("2039-12-31", field)])[0].work == add_panels("field", 1000)
   expect trimmed([change_on("2040-01-01", field)])[0].work == field
 }
+
+fn forgiving() -> Expansion {
+  Expansion { ..samples.usual_expansion(), max_system_watts: 5000, repair_tolerance_watts: 20 }
+}
+
+test "a repair is cut to a close match, unless the limit leaves more room" {
+  swap = swap_panels("south", 400, each(420, 421, 900))
+  expect trimmed_work([swap], forgiving()) == [swap_panels("south", 400, 420)]
+  expect trimmed_work([add_panels("shed", 15)], forgiving()).is_empty()
+
+  roomier = Expansion { ..forgiving(), max_system_watts: 5100 }
+  expect trimmed_work([swap_panels("south", 400, 900)], roomier) == [swap_panels("south", 400, 500)]
+}
+
+test "a close match is cut to what's left of the allowance, since more would split the terms" {
+  expansion = Expansion {
+    ..forgiving(),
+    max_system_watts: 5990,
+    over_allowance: each(:split, :end),
+  }
+
+  barn = add_panels("barn", 990)
+  expect trimmed_work([barn, swap_panels("south", 400, 415)], expansion)
+    == [barn, swap_panels("south", 400, 410)]
+}
+
+test "a battery's repair is cut to a close match, where a larger one would end the terms" {
+  cellar = Equipment { name: "cellar", kind: Kind.backup_battery, watts: 3000 }
+  roof = Roof.new(Expansion { ..forgiving(), batteries: :end }, [cellar], day("2040-01-01"))
+  plan = change_on("2030-01-01", swap_panels("cellar", 3000, 5000))
+  expect trim(roof, [], [plan]).map(each => each.work) == [swap_panels("cellar", 3000, 3020)]
+}
