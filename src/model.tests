@@ -16,6 +16,7 @@ import ./units { Money, Price }
 
 // Sizes are in steps of 200 W, so that totals often land exactly on a limit.
 type Steps = Int where 0 <= it <= 7
+type ToleranceSteps = Int where 0 <= it <= 5
 type DayOfYear = Int where 0 <= it < 300
 type Usage = Int where 0 <= it <= 900_000
 type CreditMonths = Int where 0 <= it <= 4
@@ -39,6 +40,7 @@ data World {
   over_allowance: OverAllowance,
   batteries: BatteryRule,
   has_limit: Bool,
+  tolerance: ToleranceSteps,
   second_original: Kind?,
   runs_out_on: DayOfYear?,
   is_new_rate_higher: Bool,
@@ -156,6 +158,7 @@ fn records_of(world: World) -> Records {
         over_allowance: world.over_allowance,
         batteries: world.batteries,
         max_system_watts: if world.has_limit { original_watts(world) + 2000 } else { none },
+        repair_tolerance_watts: 200 * world.tolerance,
       },
       prices,
     },
@@ -178,6 +181,7 @@ data Model {
   rows: List<Row>,
   is_over: Bool = false,
   verdicts: List<Verdict> = [],
+  forgiven: List<Bool> = [],
   down_watts: List<Int> = [],  // After each change, the empty slots that take part.
 }
 
@@ -185,17 +189,26 @@ fn takes_part(world: World, kind: Kind) -> Bool {
   kind == :panels or (kind == :exporting_battery and world.batteries == :counted)
 }
 
-fn Model.verdict(self, world: World, kind: Kind, new_slots: Int) -> Verdict {
-  size = 200
-    * (new_slots + @rows.sum(row => if takes_part(world, row.kind) { row.is_old.size } else { 0 }))
+fn allowed_size(world: World) -> Int {
   original = original_watts(world)
   limits = [original + 1400, original * 115 / 100].sorted()
-  allowed = if world.whichever == :greater { limits[1] } else { limits[0] }
+  if world.whichever == :greater { limits[1] } else { limits[0] }
+}
+
+fn Model.size_with(self, world: World, new_slots: Int) -> Int {
+  200
+    * (new_slots + @rows.sum(row => if takes_part(world, row.kind) { row.is_old.size } else { 0 }))
+}
+
+// The verdict on so many new slots, if they aren't forgiven.
+fn Model.verdict(self, world: World, kind: Kind, new_slots: Int) -> Verdict {
+  size = @size_with(world, new_slots)
+  allowed = allowed_size(world)
   if @is_over { return :already_ended }
   if new_slots == 0 { return :keeps }
   if kind != :panels and world.batteries == :end { return :ends }
   if not takes_part(world, kind) { return :keeps }
-  if world.has_limit and size > original + 2000 { return :ends }
+  if world.has_limit and size > original_watts(world) + 2000 { return :ends }
   if size <= allowed { :keeps } else if world.over_allowance == :split { :splits } else { :ends }
 }
 
@@ -211,10 +224,19 @@ fn Model.change(edit self, world: World, work: Work) {
   at = @rows.find_where(row => row.name == name) else panic("no such row")
   @rows[at].filled += step / 200
   filled = @rows[at].filled
-  verdict = @verdict(world, @rows[at].kind, max(filled - @rows[at].is_old.size, 0))
+  kind = @rows[at].kind
+  new_slots = max(filled - @rows[at].is_old.size, 0)
+  var verdict = @verdict(world, kind, new_slots)
+  is_forgiven = verdict == :ends and work is :repair(_) and 1 <= new_slots <= world.tolerance
+  if is_forgiven {
+    is_too_large = takes_part(world, kind) and @size_with(world, new_slots) > allowed_size(world)
+    verdict = if is_too_large { :splits } else { :keeps }
+  }
+
   while @rows[at].is_old.size < filled { @rows[at].is_old.push(verdict == :keeps) }
   if verdict == :ends { @is_over = true }
   @verdicts.push(verdict)
+  @forgiven.push(is_forgiven)
   @down_watts.push(
     200
       * @rows.sum(row => if takes_part(world, row.kind) { row.is_old.size - row.filled } else { 0 })
@@ -282,6 +304,8 @@ fn expect_verdicts_shares_and_quotes_to_match(world: World) {
   report = solar.assess(records)
   at_last = model_on(world, records.changes, date_of(300))
   expect report.decisions.map(each => each.verdict) == at_last.verdicts
+  expect report.decisions.map(each => each.reason.explanation.contains("forgiven as a close match"))
+    == at_last.forgiven
   expect report.decisions.map(each => each.down_watts) == at_last.down_watts
 
   for bill in report.bills {
@@ -798,6 +822,23 @@ test "periods with the panels down match the model, and name the changes that re
   expect_verdicts_shares_and_quotes_to_match(reroofed)
   expect_repricing_to_match(reroofed, slips)
   expect_the_named_changes_to_explain(reroofed)
+}
+
+test "years of slightly larger replacements match the model, and name the changes that reprice them" (
+  world: World,
+  repairs: [(DayOfYear, Bool, u8, Steps, ToleranceSteps); 6],
+  slips: [Slip?; 8],
+) {
+  events = repairs.map(((on, is_reported, which, removed, extra)) => Event {
+    on,
+    report_delay: if is_reported { 0 } else { none },
+    job: :repair(which: which, removed: removed, installed: min(removed + extra, 7)),
+  })
+
+  repaired = World { ..world, events: events + world.events }
+  expect_verdicts_shares_and_quotes_to_match(repaired)
+  expect_repricing_to_match(repaired, slips)
+  expect_the_named_changes_to_explain(repaired)
 }
 
 test "a period's exports are refused just when no panels or exporting battery ran" (
