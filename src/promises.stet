@@ -56,7 +56,7 @@ pub proof fn additions_count_together(records: Records, day: Int) {
   spec allowance = records.rules.expansion.allowance
   spec original = story.start.original_watts
   claim if solar.assess(records) returns report {
-    allowance.allows(original, report.decisions.sum(each => kept_watts(each)))
+    allowance.allows(original, kept_watts(story, report.decisions))
   }
 
   spec places = range_list(0, story.on(day).pieces.size)
@@ -73,8 +73,14 @@ pub proof fn additions_count_together(records: Records, day: Int) {
   }
 }
 
-spec fn kept_watts(decision: Decision) -> Int {
-  if decision.reason == :within_allowance { decision.added_watts } else { 0 }
+// The counted watts that are added by the changes shown as keeping the terms, forgiven or not.
+spec fn kept_watts(story: Story, decisions: [Decision]) -> Int {
+  last = decisions.last() else return 0
+  earlier = decisions[..decisions.size - 1]
+  kind =
+    story.start.after_all(story.changes.first_items(earlier.size)).worked_on(last.change.work).kind
+  is_kept = last.verdict == :keeps and story.start.expansion.counts(kind)
+  kept_watts(story, earlier) + if is_kept { last.added_watts } else { 0 }
 }
 
 // Rule 3. The old terms run their full term, unless a change is shown as ending them, and a repair
@@ -358,4 +364,29 @@ pub proof fn a_forecast_changes_nothing_else(records: Records) {
   claim if solar.assess(records) returns report and solar.assess(unasked) returns without {
     without == Report { ..report, forecast: none }
   }
+}
+
+spec fn is_close_match(decision: Decision, rules: Rules) -> Bool {
+  decision.change.work is :repair(_)
+    and 1 <= decision.added_watts <= rules.expansion.repair_tolerance_watts
+}
+
+// Rule 12. A close match is never shown as ending the old terms, so by rule 3 it never ends them.
+// It's forgiven just where it would have, and every other change has the verdict that it would with
+// no tolerance.
+pub proof fn a_close_match_never_ends_the_terms(records: Records, at: Int) {
+  spec story = records.story(none)
+  claim if solar.assess(records) returns report and report.decisions.get(at) is some(decision) {
+    not (is_close_match(decision, records.rules) and decision.verdict == :ends)
+  }
+
+  claim if solar.assess(records) returns report and report.decisions.get(at) is some(decision) {
+    Change { date, work, .. } = decision.change
+    strictly = story.start.after_all(story.changes[..at]).strict_verdict_on(date, work)
+    is_forgiven = is_close_match(decision, records.rules) and strictly == :ends
+    decision.reason.is_forgiven() == is_forgiven and (is_forgiven or decision.verdict == strictly)
+  }
+
+  starts_sound(records)
+  if 0 <= at < story.changes.size { all_stay_sound(story.start, story.changes[..at]) }
 }

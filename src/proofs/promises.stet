@@ -109,7 +109,7 @@ proof fn decisions_fit(story: Story, decisions: [Decision], count: Int) {
 
   spec state = story.start.after_all(story.changes[..count])
   claim is_sound(state) and has_same_start(state, story.start)
-  claim kept_in(state) == kept_in(story.start) + decisions[..count].sum(each => kept_watts(each))
+  claim kept_in(state) == kept_in(story.start) + kept_watts(story, decisions[..count])
 
   if count > 0 {
     decisions_fit(story, decisions, count - 1)
