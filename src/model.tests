@@ -12,11 +12,12 @@ import ./samples
 import ./solar { Bill, LargestAddition, Records, Report, Rules }
 import ./summary
 import ./terms { Allowance, BatteryRule, Expansion, Kind, OverAllowance, Room, Verdict, Whichever }
-import ./units { Money, Price }
+import ./units { Money, Price, Watts }
 
 // Sizes are in steps of 200 W, so that totals often land exactly on a limit.
 type Steps = Int where 0 <= it <= 7
 type ToleranceSteps = Int where 0 <= it <= 5
+type LimitSteps = Int where 0 <= it <= 10
 type DayOfYear = Int where 0 <= it < 300
 type Usage = Int where 0 <= it <= 900_000
 type CreditMonths = Int where 0 <= it <= 4
@@ -39,7 +40,7 @@ data World {
   whichever: Whichever,
   over_allowance: OverAllowance,
   batteries: BatteryRule,
-  has_limit: Bool,
+  limit: LimitSteps?,  // How far the limit on the system's size is above its original size.
   tolerance: ToleranceSteps,
   second_original: Kind?,
   runs_out_on: DayOfYear?,
@@ -67,6 +68,8 @@ fn original_equipment(world: World) -> List<Equipment> {
 fn original_watts(world: World) -> Int {
   original_equipment(world).sum(each => if takes_part(world, each.kind) { each.watts } else { 0 })
 }
+
+fn size_limit(world: World) -> Watts? { original_watts(world) + 200 * (try world.limit) }
 
 data Piece { name: Text, kind: Kind, watts: Int }
 
@@ -157,7 +160,7 @@ fn records_of(world: World) -> Records {
         allowance: Allowance { watts: 1400, percent: 15, whichever: world.whichever },
         over_allowance: world.over_allowance,
         batteries: world.batteries,
-        max_system_watts: if world.has_limit { original_watts(world) + 2000 } else { none },
+        max_system_watts: size_limit(world),
         repair_tolerance_watts: 200 * world.tolerance,
       },
       prices,
@@ -208,7 +211,7 @@ fn Model.verdict(self, world: World, kind: Kind, new_slots: Int) -> Verdict {
   if new_slots == 0 { return :keeps }
   if kind != :panels and world.batteries == :end { return :ends }
   if not takes_part(world, kind) { return :keeps }
-  if world.has_limit and size > original_watts(world) + 2000 { return :ends }
+  if size_limit(world) is some(limit) and size > limit { return :ends }
   if size <= allowed { :keeps } else if world.over_allowance == :split { :splits } else { :ends }
 }
 
