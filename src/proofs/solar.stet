@@ -122,7 +122,6 @@ proof fn has_every_change(records: Records, past: History, statement: Statement)
   claim past.decisions.any(each => statement.missed(each.change))
     == records.changes.any(each => statement.missed(each))
 
-  story_is_by_date(records)
   by_date_loses_none(records.changes, statement)
   prove past.decisions.map(each => each.change) == rulebook.by_date(records.changes)
 }
