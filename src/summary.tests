@@ -251,3 +251,18 @@ test "a close match is said to be forgiven, on either rate" {
 
     """
 }
+
+test "a close match is shown with the watts that were down only if it's put on the new rate" {
+  var records = before_any_bill()
+  records.rules.expansion.max_system_watts = 5000
+  records.rules.expansion.repair_tolerance_watts = 1000
+  records.system.equipment = records.system.equipment + [Equipment { name: "porch", watts: 600 }]
+  records.changes = [
+    change_on("2026-01-01", swap_panels("porch", 600, 0)),
+    change_on("2026-02-01", swap_panels("south", 400, 415)),
+    change_on("2026-03-01", swap_panels("south", 400, 1400)),
+  ]
+
+  expect down_watts_remarks(solar.assess(records).decisions)
+    .starts_with("  south (2026-03-01) was judged with 600 W down.\n")
+}
