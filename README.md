@@ -38,6 +38,7 @@ Start from [examples/late-garage.json](examples/late-garage.json). Fields marked
 | `rules.expansion.over_allowance` | `split` puts a larger addition on the new rate, and `end` puts the whole system on it. |
 | `rules.expansion.batteries` | `exempt`, `counted` (one that exports counts as panels do) or `end` (adding any battery ends the terms). |
 | `rules.expansion.max_system_watts?` | An addition that takes the system past this ends the terms. |
+| `rules.expansion.repair_tolerance_watts?` | How far a repair may go beyond like for like and be a [close match](#close-matches). It's a whole number from 0 to 1,000, and 0 if left out. |
 | `rules.prices` | A list of `from`, `fixed_charge?`, and per kWh `import_price`, `old_rate` and `new_rate`. |
 | `system` | The day that it was `connected`, and its `equipment` as approved under the old terms. Each piece has a `name`, `watts` and a `kind?`: `panels` (the default), `exporting_battery` or `backup_battery`. |
 | `changes?` | A list of `date`, `reported?` (left out if the utility hasn't been told), `cost?` (0 if left out, and only a plan's matters) and `work`. That's `add` with a piece of equipment, or `repair` with its `name`, `removed_watts?` and `installed_watts?`. |
@@ -55,8 +56,8 @@ a gigawatt-hour for a period, 10,000 for a price and 10,000,000,000.00 for an am
 - **Counted watts** are those of panels and counted batteries. Any that are taken down still count
   toward the allowance and the limit, since they may go back up. **So record equipment that replaces
   them as a `repair` of what it replaces, wherever it's mounted,** and not as an `add`. Each decision's
-  `down_watts` says how many are down, as does the summary for a change that's over the allowance or
-  the limit.
+  `down_watts` says how many are down, as does the summary for a change that splits or ends the terms
+  by going over the allowance or the limit.
 - **Exports** come through one meter, so a period's total is shared by watt-days: each generation's
   watts times the days that they ran. Only counted watts take a share, unless a period has exports
   and none ran on any of its days. Then the exporting batteries share them, at the old rate on the
@@ -79,6 +80,25 @@ a gigawatt-hour for a period, 10,000 for a price and 10,000,000,000.00 for an am
   and just those reported on or before that day. It differs too if the utility knew of none running.
   The report's `unchecked_days` has the `first` and `last` such day, and the summary warns that the
   figures leave out those bills. With no such day it's none, and is left out of the JSON.
+
+## Close matches
+
+A `repair` of panels or a battery is a close match if it goes beyond like for like by at least 1 W, and
+by no more than `repair_tolerance_watts`. With a tolerance of 20, swapping a 400 W panel for a 415 W
+one is a close match. An `add` never is, however small.
+
+**A close match never ends the old terms.** Where it would have, the summary says "forgiven as a close
+match", and its decision is one of these. Every other change is judged as if there were no tolerance.
+
+| Its extra watts | `verdict` | `reason` |
+|-|-|-|
+| fit what's left of the allowance, and earn the old rate | `keeps` | `close_match` |
+| are a battery's that don't count | `keeps` | `close_match` |
+| are over the allowance, and earn the new rate, even if `over_allowance` is `end` | `splits` | `close_match_split` |
+
+The extra watts are shown in `added_watts`. If they count, they use up the allowance and share the
+exports. Rebilling, unchecked days and the forecast all go by the forgiven verdict, so `trimmed` may cut
+a repair to a close match. The largest addition is for an `add`, and gains nothing from the tolerance.
 
 ## The forecast
 
@@ -124,8 +144,9 @@ and the rest in [src/promises.stet](src/promises.stet).
    shares add up to the exports, and so do the two rates' watt-hours. From the day that the old terms
    end, no watts count toward the old rate's proportion, and a period that begins on or after it has
    no share at that rate.
-2. The additions that keep the old rate fit the allowance together. On no day do more counted watts
-   earn the old rate than the original system plus the allowance.
+2. The counted watts that are added and keep the old rate fit the allowance together, a close match's
+   included. On no day do more counted watts earn the old rate than the original system plus the
+   allowance.
 3. The old terms never run past their full term, and stop sooner only on the day of a change that's
    shown as ending them. A repair that puts in no more watts than it takes out is never shown so.
    One more even swap, on any day, leaves the end date and the allowance as they were.
@@ -148,6 +169,9 @@ and the rest in [src/promises.stet](src/promises.stet).
     statements, each bill has the figures that were forecast. That those records are accepted, and
     that the shares match to the last watt-hour, is only tested.
 11. The report on the same records without their `forecast` is the same, apart from its `forecast`.
+12. A close match is never shown as ending the old terms, so by rule 3 it never ends them. Its reason
+    says that it was forgiven just where it would have. Every other change has the verdict that it
+    would with no tolerance, after the same earlier changes as they were judged.
 
 **The figures.** These are proved against plain statements of the rules, mostly in
 [src/rulebook.stet](src/rulebook.stet), [src/passbook.stet](src/passbook.stet),
@@ -172,10 +196,10 @@ A rule that's misread there would be wrong in both.
   priced and paid by the same rules as a period with no statement, starting from today's credit.
 
 **Only tested:** accepting good records and refusing bad ones, the reason that's given beside a
-verdict (other than "within the allowance"), which late changes are named, each credit's `earned`
-date, reading and writing JSON, and the printed summary. Besides examples worked by hand, the tests
-compare generated years with a day-by-day model. Those have odd periods, price changes, opening
-credits, plans, forecasts and months with the panels down. Their statements come late, give their own
-expiry dates, leave credit unspent and have slips.
+verdict (other than "within the allowance" and the two for a close match), which late changes are
+named, each credit's `earned` date, reading and writing JSON, and the printed summary. Besides examples
+worked by hand, the tests compare generated years with a day-by-day model. Those have odd periods,
+price changes, opening credits, plans, forecasts, close matches and months with the panels down. Their
+statements come late, give their own expiry dates, leave credit unspent and have slips.
 
 **Checked at run time:** overflow, the ranges of amounts, and that each trimmed plan can still be done.
