@@ -135,21 +135,23 @@ plans, it shows only `as_is`.
 ## What's proved, and what's tested
 
 The proofs go from the `Records` to the `Report`, and cover every call of `assess` that returns one.
-They don't say which records it accepts.
+They don't say which records it accepts. **They cover only the bills that you supply.** Rule 8 warns
+about days before the first meter total. Nothing warns of bills after the last one, or of a meter total
+whose statement you left out.
 
-**The rules in [NOTES.md](NOTES.md).** Rule 8 and the first half of rule 1 are claimed on `assess`,
-and the rest in [src/promises.stet](src/promises.stet).
+**The rules in [NOTES.md](NOTES.md).** Their claims are on `assess` in [src/solar.stet](src/solar.stet),
+and in [src/promises.stet](src/promises.stet).
 
-1. Each meter total is on exactly one bill, and no two bills share a day. There the generations'
+1. Each meter total is on exactly one bill, and no two bills share a day. On each bill, the generations'
    shares add up to the exports, and so do the two rates' watt-hours. From the day that the old terms
-   end, no watts count toward the old rate's proportion, and a period that begins on or after it has
-   no share at that rate.
-2. The counted watts that are added and keep the old rate fit the allowance together, a close match's
-   included. On no day do more counted watts earn the old rate than the original system plus the
+   end, the rules give no watts the old rate. A statement that isn't repriced keeps its credit even so,
+   and may still show exports at the old rate.
+2. All the counted watts that are added at the old rate fit the allowance together, including those of
+   close matches. On no day do more counted watts earn the old rate than the original system plus the
    allowance.
 3. The old terms never run past their full term, and stop sooner only on the day of a change that's
-   shown as ending them. A repair that puts in no more watts than it takes out is never shown so.
-   One more even swap, on any day, leaves the end date and the allowance as they were.
+   shown as ending them. A repair that puts in no more watts than it takes out never ends them.
+   Swapping watts for the same number, on any day, leaves the end date and the allowance as they were.
 4. An addition of any kind that's made today keeps the old rate if it's within today's quote, and
    not otherwise.
 5. Each cent of credit is spent, lapsed or still there. Of today's credit, none has expired, and no
@@ -158,20 +160,20 @@ and the rest in [src/promises.stet](src/promises.stet).
    and nothing is owed. A statement is never repriced if the same proportion of its watt-days earns the
    new rate with and without the late changes. Those before the first repriced one stand as issued.
 7. A statement ends up with the credit that the rules give from all the changes, unless it has a
-   slip: wrong credit for its watt-hours, or wrong watt-hours where late reporting moved none. What
-   was paid on it and what's now owed come to the revised bill. That the totals then match those of
-   a timely report is only tested.
+   slip: wrong credit for its watt-hours, or wrong watt-hours where late reporting moved none. Leaving
+   out a `new_rate_wh` that wasn't 0 can be such a slip. What was paid and what's now owed add up to
+   the revised bill. That reporting late costs the same in all as reporting on time is only tested.
 8. The report has `unchecked_days` just when some day is unchecked. Its `first` and `last` are both
    unchecked, and every other such day is between them. That the summary then warns is only tested.
-9. Each trimmed plan, judged after the earlier ones, neither splits nor ends the old terms, which end
-   when today's do. One that isn't just as it was planned would with one more watt.
+9. No trimmed plan splits or ends the old terms, so they end on the same date as with no plans. A plan
+   that was cut would split or end them with one more watt.
 10. If an outlook's changes and meter totals and today's credit are given as real records, with no
     statements, each bill has the figures that were forecast. That those records are accepted, and
     that the shares match to the last watt-hour, is only tested.
 11. The report on the same records without their `forecast` is the same, apart from its `forecast`.
-12. A close match is never shown as ending the old terms, so by rule 3 it never ends them. Its reason
-    says that it was forgiven just where it would have. Every other change has the verdict that it
-    would with no tolerance, after the same earlier changes as they were judged.
+12. A close match never ends the old terms, though its extra watts may earn the new rate. It's called
+    forgiven exactly when it would otherwise have ended them. Every other change is judged as if there
+    were no tolerance, with the earlier close matches still forgiven and their watts still added.
 
 **The figures.** These are proved against plain statements of the rules, mostly in
 [src/rulebook.stet](src/rulebook.stet), [src/passbook.stet](src/passbook.stet),
