@@ -117,6 +117,24 @@ test "a garage that's older than the meter totals brings a warning, whatever is 
   )
 }
 
+test "a late garage brings a warning if the bills after the last statement are left out" {
+  var records = late_garage()
+  records.meter_totals.truncate(1)
+  records.statements.truncate(1)
+  expect summarize(solar.assess(records)).contains("""
+    No statement is rebilled.
+
+    Warning: later bills between 2026-05-17 and 2026-08-19 may be wrong
+      The utility hadn't been told of a change that bears on their rates.
+      What's owed leaves out any bills that were issued for those days.
+      Add any such statements to the records, with their meter totals.
+
+    """)
+
+  expect summarize(solar.assess(Records { ..late_garage(), statements: [] }))
+    .contains("\nWarning: later bills between 2026-05-17 and 2026-07-31 may be wrong\n")
+}
+
 // 4,000 W of the 5,000 come down, and a garage is added on the next day.
 fn with_panels_moved(garage: Str, watts: Int) -> Records {
   var records = Records { ..late_garage(), opening_credits: [], meter_totals: [], statements: [] }
