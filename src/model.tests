@@ -750,36 +750,59 @@ fn slots_on(world: World, changes: [Change], date: Date) -> (Int, Int) {
   (slots.entry_list().sum(each => if each.key.1 { 0 } else { each.value }), slots.values().sum())
 }
 
+// Whether a day's rates are wrong, going by the changes that were reported on or before `told`.
+fn is_misjudged(world: World, changes: [Change], date: Date, told: Date) -> Bool {
+  (part, whole) = slots_on(world, changes, date)
+  known = known_changes(world, changes, days_after(told, 1))
+  (known_part, known_whole) = slots_on(world, known, date)
+  whole > 0 and (known_whole == 0 or part * known_whole != known_part * whole)
+}
+
 // The model has no change before its first day, so no earlier day is unchecked.
 fn unchecked_days(world: World, records: Records) -> List<Date> {
   last = records.meter_totals.first().map(meter => days_after(meter.from, -1)) else records.today
-  date_of(0).through(last).filter(date => {
-    (part, whole) = slots_on(world, records.changes, date)
-    known = known_changes(world, records.changes, days_after(date, 1))
-    (known_part, known_whole) = slots_on(world, known, date)
-    whole > 0 and (known_whole == 0 or part * known_whole != known_part * whole)
+  date_of(0).through(last).filter(date => is_misjudged(world, records.changes, date, date))
+}
+
+fn later_unchecked_days(world: World, records: Records) -> List<Date> {
+  first_meter = records.meter_totals.first() else return []
+  first = records.statements.last().map(each => days_after(each.to, 1)) else first_meter.from
+  first.through(records.today).filter(date => {
+    told = records.meter_totals.first_where(meter => meter.from <= date <= meter.to)?.to else date
+    is_misjudged(world, records.changes, date, told)
   })
 }
 
+fn warning_of(bills: Str, days: [Date]) -> Text? {
+  "Warning: {bills} between {try days.first()} and {try days.last()} may be wrong"
+}
+
 test "there's a warning just when a day is unchecked, from the first such day to the last" (
-  world: World,
+  quiet: World,
+  more_events: [Event; 3],
   left_out: SettledPeriods,
+  most_kept: PeriodsSoFar?,
+  settled: SettledPeriods,
   is_reported_ahead: [Bool; 4],
 ) {
+  world = World { ..quiet, events: quiet.events + more_events }
   var records = records_of(world)
   records.meter_totals.remove_range(0, left_out)
+  records.meter_totals.truncate(most_kept else 8)
   for i, edit change in records.changes {
     if is_reported_ahead.get(i) == true { change.reported = days_after(change.date, -20) }
   }
 
-  days = unchecked_days(world, records)
-  warnings =
-    summary.summarize(solar.assess(records)).lines().filter(line => line.starts_with("Warning"))
-  if days.first() is some(first) and days.last() is some(last) {
-    expect warnings == ["Warning: bills between {first} and {last} may be wrong"]
-  } else {
-    expect warnings.is_empty()
-  }
+  records.statements =
+    statements_of(world, records, List.filled(min(settled, records.meter_totals.size), none))
+  text = summary.summarize(solar.assess(records))
+  expected = [
+    warning_of("bills", unchecked_days(world, records)),
+    warning_of("later bills", later_unchecked_days(world, records)),
+  ]
+
+  expect text.lines().filter(line => line.starts_with("Warning")).join("\n")
+    == expected.filter_map(warning => warning).join("\n")
 }
 
 test "each change that's over the allowance or the limit is shown with any watts that were down" (
