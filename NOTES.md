@@ -19,7 +19,8 @@ The spec leaves these open. Each says what the program does today.
 6. A bill that I've settled is reopened only because a change was reported late. A late report that
    moves no exports between the rates reopens no bill, whatever else is wrong with my statements.
 7. Where the utility made no slip, reporting late costs just what reporting on time would have.
-8. I'm warned whenever I have an unchecked day, and never otherwise. The warning's dates cover them all.
+8. I'm warned whenever I have an unchecked day, earlier or later, and never otherwise. The warnings'
+   dates cover them all.
 9. No trimmed plan ever splits or ends my old terms, and a cut one would with one more watt.
 10. A forecast bill is just what the same changes, meter total and banked credit would give as a real one.
 11. Asking for a forecast changes no other figure in my report.

@@ -80,6 +80,12 @@ a gigawatt-hour for a period, 10,000 for a price and 10,000,000,000.00 for an am
   and just those reported on or before that day. It differs too if the utility knew of none running.
   The report's `unchecked_days` has the `first` and `last` such day, and the summary warns that the
   figures leave out those bills. With no such day it's none, and is left out of the JSON.
+- **A later day is unchecked** by the same test, if it's after the last statement's period (with no
+  statements, from the first meter total's first day) and no later than today. For a day that a meter
+  total covers, changes reported on or before that total's last day count as known, since no bill comes
+  sooner. `later_unchecked_days` has the `first` and `last` such day, and the summary warns that what's
+  owed leaves out any bills issued for them. With no such day, or no meter totals, it's none, and is
+  left out of the JSON.
 
 ## Close matches
 
@@ -136,8 +142,7 @@ plans, it shows only `as_is`.
 
 The proofs go from the `Records` to the `Report`, and cover every call of `assess` that returns one.
 They don't say which records it accepts. **They cover only the bills that you supply.** Rule 8 warns
-about days before the first meter total. Nothing warns of bills after the last one, or of a meter total
-whose statement you left out.
+about days before the first meter total, and after the last statement.
 
 **The rules in [NOTES.md](NOTES.md).** Their claims are on `assess` in [src/solar.stet](src/solar.stet),
 and in [src/promises.stet](src/promises.stet).

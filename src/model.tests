@@ -686,7 +686,11 @@ test "until a timely report would have changed a bill, a late one costs nothing"
   on_time.statements = late.statements
   report = solar.assess(late)
   expect report.owed == 0
-  expect report == Report { ..solar.assess(on_time), decisions: report.decisions }
+  expect report == Report {
+    ..solar.assess(on_time),
+    decisions: report.decisions,
+    later_unchecked_days: report.later_unchecked_days,
+  }
 }
 
 test "an unreported like-for-like repair changes nothing else" (

@@ -69,6 +69,7 @@ pub data Report {
   bills: List<Bill>,
   owed: Money,  // What rebilling adds to the settled bills, in all. A refund is negative.
   unchecked_days: UncheckedDays?,  // Their bills may be wrong, and no figure here covers them.
+  later_unchecked_days: UncheckedDays?,  // The same, for days after the last statement.
   credits: Credits,
   forecast: Outlooks?,  // This is none unless the records ask for one.
 }
@@ -236,6 +237,7 @@ internal fn assess_to_date(records: Records) -> Report {
     bills,
     owed,
     unchecked_days: unchecked_days(past, all_periods, records),
+    later_unchecked_days: later_unchecked_days(past, all_periods, records),
     credits: Credits {
       as_issued: books.as_issued.credits,
       revised: books.revised.credits,
@@ -265,7 +267,20 @@ fn unchecked_days(past: History, all_periods: [Period], records: Records) -> Unc
 
   changes = past.decisions.map(each => each.change)
   prove changes == story.changes
-  unchecked.find(past.approved, changes, records.system.connected, last)
+  connected = records.system.connected
+  unchecked.find(past.approved, changes, connected, connected, last)
+}
+
+fn later_unchecked_days(past: History, all_periods: [Period], records: Records) -> UncheckedDays? {
+  meters = all_periods.map(period => period.meter)
+  first_meter = try meters.first()
+  first = match records.statements.max_by(each => each.to) {
+    some(statement) => try statement.to.plus_days(1)
+    none => first_meter.from
+  }
+
+  changes = past.decisions.map(each => unchecked.backdate(each.change, meters))
+  unchecked.find(past.approved, changes, records.system.connected, first, records.today)
 }
 
 // The bill for a period that has a statement.

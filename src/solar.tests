@@ -294,10 +294,13 @@ fn bare() -> Records {
   Records { ..late_garage(), opening_credits: [], meter_totals: [], statements: [] }
 }
 
-fn unchecked_in(records: Records) -> Text {
-  days = assess(records).unchecked_days else return "none"
+fn dates_of(found: UncheckedDays?) -> Text {
+  days = found else return "none"
   "{days.first} to {days.last}"
 }
+
+fn unchecked_in(records: Records) -> Text { dates_of(assess(records).unchecked_days) }
+fn later_unchecked_in(records: Records) -> Text { dates_of(assess(records).later_unchecked_days) }
 
 test "the days from a late garage to the meter totals, or to its report, are unchecked" {
   var records = late_garage()
@@ -371,6 +374,76 @@ test "unchecked days at both ends of the calendar" {
   expect unchecked_in(records) == "9999-12-31 to 9999-12-31"
   records.changes[1].reported = records.today
   expect unchecked_in(records) == "none"
+}
+
+fn with_only_april() -> Records {
+  var records = late_garage()
+  records.meter_totals.truncate(1)
+  records.statements.truncate(1)
+  records
+}
+
+test "the days from a late garage to its report are unchecked, if the bills stop before them" {
+  var records = with_only_april()
+  expect later_unchecked_in(records) == "2026-05-17 to 2026-08-19"
+  expect unchecked_in(records) == "none"
+
+  report = assess(records)
+  expect report.owed == 0 and report.credits.today.map(credit => credit.amount) == [35.00]
+
+  records.changes[2].work = add_panels("garage", 400)
+  expect later_unchecked_in(records) == "none"
+}
+
+test "the later unchecked days begin after the last statement, in whatever order they're listed" {
+  var records = late_garage()
+  expect later_unchecked_in(records) == "none"
+  records.statements = [records.statements[1], records.statements[0]]
+  records.meter_totals.reverse()
+  expect later_unchecked_in(records) == "2026-06-01 to 2026-07-31"
+  records.statements = []
+  expect later_unchecked_in(records) == "2026-05-17 to 2026-07-31"
+}
+
+test "a report by a meter total's last day is in time for all of its days" {
+  (reported, days) = each(
+    ("2026-08-31", "none"),
+    ("2026-09-01", "2026-08-01 to 2026-08-31"),
+    ("2026-09-15", "2026-08-01 to 2026-09-14"),
+    ("2026-09-16", "2026-08-01 to 2026-09-15"),
+    ("never", "2026-08-01 to 2026-09-15"),
+  )
+
+  var records = late_garage()
+  records.changes[2].reported = Date.parse(reported)
+  expect later_unchecked_in(records) == days and assess(records).owed == 31.80
+}
+
+test "there can be unchecked days both earlier and later, but none later with no meter totals" {
+  var records = Records { ..late_garage(), statements: [] }
+  records.meter_totals = [records.meter_totals[2]]
+  expect unchecked_in(records) == "2026-05-17 to 2026-05-31"
+  expect later_unchecked_in(records) == "2026-06-01 to 2026-08-19"
+
+  records.meter_totals = []
+  expect unchecked_in(records) == "2026-05-17 to 2026-08-19"
+  expect later_unchecked_in(records) == "none"
+}
+
+test "later unchecked days at the end of the calendar" {
+  last = day("9999-12-31")
+  var records = Records { ..bare(), today: last, meter_totals: [month("9999-12")] }
+  records.rules.credit_months = 0
+  records.changes = [
+    reported_at_once(change_on("9999-12-30", swap_panels("south", 5000, 0))),
+    change_on("9999-12-31", add_panels("garage", 2000)),
+  ]
+
+  expect later_unchecked_in(records) == "9999-12-31 to 9999-12-31"
+  records.statements = [
+    Statement { to: last, issued: last, energy_charge: 0, credit_earned: 0, credit_used: 0 },
+  ]
+  expect later_unchecked_in(records) == "none"
 }
 
 // The panels are down for all of April, and the wall is exempt.

@@ -17,6 +17,7 @@ pub fn summarize(report: Report) -> Text {
     exports_section(report.bills),
     rebilling_section(report),
     unchecked_section(report),
+    later_unchecked_section(report),
     discrepancies_section(report.bills),
     open_bills_section(report.bills),
     credits_section(report),
@@ -172,6 +173,17 @@ fn unchecked_section(report: Report) -> Text {
       The utility hadn't been told of a change that bears on their rates.
       What's owed and the balances leave those bills out.
       Add their meter totals and statements to the records.
+
+    """
+}
+
+fn later_unchecked_section(report: Report) -> Text {
+  days = report.later_unchecked_days else return ""
+  """
+    Warning: later bills between {days.first} and {days.last} may be wrong
+      The utility hadn't been told of a change that bears on their rates.
+      What's owed leaves out any bills that were issued for those days.
+      Add any such statements to the records, with their meter totals.
 
     """
 }

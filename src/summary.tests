@@ -135,6 +135,14 @@ test "a late garage brings a warning if the bills after the last statement are l
     .contains("\nWarning: later bills between 2026-05-17 and 2026-07-31 may be wrong\n")
 }
 
+test "the warnings on earlier and later bills can come together" {
+  var records = Records { ..late_garage(), statements: [] }
+  records.meter_totals = [records.meter_totals[2]]
+  text = summarize(solar.assess(records))
+  expect text.contains("\nWarning: bills between 2026-05-17 and 2026-05-31 may be wrong\n")
+  expect text.contains("\nWarning: later bills between 2026-06-01 and 2026-08-19 may be wrong\n")
+}
+
 // 4,000 W of the 5,000 come down, and a garage is added on the next day.
 fn with_panels_moved(garage: Str, watts: Int) -> Records {
   var records = Records { ..late_garage(), opening_credits: [], meter_totals: [], statements: [] }

@@ -1,9 +1,10 @@
-// Finds the days before the meter totals whose bills a late report may have made wrong.
+// Finds the days whose bills aren't in the records, and that a late report may have made wrong.
 
 part proofs/unchecked
 
 import json { Json }
 import time { Date }
+import ./billing { MeterTotal }
 import ./history { Change }
 import ./roof { Roof }
 import ./rulebook { State, Story }
@@ -13,38 +14,47 @@ pub data UncheckedDays { first: Date, last: Date }
 
 pub UncheckedDays is Json
 
-// Whether these are the first and the last of the story's misjudged days before `stop`.
-pub spec fn spans(found: UncheckedDays?, story: Story, stop: Int) -> Bool {
-  days = found else return every day: Int { day >= stop or not story.is_misjudged_on(day) }
+// Whether these are the first and the last of the story's misjudged days in `from..stop`.
+pub spec fn spans(found: UncheckedDays?, story: Story, from: Int, stop: Int) -> Bool {
+  days = found
+    else return every day: Int { not (from <= day < stop and story.is_misjudged_on(day)) }
   first = time.epoch_day(days.first)
   last = time.epoch_day(days.last)
   story.is_misjudged_on(first)
     and story.is_misjudged_on(last)
-    and first <= last < stop
+    and from <= first <= last < stop
     and every day: Int {
-      if day < stop and story.is_misjudged_on(day) { first <= day <= last }
+      if from <= day < stop and story.is_misjudged_on(day) { first <= day <= last }
     }
 }
 
-// Looks at the days from `connected` to `last`. `approved` is the roof before any of the changes,
-// which are in order of date.
-pub fn find(approved: Roof, changes: [Change], connected: Date, last: Date) -> UncheckedDays? {
+// Looks at the days from `first` to `last`. `approved` is the roof as it was `connected`, before
+// any of the changes, which are in order of date.
+pub fn find(
+  approved: Roof,
+  changes: [Change],
+  connected: Date,
+  first: Date,
+  last: Date,
+) -> UncheckedDays? {
   proved require rulebook.are_by_date(changes)
 
   spec start = approved.state()
   spec story = Story { connected, start, changes }
-  claim spans(result, story, time.epoch_day(last) + 1)
+  spec from = time.epoch_day(first)
+  claim spans(result, story, from, time.epoch_day(last) + 1)
 
   var actual = copy approved, known = copy approved, done = 0
-  var found: UncheckedDays? = none, day = connected
+  var found: UncheckedDays? = none, day = max(connected, first)
   while day <= last {
     spec n = time.epoch_day(day)
 
-    invariant connected <= day and (day <= last or (day == connected and found is none))
+    invariant connected <= day and first <= day
+    invariant day <= last or (day == max(connected, first) and found is none)
     invariant 0 <= done <= changes.size and changes[..done].all(each => each.date <= day)
     invariant actual.state() == start.after_all(changes[..done])
     invariant known.state() == start.after_all(rulebook.reported_by(changes[..done], n - 1))
-    invariant spans(found, story, n)
+    invariant spans(found, story, from, n)
 
     made = changes.partition_point(each => each.date <= day)
     proof carries_on(start, changes, done, made, n)
@@ -74,11 +84,19 @@ pub fn find(approved: Roof, changes: [Change], connected: Date, last: Date) -> U
       found = UncheckedDays { first: found?.first else day, last: until }
     }
 
-    proof extends(before, found, story, n, stop)
+    proof extends(before, found, story, from, n, stop)
     day = next else break
   }
 
   found
+}
+
+// No bill comes before its period's last day, so a report on any day of a meter total is as good as
+// one on its first. The meter totals are in order.
+pub fn backdate(change: Change, meters: [MeterTotal]) -> Change {
+  reported = change.reported else return change
+  meter = meters.get(meters.partition_point(each => each.to < reported)) else return change
+  Change { ..change, reported: min(reported, meter.from) }
 }
 
 // With `reported_by`, it leaves out the changes that the utility hadn't been told of by that day,

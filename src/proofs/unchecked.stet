@@ -115,8 +115,15 @@ proof fn all_alike(story: Story, made: Int, day: Int, stop: Int) {
   }
 }
 
-proof fn extends(before: UncheckedDays?, after: UncheckedDays?, story: Story, day: Int, stop: Int) {
-  require spans(before, story, day) and day < stop
+proof fn extends(
+  before: UncheckedDays?,
+  after: UncheckedDays?,
+  story: Story,
+  from: Int,
+  day: Int,
+  stop: Int,
+) {
+  require spans(before, story, from, day) and from <= day < stop
   require every later: Int {
     if day <= later < stop { story.is_misjudged_on(later) == story.is_misjudged_on(day) }
   }
@@ -133,5 +140,5 @@ proof fn extends(before: UncheckedDays?, after: UncheckedDays?, story: Story, da
     after == before
   }
 
-  claim spans(after, story, stop)
+  claim spans(after, story, from, stop)
 }
