@@ -44,6 +44,8 @@ pub fn find(
   spec from = time.epoch_day(first)
   claim spans(result, story, from, time.epoch_day(last) + 1)
 
+  turns = turns_of(changes, approved.terms.end)
+  late_reports = late_report_days(changes)
   var actual = copy approved, known = copy approved, done = 0
   var found: UncheckedDays? = none, day = max(connected, first)
   while day <= last {
@@ -51,7 +53,7 @@ pub fn find(
 
     invariant connected <= day and first <= day
     invariant day <= last or (day == max(connected, first) and found is none)
-    invariant 0 <= done <= changes.size and changes[..done].all(each => each.date <= day)
+    invariant 0 <= done <= changes.size and changes[..done].all(each => each.date < day)
     invariant actual.state() == start.after_all(changes[..done])
     invariant known.state() == start.after_all(rulebook.reported_by(changes[..done], n - 1))
     invariant spans(found, story, from, n)
@@ -61,7 +63,7 @@ pub fn find(
     carry_out(edit actual, changes[done..made])
 
     // A late report can alter the verdict on every change since, so they're all judged again.
-    if changes[..done].any(each => each.reported == day) {
+    if late_reports.has(day) {
       known = approved
       done = 0
     } else {
@@ -72,7 +74,7 @@ pub fn find(
     carry_out(edit known, changes[done..made], reported_by: day)
     done = made
 
-    next = next_turn(changes, approved.terms.end, day, last)
+    next = next_turn(turns, day, last)
     spec stop = stop_of(next, last)
     proof states_on(story, made, n)
     proof all_alike(story, made, n, stop)
@@ -113,24 +115,44 @@ fn carry_out(edit roof: Roof, changes: [Change], reported_by: Date? = none) {
   }
 }
 
-// The next day, up to `last`, on which a change is made or reported, or the old terms run out. Each
-// day until then is just like `day`.
-fn next_turn(changes: [Change], full_term: Date, day: Date, last: Date) -> Date? {
-  claim if result is some(turn) { day < turn <= last }
-  claim is_quiet(changes, full_term, time.epoch_day(day), stop_of(result, last))
+// The days on which a change is made or reported, or the old terms run out, in order.
+fn turns_of(changes: [Change], full_term: Date) -> List<Date> {
+  claim result.is_sorted() and has_every_turn(result, changes, full_term)
 
-  var next = sooner(none, full_term, day, last)
-  for change in changes {
-    next = sooner(next, change.date, day, last)
-    if change.reported is some(reported) { next = sooner(next, reported, day, last) }
+  var turns: List<Date> = [full_term]
+  for done, change in changes {
+    invariant has_every_turn(turns, changes[..done], full_term)
+
+    turns.push(change.date)
+    if change.reported is some(reported) { turns.push(reported) }
   }
 
-  next
+  turns.sorted()
 }
 
-// Takes `turn` in place of `next` if it's sooner, so long as it's after `day` and by `last`.
-fn sooner(next: Date?, turn: Date, day: Date, last: Date) -> Date? {
-  if day < turn <= (next else last) { turn } else { next }
+// The next turn, up to `last`. Each day until then is just like `day`.
+fn next_turn(turns: [Date], day: Date, last: Date) -> Date? {
+  proved require turns.is_sorted()
+
+  claim if result is some(turn) { day < turn <= last }
+  claim every turn in turns { turn <= day or stop_of(result, last) <= time.epoch_day(turn) }
+
+  turn = try turns.get(turns.partition_point(each => each <= day))
+  if turn <= last { turn } else { none }
+}
+
+// The days on which a change was reported, other than by the day that it was made.
+fn late_report_days(changes: [Change]) -> Set<Date> {
+  claim every change in changes {
+    if change.reported is some(reported) and change.date < reported { result.has(reported) }
+  }
+
+  var days = Set<Date>()
+  for change in changes {
+    if change.reported is some(reported) and change.date < reported { days.add(reported) }
+  }
+
+  days
 }
 
 fn is_misjudged(actual: Roof, known: Roof, day: Date) -> Bool {

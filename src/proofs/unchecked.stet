@@ -12,6 +12,12 @@ spec fn stop_of(next: Date?, last: Date) -> Int {
   time.epoch_day(turn)
 }
 
+spec fn has_every_turn(turns: [Date], changes: [Change], full_term: Date) -> Bool {
+  turns.has(full_term) and every change in changes {
+    turns.has(change.date) and if change.reported is some(reported) { turns.has(reported) }
+  }
+}
+
 // Whether no change is made or reported, and the terms don't run out, after `day` and before
 // `stop`.
 spec fn is_quiet(changes: [Change], full_term: Date, day: Int, stop: Int) -> Bool {
