@@ -168,8 +168,9 @@ and in [src/promises.stet](src/promises.stet).
    slip: wrong credit for its watt-hours, or wrong watt-hours where late reporting moved none. Leaving
    out a `new_rate_wh` that wasn't 0 can be such a slip. What was paid and what's now owed add up to
    the revised bill. That reporting late costs the same in all as reporting on time is only tested.
-8. The report has `unchecked_days` just when some day is unchecked. Its `first` and `last` are both
-   unchecked, and every other such day is between them. That the summary then warns is only tested.
+8. The report has `unchecked_days` just when some earlier day is unchecked, and `later_unchecked_days`
+   just when some later day is. The `first` and `last` of each are both unchecked, and every other such
+   day is between them. That the summary then warns is only tested.
 9. No trimmed plan splits or ends the old terms, so they end on the same date as with no plans. A plan
    that was cut would split or end them with one more watt.
 10. If an outlook's changes and meter totals and today's credit are given as real records, with no

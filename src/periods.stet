@@ -77,6 +77,10 @@ pub fn line_up(
       and every i in 0..result.size { (result[i].statement is not none) == (i < statements.size) }
   }
 
+  claim if succeeds {
+    statements.all(statement => result.any(period => period.meter.to == statement.to))
+  }
+
   meters = in_sequence(meter_totals)
   if meters.last() is some(last) and last.to > today { fail Problem.after_today(last.to) }
 

@@ -266,11 +266,13 @@ pub spec fn State.counted_watts(self, day: Int) -> (Int, Int) {
   (if day < time.epoch_day(@end) { rest } else { kept + rest }, kept + rest)
 }
 
-// Whether counted watts ran on a day, and the utility then knew of none, or had the wrong
-// proportion of them on the new rate.
-pub spec fn Story.is_misjudged_on(self, day: Int) -> Bool {
+pub spec fn Story.is_misjudged_on(self, day: Int) -> Bool { @is_misjudged_as_of(day, told: day) }
+
+// Whether counted watts ran on a day, and by the day `told` the utility knew of none, or had the
+// wrong proportion of them on the new rate.
+pub spec fn Story.is_misjudged_as_of(self, day: Int, told: Int) -> Bool {
   (part, whole) = @on(day).counted_watts(day)
-  (known_part, known_whole) = @as_known_on(day).on(day).counted_watts(day)
+  (known_part, known_whole) = @as_known_on(told).on(day).counted_watts(day)
   day >= time.epoch_day(@connected)
     and whole > 0
     and (known_whole == 0 or part * known_whole != known_part * whole)

@@ -135,6 +135,9 @@ pub fn assess(records: Records) -> Report {
 
   // There's a warning just when some day is unchecked, and its dates cover them all.
   claim if succeeds { records.has_unchecked_days(result.unchecked_days) }
+  claim if succeeds {
+    records.has_later_unchecked_days(result.later_unchecked_days)
+  }
 
   // There's a forecast just if one is asked for, and it starts from today's credit.
   claim if succeeds {
@@ -237,7 +240,11 @@ internal fn assess_to_date(records: Records) -> Report {
     bills,
     owed,
     unchecked_days: unchecked_days(past, all_periods, records),
-    later_unchecked_days: later_unchecked_days(past, all_periods, records),
+    later_unchecked_days: later_unchecked_days(
+      past,
+      all_periods.map(period => period.meter),
+      records,
+    ),
     credits: Credits {
       as_issued: books.as_issued.credits,
       revised: books.revised.credits,
@@ -271,16 +278,33 @@ fn unchecked_days(past: History, all_periods: [Period], records: Records) -> Unc
   unchecked.find(past.approved, changes, connected, connected, last)
 }
 
-fn later_unchecked_days(past: History, all_periods: [Period], records: Records) -> UncheckedDays? {
-  meters = all_periods.map(period => period.meter)
+fn later_unchecked_days(past: History, meters: [MeterTotal], records: Records) -> UncheckedDays? {
+  spec story = records.story(none)
+
+  proved require past.approved.state() == story.start and story.is_decided_as(past.decisions)
+  proved require is_permutation(meters, records.meter_totals) and periods.are_consecutive(meters)
+  proved require records.statements.all(statement => meters.any(meter => meter.to == statement.to))
+
+  claim records.has_later_unchecked_days(result)
+
+  proof story_is_by_date(records)
+  proof stay_apart(meters)
   first_meter = try meters.first()
   first = match records.statements.max_by(each => each.to) {
     some(statement) => try statement.to.plus_days(1)
     none => first_meter.from
   }
 
-  changes = past.decisions.map(each => unchecked.backdate(each.change, meters))
-  unchecked.find(past.approved, changes, records.system.connected, first, records.today)
+  prove every day: Int {
+    records.is_unbilled(day) == (time.epoch_day(first) <= day <= time.epoch_day(records.today))
+  }
+
+  changes = past.decisions.map(each => each.change)
+  prove changes == story.changes
+  backdated = unchecked.backdate(changes, meters)
+  found = unchecked.find(past.approved, backdated, records.system.connected, first, records.today)
+  proof finds_the_later_days(records, backdated, meters, first, found)
+  found
 }
 
 // The bill for a period that has a statement.
@@ -389,6 +413,10 @@ fn periods_of(records: Records) -> List<Period> {
       period.is_from(records.rules.prices, records.statements, records.today)
         and (period.statement is not none) == (i < records.statements.size)
     }
+  }
+
+  claim if succeeds {
+    records.statements.all(statement => result.any(period => period.meter.to == statement.to))
   }
 
   lined_up = periods.line_up(

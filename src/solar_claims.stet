@@ -37,6 +37,29 @@ pub spec fn Records.has_unchecked_days(self, found: UncheckedDays?) -> Bool {
   }
 }
 
+// Whether a day is from the first meter total on, after every statement, and no later than today.
+pub spec fn Records.is_unbilled(self, day: Int) -> Bool {
+  @meter_totals.any(meter => time.epoch_day(meter.from) <= day)
+    and @statements.all(statement => time.epoch_day(statement.to) < day)
+    and day <= time.epoch_day(@today)
+}
+
+pub spec fn Records.is_later_unchecked(self, day: Int) -> Bool {
+  @is_unbilled(day)
+    and @story(none).is_misjudged_as_of(day, unchecked.soonest_bill(day, @meter_totals))
+}
+
+// Whether these are the first and the last later unchecked day, or none just if there's no such
+// day.
+pub spec fn Records.has_later_unchecked_days(self, found: UncheckedDays?) -> Bool {
+  days = found else return every day: Int { not @is_later_unchecked(day) }
+  first = time.epoch_day(days.first)
+  last = time.epoch_day(days.last)
+  @is_later_unchecked(first) and @is_later_unchecked(last) and every day: Int {
+    if @is_later_unchecked(day) { first <= day <= last }
+  }
+}
+
 pub spec fn LargestAddition.of_kind(self, kind: Kind) -> Room {
   match kind {
     :panels => @panels

@@ -28,6 +28,13 @@ pub spec fn spans(found: UncheckedDays?, story: Story, from: Int, stop: Int) -> 
     }
 }
 
+// The last day of the meter total that covers a day, or else that day itself.
+pub spec fn soonest_bill(day: Int, meters: [MeterTotal]) -> Int {
+  meter = meters.first_where(each => time.epoch_day(each.from) <= day <= time.epoch_day(each.to))
+    else return day
+  time.epoch_day(meter.to)
+}
+
 // Looks at the days from `first` to `last`. `approved` is the roof as it was `connected`, before
 // any of the changes, which are in order of date.
 pub fn find(
@@ -94,11 +101,17 @@ pub fn find(
 }
 
 // No bill comes before its period's last day, so a report on any day of a meter total is as good as
-// one on its first. The meter totals are in order.
-pub fn backdate(change: Change, meters: [MeterTotal]) -> Change {
-  reported = change.reported else return change
-  meter = meters.get(meters.partition_point(each => each.to < reported)) else return change
-  Change { ..change, reported: min(reported, meter.from) }
+// one on its first.
+pub fn backdate(changes: [Change], meters: [MeterTotal]) -> List<Change> {
+  proved require are_apart(meters)
+
+  claim are_backdated(result, changes, meters)
+
+  changes.map(change => {
+    reported = change.reported else return change
+    meter = meters.get(meters.partition_point(each => each.to < reported)) else return change
+    Change { ..change, reported: min(reported, meter.from) }
+  })
 }
 
 // With `reported_by`, it leaves out the changes that the utility hadn't been told of by that day,

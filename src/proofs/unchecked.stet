@@ -148,3 +148,57 @@ proof fn extends(
 
   claim spans(after, story, from, stop)
 }
+
+// Whether the meter totals are in order, and no two share a day.
+pub spec fn are_apart(meters: [MeterTotal]) -> Bool {
+  every j in 0..meters.size {
+    every i in 0..j { meters[i].to < meters[j].from }
+  }
+}
+
+// Whether `moved` is the same work, and is known on just the days whose bills could know of it.
+spec fn is_backdated(moved: Change, change: Change, meters: [MeterTotal]) -> Bool {
+  moved.date == change.date and moved.work == change.work and every day: Int {
+    (moved.reported is some(early) and time.epoch_day(early) <= day)
+      == (change.reported is some(reported)
+        and time.epoch_day(reported) <= soonest_bill(day, meters))
+  }
+}
+
+pub spec fn are_backdated(moved: [Change], changes: [Change], meters: [MeterTotal]) -> Bool {
+  moved.size == changes.size and every i, change in changes {
+    moved.get(i) is some(each) and is_backdated(each, change, meters)
+  }
+}
+
+proof fn same_states(
+  start: State,
+  moved: [Change],
+  changes: [Change],
+  meters: [MeterTotal],
+  count: Int,
+  day: Int,
+) {
+  require are_backdated(moved, changes, meters) and 0 <= count <= changes.size
+
+  claim start.on(day, moved[..count]) == start.on(day, changes[..count])
+  claim start.on(day, rulebook.reported_by(moved[..count], day))
+    == start.on(day, rulebook.reported_by(changes[..count], soonest_bill(day, meters)))
+
+  if count > 0 { same_states(start, moved, changes, meters, count - 1, day) }
+}
+
+pub proof fn judged_as_billed(story: Story, moved: [Change], meters: [MeterTotal], day: Int) {
+  require are_backdated(moved, story.changes, meters)
+
+  claim Story { ..story, changes: moved }.is_misjudged_on(day)
+    == story.is_misjudged_as_of(day, soonest_bill(day, meters))
+
+  same_states(story.start, moved, story.changes, meters, story.changes.size, day)
+}
+
+pub proof fn in_any_order(meters: [MeterTotal], listed: [MeterTotal]) {
+  require are_apart(meters) and is_permutation(meters, listed)
+
+  claim every day: Int { soonest_bill(day, meters) == soonest_bill(day, listed) }
+}
