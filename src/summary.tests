@@ -7,8 +7,10 @@ import ./samples { add_panels, change_on, day, steady_forecast, swap_panels }
 import ./solar { Records }
 
 const late_garage_json: [u8] = embed "../examples/late-garage.json"
+const barn_json: [u8] = embed "../examples/barn.json"
 
 fn late_garage() -> Records { json.decode_strict<Records>(late_garage_json) }
+fn barn() -> Records { json.decode_strict<Records>(barn_json) }
 
 // The garage is still a plan.
 fn before_any_bill() -> Records {
@@ -28,6 +30,59 @@ test "each kind of equipment is shown with its own quote" {
         backup battery: any size
 
     """
+}
+
+// Going over the allowance ends the terms.
+fn barn_with(changes: List<Change>) -> Records {
+  var records = Records { ..barn(), changes }
+  records.rules.expansion.over_allowance = :end
+  records
+}
+
+fn small_barn(date: Str = "2026-10-01", kind: Kind = :panels) -> Change {
+  change_on(date, :add(Equipment { name: "barn", kind, watts: 1000 }))
+}
+
+fn terms_of(records: Records) -> Text { terms_section(solar.assess(records)) }
+
+test "the quotes are said to leave no room for plans that add counted watts" {
+  expect terms_of(barn_with([small_barn()])).ends_with("""
+        panels: 1,000 W
+        exporting battery: any size
+        backup battery: any size
+      These quotes leave no room for the plans. The plans add 1,000 W toward the allowance.
+
+    """)
+
+  larger_panel = change_on("2026-11-01", swap_panels("south", 400, 415))
+  expect terms_of(barn_with([small_barn(), larger_panel])).contains("The plans add 1,015 W ")
+}
+
+test "there's no such remark if the terms are over by then, or nothing counts, or none is quoted" {
+  changes: List<Change> = each(
+    [small_barn("2038-05-01")],
+    [small_barn(kind: :exporting_battery)],
+    [change_on("2023-04-10", add_panels("porch", 1000)), small_barn()],
+  )
+
+  expect terms_of(barn_with(changes)).ends_with("backup battery: any size\n")
+}
+
+test "a planned close match adds its watts, unless they're a battery's that don't count" {
+  var records = barn_with([
+    change_on("2026-10-01", swap_panels("cellar", 3000, 3020)),
+    change_on("2026-10-02", swap_panels("south", 400, 415)),
+    small_barn("2026-10-03", :exporting_battery),
+  ])
+
+  cellar = Equipment { name: "cellar", kind: :backup_battery, watts: 3000 }
+  records.system.equipment = records.system.equipment + [cellar]
+  records.rules.expansion.batteries = :end
+  records.rules.expansion.max_system_watts = 5010
+  records.rules.expansion.repair_tolerance_watts = 20
+  expect solar.assess(records).decisions.map(each => each.reason)
+    == [:close_match, :close_match, :battery_not_allowed]
+  expect terms_of(records).contains("The plans add 15 W ")
 }
 
 test "the old terms are shown as ended from their end date on" {
