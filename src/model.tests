@@ -185,7 +185,8 @@ data Model {
   is_over: Bool = false,
   verdicts: List<Verdict> = [],
   forgiven: List<Bool> = [],
-  down_watts: List<Int> = [],  // After each change, the empty slots that take part.
+  down_watts: List<Int> = [],   // After each change, the empty slots that take part.
+  added_watts: List<Int> = [],  // Each change's new slots that take part.
 }
 
 fn takes_part(world: World, kind: Kind) -> Bool {
@@ -240,6 +241,7 @@ fn Model.change(edit self, world: World, work: Work) {
   if verdict == :ends { @is_over = true }
   @verdicts.push(verdict)
   @forgiven.push(is_forgiven)
+  @added_watts.push(if takes_part(world, kind) { 200 * new_slots } else { 0 })
   @down_watts.push(
     200
       * @rows.sum(row => if takes_part(world, row.kind) { row.is_old.size - row.filled } else { 0 })
@@ -1091,6 +1093,50 @@ test "no trimmed plan harms the old terms, and a cut one would with one more wat
 
     done.push(plan)
   }
+}
+
+fn remark_on_plans(report: Report) -> Text? {
+  text = summary.summarize(report)
+  copy try text.lines().first_where(line => line.contains("no room"))
+}
+
+test "beside a quote for panels, the counted watts that the plans add match the model" (
+  quiet: World,
+  inquiry: Inquiry,
+) {
+  world = busier(quiet, inquiry)
+  records = records_asking(world, inquiry)
+  model = model_on(world, records.changes, date_of(300))
+  var planned = 0
+  for i, change in records.changes {
+    if change.date > records.today and model.verdicts[i] != :already_ended {
+      planned += model.added_watts[i]
+    }
+  }
+
+  is_quoted = model_on(world, records.changes, records.today).verdict(world, :panels, 1) == :keeps
+  remark = remark_on_plans(solar.assess(records))
+  if is_quoted and planned > 0 {
+    expect remark is some(line) and line.contains("The plans add {planned.with_commas()} W ")
+  } else {
+    expect remark is none
+  }
+}
+
+fn verdicts_on_plans(report: Report) -> List<Verdict> {
+  report.decisions.filter(each => each.change.date > report.today).map(each => each.verdict)
+}
+
+test "unless she's told that it leaves no room, taking up the quote for panels harms no plan" (
+  quiet: World,
+  inquiry: Inquiry,
+) {
+  var records = records_asking(busier(quiet, inquiry), inquiry)
+  before = solar.assess(records)
+  :up_to(watts) = before.largest_addition.panels else return
+  records.changes.push(Change { date: records.today, work: samples.add_panels("next", watts) })
+  expect remark_on_plans(before) is not none
+    or verdicts_on_plans(solar.assess(records)) == verdicts_on_plans(before)
 }
 
 test "asking for a forecast changes nothing else" (quiet: World, inquiry: Inquiry) {
