@@ -58,6 +58,10 @@ a gigawatt-hour for a period, 10,000 for a price and 10,000,000,000.00 for an am
   them as a `repair` of what it replaces, wherever it's mounted,** and not as an `add`. Each decision's
   `down_watts` says how many are down, as does the summary for a change that splits or ends the terms
   by going over the allowance or the limit.
+- **Quotes ignore plans.** The largest addition goes by the changes up to today, so making it and
+  carrying out the plans too can split or end the old terms. If at least 1 W of panels is quoted and the
+  plans add counted watts, the summary says so under the quotes, and how many. That leaves out any plan
+  whose verdict is `already_ended`.
 - **Exports** come through one meter, so a period's total is shared by watt-days: each generation's
   watts times the days that they ran. Only counted watts take a share, unless a period has exports
   and none ran on any of its days. Then the exporting batteries share them, at the old rate on the

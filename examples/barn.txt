@@ -9,6 +9,7 @@ Old terms on 2026-09-15
     panels: 1,000 W
     exporting battery: any size
     backup battery: any size
+  These quotes leave no room for the plans. The plans add 3,000 W toward the allowance.
 
 Banked credit on 2026-09-15: 0.00
 

@@ -107,7 +107,7 @@ fn terms_section(report: Report) -> Text {
 
   original = watts(standing.original_watts)
   allowance = watts(standing.allowance_watts)
-  """
+  quotes = """
     Old terms on {report.today}
       They end on {standing.end}.
       The original {original} may grow by {allowance}. Added so far: {watts(standing.added_watts)}.
@@ -117,6 +117,29 @@ fn terms_section(report: Report) -> Text {
         backup battery: {room_text(largest.backup_battery)}
 
     """
+
+  quotes + plans_remark(report)
+}
+
+fn plans_remark(report: Report) -> Text {
+  plans = report.decisions.filter(each => each.change.date > report.today)
+  planned = plans.sum(plan => allowance_used(plan))
+  if planned == 0 or report.largest_addition.panels == :nothing { return "" }
+
+  "  These quotes leave no room for the plans."
+    + " The plans add {watts(planned)} toward the allowance.\n"
+}
+
+// The counted watts that a change adds while the old terms last.
+fn allowance_used(decision: Decision) -> Int {
+  is_counted = match decision.reason {
+    :within_allowance | :split_off | :close_match_split | :over_allowance | :over_system_limit =>
+      true
+    :close_match => decision.shifts_exports  // A battery that doesn't count shifts none.
+    :like_for_like | :battery_exempt | :battery_not_allowed | :terms_over => false
+  }
+
+  if is_counted { decision.added_watts } else { 0 }
 }
 
 fn exports_section(bills: [Bill]) -> Text {

@@ -28,6 +28,7 @@ test "each kind of equipment is shown with its own quote" {
         panels: 400 W
         exporting battery: none
         backup battery: any size
+      These quotes leave no room for the plans. The plans add 800 W toward the allowance.
 
     """
 }
