@@ -1,5 +1,6 @@
 // No proof covers the summary, so these check that it shows what the report says.
 import json
+import ./billing { MeterTotal }
 import ./history { Change }
 import ./ledger { Statement }
 import ./roof { Equipment }
@@ -151,6 +152,42 @@ test "the credit that lapsed on the bills and since is added up" {
   records.opening_credits.push(Credit { expires: day("2026-04-29"), amount: 1.50 })
   expect credits_section(solar.assess(records))
     .ends_with("\n  29.75 expired before it could be spent.\n")
+}
+
+// The only meter total begins in March, and earns 300.00.
+fn metered_until(to: Str) -> Report {
+  meter = MeterTotal {
+    from: day("2026-03-01"),
+    to: day(to),
+    imported_wh: 0,
+    exported_wh: 1_000_000,
+  }
+
+  solar.assess(Records {
+    ..barn(),
+    changes: [],
+    meter_totals: [meter],
+    forecast: steady_forecast(12),
+  })
+}
+
+test "credit from a meter total that's long past is shown with a warning, and still counts" {
+  report = metered_until("2026-03-31")
+  expect credits_section(report) == """
+    Banked credit on 2026-09-15: 300.00
+      Earned      Expires     Amount
+      2026-03-31  2027-03-31  300.00
+      Warning: there are no meter totals from 2026-04-01 on. This credit, and any forecast,
+      leave out what was earned and spent from then until today.
+
+    """
+
+  expect report.forecast?.as_is.billed == 540.00
+}
+
+test "that warning comes once the last meter total ended more than 31 days ago" {
+  expect credits_section(metered_until("2026-08-14")).contains("no meter totals from 2026-08-15 on")
+  expect not summarize(metered_until("2026-08-15")).contains("Warning")
 }
 
 test "a garage that's older than the meter totals brings a warning, whatever is rebilled" {
