@@ -811,6 +811,25 @@ test "there's a warning just when a day is unchecked, from the first such day to
     == expected.filter_map(warning => warning).join("\n")
 }
 
+test "the credit comes with a warning just when over 31 days have gone unmetered" (
+  world: World,
+  kept: SettledPeriods,
+) {
+  var records = records_of(world)
+  records.meter_totals.truncate(kept)
+  records.meter_totals.reverse()
+  unmetered = date_of(0)
+    .through(records.today)
+    .filter(date => not records.meter_totals.any(meter => meter.from <= date <= meter.to))
+
+  text = summary.summarize(solar.assess(records))
+  if kept > 0 and unmetered.size > 31 {
+    expect text.contains("Warning: there are no meter totals from {unmetered[0]} on.")
+  } else {
+    expect not text.contains("no meter totals")
+  }
+}
+
 test "each change that's over the allowance or the limit is shown with any watts that were down" (
   world: World,
 ) {
