@@ -68,6 +68,10 @@ a gigawatt-hour for a period, 10,000 for a price and 10,000,000,000.00 for an am
   days that the old terms last and the new rate after that. They still count toward neither the
   allowance nor the limit. If no exporting battery ran either, the records are refused.
 - **Credit** pays the energy charge but not the fixed charge. What expires soonest is spent first.
+- **If the last meter total ended more than 31 days before today,** the report's `unmetered_from` is
+  the day after it. The summary warns that the banked credit, and any forecast, leave out what was earned
+  and spent from then until today. Otherwise, or with no meter totals, it's none, and is left out of the
+  JSON.
 - **A statement is repriced** only if both of these are true:
   - Late reporting moved some of its period's exports between the rates. That is, the rules give a
     different number of new-rate watt-hours from all the changes than from only those reported before
@@ -203,6 +207,8 @@ A rule that's misread there would be wrong in both.
   the total change in the amounts due.
 - Each bill spends what expires soonest, and lapses just the credit that has expired. The banks as
   issued, as revised and today hold what their bills leave, date for date.
+- The report has `unmetered_from` just when the last meter total ended more than 31 days before today,
+  and it's the day after that total.
 - There's a forecast just when one is asked for. Each outlook's plans, their cut sizes and costs, its
   end of terms, months, meter totals, totals and payback are as described above. Its bills are shared,
   priced and paid by the same rules as a period with no statement, starting from today's credit.

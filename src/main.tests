@@ -53,6 +53,20 @@ test "the JSON is the library's report, from a file or standard input" with scen
   })
 }
 
+test "the JSON has later unchecked days and unmetered days only if there are some" with scenarios {
+  with_tool(() => {
+    whole = run_command("in --json").stdout
+    expect not whole.contains("later_unchecked_days") and not whole.contains("unmetered_from")
+
+    input = example_text().replace("2026-09-15", "2026-10-03").replace("2026-08-20", "2026-09-01")
+    printed = run_command("--json", input: input).stdout.words().list().join(" ")
+    expect printed.contains(
+      `"later_unchecked_days": { "first": "2026-08-01", "last": "2026-08-31" }`
+    )
+    expect printed.contains(`"unmetered_from": "2026-09-01"`)
+  })
+}
+
 test "bad records are refused with the reason" with scenarios {
   with_tool(() => {
     expect run_edited("max_system_watts", "max_watts")

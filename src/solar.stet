@@ -71,7 +71,8 @@ pub data Report {
   unchecked_days: UncheckedDays?,  // Their bills may be wrong, and no figure here covers them.
   later_unchecked_days: UncheckedDays?,  // The same, for days after the last statement.
   credits: Credits,
-  forecast: Outlooks?,  // This is none unless the records ask for one.
+  unmetered_from: Date?,  // The day after the meter totals, if they stopped over 31 days ago.
+  forecast: Outlooks?,    // This is none unless the records ask for one.
 }
 
 pub Records is Json
@@ -138,6 +139,9 @@ pub fn assess(records: Records) -> Report {
   claim if succeeds {
     records.has_later_unchecked_days(result.later_unchecked_days)
   }
+
+  // It says so just when the meter totals stopped over 31 days ago.
+  claim if succeeds { records.is_unmetered_from(result.unmetered_from) }
 
   // There's a forecast just if one is asked for, and it starts from today's credit.
   claim if succeeds {
@@ -251,6 +255,7 @@ internal fn assess_to_date(records: Records) -> Report {
       today: bank.credits,
       lapsed_since_last_period,
     },
+    unmetered_from: unmetered_from(records),
     forecast: none,
   }
 }
@@ -305,6 +310,13 @@ fn later_unchecked_days(past: History, meters: [MeterTotal], records: Records) -
   found = unchecked.find(past.approved, backdated, records.system.connected, first, records.today)
   proof finds_the_later_days(records, backdated, meters, first, found)
   found
+}
+
+fn unmetered_from(records: Records) -> Date? {
+  claim records.is_unmetered_from(result)
+
+  last = try records.meter_totals.max_by(meter => meter.to)
+  if time.days_between(last.to, records.today) > 31 { last.to.plus_days(1) } else { none }
 }
 
 // The bill for a period that has a statement.

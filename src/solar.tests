@@ -390,6 +390,7 @@ test "the days from a late garage to its report are unchecked, if the bills stop
 
   report = assess(records)
   expect report.owed == 0 and report.credits.today.map(credit => credit.amount) == [35.00]
+  expect report.unmetered_from == day("2026-05-01")
 
   records.changes[2].work = add_panels("garage", 400)
   expect later_unchecked_in(records) == "none"
@@ -427,7 +428,7 @@ test "there can be unchecked days both earlier and later, but none later with no
 
   records.meter_totals = []
   expect unchecked_in(records) == "2026-05-17 to 2026-08-19"
-  expect later_unchecked_in(records) == "none"
+  expect later_unchecked_in(records) == "none" and assess(records).unmetered_from is none
 }
 
 test "later unchecked days at the end of the calendar" {

@@ -60,6 +60,16 @@ pub spec fn Records.has_later_unchecked_days(self, found: UncheckedDays?) -> Boo
   }
 }
 
+// Whether this is the day after the last meter total, or none just if there's no meter total or one
+// ended within 31 days of today.
+pub spec fn Records.is_unmetered_from(self, found: Date?) -> Bool {
+  are_all_old = @meter_totals.all(meter => time.days_between(meter.to, @today) > 31)
+  day = found else return @meter_totals.is_empty() or not are_all_old
+  are_all_old
+    and @meter_totals.all(meter => meter.to < day)
+    and @meter_totals.any(meter => time.days_between(meter.to, day) == 1)
+}
+
 pub spec fn LargestAddition.of_kind(self, kind: Kind) -> Room {
   match kind {
     :panels => @panels

@@ -258,6 +258,11 @@ fn credits_section(report: Report) -> Text {
     section(title, ["Earned", "Expires", "Amount"], rows, 2)
   }
 
+  if report.unmetered_from is some(day) {
+    text += "  Warning: there are no meter totals from {day} on. This credit, and any forecast,\n"
+    text += "  leave out what was earned and spent from then until today.\n"
+  }
+
   if credits.as_issued != credits.revised {
     text += "  Rebilling takes the last statement's balance from {total(credits.as_issued)}"
     text += " to {total(credits.revised)}.\n"
