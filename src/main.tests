@@ -161,6 +161,40 @@ test "each refusal says what's wrong, and where" with scenarios {
   )
 }
 
+test "a statement can be issued today, but no later" with scenarios {
+  with_tool(() => {
+    expect run_edited("2026-06-05", "2027-06-05")
+      == refusal("the statement to 2026-05-31 was issued on 2027-06-05, which is after today")
+    expect run_edited("2026-08-05", "2026-09-16")
+      == refusal("the statement to 2026-07-31 was issued on 2026-09-16, which is after today")
+
+    input = example_text().replace("2026-08-05", "2026-09-15")
+    expect run_command("--json", input: input).stdout.contains("\n  \"owed\": 19.30,\n")
+  })
+}
+
+fn run_with_credit(earned: Str, expires: Str) -> CommandResult {
+  credit = `{"amount": 20, "earned": "` + earned + `", "expires": "` + expires + `"}`
+  field = `"opening_credits": [` + credit + `], "changes"`
+  run_command("", input: barn.replace(`"changes"`, field))
+}
+
+test "an opening credit can't be earned after today, or after it expires" with scenarios {
+  with_tool(() => {
+    expect run_with_credit("2030-01-01", "2029-01-01")
+      == refusal("the opening credit of 2030-01-01 was earned after today")
+    expect run_with_credit("2026-09-16", "2027-01-31")
+      == refusal("the opening credit of 2026-09-16 was earned after today")
+    expect run_with_credit("2026-09-15", "2027-01-31").stdout
+      .contains("\nBanked credit on 2026-09-15: 20.00\n")
+
+    expect run_with_credit("2026-03-31", "2026-03-30")
+      == refusal("the opening credit of 2026-03-31 was earned after it expires, on 2026-03-30")
+    expect run_with_credit("2026-03-31", "2026-03-31").stdout
+      .contains("\n  20.00 expired before it could be spent.\n")
+  })
+}
+
 fn run_with_tolerance(value: Str) -> CommandResult {
   run_edited(`"batteries"`, `"repair_tolerance_watts": ` + value + `, "batteries"`)
 }
