@@ -115,6 +115,9 @@ pub fn assess(records: Records) -> Report {
       and periods.are_consecutive(result.bills.map(bill => bill.meter))
   }
 
+  // No report rests on a statement or a credit from the future, or a credit earned once expired.
+  claim if succeeds { records.has_possible_dates() }
+
   // The verdicts, today's terms, the quote and each bill's shares are those of the rulebook.
   spec story = records.story(none)
   claim if succeeds { story.is_decided_as(result.decisions) }

@@ -17,6 +17,16 @@ internal spec fn Records.story(self, reported_before: Date?) -> Story {
   rulebook.story_of(@rules.expansion, @system, @full_term(), @changes, reported_before)
 }
 
+// Whether all that the records give as having happened can have happened by today.
+pub spec fn Records.has_possible_dates(self) -> Bool {
+  @system.connected <= @today
+    and @meter_totals.all(meter => meter.to <= @today)
+    and @statements.all(statement => statement.issued <= @today)
+    and every credit in @opening_credits {
+      if credit.earned is some(earned) { earned <= @today and earned <= credit.expires }
+    }
+}
+
 pub spec fn Records.is_unchecked(self, day: Int) -> Bool {
   is_unmetered = if @meter_totals.is_empty() {
     day <= time.epoch_day(@today)
