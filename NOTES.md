@@ -25,6 +25,7 @@ The spec leaves these open. Each says what the program does today.
 10. A forecast bill is just what the same changes, meter total and banked credit would give as a real one.
 11. Asking for a forecast changes no other figure in my report.
 12. A close match never ends my old terms.
+13. No report rests on a statement that was issued, or an opening credit that was earned, after today.
 
 ## Other rules
 - Changes of one day are judged in the order listed, and a change counts for the whole of its day.

@@ -41,10 +41,10 @@ Start from [examples/late-garage.json](examples/late-garage.json). Fields marked
 | `rules.expansion.repair_tolerance_watts?` | How far a repair may go beyond like for like and be a [close match](#close-matches). It's a whole number from 0 to 1,000, and 0 if left out. |
 | `rules.prices` | A list of `from`, `fixed_charge?`, and per kWh `import_price`, `old_rate` and `new_rate`. |
 | `system` | The day that it was `connected`, and its `equipment` as approved under the old terms. Each piece has a `name`, `watts` and a `kind?`: `panels` (the default), `exporting_battery` or `backup_battery`. |
-| `changes?` | A list of `date`, `reported?` (left out if the utility hasn't been told), `cost?` (0 if left out, and only a plan's matters) and `work`. That's `add` with a piece of equipment, or `repair` with its `name`, `removed_watts?` and `installed_watts?`. |
-| `opening_credits?` | What was banked before the first meter total: `amount`, `expires` and `earned?`. |
+| `changes?` | A list of `date`, `reported?` (left out if the utility hasn't been told, and it may be after today), `cost?` (0 if left out, and only a plan's matters) and `work`. That's `add` with a piece of equipment, or `repair` with its `name`, `removed_watts?` and `installed_watts?`. |
+| `opening_credits?` | What was banked before the first meter total: `amount`, `expires` and `earned?`. One that's earned after today, or after it expires, is refused. |
 | `meter_totals?` | One for each billing period, with no gaps: `from`, `to` (included), `imported_wh` and `exported_wh`. Go back as far as the earliest late change, since what's owed leaves out any earlier bills. The report's `unchecked_days` say when that matters. |
-| `statements?` | The settled bills, from the first period on: `to`, `issued`, `energy_charge`, `fixed_charge?`, `credit_earned`, `credit_used`, `credit_expires?` and `new_rate_wh?` (the exports that it credited at the new rate, taken as 0 if left out). |
+| `statements?` | The settled bills, from the first period on: `to`, `issued`, `energy_charge`, `fixed_charge?`, `credit_earned`, `credit_used`, `credit_expires?` and `new_rate_wh?` (the exports that it credited at the new rate, taken as 0 if left out). One that's issued after today is refused. |
 | `forecast?` | `months`, from 1 to 600, and a `typical_year` of twelve entries, January first. Each has `wh_per_kw` (what 1,000 W of panels make that month), `day_wh` (what's used while the sun shines) and `night_wh` (the rest), in whole watt-hours up to a gigawatt-hour. |
 
 All arithmetic is exact. It takes up to a gigawatt for a piece of equipment or the original system,
@@ -149,7 +149,7 @@ plans, it shows only `as_is`.
 ## What's proved, and what's tested
 
 The proofs go from the `Records` to the `Report`, and cover every call of `assess` that returns one.
-They don't say which records it accepts. **They cover only the bills that you supply.** Rule 8 warns
+They don't say that good records are accepted. **They cover only the bills that you supply.** Rule 8 warns
 about days before the first meter total, and after the last statement.
 
 **The rules in [NOTES.md](NOTES.md).** Their claims are on `assess` in [src/solar.stet](src/solar.stet),
@@ -188,6 +188,8 @@ and in [src/promises.stet](src/promises.stet).
 12. A close match never ends the old terms, though its extra watts may earn the new rate. It's called
     forgiven exactly when it would otherwise have ended them. Every other change is judged as if there
     were no tolerance, with the earlier close matches still forgiven and their watts still added.
+13. There's no report if a statement was issued after today, or an opening credit was earned after today
+    or after it expires. What the refusal says is only tested.
 
 **The figures.** These are proved against plain statements of the rules, mostly in
 [src/rulebook.stet](src/rulebook.stet), [src/passbook.stet](src/passbook.stet),
@@ -213,7 +215,7 @@ A rule that's misread there would be wrong in both.
   end of terms, months, meter totals, totals and payback are as described above. Its bills are shared,
   priced and paid by the same rules as a period with no statement, starting from today's credit.
 
-**Only tested:** accepting good records and refusing bad ones, the reason that's given beside a
+**Only tested:** accepting good records and refusing other bad ones, the reason that's given beside a
 verdict (other than "within the allowance" and the two for a close match), which late changes are
 named, each credit's `earned` date, reading and writing JSON, and the printed summary. Besides examples
 worked by hand, the tests compare generated years with a day-by-day model. Those have odd periods,

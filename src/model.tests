@@ -455,8 +455,9 @@ fn new_rate_wh_from(world: World, changes: [Change], meter: MeterTotal) -> Int? 
   exported * part / whole + if 2 * (exported * part % whole) > whole { 1 } else { 0 }
 }
 
+// One that's issued after today would be refused.
 fn day_of_issue(world: World, records: Records, i: Int) -> Date {
-  days_after(records.meter_totals[i].to, world.habits[i].issue_delay)
+  min(days_after(records.meter_totals[i].to, world.habits[i].issue_delay), records.today)
 }
 
 // Period i's new-rate watt-hours, from the changes that were known when its statement was issued.
@@ -904,6 +905,24 @@ test "a period's exports are refused just when no panels or exporting battery ra
     expect solar.assess(records) fails solar.Problem.exports_from_nothing(meter.to)
   } else {
     expect solar.assess(records).bills[which].shares.sum(share => share.watt_hours) == 1
+  }
+}
+
+test "a statement is refused just when it's issued after today" (
+  world: World,
+  period: u8,
+  issue_delay: DayOfYear,
+) {
+  var records = records_of(world)
+  records.statements = statements_of(world, records, List.filled(8, none))
+  which = Int(period) % 8
+  to = records.statements[which].to
+  issued = days_after(to, issue_delay)
+  records.statements[which].issued = issued
+  if issued > records.today {
+    expect solar.assess(records) fails solar.Problem.in_periods(:issued_after_today(to, issued))
+  } else {
+    expect solar.assess(records).bills[which].rebilling is not none
   }
 }
 

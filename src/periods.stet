@@ -17,6 +17,7 @@ pub type Problem =
   | no_meter_total(Date)
   | statement_twice(Date)
   | statement_missing(Date)
+  | issued_after_today(to: Date, issued: Date)
 
 pub Problem is Shown {
   fn text(self) -> Text {
@@ -29,6 +30,8 @@ pub Problem is Shown {
       :no_meter_total(to) => "the statement to {to} has no meter total that ends that day"
       :statement_twice(to) => "there are two statements to {to}"
       :statement_missing(to) => "the statement to {to} is missing, though a later one is there"
+      :issued_after_today(to, issued) =>
+        "the statement to {to} was issued on {issued}, which is after today"
     }
   }
 }
@@ -81,6 +84,8 @@ pub fn line_up(
     statements.all(statement => result.any(period => period.meter.to == statement.to))
   }
 
+  claim if succeeds { statements.all(statement => statement.issued <= today) }
+
   meters = in_sequence(meter_totals)
   if meters.last() is some(last) and last.to > today { fail Problem.after_today(last.to) }
 
@@ -102,6 +107,10 @@ pub fn line_up(
     }
 
     fail Problem.statement_missing(meters[i].to)
+  }
+
+  if settled.first_where(each => each.issued > today) is some(statement) {
+    fail Problem.issued_after_today(to: statement.to, issued: statement.issued)
   }
 
   var periods = List<Period>()

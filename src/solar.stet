@@ -85,6 +85,8 @@ pub type Problem =
   | in_forecast(estimate.Problem)
   | not_connected_yet
   | not_an_opening_credit(Date)
+  | earned_after_today(Date)
+  | earned_after_expiry(earned: Date, expires: Date)
   | exports_from_nothing(Date)
   | past_the_calendar
 
@@ -98,6 +100,9 @@ pub Problem is Shown {
       :not_connected_yet => "the system was connected after today"
       :not_an_opening_credit(earned) =>
         "the opening credit of {earned} isn't from before the meter totals"
+      :earned_after_today(earned) => "the opening credit of {earned} was earned after today"
+      :earned_after_expiry(earned, expires) =>
+        "the opening credit of {earned} was earned after it expires, on {expires}"
       :exports_from_nothing(to) =>
         "the period to {to} has exports, but no panels or exporting battery to credit them to"
       :past_the_calendar => "the old terms or a credit would last past the year 9999"
@@ -404,6 +409,7 @@ internal fn history_of(records: Records, reported_before: Date? = none) -> Histo
   }
 
   claim if succeeds and reported_before is none { story.is_decided_as(result.decisions) }
+  claim if succeeds { records.system.connected <= records.today }
 
   connected = records.system.connected
   if connected > records.today { fail Problem.not_connected_yet }
@@ -434,18 +440,25 @@ fn periods_of(records: Records) -> List<Period> {
     records.statements.all(statement => result.any(period => period.meter.to == statement.to))
   }
 
+  claim if succeeds and records.system.connected <= records.today { records.has_possible_dates() }
+
   lined_up = periods.line_up(
     records.meter_totals, records.rules.prices, records.statements, records.today,
   ) catch e {
     fail Problem.in_periods(e)
   }
 
-  // A credit that one of these periods earned would be banked twice.
   for credit in records.opening_credits {
-    if credit.earned is some(earned)
-        and lined_up.first() is some(first)
-        and earned >= first.meter.from {
+    earned = credit.earned else continue
+
+    // A credit that one of these periods earned would be banked twice.
+    if lined_up.first() is some(first) and earned >= first.meter.from {
       fail Problem.not_an_opening_credit(earned)
+    }
+
+    if earned > records.today { fail Problem.earned_after_today(earned) }
+    if earned > credit.expires {
+      fail Problem.earned_after_expiry(earned: earned, expires: credit.expires)
     }
   }
 
