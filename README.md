@@ -43,7 +43,7 @@ Start from [examples/late-garage.json](examples/late-garage.json). Fields marked
 | `system` | The day that it was `connected`, and its `equipment` as approved under the old terms. Each piece has a `name`, `watts` and a `kind?`: `panels` (the default), `exporting_battery` or `backup_battery`. |
 | `changes?` | A list of `date`, `reported?` (left out if the utility hasn't been told, and it may be after today), `cost?` (0 if left out, and only a plan's matters) and `work`. That's `add` with a piece of equipment, or `repair` with its `name`, `removed_watts?` and `installed_watts?`. |
 | `opening_credits?` | What was banked before the first meter total: `amount`, `expires` and `earned?`. One that's earned after today, or after it expires, is refused. |
-| `meter_totals?` | One for each billing period, with no gaps: `from`, `to` (included), `imported_wh` and `exported_wh`. Go back as far as the earliest late change, since what's owed leaves out any earlier bills. The report's `unchecked_days` say when that matters. |
+| `meter_totals?` | One for each billing period, with no gaps: `from`, `to` (included), `imported_wh` and `exported_wh`. Go back as far as the earliest late change, since what's owed leaves out any earlier bills. The report's `unchecked_days` warn of those, though [not in every case](#what-the-warnings-miss). |
 | `statements?` | The settled bills, from the first period on: `to`, `issued`, `energy_charge`, `fixed_charge?`, `credit_earned`, `credit_used`, `credit_expires?` and `new_rate_wh?` (the exports that it credited at the new rate, taken as 0 if left out). One that's issued after today is refused. |
 | `forecast?` | `months`, from 1 to 600, and a `typical_year` of twelve entries, January first. Each has `wh_per_kw` (what 1,000 W of panels make that month), `day_wh` (what's used while the sun shines) and `night_wh` (the rest), in whole watt-hours up to a gigawatt-hour. |
 
@@ -94,6 +94,18 @@ a gigawatt-hour for a period, 10,000 for a price and 10,000,000,000.00 for an am
   sooner. `later_unchecked_days` has the `first` and `last` such day, and the summary warns that what's
   owed leaves out any bills issued for them. With no such day, or no meter totals, it's none, and is
   left out of the JSON.
+
+## What the warnings miss
+
+**A missing bill can be wrong with no `unchecked_days` or `later_unchecked_days`.** The records can't
+tell which days it covered, so both warnings test one day at a time. But a bill weighs its days by the
+watts that ran. If the rates changed partway through it, a late change can move its exports between
+them without changing any one day's proportion.
+
+Say that the old terms run out on 16 June, and an unreported garage doubles the system that day. Each
+day is wholly on one rate, with the garage or without. Yet two thirds of June's exports now earn the new
+rate, and not half, so its statement is repriced. If the records leave that statement out, nothing warns
+of it. To be sure, give every meter total and statement since the earliest late change.
 
 ## Close matches
 
@@ -150,7 +162,8 @@ plans, it shows only `as_is`.
 
 The proofs go from the `Records` to the `Report`, and cover every call of `assess` that returns one.
 They don't say that good records are accepted. **They cover only the bills that you supply.** Rule 8 warns
-about days before the first meter total, and after the last statement.
+about days before the first meter total and after the last statement, but
+[not of every wrong bill](#what-the-warnings-miss).
 
 **The rules in [NOTES.md](NOTES.md).** Their claims are on `assess` in [src/solar.stet](src/solar.stet),
 and in [src/promises.stet](src/promises.stet).

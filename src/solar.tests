@@ -447,6 +447,30 @@ test "later unchecked days at the end of the calendar" {
   expect later_unchecked_in(records) == "none"
 }
 
+// The garage changes no day's proportion, only how much each of June's days weighs.
+test "neither warning covers a missing bill that's wrong only because the terms ended within it" {
+  var records = Records {
+    ..bare(),
+    changes: [change_on("2026-06-16", add_panels("garage", 5000))],
+    meter_totals: [month("2026-06", imported_wh: 300_000, exported_wh: 400_000)],
+  }
+
+  records.system.connected = day("2006-06-16")
+  june = Statement {
+    to: day("2026-06-30"),
+    issued: day("2026-07-05"),
+    energy_charge: 90,
+    new_rate_wh: 200_000,
+    credit_earned: 70,
+    credit_used: 70,
+  }
+
+  expect assess(Records { ..records, statements: [june] }).owed == 16.67
+
+  records.meter_totals = [month(each("2026-05", "2026-06", "2026-07"))]
+  expect unchecked_in(records) == "none" and later_unchecked_in(records) == "none"
+}
+
 // The panels are down for all of April, and the wall is exempt.
 fn with_a_new_roof(wall: Kind = :exporting_battery) -> Records {
   changes = [
