@@ -1,12 +1,7 @@
 # Notes
 
 ## Open questions
-The spec leaves these open. Each says what the program does today.
-
-- **Which rate do a forgiven close match's extra watts earn, if they're over the allowance?**
-  The new rate, even where `over_allowance` is `end`. The old terms go on, by rule 12, but the old rate
-  for those watts could break rule 2. So its verdict is `splits`, and `trimmed` cuts such a plan. If the
-  utility gives them the old rate, rule 2 needs an exception.
+None.
 
 ## Rules that must always hold
 1. Every watt-hour that I export is credited under exactly one rate, and none earns the old rate by
@@ -36,6 +31,8 @@ The spec leaves these open. Each says what the program does today.
   is judged as an addition, except that a close match is forgiven where an addition would end the terms.
 - The tolerance is for each repair, and a close match raises the size that's like for like. So several
   in a row are each forgiven, even on one day, and so is one that removes nothing.
+- A forgiven close match's extra watts earn the new rate if they're over the allowance, even where
+  `over_allowance` is `end`. Its verdict is `splits`, and `trimmed` cuts such a plan.
 - An array with watts on both rates gives up its new-rate watts first when it shrinks.
 - For a system connected on 29 February, the new rate starts on the 28th if that year has no 29th.
 - When the old terms end, everything earns the new rate from that day. Banked credit is untouched.
@@ -60,6 +57,8 @@ The spec leaves these open. Each says what the program does today.
 - The shares that are shown are always the rules' own, even for a statement that stands as issued.
 - A day on which panels ran is unchecked if the utility knew only of an exempt battery.
 - A day on which only an uncounted battery ran is never unchecked, though its exports earn credit.
+- The watts that plans are said to add leave out any that only put back what was down. They take in
+  those of a plan that splits or ends the terms.
 - An outlook's `plans` and `old_terms_end` take in the plans after the forecast's last day, though its
   `cost` doesn't.
 - A repair that's cut still removes all the watts that it was going to.

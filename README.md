@@ -156,7 +156,7 @@ It covers calendar months, starting with the one after today's. The days before 
 The summary sets the outlooks side by side, and names each plan that was cut or left out. With no
 plans, it shows only `as_is`.
 
-[NOTES.md](NOTES.md) has the open questions and the finer rules.
+[NOTES.md](NOTES.md) has the finer rules.
 
 ## What's proved, and what's tested
 
