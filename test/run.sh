@@ -66,6 +66,23 @@ PYTHON
 "$PROGRAM" unmetered.json > summary.txt
 grep -qx 'Warning: bills between 2008-01-01 and 9996-01-02 may be wrong' summary.txt
 
+# The same days are later ones if the century's meter totals are there, with no statements. A report
+# within a meter total is in time, so the first unchecked day is after them.
+python3 - > unbilled.json <<'PYTHON'
+import json
+
+with open("records.json") as file:
+    meters = json.load(file)["meter_totals"]
+with open("unmetered.json") as file:
+    records = json.load(file)
+
+print(json.dumps({**records, "meter_totals": meters}))
+PYTHON
+
+"$PROGRAM" unbilled.json > summary.txt
+grep -qx 'Warning: later bills between 2100-01-01 and 9996-01-02 may be wrong' summary.txt
+grep -qF 'Warning: there are no meter totals from 2100-01-01 on.' summary.txt
+
 # The longest forecast, at the largest amounts, with a panel planned for each of its months. The
 # first two fit the allowance, the third is cut to 200 W and the rest are left out.
 python3 - > forecast.json <<'PYTHON'
@@ -94,3 +111,6 @@ grep -qF 'Trimming cuts panel 2100-3 (2100-03-01) to 200 W installed.' summary.t
 test "$(grep -c 'Trimming leaves out' summary.txt)" = 597
 "$PROGRAM" --json forecast.json > report.json
 grep -qF '"saving": -1032000000.00' report.json
+
+# As planned, the third panel ends the terms, so the later ones don't count against the quotes.
+grep -qF 'The plans add 1,200 W toward the allowance.' summary.txt
