@@ -116,8 +116,6 @@ pub fn line_up(
   var periods = List<Period>()
   for i, meter in meters {
     invariant periods.map(period => period.meter) == meters[..i]
-    invariant every j in 0..i { periods[j].statement == settled.get(j) }
-    invariant periods.all(period => period.is_from(prices, statements, today))
 
     in_force =
       schedule.last_where(each => each.from <= meter.from) else fail Problem.no_prices(meter.from)

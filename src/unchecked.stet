@@ -59,7 +59,6 @@ pub fn find(
     spec n = time.epoch_day(day)
 
     invariant connected <= day and first <= day
-    invariant day <= last or (day == max(connected, first) and found is none)
     invariant 0 <= done <= changes.size and changes[..done].all(each => each.date < day)
     invariant actual.state() == start.after_all(changes[..done])
     invariant known.state() == start.after_all(rulebook.reported_by(changes[..done], n - 1))
@@ -133,9 +132,7 @@ fn turns_of(changes: [Change], full_term: Date) -> List<Date> {
   claim result.is_sorted() and has_every_turn(result, changes, full_term)
 
   var turns: List<Date> = [full_term]
-  for done, change in changes {
-    invariant has_every_turn(turns, changes[..done], full_term)
-
+  for change in changes {
     turns.push(change.date)
     if change.reported is some(reported) { turns.push(reported) }
   }

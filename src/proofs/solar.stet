@@ -180,6 +180,7 @@ proof fn finds_the_later_days(
     unchecked.judged_as_billed(story, moved, meters, day)
   }
 
+  // Both are days of the calendar, so that holds of them.
   if found is some(days) {
     time.epoch_day_round_trip(days.first)
     time.epoch_day_round_trip(days.last)
