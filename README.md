@@ -161,8 +161,8 @@ plans, it shows only `as_is`.
 ## What's proved, and what's tested
 
 The proofs go from the `Records` to the `Report`, and cover every call of `assess` that returns one.
-They don't say that good records are accepted. **They cover only the bills that you supply.** Rule 8 warns
-about days before the first meter total and after the last statement, but
+They don't say that good records are accepted. **They cover only the bills that you supply.** Rule 8
+warns about days before the first meter total and after the last statement, but
 [not of every wrong bill](#what-the-warnings-miss).
 
 **The rules in [NOTES.md](NOTES.md).** Their claims are on `assess` in [src/solar.stet](src/solar.stet),
@@ -230,9 +230,10 @@ A rule that's misread there would be wrong in both.
 
 **Only tested:** accepting good records and refusing other bad ones, the reason that's given beside a
 verdict (other than "within the allowance" and the two for a close match), which late changes are
-named, each credit's `earned` date, reading and writing JSON, and the printed summary. Besides examples
-worked by hand, the tests compare generated years with a day-by-day model. Those have odd periods,
-price changes, opening credits, plans, forecasts, close matches and months with the panels down. Their
-statements come late, give their own expiry dates, leave credit unspent and have slips.
+named, each credit's `earned` date, reading and writing JSON, and the printed summary, with its count of
+the watts that the plans add. Besides examples worked by hand, the tests compare generated years with a
+day-by-day model. Those have odd periods, price changes, opening credits, plans, forecasts, close matches
+and months with the panels down. Their statements come late, give their own expiry dates, leave credit
+unspent and have slips.
 
 **Checked at run time:** overflow, the ranges of amounts, and that each trimmed plan can still be done.

@@ -69,7 +69,7 @@ pub data Report {
   bills: List<Bill>,
   owed: Money,  // What rebilling adds to the settled bills, in all. A refund is negative.
   unchecked_days: UncheckedDays?,  // Their bills may be wrong, and no figure here covers them.
-  later_unchecked_days: UncheckedDays?,  // The same, for days after the last statement.
+  later_unchecked_days: UncheckedDays?,  // After the last statement, so not in `owed`.
   credits: Credits,
   unmetered_from: Date?,  // The day after the meter totals, if they stopped over 31 days ago.
   forecast: Outlooks?,    // This is none unless the records ask for one.
