@@ -23,47 +23,43 @@ None.
 13. No report rests on a statement that was issued, or an opening credit that was earned, after today.
 
 ## Other rules
+README.md gives the main ones, and these are the rest.
+
+### Changes
 - Changes of one day are judged in the order listed, and a change counts for the whole of its day.
 - An allowance that's a percentage is rounded down to a whole watt.
 - An addition that's over the allowance goes wholly on the new rate, and still uses up the allowance.
   So once one has gone over, no later one keeps the old rate.
-- A like-for-like repair goes up to the largest size that the equipment has had. Each watt beyond that
-  is judged as an addition, except that a close match is forgiven where an addition would end the terms.
-- The tolerance is for each repair, and a close match raises the size that's like for like. So several
-  in a row are each forgiven, even on one day, and so is one that removes nothing.
-- A forgiven close match's extra watts earn the new rate if they're over the allowance, even where
-  `over_allowance` is `end`. Its verdict is `splits`, and `trimmed` cuts such a plan.
+- A like-for-like repair goes up to the largest size that the equipment has had, and each watt beyond
+  that is judged as an addition. A close match raises that size too, and needn't remove anything. The
+  tolerance is for each repair, so several in a row are each forgiven, even on one day.
 - An array with watts on both rates gives up its new-rate watts first when it shrinks.
 - For a system connected on 29 February, the new rate starts on the 28th if that year has no 29th.
-- When the old terms end, everything earns the new rate from that day. Banked credit is untouched.
-- Exports are rounded between the rates first, to the nearest watt-hour, with half of one going to the
-  old rate. What's then left over at a rate goes to its shares that lost the most, in a tie the older.
-- A period has the prices that were in force on its first day.
-- The energy charge and each rate's credit are rounded to the nearest cent, with half a cent going up.
-- A credit can pay a bill whose period ends on or before its expiry date. Credit earned on the last day
-  of a month expires on the last day of a month.
-- Bills are reopened back to the day of the change, with no interest or penalty.
-- A late change that moves very little still reprices a statement in full.
+- The watts that plans are said to add leave out any that only put back what was down. They take in
+  those of a plan that splits or ends the terms.
+
+### Bills and credit
+- Exports are rounded between the rates first, with half a watt-hour going to the old rate. What's then
+  left over at a rate goes to its shares that lost the most, in a tie the older.
+- The energy charge and each rate's credit are rounded separately, with half a cent going up.
+- A credit can pay a bill whose period ends on or before its expiry date, whether or not the old terms
+  have ended. Credit earned on the last day of a month expires on the last day of a month.
+
+### Statements
+- A statement that uses more credit than was banked is refused. The opening credits are probably missing.
+- Bills are reopened back to the day of a late change, and in full, however little it moved. What's owed
+  is money, with no interest or penalty, and isn't taken from credit that was earned later.
+- If a statement emptied the bank, its rebilling spends all the credit that it can.
 - A repriced statement names each late change that ended the terms or changed the watts that share the
   exports, even one that would have been harmless alone. It also names a late repair that resized a
   battery, if a later one that's reported or named resized it again. An uncounted exporting battery's
   watts share the exports only in a period with no counted watts, so that's where adding one is named.
-- Rebilling never changes a statement's charges, and doesn't spend credit that it chose to leave banked.
-  One that emptied the bank shows no such choice, so its rebilling spends all that it can.
-- What's owed after rebilling is reported as money, and isn't taken from credit that was earned later.
-- A statement that uses more credit than was banked is refused. The opening credits are probably missing.
-- A statement is listed to query only if its credit differs from the rules'. Wrong watt-hours alone
-  don't list it.
-- The shares that are shown are always the rules' own, even for a statement that stands as issued.
-- A day on which panels ran is unchecked if the utility knew only of an exempt battery.
-- A day on which only an uncounted battery ran is never unchecked, though its exports earn credit.
-- The watts that plans are said to add leave out any that only put back what was down. They take in
-  those of a plan that splits or ends the terms.
-- An outlook's `plans` and `old_terms_end` take in the plans after the forecast's last day, though its
-  `cost` doesn't.
-- A repair that's cut still removes all the watts that it was going to.
-- Once a planned repair is cut or left out, that equipment's later repairs are left out of `trimmed`,
-  even a swap that could still have been done.
-- Credit that expires between today and the end of the forecast's first month lapses on that month's bill.
-- A forecast is refused if any outlook's month imports or exports over a gigawatt-hour, or if a month or
-  its credit would last past the year 9999. What the panels make, and an outlook's totals, have no limit.
+- Wrong watt-hours alone don't list a statement to query, though the shares that are shown are always
+  the rules' own.
+
+### The forecast
+- A repair that's cut still removes all the watts that it was going to. That equipment's later repairs
+  are left out even if they could still have been done.
+- Credit that expires between today and the end of the first month lapses on that month's bill.
+- The limits apply to each outlook's monthly imports and exports, and to the dates of its months and
+  credits. What the panels make, and an outlook's totals, have no limit.
