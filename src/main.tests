@@ -1,13 +1,12 @@
 // These tests run the real main on a simulated machine.
 import tasks
 import server/scenarios { CommandResult, run_command, start_command }
+import ./samples { barn_json, late_garage_json }
 
-const example: [u8] = embed "../examples/late-garage.json"
 const example_summary: [u8] = embed "../examples/late-garage.txt"
-const barn: [u8] = embed "../examples/barn.json"
 const barn_summary: [u8] = embed "../examples/barn.txt"
 
-fn example_text() -> Str { example.utf8() else panic("the example is text") }
+fn example_text() -> Str { late_garage_json.utf8() else panic("the example is text") }
 
 fn with_tool(scene: fn()) {
   scenarios.run(main, autostart: false, files: [("in", example_text())], scene)
@@ -48,7 +47,7 @@ test "the JSON is the library's report, from a file or standard input" with scen
   with_tool(() => {
     printed = run_command("in --json")
     expect json.decode_strict<solar.Report>(printed.stdout)
-      == solar.assess(json.decode<Records>(example))
+      == solar.assess(json.decode<Records>(late_garage_json))
     expect run_command("--json", input: example_text()) == printed
   })
 }
@@ -176,7 +175,7 @@ test "a statement can be issued today, but no later" with scenarios {
 fn run_with_credit(earned: Str, expires: Str) -> CommandResult {
   credit = `{"amount": 20, "earned": "` + earned + `", "expires": "` + expires + `"}`
   field = `"opening_credits": [` + credit + `], "changes"`
-  run_command("", input: barn.replace(`"changes"`, field))
+  run_command("", input: barn_json.replace(`"changes"`, field))
 }
 
 test "an opening credit can't be earned after today, or after it expires" with scenarios {
@@ -213,9 +212,9 @@ test "a tolerance is a whole number from 0 to 1,000" with scenarios {
 
 test "a forecast's summary and JSON, and none unless it's asked for" with scenarios {
   with_tool(() => {
-    expect run_command("", input: barn).stdout.bytes == barn_summary
-    expect json.decode_strict<solar.Report>(run_command("--json", input: barn).stdout)
-      == solar.assess(json.decode<Records>(barn))
+    expect run_command("", input: barn_json).stdout.bytes == barn_summary
+    expect json.decode_strict<solar.Report>(run_command("--json", input: barn_json).stdout)
+      == solar.assess(json.decode<Records>(barn_json))
     expect not run_command("in --json").stdout.contains("forecast")
   })
 }
@@ -243,7 +242,7 @@ test "a forecast that can't be made is refused with the reason" with scenarios {
 
   with_tool(
     () => for (from, to, message) in refusals {
-      expect run_command("", input: barn.replace(from, to)) == refusal(message)
+      expect run_command("", input: barn_json.replace(from, to)) == refusal(message)
     }
   )
 }
@@ -261,11 +260,11 @@ test "a missing file, and help" with scenarios {
 }
 
 test "damaged input doesn't crash or hang the program" (position: u16, new_byte: u8?) {
-  expect_no_crash(example, position, new_byte)
+  expect_no_crash(late_garage_json, position, new_byte)
 }
 
 test "nor does a damaged forecast" (position: u16, new_byte: u8?) {
-  expect_no_crash(barn, position, new_byte)
+  expect_no_crash(barn_json, position, new_byte)
 }
 
 // Changes one byte of the text, or cuts it off there.

@@ -1,30 +1,14 @@
 // The figures here are the owner's, or were worked out by hand.
-import json
 import ./billing { Prices }
 import ./estimate { TypicalMonth }
 import ./roof { Work }
-import ./samples { add_panels, day, month, steady_forecast, swap_panels }
+import ./samples {
+  add_panels, barn, day, late_garage, month, steady_forecast, swap_panels, with_forecast,
+}
 import ./solar { Report }
 import ./units { Amount }
 
-const late_garage_json: [u8] = embed "../examples/late-garage.json"
-
-fn late_garage() -> Records {
-  Records { ..json.decode_strict<Records>(late_garage_json), forecast: steady_forecast(12) }
-}
-
 fn costing(cost: Amount, date: Str, work: Work) -> Change { Change { date: day(date), work, cost } }
-
-fn barn(months: Int = 12) -> Records {
-  Records {
-    ..late_garage(),
-    changes: [costing(6000, "2026-10-01", add_panels("barn", 3000))],
-    opening_credits: [],
-    meter_totals: [],
-    statements: [],
-    forecast: steady_forecast(months),
-  }
-}
 
 fn outlooks_of(records: Records) -> Outlooks {
   solar.assess(records).forecast else panic("the records ask for a forecast")
@@ -51,7 +35,7 @@ fn expect_every_month(outlook: Outlook, exported_wh: Int, new_rate_wh: Int, due:
 }
 
 test "a year with the barn" {
-  Outlooks { as_is, planned, trimmed } = outlooks_of(barn())
+  Outlooks { as_is, planned, trimmed } = outlooks_of(with_forecast(barn()))
   expect as_is.plans.is_empty() and planned.plans == barn().changes
   expect_every_month(as_is, 300_000, 0, 70)
   expect_every_month(planned, 600_000, 225_000, 36.25)
@@ -64,11 +48,11 @@ test "a year with the barn" {
 }
 
 test "twenty years with the barn" {
-  split = outlooks_of(barn(240))
+  split = outlooks_of(with_forecast(barn(), months: 240))
   expect split.planned.worth() == "saves 206.25, pays back 2045-08-31"
   expect split.trimmed.worth() == "saves 2675.00, pays back 2032-04-30"
 
-  var records = barn(240)
+  var records = with_forecast(barn(), months: 240)
   records.rules.expansion.over_allowance = :end
   ended = outlooks_of(records)
   expect ended.planned.old_terms_end == day("2026-10-01")
@@ -79,7 +63,7 @@ test "twenty years with the barn" {
 }
 
 test "a plan, the end of the terms and new prices, each in the middle of a month" {
-  var records = barn(3)
+  var records = with_forecast(barn(), months: 3)
   records.changes[0].date = day("2026-11-16")
   records.system.connected = day("2006-12-11")
   dearer = Prices { ..records.rules.prices[0], from: day("2026-11-20"), import_price: 0.40 }
@@ -100,19 +84,18 @@ test "a plan, the end of the terms and new prices, each in the middle of a month
 fn after_october(due: Money) -> List<Money> { [Money.units(1350)] + List.filled(11, due) }
 
 test "the forecast starts from today's credit, and leaves the rest of the report alone" {
-  Outlooks { as_is, planned, trimmed } = outlooks_of(late_garage())
+  Outlooks { as_is, planned, trimmed } = outlooks_of(with_forecast(late_garage()))
   for outlook in [as_is, planned, trimmed] {
     expect outlook.dues() == after_october(41.75) and outlook.billed == 472.75
   }
 
-  report = solar.assess(late_garage())
+  report = solar.assess(with_forecast(late_garage()))
   expect report.owed == 31.80
-  expect solar.assess(Records { ..late_garage(), forecast: none })
-    == Report { ..report, forecast: none }
+  expect solar.assess(late_garage()) == Report { ..report, forecast: none }
 }
 
 test "a battery that ends the terms, or takes a share at the new rate" {
-  var ending = late_garage(), counted = late_garage()
+  var ending = with_forecast(late_garage()), counted = with_forecast(late_garage())
   ending.rules.expansion.batteries = :end
   ending.changes[3].cost = 9000
   counted.rules.expansion.batteries = :counted
@@ -145,7 +128,7 @@ test "summer's credit lapses or is left over, and isn't counted as money" {
 }
 
 test "the days before the first month aren't billed, though credit expires in them" {
-  var records = barn(1)
+  var records = with_forecast(barn(), months: 1)
   records.opening_credits = [
     Credit { expires: day("2026-09-14"), amount: 1 },
     Credit { expires: day("2026-09-20"), amount: 2 },
@@ -156,7 +139,7 @@ test "the days before the first month aren't billed, though credit expires in th
 }
 
 test "each plan is judged after the earlier ones were trimmed" {
-  var records = barn()
+  var records = with_forecast(barn())
   records.rules.expansion.over_allowance = :end
   records.changes = [
     costing(1200, "2026-10-01", add_panels("porch", 600)),
@@ -181,7 +164,11 @@ test "each plan is judged after the earlier ones were trimmed" {
 }
 
 test "it pays back once the saving is above 0 and stays there" {
-  var records = Records { ..barn(), changes: [costing(60, "2026-09-20", add_panels("shed", 1000))] }
+  var records = Records {
+    ..with_forecast(barn()),
+    changes: [costing(60, "2026-09-20", add_panels("shed", 1000))],
+  }
+
   expect outlooks_of(records).planned.worth() == "saves 300.00, pays back 2026-12-31"
 
   records.changes.push(costing(200, "2027-03-01", swap_panels("south", 500, 500)))
@@ -197,7 +184,8 @@ test "panels that are down make nothing, and the cost of a past change doesn't c
     costing(0, "2026-11-01", swap_panels("south", 0, 5000)),
   ]
 
-  Outlooks { as_is, planned, trimmed } = outlooks_of(Records { ..barn(2), changes })
+  Outlooks { as_is, planned, trimmed } =
+    outlooks_of(Records { ..with_forecast(barn(), months: 2), changes })
   expect as_is.bills.all(bill => bill.meter.imported_wh == 700_000) and as_is.dues() == [220, 220]
   expect planned.dues() == [220, 70]
   expect planned.totals() == "billed 290.00, cost 0.00, saves 150.00, pays back 2026-11-30"
@@ -205,7 +193,7 @@ test "panels that are down make nothing, and the cost of a past change doesn't c
 }
 
 test "a plan after the last day costs nothing yet, but can end the terms" {
-  var records = barn(1)
+  var records = with_forecast(barn(), months: 1)
   records.rules.expansion.over_allowance = :end
   records.changes[0].date = day("2026-10-31")
   expect outlooks_of(records).planned.cost == 6000
@@ -217,14 +205,14 @@ test "a plan after the last day costs nothing yet, but can end the terms" {
 }
 
 test "a forecast needs prices from its first day, and credit that ends within the calendar" {
-  var records = barn()
+  var records = with_forecast(barn())
   records.rules.prices[0].from = day("2026-10-01")
   expect outlooks_of(records).as_is.billed == 840
   records.rules.prices[0].from = day("2026-10-02")
   expect solar.assess(records) fails Problem.in_periods(:no_prices(day("2026-10-01")))
 
   expect solar.assess(Records {
-    ..barn(),
+    ..with_forecast(barn()),
     today: day("9998-06-01"),
   }) fails Problem.past_the_calendar
 }
@@ -240,7 +228,7 @@ test "a forecast is refused if just the plans take it over a gigawatt-hour" {
 }
 
 test "a planned repair that would end the terms is trimmed to a close match" {
-  var records = barn()
+  var records = with_forecast(barn())
   records.changes = [costing(1000, "2026-10-01", swap_panels("south", 500, 800))]
   records.rules.expansion.max_system_watts = 5000
   records.rules.expansion.repair_tolerance_watts = 20

@@ -1,10 +1,47 @@
 // Values that several modules' tests start from.
+import json
 import time { Date }
 import ./billing { MeterTotal, Prices }
 import ./estimate { Forecast, TypicalMonth }
 import ./history { Change, System }
+import ./ledger { Statement }
 import ./roof { Equipment, Repair, Work }
+import ./solar { Records }
 import ./terms { Allowance, Expansion }
+import ./units { Money }
+
+pub const late_garage_json: [u8] = embed "../examples/late-garage.json"
+pub const barn_json: [u8] = embed "../examples/barn.json"
+
+// The two samples in examples/, just as they are there.
+pub fn late_garage() -> Records { json.decode_strict<Records>(late_garage_json) }
+pub fn barn() -> Records { json.decode_strict<Records>(barn_json) }
+
+// Leaves out the meter totals and the statements, and the credit that was banked before them.
+pub fn without_bills(records: Records) -> Records {
+  Records { ..records, opening_credits: [], meter_totals: [], statements: [] }
+}
+
+pub fn with_forecast(records: Records, months: Int = 12) -> Records {
+  Records { ..records, forecast: steady_forecast(months) }
+}
+
+// Settles the first meter total five days after its end, by a statement that charges 90.00 for
+// energy and spends all that it can of the credit that it earns.
+pub fn with_statement(records: Records, credit_earned: Money, new_rate_wh: Int = 0) -> Records {
+  to = records.meter_totals[0].to
+  statement = Statement {
+    to,
+    issued: to.plus_days(5) else panic("a test has a bad date"),
+    energy_charge: 90,
+    fixed_charge: 10,
+    new_rate_wh,
+    credit_earned,
+    credit_used: min(credit_earned, 90),
+  }
+
+  Records { ..records, statements: [statement] }
+}
 
 pub fn day(text: Str) -> Date { Date.parse(text) else panic("a test has a bad date") }
 

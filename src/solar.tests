@@ -1,9 +1,7 @@
 import ./roof { Equipment }
-import ./samples { add_panels, change_on, day, month, swap_panels }
-
-const late_garage_json: [u8] = embed "../examples/late-garage.json"
-
-fn late_garage() -> Records { json.decode_strict<Records>(late_garage_json) }
+import ./samples {
+  add_panels, change_on, day, late_garage, month, swap_panels, with_statement, without_bills,
+}
 
 // The figures here were worked out by hand.
 test "a small addition that was reported late, and took the total over the allowance" {
@@ -32,7 +30,7 @@ test "a small addition that was reported late, and took the total over the allow
 }
 
 test "before the garage, 400 W were left" {
-  records = Records { ..late_garage(), today: day("2026-05-16"), meter_totals: [], statements: [] }
+  records = Records { ..without_bills(late_garage()), today: day("2026-05-16") }
   expect assess(records).largest_addition == LargestAddition {
     panels: :up_to(400),
     exporting_battery: :any_size,
@@ -290,10 +288,6 @@ test "a harmless porch doesn't hide the repair that a statement was repriced for
   expect late_work(assess(records).bills[0]) == ["porch 2025-01-01", "wall 2026-03-01"]
 }
 
-fn bare() -> Records {
-  Records { ..late_garage(), opening_credits: [], meter_totals: [], statements: [] }
-}
-
 fn dates_of(found: UncheckedDays?) -> Text {
   days = found else return "none"
   "{days.first} to {days.last}"
@@ -332,7 +326,7 @@ test "the unchecked days stop with the old terms" {
 test "with no meter totals, the unchecked days can run to today" {
   expect unchecked_in(late_garage()) == "none"
 
-  var records = bare()
+  var records = without_bills(late_garage())
   expect unchecked_in(records) == "2026-05-17 to 2026-08-19"
   records.changes[2].reported = none
   expect unchecked_in(records) == "2026-05-17 to 2026-09-15"
@@ -341,7 +335,7 @@ test "with no meter totals, the unchecked days can run to today" {
 }
 
 test "a day is unchecked if the utility knew of no counted watts, unless none ran" {
-  var records = bare()
+  var records = without_bills(late_garage())
   records.changes = [
     reported_at_once(change_on("2026-02-01", swap_panels("south", 5000, 0))),
     change_on("2026-03-01", swap_panels("south", 0, 5000)),
@@ -357,7 +351,7 @@ test "a day is unchecked if the utility knew of no counted watts, unless none ra
 }
 
 test "unchecked days at both ends of the calendar" {
-  var records = Records { ..bare(), today: day("9999-12-31") }
+  var records = Records { ..without_bills(late_garage()), today: day("9999-12-31") }
   records.rules.old_terms_years = 9999
   records.system.connected = day("0000-01-01")
   records.changes = [change_on("0000-01-01", add_panels("garage", 2000))]
@@ -433,7 +427,12 @@ test "there can be unchecked days both earlier and later, but none later with no
 
 test "later unchecked days at the end of the calendar" {
   last = day("9999-12-31")
-  var records = Records { ..bare(), today: last, meter_totals: [month("9999-12")] }
+  var records = Records {
+    ..without_bills(late_garage()),
+    today: last,
+    meter_totals: [month("9999-12")],
+  }
+
   records.rules.credit_months = 0
   records.changes = [
     reported_at_once(change_on("9999-12-30", swap_panels("south", 5000, 0))),
@@ -450,22 +449,13 @@ test "later unchecked days at the end of the calendar" {
 // The garage changes no day's proportion, only how much each of June's days weighs.
 test "neither warning covers a missing bill that's wrong only because the terms ended within it" {
   var records = Records {
-    ..bare(),
+    ..without_bills(late_garage()),
     changes: [change_on("2026-06-16", add_panels("garage", 5000))],
     meter_totals: [month("2026-06", imported_wh: 300_000, exported_wh: 400_000)],
   }
 
   records.system.connected = day("2006-06-16")
-  june = Statement {
-    to: day("2026-06-30"),
-    issued: day("2026-07-05"),
-    energy_charge: 90,
-    new_rate_wh: 200_000,
-    credit_earned: 70,
-    credit_used: 70,
-  }
-
-  expect assess(Records { ..records, statements: [june] }).owed == 16.67
+  expect assess(with_statement(records, 70, new_rate_wh: 200_000)).owed == 16.67
 
   records.meter_totals = [month(each("2026-05", "2026-06", "2026-07"))]
   expect unchecked_in(records) == "none" and later_unchecked_in(records) == "none"
@@ -480,7 +470,7 @@ fn with_a_new_roof(wall: Kind = :exporting_battery) -> Records {
   ]
 
   Records {
-    ..bare(),
+    ..without_bills(late_garage()),
     changes: changes.map(change => reported_at_once(change)),
     meter_totals: [month("2026-04", imported_wh: 300_000, exported_wh: 30_000)],
   }
@@ -519,35 +509,23 @@ test "exports with only a backup battery running are refused, for that reason" {
     == "the period to 2026-04-30 has exports, but no panels or exporting battery to credit them to"
 }
 
-// April's statement, with so many of its 30,000 Wh at the new rate.
-fn with_april_settled(records: Records, new_rate_wh: Int, credit: Money) -> Report {
-  statement = Statement {
-    to: day("2026-04-30"),
-    issued: day("2026-05-05"),
-    energy_charge: 90,
-    new_rate_wh,
-    credit_earned: credit,
-    credit_used: credit,
-  }
-
-  assess(Records { ..records, statements: [statement] })
-}
-
 test "a battery that the utility knew of keeps a late porch from reopening the bill" {
   var records = with_a_new_roof()
   records.changes.push(change_on("2026-04-10", add_panels("porch", 100)))
-  expect outcomes(with_april_settled(records, 30_000, 1.50)) == ["stands 1.50, query 9.00"]
+  expect outcomes(assess(with_statement(records, 1.50, new_rate_wh: 30_000)))
+    == ["stands 1.50, query 9.00"]
 }
 
 test "an unreported battery is named only where the batteries share the exports" {
   var records = with_a_new_roof()
   records.changes[0].reported = none
   records.changes.push(change_on("2026-01-01", :add(backup_battery("cellar"))))
-  alone = with_april_settled(records, 30_000, 1.50)
+  alone = assess(with_statement(records, 1.50, new_rate_wh: 30_000))
   expect outcomes(alone) == ["repriced 9.00"] and late_work(alone.bills[0]) == ["wall 2025-06-01"]
 
   records.changes.push(change_on("2026-04-10", add_panels("porch", 100)))
-  expect late_work(with_april_settled(records, 30_000, 1.50).bills[0]) == ["porch 2026-04-10"]
+  expect late_work(assess(with_statement(records, 1.50, new_rate_wh: 30_000)).bills[0])
+    == ["porch 2026-04-10"]
 }
 
 // The utility thought that the cellar ran all month, and the wall from the day that the terms
@@ -559,7 +537,7 @@ test "a battery whose removal wasn't reported is named, though it has no share" 
   cellar = Equipment { name: "cellar", kind: :exporting_battery, watts: 5000 }
   records.system.equipment = records.system.equipment + [cellar]
   records.changes.push(change_on("2026-03-01", swap_panels("cellar", 5000, 0)))
-  report = with_april_settled(records, 20_000, 4)
+  report = assess(with_statement(records, 4, new_rate_wh: 20_000))
   expect outcomes(report) == ["repriced 1.50"]
     and late_work(report.bills[0]) == ["cellar 2026-03-01"]
 }
@@ -572,7 +550,7 @@ fn south_swap(installed_watts: Int = 415) -> Change {
 // the allowance.
 fn at_the_limit(changes: List<Change>, tolerance: Int = 20) -> Records {
   var records = Records {
-    ..bare(),
+    ..without_bills(late_garage()),
     changes,
     meter_totals: [month("2026-06", imported_wh: 300_000, exported_wh: 400_000)],
   }
@@ -642,28 +620,15 @@ test "a battery can be a close match, and uses no allowance unless it counts" {
   expect judged(cellar_swapped_for(3021)) == ["ends battery_not_allowed 21"]
 }
 
-fn with_june_settled(records: Records) -> Report {
-  statement = Statement {
-    to: day("2026-06-30"),
-    issued: day("2026-07-05"),
-    energy_charge: 90,
-    fixed_charge: 10,
-    credit_earned: 120,
-    credit_used: 90,
-  }
-
-  assess(Records { ..records, statements: [statement] })
-}
-
 test "an unreported close match reopens no bill, and leaves no day unchecked" {
   forgiven = at_the_limit([south_swap()])
-  expect outcomes(with_june_settled(forgiven)) == ["stands 120.00"]
-  expect with_june_settled(forgiven).owed == 0
+  expect outcomes(assess(with_statement(forgiven, 120))) == ["stands 120.00"]
+  expect assess(with_statement(forgiven, 120)).owed == 0
   expect unchecked_in(Records { ..forgiven, meter_totals: [] }) == "none"
 
   strict = at_the_limit([south_swap()], tolerance: 0)
-  expect outcomes(with_june_settled(strict)) == ["repriced 20.00"]
-  expect with_june_settled(strict).owed == 70
+  expect outcomes(assess(with_statement(strict, 120))) == ["repriced 20.00"]
+  expect assess(with_statement(strict, 120)).owed == 70
   expect unchecked_in(Records { ..strict, meter_totals: [] }) == "2026-06-01 to 2026-09-15"
 }
 
@@ -674,7 +639,7 @@ test "close matches count together, and those beyond the allowance earn the new 
     == ["keeps close_match 500", "keeps close_match 500", "splits close_match_split 15"]
 
   // 15 W of 6,015 are on the new rate.
-  report = with_june_settled(records)
+  report = assess(with_statement(records, 120))
   expect report.old_terms.end == day("2038-05-01") and report.old_terms.added_watts == 1015
   expect report.bills[0].figures.charges.exports.new_rate_wh == 998
   expect outcomes(report) == ["repriced 119.75"]

@@ -1,25 +1,25 @@
 // No proof covers the summary, so these check that it shows what the report says.
-import json
 import ./billing { MeterTotal }
 import ./history { Change }
 import ./ledger { Statement }
 import ./roof { Equipment }
-import ./samples { add_panels, change_on, day, steady_forecast, swap_panels }
+import ./samples {
+  add_panels, barn, change_on, day, late_garage, swap_panels, with_forecast, without_bills,
+}
 import ./solar { Records }
 
-const late_garage_json: [u8] = embed "../examples/late-garage.json"
-const barn_json: [u8] = embed "../examples/barn.json"
-
-fn late_garage() -> Records { json.decode_strict<Records>(late_garage_json) }
-fn barn() -> Records { json.decode_strict<Records>(barn_json) }
-
-// The garage is still a plan.
-fn before_any_bill() -> Records {
-  Records { ..late_garage(), today: day("2026-05-16"), meter_totals: [], statements: [] }
+// The garage is still a plan, and the opening credit is still banked.
+fn before_the_garage() -> Records {
+  sample = late_garage()
+  Records {
+    ..without_bills(sample),
+    today: day("2026-05-16"),
+    opening_credits: sample.opening_credits,
+  }
 }
 
 test "each kind of equipment is shown with its own quote" {
-  var report = solar.assess(before_any_bill())
+  var report = solar.assess(before_the_garage())
   report.largest_addition.exporting_battery = :nothing
   expect terms_section(report) == """
     Old terms on 2026-05-16
@@ -95,7 +95,7 @@ test "the old terms are shown as ended from their end date on" {
 }
 
 test "a repair that grows, an ending and a plan" {
-  var records = before_any_bill()
+  var records = before_the_garage()
   records.rules.expansion.batteries = :end
   records.changes = [
     change_on("2026-01-01", swap_panels("south", 300, 400)),
@@ -137,7 +137,7 @@ test "a refund is called one, and a bill that's only adjusted is listed" {
 }
 
 test "with no bills, nothing is said of rebilling and the opening credit is still banked" {
-  report = solar.assess(before_any_bill())
+  report = solar.assess(before_the_garage())
   expect rebilling_section(report) == ""
   expect credits_section(report) == """
     Banked credit on 2026-05-16: 20.00
@@ -163,12 +163,7 @@ fn metered_until(to: Str) -> Report {
     exported_wh: 1_000_000,
   }
 
-  solar.assess(Records {
-    ..barn(),
-    changes: [],
-    meter_totals: [meter],
-    forecast: steady_forecast(12),
-  })
+  solar.assess(with_forecast(Records { ..barn(), changes: [], meter_totals: [meter] }))
 }
 
 test "credit from a meter total that's long past is shown with a warning, and still counts" {
@@ -238,7 +233,7 @@ test "the warnings on earlier and later bills can come together" {
 
 // 4,000 W of the 5,000 come down, and a garage is added on the next day.
 fn with_panels_moved(garage: Str, watts: Int) -> Records {
-  var records = Records { ..late_garage(), opening_credits: [], meter_totals: [], statements: [] }
+  var records = without_bills(late_garage())
   records.rules.expansion.max_system_watts = 6000
   records.changes = [
     change_on("2026-03-01", swap_panels("south", 4000, 0)),
@@ -286,7 +281,7 @@ test "a name in a remark can't put control characters on the terminal" {
 }
 
 fn with_plans(changes: List<Change>) -> Report {
-  solar.assess(Records { ..before_any_bill(), changes, forecast: steady_forecast(2) })
+  solar.assess(with_forecast(Records { ..before_the_garage(), changes }, months: 2))
 }
 
 test "with no plans, the forecast shows just how things are" {
@@ -354,7 +349,7 @@ test "each plan that's cut or left out is named, even among repairs of one day" 
 }
 
 test "a close match is said to be forgiven, on either rate" {
-  var records = before_any_bill()
+  var records = before_the_garage()
   records.rules.expansion.max_system_watts = 5000
   records.rules.expansion.repair_tolerance_watts = 1000
   records.changes = [
@@ -372,7 +367,7 @@ test "a close match is said to be forgiven, on either rate" {
 }
 
 test "a close match is shown with the watts that were down only if it's put on the new rate" {
-  var records = before_any_bill()
+  var records = before_the_garage()
   records.rules.expansion.max_system_watts = 5000
   records.rules.expansion.repair_tolerance_watts = 1000
   records.system.equipment = records.system.equipment + [Equipment { name: "porch", watts: 600 }]
