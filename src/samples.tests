@@ -67,6 +67,12 @@ pub fn south_system() -> System {
 // A change that the utility hasn't been told of.
 pub fn change_on(date: Str, work: Work) -> Change { Change { date: day(date), work } }
 
+pub fn reported_at_once(change: Change) -> Change { Change { ..change, reported: change.date } }
+
+pub fn backup_battery(name: Str) -> Equipment {
+  Equipment { name, kind: :backup_battery, watts: 5000 }
+}
+
 pub fn usual_prices() -> Prices {
   Prices {
     from: day("2020-01-01"),
