@@ -3,9 +3,7 @@ import ./exports { ByRate }
 import ./history { Change }
 import ./readings { outcomes, unchecked_in }
 import ./roof { Equipment }
-import ./samples {
-  add_panels, change_on, day, late_garage, month, swap_panels, with_statement, without_bills,
-}
+import ./samples { add_panels, barn_with, change_on, day, month, swap_panels, with_statement }
 import ./solar { Records, assess }
 
 fn south_swap(installed_watts: Int = 415) -> Change {
@@ -16,8 +14,7 @@ fn south_swap(installed_watts: Int = 415) -> Change {
 // the allowance.
 fn at_the_limit(changes: List<Change>, tolerance: Int = 20) -> Records {
   var records = Records {
-    ..without_bills(late_garage()),
-    changes,
+    ..barn_with(changes),
     meter_totals: [month("2026-06", imported_wh: 300_000, exported_wh: 400_000)],
   }
 
@@ -51,6 +48,15 @@ test "a close match goes up to the tolerance, and an addition is never one" {
   expect judged(at_the_limit([south_swap(1400)], tolerance: 1000)) == ["keeps close_match 1000"]
   expect judged(at_the_limit([change_on("2026-06-01", add_panels("shed", 15))]))
     == ["ends over_system_limit 15"]
+}
+
+test "the tolerance is for each repair, so one job can get two verdicts" {
+  panel_by_panel = at_the_limit(List.filled(12, south_swap()))
+  expect judged(panel_by_panel) == List.filled(12, "keeps close_match 15")
+  expect assess(panel_by_panel).old_terms.added_watts == 180
+
+  all_at_once = at_the_limit([change_on("2026-06-01", swap_panels("south", 4800, 4980))])
+  expect judged(all_at_once) == ["ends over_system_limit 180"]
 }
 
 test "there's nothing to forgive under the limit, or once the terms are over" {

@@ -194,6 +194,21 @@ test "an opening credit can't be earned after today, or after it expires" with s
   })
 }
 
+test "of several faults, a change's is named first, then a statement's, then a credit's"
+    with scenarios {
+  bad_credit = example_text().replace(`"amount": 20`, `"amount": 20, "earned": "2026-09-16"`)
+  bad_statement = bad_credit.replace("2026-06-05", "2027-06-05")
+  bad_change = bad_statement.replace(`"garage"`, `"porch"`)
+  with_tool(() => {
+    expect run_command("", input: bad_credit)
+      == refusal("the opening credit of 2026-09-16 isn't from before the meter totals")
+    expect run_command("", input: bad_statement)
+      == refusal("the statement to 2026-05-31 was issued on 2027-06-05, which is after today")
+    expect run_command("", input: bad_change)
+      == refusal("in the change of 2026-05-17, two pieces of equipment are named porch")
+  })
+}
+
 fn run_with_tolerance(value: Str) -> CommandResult {
   run_edited(`"batteries"`, `"repair_tolerance_watts": ` + value + `, "batteries"`)
 }

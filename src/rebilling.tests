@@ -3,7 +3,8 @@ import time { Date }
 import ./ledger { Statement }
 import ./readings { late_work, outcomes }
 import ./samples {
-  add_panels, backup_battery, change_on, day, late_garage, month, reported_at_once, swap_panels,
+  add_panels, backup_battery, barn_with, change_on, day, late_garage, month, with_statement, month,
+  reported_at_once, swap_panels,
 }
 import ./solar { Records, Report, assess }
 import ./units { Money }
@@ -192,4 +193,46 @@ test "a harmless porch doesn't hide the repair that a statement was repriced for
   var records = with_a_misjudged_battery()
   records.changes.push(change_on("2025-01-01", add_panels("porch", 100)))
   expect late_work(assess(records).bills[0]) == ["porch 2025-01-01", "wall 2026-03-01"]
+}
+
+fn banked_today(report: Report) -> Money { report.credits.today.sum(credit => credit.amount) }
+
+// The utility still gave the garage two sevenths of June's exports.
+test "a statement that leaves out its new-rate watt-hours may only be listed to query" {
+  var records = barn_with([
+    reported_at_once(change_on("2026-01-01", add_panels("garage", 2000))),
+    change_on("2026-06-01", swap_panels("garage", 2000, 0)),
+  ])
+
+  records.meter_totals = [month("2026-06", imported_wh: 300_000, exported_wh: 400_000)]
+  given = assess(with_statement(records, 91.43, new_rate_wh: 114_286))
+  expect outcomes(given) == ["repriced 120.00"] and banked_today(given) == 30.00
+
+  left_out = assess(with_statement(records, 91.43))
+  expect outcomes(left_out) == ["stands 91.43, query 120.00"] and banked_today(left_out) == 1.43
+}
+
+fn Statement.reissue(edit self, new_rate_wh: Int, credit_earned: Money) {
+  self = Statement { ..self, issued: day("2026-09-01"), new_rate_wh, credit_earned }
+}
+
+test "once the reissued statements replace the old ones, nothing is owed" {
+  var records = late_garage()
+  records.statements[1].reissue(30_000, 131.70)
+  records.statements[2].reissue(60_000, 129.00)
+  records.statements[3].reissue(50_000, 107.50)
+  records.statements[3].credit_used = 238.20
+  report = assess(records)
+  expect outcomes(report) == ["stands 105.00", "stands 131.70", "stands 129.00", "stands 107.50"]
+  expect report.owed == 0 and banked_today(report) == 28.25
+}
+
+test "a statement's charges are taken as given, and never queried" {
+  var records = late_garage()
+  records.statements[2].energy_charge = 900
+  report = assess(records)
+  expect_garage_repriced(report)
+
+  june = report.bills[2]
+  expect june.rebilling?.as_issued.amount_due == 820.00 and june.figures.amount_due == 820.00
 }

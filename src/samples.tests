@@ -17,6 +17,9 @@ pub const barn_json: [u8] = embed "../examples/barn.json"
 pub fn late_garage() -> Records { json.decode_strict<Records>(late_garage_json) }
 pub fn barn() -> Records { json.decode_strict<Records>(barn_json) }
 
+// The barn sample's rules and system, with these changes in place of its plan and its forecast.
+pub fn barn_with(changes: List<Change>) -> Records { Records { ..barn(), changes, forecast: none } }
+
 // Leaves out the meter totals and the statements, and the credit that was banked before them.
 pub fn without_bills(records: Records) -> Records {
   Records { ..records, opening_credits: [], meter_totals: [], statements: [] }

@@ -1,5 +1,5 @@
-// The whole report on the late-garage sample, and the records that are refused.
-import ./samples { day, late_garage, without_bills }
+// The whole report on the samples, and the records that are refused.
+import ./samples { barn_with, change_on, day, late_garage, swap_panels, without_bills }
 
 // The figures here were worked out by hand.
 test "a small addition that was reported late, and took the total over the allowance" {
@@ -45,6 +45,26 @@ test "ending the old terms leaves banked credit as it was" {
 
   _ = records.changes.remove(2)
   expect report.credits == assess(records).credits
+}
+
+test "terms that began on 29 February end on the 28th, unless that year has a 29th" {
+  (years, end) = each((10, "2030-02-28"), (12, "2032-02-29"))
+  var records = barn_with([])
+  records.system.connected = day("2020-02-29")
+  records.rules.old_terms_years = years
+  expect assess(records).old_terms.end == day(end)
+}
+
+test "a swap that's entered as two repairs ends the terms if the new panels are listed first" {
+  var records = barn_with([
+    change_on("2026-06-01", swap_panels("south", 5000, 0)),
+    change_on("2026-06-01", swap_panels("south", 0, 5000)),
+  ])
+
+  records.rules.expansion.over_allowance = :end
+  expect assess(records).decisions.map(each => each.verdict) == [:keeps, :keeps]
+  records.changes.reverse()
+  expect assess(records).decisions.map(each => each.verdict) == [:ends, :already_ended]
 }
 
 test "credit that has run out by today isn't shown as banked" {

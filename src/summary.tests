@@ -4,7 +4,8 @@ import ./history { Change }
 import ./ledger { Statement }
 import ./roof { Equipment }
 import ./samples {
-  add_panels, barn, change_on, day, late_garage, swap_panels, with_forecast, without_bills,
+  add_panels, barn, barn_with, change_on, day, late_garage, swap_panels, with_forecast,
+  without_bills,
 }
 import ./solar { Records }
 
@@ -35,8 +36,8 @@ test "each kind of equipment is shown with its own quote" {
 }
 
 // Going over the allowance ends the terms.
-fn barn_with(changes: List<Change>) -> Records {
-  var records = Records { ..barn(), changes }
+fn without_splitting(changes: List<Change>) -> Records {
+  var records = barn_with(changes)
   records.rules.expansion.over_allowance = :end
   records
 }
@@ -48,7 +49,7 @@ fn small_barn(date: Str = "2026-10-01", kind: Kind = :panels) -> Change {
 fn terms_of(records: Records) -> Text { terms_section(solar.assess(records)) }
 
 test "the quotes are said to leave no room for plans that add counted watts" {
-  expect terms_of(barn_with([small_barn()])).ends_with("""
+  expect terms_of(without_splitting([small_barn()])).ends_with("""
         panels: 1,000 W
         exporting battery: any size
         backup battery: any size
@@ -57,7 +58,8 @@ test "the quotes are said to leave no room for plans that add counted watts" {
     """)
 
   larger_panel = change_on("2026-11-01", swap_panels("south", 400, 415))
-  expect terms_of(barn_with([small_barn(), larger_panel])).contains("The plans add 1,015 W ")
+  expect terms_of(without_splitting([small_barn(), larger_panel]))
+    .contains("The plans add 1,015 W ")
 }
 
 test "there's no such remark if the terms are over by then, or nothing counts, or none is quoted" {
@@ -67,11 +69,11 @@ test "there's no such remark if the terms are over by then, or nothing counts, o
     [change_on("2023-04-10", add_panels("porch", 1000)), small_barn()],
   )
 
-  expect terms_of(barn_with(changes)).ends_with("backup battery: any size\n")
+  expect terms_of(without_splitting(changes)).ends_with("backup battery: any size\n")
 }
 
 test "a planned close match adds its watts, unless they're a battery's that don't count" {
-  var records = barn_with([
+  var records = without_splitting([
     change_on("2026-10-01", swap_panels("cellar", 3000, 3020)),
     change_on("2026-10-02", swap_panels("south", 400, 415)),
     small_barn("2026-10-03", :exporting_battery),
@@ -163,7 +165,7 @@ fn metered_until(to: Str) -> Report {
     exported_wh: 1_000_000,
   }
 
-  solar.assess(with_forecast(Records { ..barn(), changes: [], meter_totals: [meter] }))
+  solar.assess(with_forecast(Records { ..barn_with([]), meter_totals: [meter] }))
 }
 
 test "credit from a meter total that's long past is shown with a warning, and still counts" {
@@ -379,4 +381,29 @@ test "a close match is shown with the watts that were down only if it's put on t
 
   expect down_watts_remarks(solar.assess(records).decisions)
     .starts_with("  south (2026-03-01) was judged with 600 W down.\n")
+}
+
+test "a report that has every section shows them in this order" {
+  var records = Records { ..late_garage(), today: day("2026-10-03"), forecast: barn().forecast }
+  records.changes[2] = change_on("2024-05-17", records.changes[2].work)
+  records.statements[0].new_rate_wh = 43_750
+  text = summarize(solar.assess(records))
+  expect text.lines().filter(line => not line.is_empty() and not line.starts_with(" ")) == [
+    "Changes",
+    "Old terms on 2026-10-03",
+    "Exports",
+    "Rebilled statements",
+    "Warning: bills between 2024-05-17 and 2026-03-31 may be wrong",
+    "Warning: later bills between 2026-08-01 and 2026-10-03 may be wrong",
+    "Statements to query (no late change explains them, so they're left as issued)",
+    "Not billed yet",
+    "Banked credit on 2026-10-03: 28.25",
+    "Forecast for 2026-11-01 to 2046-10-31 (these are estimates)",
+  ]
+
+  words = text.words().list().join(" ")
+  expect words.contains("Total 38.80 Not reported in time")
+  expect words.contains("By the rules 2026-04-30 105.00 94.07 Not billed yet")
+  expect words.contains("Credit used Bill 2026-08-31 100.00 118.25 90.00 10.00 Banked credit")
+  expect words.contains("28.25 Warning: there are no meter totals from 2026-09-01 on.")
 }
