@@ -11,6 +11,9 @@ import ./src/history
 import ./src/ledger
 import ./src/outlooks
 import ./src/periods
+import ./src/records
+import ./src/refusals
+import ./src/report
 import ./src/roof
 import ./src/solar as assessment
 import ./src/terms
@@ -21,8 +24,8 @@ import ./src/units
 pub fn assess(records: Records) -> Report fails Problem { assessment.assess(records) }
 
 // The records.
-pub type Records = assessment.Records
-pub type Rules = assessment.Rules
+pub type Records = records.Records
+pub type Rules = records.Rules
 pub type Expansion = terms.Expansion
 pub type Allowance = terms.Allowance
 pub type Whichever = terms.Whichever
@@ -45,14 +48,14 @@ pub type TypicalYear = estimate.TypicalYear
 pub type TypicalMonth = estimate.TypicalMonth
 
 // The report.
-pub type Report = assessment.Report
+pub type Report = report.Report
 pub type Decision = history.Decision
 pub type Verdict = terms.Verdict
 pub type Reason = terms.Reason
-pub type Standing = assessment.Standing
-pub type LargestAddition = assessment.LargestAddition
+pub type Standing = report.Standing
+pub type LargestAddition = report.LargestAddition
 pub type Room = terms.Room
-pub type Bill = assessment.Bill
+pub type Bill = report.Bill
 pub type Share = exports.Share
 pub type Rate = exports.Rate
 pub type Figures = billing.Figures
@@ -61,12 +64,12 @@ pub type ByRate = exports.ByRate
 pub type Rebilling = ledger.Rebilling
 pub type Status = ledger.Status
 pub type UncheckedDays = unchecked.UncheckedDays
-pub type Credits = assessment.Credits
+pub type Credits = report.Credits
 pub type Outlooks = outlooks.Outlooks
 pub type Outlook = outlooks.Outlook
 
 // Why records are refused.
-pub type Problem = assessment.Problem
+pub type Problem = refusals.Problem
 pub type HistoryProblem = history.Problem
 pub type RoofProblem = roof.Problem
 pub type PeriodProblem = periods.Problem

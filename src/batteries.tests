@@ -1,12 +1,15 @@
 // Periods in which the panels are down, and a battery that isn't counted makes the exports.
 import ./history { Change }
 import ./readings { late_work, outcomes }
+import ./records { Records }
+import ./refusals { Problem }
+import ./report { Bill }
 import ./roof { Equipment }
 import ./samples {
   add_panels, backup_battery, change_on, day, late_garage, month, reported_at_once, swap_panels,
   with_statement, without_bills,
 }
-import ./solar { Bill, Problem, Records, assess }
+import ./solar { assess }
 import ./terms { Kind }
 
 // The panels are down for all of April, and the wall is exempt.

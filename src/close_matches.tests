@@ -2,9 +2,10 @@
 import ./exports { ByRate }
 import ./history { Change }
 import ./readings { outcomes, unchecked_in }
+import ./records { Records }
 import ./roof { Equipment }
 import ./samples { add_panels, barn_with, change_on, day, month, swap_panels, with_statement }
-import ./solar { Records, assess }
+import ./solar { assess }
 
 fn south_swap(installed_watts: Int = 415) -> Change {
   change_on("2026-06-01", swap_panels("south", 400, installed_watts))

@@ -3,7 +3,8 @@ import cli
 import io
 import json
 import system
-import ./solar { Records }
+import ./records { Records }
+import ./solar
 import ./summary
 
 // Shows what enlarging a solar roof does to its old export rate, credits and settled bills.

@@ -1,6 +1,7 @@
 // These tests run the real main on a simulated machine.
 import tasks
 import server/scenarios { CommandResult, run_command, start_command }
+import ./report { Report }
 import ./samples { barn_json, late_garage_json }
 
 const example_summary: [u8] = embed "../examples/late-garage.txt"
@@ -46,7 +47,7 @@ test "a name can't put control characters on the terminal" with scenarios {
 test "the JSON is the library's report, from a file or standard input" with scenarios {
   with_tool(() => {
     printed = run_command("in --json")
-    expect json.decode_strict<solar.Report>(printed.stdout)
+    expect json.decode_strict<Report>(printed.stdout)
       == solar.assess(json.decode<Records>(late_garage_json))
     expect run_command("--json", input: example_text()) == printed
   })
@@ -228,7 +229,7 @@ test "a tolerance is a whole number from 0 to 1,000" with scenarios {
 test "a forecast's summary and JSON, and none unless it's asked for" with scenarios {
   with_tool(() => {
     expect run_command("", input: barn_json).stdout.bytes == barn_summary
-    expect json.decode_strict<solar.Report>(run_command("--json", input: barn_json).stdout)
+    expect json.decode_strict<Report>(run_command("--json", input: barn_json).stdout)
       == solar.assess(json.decode<Records>(barn_json))
     expect not run_command("in --json").stdout.contains("forecast")
   })

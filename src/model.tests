@@ -7,9 +7,12 @@ import ./estimate { Forecast, TypicalMonth }
 import ./history { Change, System }
 import ./ledger { Statement }
 import ./outlooks { Outlook, Outlooks }
+import ./records { Records, Rules }
+import ./refusals { Problem }
+import ./report { Bill, LargestAddition, Report }
 import ./roof { Equipment, Repair, Work }
 import ./samples
-import ./solar { Bill, LargestAddition, Records, Report, Rules }
+import ./solar
 import ./summary
 import ./terms { Allowance, BatteryRule, Expansion, Kind, OverAllowance, Room, Verdict, Whichever }
 import ./units { Money, Price, Watts }
@@ -902,7 +905,7 @@ test "a period's exports are refused just when no panels or exporting battery ra
   records.meter_totals[which].exported_wh = 1
   meter = records.meter_totals[which]
   if stakes_in(world, records.changes, meter).is_empty() {
-    expect solar.assess(records) fails solar.Problem.exports_from_nothing(meter.to)
+    expect solar.assess(records) fails Problem.exports_from_nothing(meter.to)
   } else {
     expect solar.assess(records).bills[which].shares.sum(share => share.watt_hours) == 1
   }
@@ -920,7 +923,7 @@ test "a statement is refused just when it's issued after today" (
   issued = days_after(to, issue_delay)
   records.statements[which].issued = issued
   if issued > records.today {
-    expect solar.assess(records) fails solar.Problem.in_periods(:issued_after_today(to, issued))
+    expect solar.assess(records) fails Problem.in_periods(:issued_after_today(to, issued))
   } else {
     expect solar.assess(records).bills[which].rebilling is not none
   }

@@ -10,8 +10,11 @@ import ./history { Change }
 import ./ledger { Ledger }
 import ./passbook { Entry, Passbook }
 import ./periods
+import ./records { Records, Rules, history_of, story_is_by_date }
+import ./refusals { Problem }
+import ./report { Bill }
 import ./rulebook { State, Story }
-import ./solar { Bill, Problem, Records, Rules }
+import ./solar
 import ./trimming
 import ./units { Money }
 
@@ -42,11 +45,11 @@ const end_of_calendar = Date { year: 9999, month: 12, day: 31 }
 pub fn look_ahead(forecast: Forecast, records: Records, banked: [Credit]) -> Outlooks {
   claim if succeeds { result.answer(forecast, records, banked) }
 
-  past = solar.history_of(records)
+  past = history_of(records)
   changes = past.decisions.map(each => each.change)
   made = changes.filter(each => each.date <= records.today)
   plans = changes.filter(each => each.date > records.today)
-  proof solar.story_is_by_date(records)
+  proof story_is_by_date(records)
   prove changes == rulebook.by_date(records.changes)
   proof split_at_today(changes, records.today)
 
@@ -86,7 +89,7 @@ fn future_of(
   proof stay_in_order(made + plans)
   prove later.story(none) == story
 
-  past = solar.history_of(later)
+  past = history_of(later)
   meters = estimate.meter_totals(forecast, records.today, past) catch e {
     fail Problem.in_forecast(e)
   }

@@ -1,11 +1,12 @@
 // The figures here are the owner's, or were worked out by hand.
 import ./billing { Prices }
 import ./estimate { TypicalMonth }
+import ./report { Report }
 import ./roof { Work }
 import ./samples {
   add_panels, barn, day, late_garage, month, steady_forecast, swap_panels, with_forecast,
 }
-import ./solar { Report }
+import ./solar
 import ./units { Amount }
 
 fn costing(cost: Amount, date: Str, work: Work) -> Change { Change { date: day(date), work, cost } }

@@ -12,9 +12,11 @@ import ./history { Change, Decision }
 import ./ledger { Statement }
 import ./outlooks { Future, Outlook }
 import ./periods
+import ./records { Records, Rules, new_rate_wh_in, story_is_by_date }
+import ./report { Bill, Report }
 import ./roof { Equipment, Work }
 import ./rulebook { State, Story }
-import ./solar { Bill, Records, Report, Rules }
+import ./solar
 
 // Rule 1. From the day that the old terms end, no watts earn the old rate, whether they're counted
 // or not.
@@ -38,7 +40,7 @@ pub proof fn later_periods_earn_the_new_rate(records: Records, bill: Bill) {
   }
 
   spec story = records.story(none)
-  solar.story_is_by_date(records)
+  story_is_by_date(records)
   if solar.assess(records) returns report
       and report.bills.has(bill)
       and report.old_terms.end <= bill.meter.from {
@@ -141,8 +143,8 @@ pub proof fn an_even_swap_changes_nothing(records: Records, swap: Change, later:
   }
 
   starts_sound(records)
-  solar.story_is_by_date(records)
-  solar.story_is_by_date(later)
+  story_is_by_date(records)
+  story_is_by_date(later)
   spec sorted = rulebook.by_date(records.changes)
   spec at = rulebook.place_for(swap.date, sorted)
   swap_is_idle(
@@ -171,8 +173,8 @@ pub proof fn the_quote_is_honored(
     )
   }
 
-  solar.story_is_by_date(records)
-  solar.story_is_by_date(later)
+  story_is_by_date(records)
+  story_is_by_date(later)
   spec start = records.story(none).start
   spec sorted = rulebook.by_date(records.changes)
   spec at = rulebook.place_for(records.today, sorted)
@@ -266,7 +268,7 @@ pub proof fn harmless_changes_reprice_nothing(records: Records, bill: Bill, stat
     prove solar.is_charged(bill, records) and solar.is_apportioned(bill, records.story(none))
     prove every shares: List<Share> {
       if exports.are_fair(shares, bill.meter.exported_wh, known) {
-        solar.new_rate_wh_in(shares) == solar.new_rate_wh_in(bill.shares)
+        new_rate_wh_in(shares) == new_rate_wh_in(bill.shares)
       }
     } by {
       in_the_same_proportion(bill.meter.exported_wh, shares, known, bill.shares, actual)
@@ -277,7 +279,7 @@ pub proof fn harmless_changes_reprice_nothing(records: Records, bill: Bill, stat
 // Whether a statement's credit is right for its watt-hours, and those are right too unless late
 // reporting moved them.
 spec fn has_no_slip(statement: Statement, bill: Bill, records: Records) -> Bool {
-  by_rules = solar.new_rate_wh_in(bill.shares)
+  by_rules = new_rate_wh_in(bill.shares)
   statement.credit_earned.units == records.rules.credit_for(bill.meter, statement.new_rate_wh)
     and (statement.new_rate_wh == by_rules or records.has_moved(bill, statement))
 }
@@ -311,7 +313,7 @@ pub proof fn trimmed_plans_keep_the_terms(records: Records) {
       and are_harmless(today, forecast.trimmed.plans, outlooks.plans_in(records))
   }
 
-  solar.story_is_by_date(records)
+  story_is_by_date(records)
   spec start = records.story(none).start
   only_those_made(start, rulebook.by_date(records.changes), records.today)
   if solar.assess(records) returns report and report.forecast is some(forecast) {

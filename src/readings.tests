@@ -1,5 +1,7 @@
 // Puts parts of a report into a few words, for several modules' tests to compare.
-import ./solar { Bill, Records, Report, assess }
+import ./records { Records }
+import ./report { Bill, Report }
+import ./solar { assess }
 import ./unchecked { UncheckedDays }
 
 // What became of each statement: its status, its credit, and the rules' credit if that's to query.

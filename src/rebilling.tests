@@ -2,11 +2,13 @@
 import time { Date }
 import ./ledger { Statement }
 import ./readings { late_work, outcomes }
+import ./records { Records }
+import ./report { Report }
 import ./samples {
-  add_panels, backup_battery, barn_with, change_on, day, late_garage, month, with_statement, month,
-  reported_at_once, swap_panels,
+  add_panels, backup_battery, barn_with, change_on, day, late_garage, month, month,
+  reported_at_once, swap_panels, with_statement,
 }
-import ./solar { Records, Report, assess }
+import ./solar { assess }
 import ./units { Money }
 
 // The old terms are over from May, but the statements still credit the old rate.

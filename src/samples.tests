@@ -5,8 +5,8 @@ import ./billing { MeterTotal, Prices }
 import ./estimate { Forecast, TypicalMonth }
 import ./history { Change, System }
 import ./ledger { Statement }
+import ./records { Records }
 import ./roof { Equipment, Repair, Work }
-import ./solar { Records }
 import ./terms { Allowance, Expansion }
 import ./units { Money }
 

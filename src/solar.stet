@@ -3,112 +3,22 @@
 
 part solar_claims, proofs/solar
 
-import json { Json }
 import time { Date }
-import ./bank { Bank, Credit }
-import ./billing { Charges, Figures, MeterTotal, Prices }
-import ./estimate { Forecast }
+import ./bank { Bank }
+import ./billing { Charges, MeterTotal }
+import ./estimate
 import ./exports { ByRate, Share }
-import ./history { Change, Decision, History, System }
-import ./ledger { Ledger, Rebilling, Statement }
-import ./outlooks { Outlooks }
+import ./history { Change, History }
+import ./ledger { Ledger, Statement }
+import ./outlooks
 import ./passbook { Entry, Passbook }
 import ./periods { Period }
-import ./rulebook { State, Story }
-import ./terms { Expansion, Kind, Room }
+import ./records { Records, history_of, new_rate_wh_in, periods_of, story_is_by_date }
+import ./refusals { Problem }
+import ./report { Bill, Credits, LargestAddition, Report, Standing }
+import ./rulebook { Story }
 import ./unchecked { UncheckedDays }
 import ./units { Money }
-
-pub data Rules {
-  old_terms_years: Size,  // From the day that the original system was connected.
-  credit_months: Size,    // How long a credit lasts after the end of the period that earned it.
-  expansion: Expansion,
-  prices: List<Prices>,
-}
-
-pub data Records {
-  today: Date,  // Changes after this day are plans.
-  rules: Rules,
-  system: System,
-  changes: List<Change> = [],
-  opening_credits: List<Credit> = [],  // What was in the bank before the first meter total.
-  meter_totals: List<MeterTotal> = [],
-  statements: List<Statement> = [],
-  forecast: Forecast? = none,
-}
-
-// The old terms as they stand today, without the changes that are only planned.
-pub data Standing {
-  end: Date,  // The first day without the old rate.
-  original_watts: Int,
-  allowance_watts: Int,
-  added_watts: Int,
-}
-
-pub data LargestAddition { panels: Room, exporting_battery: Room, backup_battery: Room }
-
-pub data Bill {
-  meter: MeterTotal,
-  shares: List<Share>,    // How the rules apportion the exports.
-  figures: Figures,       // The bill, after any rebilling.
-  rebilling: Rebilling?,  // This is none if the period has no statement yet.
-}
-
-pub data Credits {
-  as_issued: List<Credit>,  // The bank after the last statement, as the statements have it.
-  revised: List<Credit>,    // The bank at the same point, after rebilling.
-  today: List<Credit>,      // The revised bank after the later periods too.
-  lapsed_since_last_period: Money,
-}
-
-pub data Report {
-  today: Date,
-  decisions: List<Decision>,
-  old_terms: Standing,
-  largest_addition: LargestAddition,
-  bills: List<Bill>,
-  owed: Money,  // What rebilling adds to the settled bills, in all. A refund is negative.
-  unchecked_days: UncheckedDays?,  // Their bills may be wrong, and no figure here covers them.
-  later_unchecked_days: UncheckedDays?,  // After the last statement, so not in `owed`.
-  credits: Credits,
-  unmetered_from: Date?,  // The day after the meter totals, if they stopped over 31 days ago.
-  forecast: Outlooks?,    // This is none unless the records ask for one.
-}
-
-pub Records is Json
-pub Report is Json
-
-pub type Problem =
-  | in_history(history.Problem)
-  | in_periods(periods.Problem)
-  | in_statement(ledger.Problem)
-  | in_forecast(estimate.Problem)
-  | not_connected_yet
-  | not_an_opening_credit(Date)
-  | earned_after_today(Date)
-  | earned_after_expiry(earned: Date, expires: Date)
-  | exports_from_nothing(Date)
-  | past_the_calendar
-
-pub Problem is Shown {
-  fn text(self) -> Text {
-    match self {
-      :in_history(problem) => problem.text()
-      :in_periods(problem) => problem.text()
-      :in_statement(problem) => problem.text()
-      :in_forecast(problem) => problem.text()
-      :not_connected_yet => "the system was connected after today"
-      :not_an_opening_credit(earned) =>
-        "the opening credit of {earned} isn't from before the meter totals"
-      :earned_after_today(earned) => "the opening credit of {earned} was earned after today"
-      :earned_after_expiry(earned, expires) =>
-        "the opening credit of {earned} was earned after it expires, on {expires}"
-      :exports_from_nothing(to) =>
-        "the period to {to} has exports, but no panels or exporting battery to credit them to"
-      :past_the_calendar => "the old terms or a credit would last past the year 9999"
-    }
-  }
-}
 
 pub fn assess(records: Records) -> Report {
   // On every bill, the generations' shares and the two rates each add up to what was exported.
@@ -174,8 +84,6 @@ pub fn assess(records: Records) -> Report {
   report
 }
 
-pub fn Records.without_forecast(self) -> Records { Records { ..self, forecast: none } }
-
 // The report, apart from any forecast.
 internal fn assess_to_date(records: Records) -> Report {
   proved require records.forecast is none
@@ -187,6 +95,7 @@ internal fn assess_to_date(records: Records) -> Report {
   today = records.today
   past = history_of(records)
   all_periods = periods_of(records)
+  refusals.check_opening_credits(records, all_periods.first()?.meter.from)
 
   var bills = List<Bill>(), books = Ledger.new(records.opening_credits), owed: Money = 0
   for at, period in all_periods {
@@ -402,72 +311,9 @@ internal fn bill_period(edit bank: Bank, period: Period, past: History, records:
   Bill { meter: period.meter, shares, figures, rebilling: none }
 }
 
-internal fn history_of(records: Records, reported_before: Date? = none) -> History {
-  spec story = records.story(reported_before)
-  claim if succeeds {
-    result.is_in_order() and result.follows(story, records.today)
-  }
-
-  claim if succeeds and reported_before is none { story.is_decided_as(result.decisions) }
-  claim if succeeds { records.system.connected <= records.today }
-
-  connected = records.system.connected
-  if connected > records.today { fail Problem.not_connected_yet }
-
-  end = connected.plus_months(records.rules.old_terms_years * 12)
-    else fail Problem.past_the_calendar
-  history.replay(
-    records.rules.expansion, records.system, end, records.changes, records.today, reported_before,
-  ) catch e {
-    fail Problem.in_history(e)
-  }
-}
-
-fn periods_of(records: Records) -> List<Period> {
-  claim if succeeds {
-    is_permutation(result.map(period => period.meter), records.meter_totals)
-      and periods.are_consecutive(result.map(period => period.meter))
-  }
-
-  claim if succeeds {
-    every i, period in result {
-      period.is_from(records.rules.prices, records.statements, records.today)
-        and (period.statement is not none) == (i < records.statements.size)
-    }
-  }
-
-  claim if succeeds {
-    records.statements.all(statement => result.any(period => period.meter.to == statement.to))
-  }
-
-  claim if succeeds and records.system.connected <= records.today { records.has_possible_dates() }
-
-  lined_up = periods.line_up(
-    records.meter_totals, records.rules.prices, records.statements, records.today,
-  ) catch e {
-    fail Problem.in_periods(e)
-  }
-
-  for credit in records.opening_credits {
-    earned = credit.earned else continue
-
-    // A credit that one of these periods earned would be banked twice.
-    if lined_up.first() is some(first) and earned >= first.meter.from {
-      fail Problem.not_an_opening_credit(earned)
-    }
-
-    if earned > records.today { fail Problem.earned_after_today(earned) }
-    if earned > credit.expires {
-      fail Problem.earned_after_expiry(earned: earned, expires: credit.expires)
-    }
-  }
-
-  lined_up
-}
-
 // Apportions a period's exports by the changes that were reported before `issued`. Returns none if
 // there were exports, but nothing that the utility knew of could have made them.
-fn exports_as_reported(records: Records, meter: MeterTotal, issued: Date) -> ByRate? {
+internal fn exports_as_reported(records: Records, meter: MeterTotal, issued: Date) -> ByRate? {
   spec known_stakes = records.story(issued).stakes(meter)
   claim if meter.to <= records.today {
     match result {

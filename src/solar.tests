@@ -1,4 +1,5 @@
 // The whole report on the samples, and the records that are refused.
+import ./bank { Credit }
 import ./samples { barn_with, change_on, day, late_garage, swap_panels, without_bills }
 
 // The figures here were worked out by hand.

@@ -8,113 +8,6 @@ spec fn credits_each_export_once(bill: Bill) -> Bool {
     and by_rate.old_rate_wh + by_rate.new_rate_wh == bill.meter.exported_wh
 }
 
-// The day that the old terms run out, if no change ends them sooner.
-pub spec fn Records.full_term(self) -> Date {
-  @system.connected.plus_months(@rules.old_terms_years * 12) else @system.connected
-}
-
-internal spec fn Records.story(self, reported_before: Date?) -> Story {
-  rulebook.story_of(@rules.expansion, @system, @full_term(), @changes, reported_before)
-}
-
-// Whether all that the records give as having happened can have happened by today.
-pub spec fn Records.has_possible_dates(self) -> Bool {
-  @system.connected <= @today
-    and @meter_totals.all(meter => meter.to <= @today)
-    and @statements.all(statement => statement.issued <= @today)
-    and every credit in @opening_credits {
-      if credit.earned is some(earned) { earned <= @today and earned <= credit.expires }
-    }
-}
-
-pub spec fn Records.is_unchecked(self, day: Int) -> Bool {
-  is_unmetered = if @meter_totals.is_empty() {
-    day <= time.epoch_day(@today)
-  } else {
-    @meter_totals.all(meter => day < time.epoch_day(meter.from))
-  }
-
-  is_unmetered and @story(none).is_misjudged_on(day)
-}
-
-// Whether these are the first and the last unchecked day, or none just if there's no such day.
-pub spec fn Records.has_unchecked_days(self, found: UncheckedDays?) -> Bool {
-  days = found else return every day: Int { not @is_unchecked(day) }
-  first = time.epoch_day(days.first)
-  last = time.epoch_day(days.last)
-  @is_unchecked(first) and @is_unchecked(last) and every day: Int {
-    if @is_unchecked(day) { first <= day <= last }
-  }
-}
-
-// Whether a day is from the first meter total on, after every statement, and no later than today.
-pub spec fn Records.is_unbilled(self, day: Int) -> Bool {
-  @meter_totals.any(meter => time.epoch_day(meter.from) <= day)
-    and @statements.all(statement => time.epoch_day(statement.to) < day)
-    and day <= time.epoch_day(@today)
-}
-
-pub spec fn Records.is_later_unchecked(self, day: Int) -> Bool {
-  @is_unbilled(day)
-    and @story(none).is_misjudged_as_of(day, unchecked.soonest_bill(day, @meter_totals))
-}
-
-// Whether these are the first and the last later unchecked day, or none just if there's no such
-// day.
-pub spec fn Records.has_later_unchecked_days(self, found: UncheckedDays?) -> Bool {
-  days = found else return every day: Int { not @is_later_unchecked(day) }
-  first = time.epoch_day(days.first)
-  last = time.epoch_day(days.last)
-  @is_later_unchecked(first) and @is_later_unchecked(last) and every day: Int {
-    if @is_later_unchecked(day) { first <= day <= last }
-  }
-}
-
-// Whether this is the day after the last meter total, or none just if there's no meter total or one
-// ended within 31 days of today.
-pub spec fn Records.is_unmetered_from(self, found: Date?) -> Bool {
-  are_all_old = @meter_totals.all(meter => time.days_between(meter.to, @today) > 31)
-  day = found else return @meter_totals.is_empty() or not are_all_old
-  are_all_old
-    and @meter_totals.all(meter => meter.to < day)
-    and @meter_totals.any(meter => time.days_between(meter.to, day) == 1)
-}
-
-pub spec fn LargestAddition.of_kind(self, kind: Kind) -> Room {
-  match kind {
-    :panels => @panels
-    :exporting_battery => @exporting_battery
-    :backup_battery => @backup_battery
-  }
-}
-
-// Whether the report's terms and quotes are those of this state.
-internal spec fn Report.shows(self, state: State, today: Date) -> Bool {
-  Standing { end, original_watts, allowance_watts, added_watts } = @old_terms
-  allowance = state.expansion.allowance
-  @today == today
-    and end == state.end
-    and original_watts == state.original_watts
-    and added_watts == state.added_watts
-    and allowance.allows(original_watts, allowance_watts)
-    and not allowance.allows(original_watts, allowance_watts + 1)
-    and every kind: Kind {
-      every watts: Int {
-        if watts > 0 {
-          @largest_addition.of_kind(kind).admits(watts)
-            == (today < end
-              and state.expansion.verdict_on(
-                original_watts,
-                added_watts,
-                kind,
-                watts,
-                is_repair: false,
-              ) == :keeps)
-        }
-      }
-    }
-}
-
 pub spec fn is_apportioned(bill: Bill, story: Story) -> Bool {
   exports.are_fair(bill.shares, bill.meter.exported_wh, story.stakes(bill.meter))
     and credits_each_export_once(bill)
@@ -132,54 +25,6 @@ pub spec fn passbook_as_issued(records: Records, bills: [Bill]) -> Passbook {
   })
 
   Passbook { opening: records.opening_credits, entries }
-}
-
-pub spec fn Report.settled_bills(self) -> [Bill] {
-  @bills.filter(bill => bill.rebilling is not none)
-}
-
-pub spec fn Report.keeps_books(self, records: Records) -> Bool {
-  book = passbook_of(records, @bills)
-  today = time.epoch_day(records.today)
-  passbook_as_issued(records, @settled_bills()).leaves(@credits.as_issued)
-    and passbook_of(records, @settled_bills()).leaves(@credits.revised)
-    and book.adds_up()
-    and @credits.lapsed_since_last_period.units == book.balance() - book.good_on(today)
-    and bank.cents_in(@credits.today) == book.good_on(today)
-    and every day: Int {
-      bank.cents_good_on(@credits.today, day) == book.good_on(max(day, today))
-    }
-}
-
-pub spec fn new_rate_wh_in(shares: [Share]) -> Int { exports.watt_hours_at(:new_rate, shares) }
-
-// Whether these charges have the watt-hours and the credit that the rules give for these shares.
-pub spec fn Rules.credits(self, meter: MeterTotal, shares: [Share], charges: Charges) -> Bool {
-  charges.exports.new_rate_wh == new_rate_wh_in(shares)
-    and charges.credit_earned.units == @credit_for(meter, new_rate_wh_in(shares))
-}
-
-// The cents that a period's exports earn, if so many of them have the new rate.
-pub spec fn Rules.credit_for(self, meter: MeterTotal, new_rate_wh: Int) -> Int {
-  prices = periods.prices_on(meter.from, @prices) else return 0
-  prices.credit_for(meter.exported_wh - new_rate_wh, new_rate_wh)
-}
-
-// Whether these are, in full, the charges that the rules give.
-pub spec fn Rules.charges(self, meter: MeterTotal, shares: [Share], charges: Charges) -> Bool {
-  prices = periods.prices_on(meter.from, @prices) else return false
-  @credits(meter, shares, charges)
-    and charges.energy_charge.units == billing.cents_for(meter.imported_wh, prices.import_price)
-    and charges.fixed_charge == prices.fixed_charge
-    and billing.is_months_after(charges.credit_expires, meter.to, @credit_months)
-}
-
-// Whether late reporting moved some of a bill's exports between the rates.
-pub spec fn Records.has_moved(self, bill: Bill, statement: Statement) -> Bool {
-  @changes.any(change => statement.missed(change))
-    and exports_as_reported(@without_forecast(), bill.meter, statement.issued) returns _
-    and exports_as_reported(@without_forecast(), bill.meter, statement.issued)?.new_rate_wh
-      != new_rate_wh_in(bill.shares)
 }
 
 // A period with no statement is billed by the rules. One that has a statement is repriced just when
@@ -206,9 +51,6 @@ pub spec fn is_charged(bill: Bill, records: Records) -> Bool {
     and (statement.credit_expires is not none
       or billing.is_months_after(charges.credit_expires, meter.to, rules.credit_months))
 }
-
-pub spec fn Bill.is_repriced(self) -> Bool { @rebilling?.status == :repriced }
-pub spec fn Bill.cents_owed(self) -> Int { @rebilling?.owed.units else 0 }
 
 // Whether each statement before the first repriced one is just as it was issued.
 pub spec fn stand_until_repriced(bills: [Bill]) -> Bool {

@@ -4,7 +4,8 @@ import unicode { Align }
 import ./bank { Credit }
 import ./history { Change, Decision }
 import ./outlooks { Outlook, Outlooks }
-import ./solar { Bill, Report }
+import ./report { Bill, Report }
+import ./solar
 import ./terms { Kind, Room, Verdict }
 import ./units { Money }
 

@@ -2,12 +2,13 @@
 import ./billing { MeterTotal }
 import ./history { Change }
 import ./ledger { Statement }
+import ./records { Records }
 import ./roof { Equipment }
 import ./samples {
   add_panels, barn, barn_with, change_on, day, late_garage, swap_panels, with_forecast,
   without_bills,
 }
-import ./solar { Records }
+import ./solar
 
 // The garage is still a plan, and the opening credit is still banked.
 fn before_the_garage() -> Records {

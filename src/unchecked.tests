@@ -1,11 +1,12 @@
 import ./ledger { Statement }
 import ./readings { later_unchecked_in, unchecked_in }
+import ./records { Records }
 import ./roof { Equipment }
 import ./samples {
   add_panels, change_on, day, late_garage, month, reported_at_once, swap_panels, with_statement,
   without_bills,
 }
-import ./solar { Records, assess }
+import ./solar { assess }
 
 test "the days from a late garage to the meter totals, or to its report, are unchecked" {
   var records = late_garage()

@@ -210,11 +210,11 @@ proof fn in_the_same_proportion(
   require exports.are_fair(other_shares, exported, other_stakes)
   require part * other_whole == other_part * whole
 
-  claim solar.new_rate_wh_in(shares) == solar.new_rate_wh_in(other_shares)
+  claim new_rate_wh_in(shares) == new_rate_wh_in(other_shares)
 
   if other_stakes.size > 0 {
-    spec wh = solar.new_rate_wh_in(shares)
-    spec other_wh = solar.new_rate_wh_in(other_shares)
+    spec wh = new_rate_wh_in(shares)
+    spec other_wh = new_rate_wh_in(other_shares)
     rounds_no_higher(exported, wh, part, whole, other_wh, other_part, other_whole)
     rounds_no_higher(exported, other_wh, other_part, other_whole, wh, part, whole)
   }
@@ -343,7 +343,7 @@ proof fn comes_true(
   }
 
   spec story = outlooks.story_with(records, future.plans)
-  solar.story_is_by_date(real)
+  story_is_by_date(real)
   outlooks.stay_in_order(real.changes)
   months_are_in_order(asked, meters, records.today, story)
   outlooks.lined_up_alike(bills.map(bill => bill.meter), meters)

@@ -133,10 +133,6 @@ proof fn by_date_loses_none(changes: [Change], statement: Statement) {
   if changes.size > 0 { by_date_loses_none(changes[..changes.size - 1], statement) }
 }
 
-pub proof fn story_is_by_date(records: Records) {
-  claim records.story(none).changes == rulebook.by_date(records.changes)
-}
-
 proof fn begins_with_the_first(meters: [MeterTotal]) {
   require periods.are_consecutive(meters)
 
