@@ -31,14 +31,8 @@ pub spec fn Records.is_unchecked(self, day: Int) -> Bool {
   is_unmetered and @story(none).is_misjudged_on(day)
 }
 
-// Whether these are the first and the last unchecked day, or none just if there's no such day.
 pub spec fn Records.has_unchecked_days(self, found: UncheckedDays?) -> Bool {
-  days = found else return every day: Int { not @is_unchecked(day) }
-  first = time.epoch_day(days.first)
-  last = time.epoch_day(days.last)
-  @is_unchecked(first) and @is_unchecked(last) and every day: Int {
-    if @is_unchecked(day) { first <= day <= last }
-  }
+  unchecked.spans(found, day => @is_unchecked(day))
 }
 
 // Whether a day is from the first meter total on, after every statement, and no later than today.
@@ -53,15 +47,8 @@ pub spec fn Records.is_later_unchecked(self, day: Int) -> Bool {
     and @story(none).is_misjudged_as_of(day, unchecked.soonest_bill(day, @meter_totals))
 }
 
-// Whether these are the first and the last later unchecked day, or none just if there's no such
-// day.
 pub spec fn Records.has_later_unchecked_days(self, found: UncheckedDays?) -> Bool {
-  days = found else return every day: Int { not @is_later_unchecked(day) }
-  first = time.epoch_day(days.first)
-  last = time.epoch_day(days.last)
-  @is_later_unchecked(first) and @is_later_unchecked(last) and every day: Int {
-    if @is_later_unchecked(day) { first <= day <= last }
-  }
+  unchecked.spans(found, day => @is_later_unchecked(day))
 }
 
 // Whether this is the day after the last meter total, or none just if there's no meter total or one

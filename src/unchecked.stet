@@ -14,18 +14,19 @@ pub data UncheckedDays { first: Date, last: Date }
 
 pub UncheckedDays is Json
 
-// Whether these are the first and the last of the story's misjudged days in `from..stop`.
-pub spec fn spans(found: UncheckedDays?, story: Story, from: Int, stop: Int) -> Bool {
-  days = found
-    else return every day: Int { not (from <= day < stop and story.is_misjudged_on(day)) }
+// Whether these are the first and the last such day, or none just if there's no such day.
+pub spec fn spans(found: UncheckedDays?, is_such_a_day: fn(Int) -> Bool) -> Bool {
+  days = found else return every day: Int { not is_such_a_day(day) }
   first = time.epoch_day(days.first)
   last = time.epoch_day(days.last)
-  story.is_misjudged_on(first)
-    and story.is_misjudged_on(last)
-    and from <= first <= last < stop
-    and every day: Int {
-      if from <= day < stop and story.is_misjudged_on(day) { first <= day <= last }
-    }
+  is_such_a_day(first) and is_such_a_day(last) and every day: Int {
+    if is_such_a_day(day) { first <= day <= last }
+  }
+}
+
+// Whether they span the story's misjudged days in `from..stop`.
+pub spec fn spans_misjudged(found: UncheckedDays?, story: Story, from: Int, stop: Int) -> Bool {
+  spans(found, day => from <= day < stop and story.is_misjudged_on(day))
 }
 
 // The last day of the meter total that covers a day, or else that day itself.
@@ -49,7 +50,7 @@ pub fn find(
   spec start = approved.state()
   spec story = Story { connected, start, changes }
   spec from = time.epoch_day(first)
-  claim spans(result, story, from, time.epoch_day(last) + 1)
+  claim spans_misjudged(result, story, from, time.epoch_day(last) + 1)
 
   turns = turns_of(changes, approved.terms.end)
   late_reports = late_report_days(changes)
@@ -62,7 +63,7 @@ pub fn find(
     invariant 0 <= done <= changes.size and changes[..done].all(each => each.date < day)
     invariant actual.state() == start.after_all(changes[..done])
     invariant known.state() == start.after_all(rulebook.reported_by(changes[..done], n - 1))
-    invariant spans(found, story, from, n)
+    invariant spans_misjudged(found, story, from, n)
 
     made = changes.partition_point(each => each.date <= day)
     proof carries_on(start, changes, done, made, n)

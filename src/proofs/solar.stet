@@ -165,7 +165,7 @@ proof fn finds_the_later_days(
   require unchecked.are_backdated(moved, story.changes, meters)
   require is_permutation(meters, records.meter_totals) and unchecked.are_apart(meters)
   require every day: Int { records.is_unbilled(day) == (from <= day < stop) }
-  require unchecked.spans(found, searched, from, stop)
+  require unchecked.spans_misjudged(found, searched, from, stop)
 
   claim records.has_later_unchecked_days(found)
 

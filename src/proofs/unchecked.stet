@@ -129,7 +129,7 @@ proof fn extends(
   day: Int,
   stop: Int,
 ) {
-  require spans(before, story, from, day) and from <= day < stop
+  require spans_misjudged(before, story, from, day) and from <= day < stop
   require every later: Int {
     if day <= later < stop { story.is_misjudged_on(later) == story.is_misjudged_on(day) }
   }
@@ -146,7 +146,7 @@ proof fn extends(
     after == before
   }
 
-  claim spans(after, story, from, stop)
+  claim spans_misjudged(after, story, from, stop)
 }
 
 // Whether the meter totals are in order, and no two share a day.
