@@ -13,11 +13,11 @@ import ./ledger { Ledger, Statement }
 import ./outlooks
 import ./passbook { Entry, Passbook }
 import ./periods { Period }
-import ./records { Records, history_of, new_rate_wh_in, periods_of, story_is_by_date }
+import ./records { Records, history_of, new_rate_wh_in, periods_of }
 import ./refusals { Problem }
 import ./report { Bill, Credits, LargestAddition, Report, Standing }
 import ./rulebook { Story }
-import ./unchecked { UncheckedDays }
+import ./unchecked
 import ./units { Money }
 
 pub fn assess(records: Records) -> Report {
@@ -95,7 +95,8 @@ internal fn assess_to_date(records: Records) -> Report {
   today = records.today
   past = history_of(records)
   all_periods = periods_of(records)
-  refusals.check_opening_credits(records, all_periods.first()?.meter.from)
+  meters = all_periods.map(period => period.meter)
+  refusals.check_opening_credits(records, meters.first()?.from)
 
   var bills = List<Bill>(), books = Ledger.new(records.opening_credits), owed: Money = 0
   for at, period in all_periods {
@@ -142,7 +143,7 @@ internal fn assess_to_date(records: Records) -> Report {
     bills.push(bill)
   }
 
-  prove bills.map(bill => bill.meter) == all_periods.map(period => period.meter)
+  prove bills.map(bill => bill.meter) == meters
   lapsed_since_last_period = bank.lapse(today)
   Report {
     today,
@@ -160,80 +161,17 @@ internal fn assess_to_date(records: Records) -> Report {
     },
     bills,
     owed,
-    unchecked_days: unchecked_days(past, all_periods, records),
-    later_unchecked_days: later_unchecked_days(
-      past,
-      all_periods.map(period => period.meter),
-      records,
-    ),
+    unchecked_days: unchecked.earlier_days(records, past, meters),
+    later_unchecked_days: unchecked.later_days(records, past, meters),
     credits: Credits {
       as_issued: books.as_issued.credits,
       revised: books.revised.credits,
       today: bank.credits,
       lapsed_since_last_period,
     },
-    unmetered_from: unmetered_from(records),
+    unmetered_from: unchecked.unmetered_from(records),
     forecast: none,
   }
-}
-
-fn unchecked_days(past: History, all_periods: [Period], records: Records) -> UncheckedDays? {
-  spec story = records.story(none)
-  spec meters = all_periods.map(period => period.meter)
-
-  proved require past.approved.state() == story.start and story.is_decided_as(past.decisions)
-  proved require is_permutation(meters, records.meter_totals) and periods.are_consecutive(meters)
-
-  claim records.has_unchecked_days(result)
-
-  proof story_is_by_date(records)
-  proof begins_with_the_first(meters)
-  proof time.epoch_day_round_trip(records.system.connected)
-  last = match all_periods.first() {
-    some(period) => try period.meter.from.plus_days(-1)
-    none => records.today
-  }
-
-  changes = past.decisions.map(each => each.change)
-  prove changes == story.changes
-  connected = records.system.connected
-  unchecked.find(past.approved, changes, connected, connected, last)
-}
-
-fn later_unchecked_days(past: History, meters: [MeterTotal], records: Records) -> UncheckedDays? {
-  spec story = records.story(none)
-
-  proved require past.approved.state() == story.start and story.is_decided_as(past.decisions)
-  proved require is_permutation(meters, records.meter_totals) and periods.are_consecutive(meters)
-  proved require records.statements.all(statement => meters.any(meter => meter.to == statement.to))
-
-  claim records.has_later_unchecked_days(result)
-
-  proof story_is_by_date(records)
-  proof stay_apart(meters)
-  first_meter = try meters.first()
-  first = match records.statements.max_by(each => each.to) {
-    some(statement) => try statement.to.plus_days(1)
-    none => first_meter.from
-  }
-
-  prove every day: Int {
-    records.is_unbilled(day) == (time.epoch_day(first) <= day <= time.epoch_day(records.today))
-  }
-
-  changes = past.decisions.map(each => each.change)
-  prove changes == story.changes
-  backdated = unchecked.backdate(changes, meters)
-  found = unchecked.find(past.approved, backdated, records.system.connected, first, records.today)
-  proof finds_the_later_days(records, backdated, meters, first, found)
-  found
-}
-
-fn unmetered_from(records: Records) -> Date? {
-  claim records.is_unmetered_from(result)
-
-  last = try records.meter_totals.max_by(meter => meter.to)
-  if time.days_between(last.to, records.today) > 31 { last.to.plus_days(1) } else { none }
 }
 
 // The bill for a period that has a statement.

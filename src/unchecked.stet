@@ -1,11 +1,15 @@
-// Finds the days whose bills aren't in the records, and that a late report may have made wrong.
+// The warnings on days that the records leave out. A day is unchecked if its bill isn't in the
+// records, and a late report may have made that bill wrong. The earlier and the later such days are
+// found by one search, and differ only in where it looks.
 
 part proofs/unchecked
 
 import json { Json }
 import time { Date }
 import ./billing { MeterTotal }
-import ./history { Change }
+import ./history { Change, Decision, History }
+import ./periods
+import ./records { Records, story_is_by_date }
 import ./roof { Roof }
 import ./rulebook { State, Story }
 
@@ -24,11 +28,6 @@ pub spec fn spans(found: UncheckedDays?, is_such_a_day: fn(Int) -> Bool) -> Bool
   }
 }
 
-// Whether they span the story's misjudged days in `from..stop`.
-pub spec fn spans_misjudged(found: UncheckedDays?, story: Story, from: Int, stop: Int) -> Bool {
-  spans(found, day => from <= day < stop and story.is_misjudged_on(day))
-}
-
 // The last day of the meter total that covers a day, or else that day itself.
 pub spec fn soonest_bill(day: Int, meters: [MeterTotal]) -> Int {
   meter = meters.first_where(each => time.epoch_day(each.from) <= day <= time.epoch_day(each.to))
@@ -36,9 +35,79 @@ pub spec fn soonest_bill(day: Int, meters: [MeterTotal]) -> Int {
   time.epoch_day(meter.to)
 }
 
+// The unchecked days before the first meter total, or up to today if there's none.
+pub fn earlier_days(records: Records, past: History, meters: [MeterTotal]) -> UncheckedDays? {
+  proved require are_from(records, past, meters)
+
+  claim records.has_unchecked_days(result)
+
+  proof begins_with_the_first(meters)
+  first = records.system.connected  // Nothing ran before then.
+  last = match meters.first() {
+    some(meter) => try meter.from.plus_days(-1)
+    none => records.today
+  }
+
+  prove every day: Int {
+    records.is_unchecked(day) == is_unchecked_between(records, first, last, day)
+  }
+
+  search(records, past, meters, first, last)
+}
+
+// The unchecked days after the last statement, or from the first meter total if there's none.
+pub fn later_days(records: Records, past: History, meters: [MeterTotal]) -> UncheckedDays? {
+  proved require are_from(records, past, meters)
+  proved require records.statements.all(statement => meters.any(meter => meter.to == statement.to))
+
+  claim records.has_later_unchecked_days(result)
+
+  proof stay_apart(meters)
+  first_meter = try meters.first()
+  first = match records.statements.max_by(each => each.to) {
+    some(statement) => try statement.to.plus_days(1)
+    none => first_meter.from
+  }
+
+  prove every day: Int {
+    records.is_unbilled(day) == (time.epoch_day(first) <= day <= time.epoch_day(records.today))
+  }
+
+  search(records, past, meters, first, records.today)
+}
+
+// The day after the meter totals, if they stopped over 31 days ago.
+pub fn unmetered_from(records: Records) -> Date? {
+  claim records.is_unmetered_from(result)
+
+  last = try records.meter_totals.max_by(meter => meter.to)
+  if time.days_between(last.to, records.today) > 31 { last.to.plus_days(1) } else { none }
+}
+
+// Judges each day from `first` to `last` by what the utility knew when it could first bill it.
+fn search(
+  records: Records,
+  past: History,
+  meters: [MeterTotal],
+  first: Date,
+  last: Date,
+) -> UncheckedDays? {
+  proved require are_from(records, past, meters)
+
+  claim spans(result, day => is_unchecked_between(records, first, last, day))
+
+  proof story_is_by_date(records)
+  proof stay_apart(meters)
+  prove past.decisions.map(each => each.change) == records.story(none).changes
+  changes = backdate(past.decisions, meters)
+  found = find(past.approved, changes, records.system.connected, first, last)
+  proof finds_the_unchecked_days(records, changes, meters, first, last, found)
+  found
+}
+
 // Looks at the days from `first` to `last`. `approved` is the roof as it was `connected`, before
 // any of the changes, which are in order of date.
-pub fn find(
+fn find(
   approved: Roof,
   changes: [Change],
   connected: Date,
@@ -101,13 +170,14 @@ pub fn find(
 }
 
 // No bill comes before its period's last day, so a report on any day of a meter total is as good as
-// one on its first.
-pub fn backdate(changes: [Change], meters: [MeterTotal]) -> List<Change> {
+// one on its first. That makes no difference to a day that no meter total covers.
+fn backdate(decisions: [Decision], meters: [MeterTotal]) -> List<Change> {
   proved require are_apart(meters)
 
-  claim are_backdated(result, changes, meters)
+  claim are_backdated(result, decisions.map(each => each.change), meters)
 
-  changes.map(change => {
+  decisions.map(decision => {
+    change = decision.change
     reported = change.reported else return change
     meter = meters.get(meters.partition_point(each => each.to < reported)) else return change
     Change { ..change, reported: min(reported, meter.from) }

@@ -1,6 +1,5 @@
 import ./ledger { Statement }
 import ./readings { later_unchecked_in, unchecked_in }
-import ./records { Records }
 import ./roof { Equipment }
 import ./samples {
   add_panels, change_on, day, late_garage, month, reported_at_once, swap_panels, with_statement,

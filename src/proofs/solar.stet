@@ -132,53 +132,3 @@ proof fn by_date_loses_none(changes: [Change], statement: Statement) {
 
   if changes.size > 0 { by_date_loses_none(changes[..changes.size - 1], statement) }
 }
-
-proof fn begins_with_the_first(meters: [MeterTotal]) {
-  require periods.are_consecutive(meters)
-
-  claim every meter in meters { meters[0].from <= meter.from }
-
-  if meters.size > 1 { begins_with_the_first(meters[..meters.size - 1]) }
-}
-
-proof fn stay_apart(meters: [MeterTotal]) {
-  require periods.are_consecutive(meters)
-
-  claim unchecked.are_apart(meters)
-
-  if meters.size > 1 { stay_apart(meters[..meters.size - 1]) }
-}
-
-// Searching the unbilled days, with the reports backdated, finds just the later unchecked days.
-proof fn finds_the_later_days(
-  records: Records,
-  moved: [Change],
-  meters: [MeterTotal],
-  first: Date,
-  found: UncheckedDays?,
-) {
-  spec story = records.story(none)
-  spec searched = Story { ..story, changes: moved }
-  spec from = time.epoch_day(first)
-  spec stop = time.epoch_day(records.today) + 1
-
-  require unchecked.are_backdated(moved, story.changes, meters)
-  require is_permutation(meters, records.meter_totals) and unchecked.are_apart(meters)
-  require every day: Int { records.is_unbilled(day) == (from <= day < stop) }
-  require unchecked.spans_misjudged(found, searched, from, stop)
-
-  claim records.has_later_unchecked_days(found)
-
-  unchecked.in_any_order(meters, records.meter_totals)
-  prove every day: Int {
-    records.is_later_unchecked(day) == (from <= day < stop and searched.is_misjudged_on(day))
-  } by {
-    unchecked.judged_as_billed(story, moved, meters, day)
-  }
-
-  // Both are days of the calendar, so that holds of them.
-  if found is some(days) {
-    time.epoch_day_round_trip(days.first)
-    time.epoch_day_round_trip(days.last)
-  }
-}

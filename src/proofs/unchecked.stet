@@ -2,6 +2,26 @@
 
 part of unchecked
 
+// Whether a history was worked out from these records, and these are their meter totals in order.
+spec fn are_from(records: Records, past: History, meters: [MeterTotal]) -> Bool {
+  story = records.story(none)
+  past.approved.state() == story.start
+    and story.is_decided_as(past.decisions)
+    and is_permutation(meters, records.meter_totals)
+    and periods.are_consecutive(meters)
+}
+
+// Whether a day is from `first` to `last`, and was misjudged when it could first be billed.
+spec fn is_unchecked_between(records: Records, first: Date, last: Date, day: Int) -> Bool {
+  time.epoch_day(first) <= day <= time.epoch_day(last)
+    and records.story(none).is_misjudged_as_of(day, soonest_bill(day, records.meter_totals))
+}
+
+// Whether these span the story's misjudged days in `from..stop`.
+spec fn spans_misjudged(found: UncheckedDays?, story: Story, from: Int, stop: Int) -> Bool {
+  spans(found, day => from <= day < stop and story.is_misjudged_on(day))
+}
+
 spec fn those_known(changes: [Change], reported_by: Date?) -> [Change] {
   day = reported_by else return changes
   rulebook.reported_by(changes, time.epoch_day(day))
@@ -150,10 +170,26 @@ proof fn extends(
 }
 
 // Whether the meter totals are in order, and no two share a day.
-pub spec fn are_apart(meters: [MeterTotal]) -> Bool {
+spec fn are_apart(meters: [MeterTotal]) -> Bool {
   every j in 0..meters.size {
     every i in 0..j { meters[i].to < meters[j].from }
   }
+}
+
+proof fn begins_with_the_first(meters: [MeterTotal]) {
+  require periods.are_consecutive(meters)
+
+  claim every meter in meters { meters[0].from <= meter.from }
+
+  if meters.size > 1 { begins_with_the_first(meters[..meters.size - 1]) }
+}
+
+proof fn stay_apart(meters: [MeterTotal]) {
+  require periods.are_consecutive(meters)
+
+  claim are_apart(meters)
+
+  if meters.size > 1 { stay_apart(meters[..meters.size - 1]) }
 }
 
 // Whether `moved` is the same work, and is known on just the days whose bills could know of it.
@@ -165,7 +201,7 @@ spec fn is_backdated(moved: Change, change: Change, meters: [MeterTotal]) -> Boo
   }
 }
 
-pub spec fn are_backdated(moved: [Change], changes: [Change], meters: [MeterTotal]) -> Bool {
+spec fn are_backdated(moved: [Change], changes: [Change], meters: [MeterTotal]) -> Bool {
   moved.size == changes.size and every i, change in changes {
     moved.get(i) is some(each) and is_backdated(each, change, meters)
   }
@@ -188,7 +224,7 @@ proof fn same_states(
   if count > 0 { same_states(start, moved, changes, meters, count - 1, day) }
 }
 
-pub proof fn judged_as_billed(story: Story, moved: [Change], meters: [MeterTotal], day: Int) {
+proof fn judged_as_billed(story: Story, moved: [Change], meters: [MeterTotal], day: Int) {
   require are_backdated(moved, story.changes, meters)
 
   claim Story { ..story, changes: moved }.is_misjudged_on(day)
@@ -197,8 +233,43 @@ pub proof fn judged_as_billed(story: Story, moved: [Change], meters: [MeterTotal
   same_states(story.start, moved, story.changes, meters, story.changes.size, day)
 }
 
-pub proof fn in_any_order(meters: [MeterTotal], listed: [MeterTotal]) {
+proof fn in_any_order(meters: [MeterTotal], listed: [MeterTotal]) {
   require are_apart(meters) and is_permutation(meters, listed)
 
   claim every day: Int { soonest_bill(day, meters) == soonest_bill(day, listed) }
+}
+
+// Going by the backdated reports, each day is judged as of its soonest bill.
+proof fn finds_the_unchecked_days(
+  records: Records,
+  moved: [Change],
+  meters: [MeterTotal],
+  first: Date,
+  last: Date,
+  found: UncheckedDays?,
+) {
+  spec story = records.story(none)
+  spec searched = Story { ..story, changes: moved }
+  spec from = time.epoch_day(first)
+  spec stop = time.epoch_day(last) + 1
+
+  require are_backdated(moved, story.changes, meters)
+  require is_permutation(meters, records.meter_totals) and are_apart(meters)
+  require spans_misjudged(found, searched, from, stop)
+
+  claim spans(found, day => is_unchecked_between(records, first, last, day))
+
+  in_any_order(meters, records.meter_totals)
+  prove every day: Int {
+    is_unchecked_between(records, first, last, day)
+      == (from <= day < stop and searched.is_misjudged_on(day))
+  } by {
+    judged_as_billed(story, moved, meters, day)
+  }
+
+  // Both are days of the calendar, so that holds of them.
+  if found is some(days) {
+    time.epoch_day_round_trip(days.first)
+    time.epoch_day_round_trip(days.last)
+  }
 }
