@@ -3,6 +3,7 @@
 part outlooks_claims, proofs/outlooks
 
 import time { Date }
+import ./accounts
 import ./bank { Credit }
 import ./billing { MeterTotal }
 import ./estimate { Forecast }
@@ -94,7 +95,7 @@ fn future_of(
     fail Problem.in_forecast(e)
   }
 
-  proof solar.counts_the_panels(past, story, end_of_calendar)
+  proof accounts.counts_the_panels(past, story, end_of_calendar)
   months = periods.line_up(meters, later.rules.prices, later.statements, later.today) catch e {
     fail Problem.in_periods(e)
   }
@@ -107,7 +108,7 @@ fn future_of(
     invariant passbook_from(banked, bills).leaves(bank.credits)
 
     spec before = bank
-    bill = solar.bill_period(edit bank, month, past, later)
+    bill = accounts.bill_period(edit bank, month, past, later)
     proof enters(banked, bills, bill, before.credits, bank.credits)
     bills.push(bill)
   }

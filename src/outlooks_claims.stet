@@ -28,7 +28,7 @@ pub spec fn passbook_from(banked: [Credit], bills: [Bill]) -> Passbook {
 // Whether a bill is shared, priced and paid as a period with no statement is.
 pub spec fn is_by_the_rules(bill: Bill, story: Story, rules: Rules) -> Bool {
   bill.rebilling is none
-    and solar.is_apportioned(bill, story)
+    and accounts.is_apportioned(bill, story)
     and rules.charges(bill.meter, bill.shares, bill.figures.charges)
     and bill.figures.spends_up_to(bill.figures.charges.energy_charge)
 }

@@ -4,6 +4,7 @@
 part proofs/promises
 
 import time { Date }
+import ./accounts
 import ./bank { Credit }
 import ./billing { MeterTotal }
 import ./estimate { Forecast }
@@ -44,7 +45,7 @@ pub proof fn later_periods_earn_the_new_rate(records: Records, bill: Bill) {
   if solar.assess(records) returns report
       and report.bills.has(bill)
       and report.old_terms.end <= bill.meter.from {
-    prove solar.is_charged(bill, records) and solar.is_apportioned(bill, story)
+    prove accounts.is_charged(bill, records) and accounts.is_apportioned(bill, story)
     names = story.start.after_all(story.changes).pieces.map(each => each.name)
     all_on_the_new_rate(story, records.today, :counted, names, bill.meter)
     all_on_the_new_rate(story, records.today, :batteries, names, bill.meter)
@@ -265,7 +266,7 @@ pub proof fn harmless_changes_reprice_nothing(records: Records, bill: Bill, stat
   }
 
   if solar.assess(records) returns report and report.bills.has(bill) {
-    prove solar.is_charged(bill, records) and solar.is_apportioned(bill, records.story(none))
+    prove accounts.is_charged(bill, records) and accounts.is_apportioned(bill, records.story(none))
     prove every shares: List<Share> {
       if exports.are_fair(shares, bill.meter.exported_wh, known) {
         new_rate_wh_in(shares) == new_rate_wh_in(bill.shares)
@@ -300,7 +301,7 @@ pub proof fn lateness_costs_nothing_extra(records: Records, bill: Bill, statemen
   }
 
   if solar.assess(records) returns report and report.bills.has(bill) {
-    prove solar.is_charged(bill, records)
+    prove accounts.is_charged(bill, records)
   }
 }
 

@@ -4,6 +4,7 @@ part records_claims
 
 import json { Json }
 import time { Date }
+import ./accounts { exports_as_reported }
 import ./bank { Credit }
 import ./billing { Charges, MeterTotal, Prices }
 import ./estimate { Forecast }
@@ -14,7 +15,6 @@ import ./periods { Period }
 import ./refusals { Problem }
 import ./report { Bill }
 import ./rulebook { Story }
-import ./solar { exports_as_reported }
 import ./terms { Expansion }
 import ./unchecked { UncheckedDays }
 

@@ -4,6 +4,7 @@ part report_claims
 
 import json { Json }
 import time { Date }
+import ./accounts
 import ./bank { Credit }
 import ./billing { Figures, MeterTotal }
 import ./exports { Share }
@@ -12,7 +13,6 @@ import ./ledger { Rebilling }
 import ./outlooks { Outlooks }
 import ./records { Records }
 import ./rulebook { State }
-import ./solar { passbook_as_issued, passbook_of }
 import ./terms { Kind, Room }
 import ./unchecked { UncheckedDays }
 import ./units { Money }

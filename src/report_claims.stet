@@ -46,14 +46,5 @@ pub spec fn Report.settled_bills(self) -> [Bill] {
 }
 
 pub spec fn Report.keeps_books(self, records: Records) -> Bool {
-  book = passbook_of(records, @bills)
-  today = time.epoch_day(records.today)
-  passbook_as_issued(records, @settled_bills()).leaves(@credits.as_issued)
-    and passbook_of(records, @settled_bills()).leaves(@credits.revised)
-    and book.adds_up()
-    and @credits.lapsed_since_last_period.units == book.balance() - book.good_on(today)
-    and bank.cents_in(@credits.today) == book.good_on(today)
-    and every day: Int {
-      bank.cents_good_on(@credits.today, day) == book.good_on(max(day, today))
-    }
+  accounts.are_left_by(@credits, @bills, @settled_bills(), records)
 }

@@ -1,5 +1,6 @@
 // The whole report on the samples, and the records that are refused.
 import ./bank { Credit }
+import ./refusals { Problem }
 import ./samples { barn_with, change_on, day, late_garage, swap_panels, without_bills }
 
 // The figures here were worked out by hand.

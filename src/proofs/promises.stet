@@ -160,17 +160,17 @@ proof fn up_to_today(start: State, changes: [Change], today: Date) {
 proof fn one_bill_earlier(records: Records, bills: [Bill]) {
   require bills.size > 0
 
-  claim solar.passbook_of(records, bills).earlier()
-    == solar.passbook_of(records, bills[..bills.size - 1])
+  claim accounts.passbook_of(records, bills).earlier()
+    == accounts.passbook_of(records, bills[..bills.size - 1])
 }
 
 proof fn balances(records: Records, bills: [Bill]) {
-  require solar.passbook_of(records, bills).adds_up()
+  require accounts.passbook_of(records, bills).adds_up()
 
   claim bank.cents_in(records.opening_credits)
       + bills.sum(bill => bill.figures.charges.credit_earned.units)
     == bills.sum(bill => bill.figures.credit_used.units + bill.figures.credit_lapsed.units)
-      + solar.passbook_of(records, bills).balance()
+      + accounts.passbook_of(records, bills).balance()
 
   if bills.size > 0 { balances(records, bills[..bills.size - 1]) }
 }
@@ -184,7 +184,7 @@ proof fn expiring_is_the_drop(credits: [Credit], day: Date) {
 }
 
 proof fn drops_by_no_more(records: Records, bills: [Bill], day: Date) {
-  spec book = solar.passbook_of(records, bills)
+  spec book = accounts.passbook_of(records, bills)
   spec n = time.epoch_day(day)
   claim 0 <= book.good_on(n) - book.good_on(n + 1) <= banked_to_expire(records, bills, day)
 
@@ -334,9 +334,9 @@ proof fn comes_true(
   require real.changes == outlooks.made_in(records) + future.plans and real.statements.is_empty()
   require is_permutation(bills.map(bill => bill.meter), meters)
   require periods.are_consecutive(bills.map(bill => bill.meter))
-  require bills.all(bill => solar.is_apportioned(bill, real.story(none)))
-  require bills.all(bill => solar.is_charged(bill, real))
-  require solar.passbook_of(real, bills).adds_up()
+  require bills.all(bill => accounts.is_apportioned(bill, real.story(none)))
+  require bills.all(bill => accounts.is_charged(bill, real))
+  require accounts.passbook_of(real, bills).adds_up()
 
   claim bills.size == future.bills.size and every i, bill in bills {
     bill.meter == future.bills[i].meter and bill.figures == future.bills[i].figures

@@ -1,6 +1,6 @@
 // Why the bills follow from the history.
 
-part of solar
+part of accounts
 
 proof fn counts_the_story(past: History, story: Story, today: Date, meter: MeterTotal) {
   require past.follows(story, today)

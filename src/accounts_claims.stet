@@ -1,8 +1,8 @@
-// What the claims on `assess` mean. None of this is built.
+// What the claims on the bills and the banks mean. None of this is built.
 
-part of solar
+part of accounts
 
-spec fn credits_each_export_once(bill: Bill) -> Bool {
+pub spec fn credits_each_export_once(bill: Bill) -> Bool {
   by_rate = bill.figures.charges.exports
   bill.shares.sum(share => share.watt_hours) == bill.meter.exported_wh
     and by_rate.old_rate_wh + by_rate.new_rate_wh == bill.meter.exported_wh
@@ -25,6 +25,26 @@ pub spec fn passbook_as_issued(records: Records, bills: [Bill]) -> Passbook {
   })
 
   Passbook { opening: records.opening_credits, entries }
+}
+
+// Whether each bank is what its bills leave of the opening credits. `settled` is those of the bills
+// that have statements.
+pub spec fn are_left_by(
+  credits: Credits,
+  bills: [Bill],
+  settled: [Bill],
+  records: Records,
+) -> Bool {
+  book = passbook_of(records, bills)
+  today = time.epoch_day(records.today)
+  passbook_as_issued(records, settled).leaves(credits.as_issued)
+    and passbook_of(records, settled).leaves(credits.revised)
+    and book.adds_up()
+    and credits.lapsed_since_last_period.units == book.balance() - book.good_on(today)
+    and bank.cents_in(credits.today) == book.good_on(today)
+    and every day: Int {
+      bank.cents_good_on(credits.today, day) == book.good_on(max(day, today))
+    }
 }
 
 // A period with no statement is billed by the rules. One that has a statement is repriced just when
