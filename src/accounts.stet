@@ -6,8 +6,9 @@ part accounts_claims, proofs/accounts
 import time { Date }
 import ./bank { Bank }
 import ./billing { Charges, MeterTotal }
+import ./causes
 import ./estimate
-import ./exports { ByRate, Share }
+import ./exports { ByRate, Share, Sharing, Source }
 import ./history { Change, History }
 import ./ledger { Ledger, Statement }
 import ./outlooks
@@ -136,28 +137,18 @@ fn rebill_period(
   }
 
   proof has_every_change(records, past, statement)
-  (shares, by_rules) = apply_rules(period, past, records)
-  batteries = batteries_behind(shares, past)
-  (figures, rebilling) = books.rebill(statement, by_rules, past.decisions, batteries, () => {
-    exports_as_reported(records, period.meter, statement.issued)
-  }) catch e {
+  ByRules { source, shares, charges } = apply_rules(period, past, records)
+  (figures, rebilling) = books.rebill(
+    statement,
+    charges,
+    past.decisions,
+    as_reported: () => exports_as_reported(records, period.meter, statement.issued),
+    causes: () => causes.late_changes(past.decisions, past.timelines, source, statement),
+  ) catch e {
     fail Problem.in_statement(e)
   }
 
   Bill { meter: period.meter, shares, figures, rebilling }
-}
-
-// If the uncounted batteries have these shares, returns all of their names, even one that was down.
-fn batteries_behind(shares: [Share], past: History) -> Set<Text> {
-  var names = Set<Text>()
-  share = shares.first() else return names
-  if past.timelines.any(each => each.name == share.equipment and each.is_uncounted_battery()) {
-    for timeline in past.timelines {
-      if timeline.is_uncounted_battery() { names.add(timeline.name) }
-    }
-  }
-
-  names
 }
 
 // The bill for a period that has none yet.
@@ -172,7 +163,7 @@ internal fn bill_period(edit bank: Bank, period: Period, past: History, records:
       and result.rebilling is none
   }
 
-  (shares, charges) = apply_rules(period, past, records)
+  ByRules { shares, charges, .. } = apply_rules(period, past, records)
   figures = billing.settle(edit bank, period.meter.to, charges, limit: charges.energy_charge)
   Bill { meter: period.meter, shares, figures, rebilling: none }
 }
@@ -196,30 +187,34 @@ internal fn exports_as_reported(records: Records, meter: MeterTotal, issued: Dat
   }
 
   proof counts_the_story(known, records.story(issued), records.today, meter)
-  stakes = exports.stakes_in(known.timelines, known.terms.end, meter)
+  stakes = exports.stakes_in(known.timelines, known.terms.end, meter).stakes
   exports.by_rate(try exports.apportion(meter.exported_wh, stakes))
 }
 
+// `source` says whose watts the shares go by.
+data ByRules { source: Source, shares: List<Share>, charges: Charges }
+
 // Works out a period by the utility's rules, given the whole history.
-fn apply_rules(period: Period, past: History, records: Records) -> (List<Share>, Charges) {
+fn apply_rules(period: Period, past: History, records: Records) -> ByRules {
   proved require is_ready(period, past, records)
 
   spec exported = period.meter.exported_wh
   claim if succeeds {
-    exports.are_fair(result.0, exported, records.story(none).stakes(period.meter))
+    exports.are_fair(result.shares, exported, records.story(none).stakes(period.meter))
   }
 
   claim if succeeds {
-    records.rules.charges(period.meter, result.0, result.1) and result.1.exports.total() == exported
+    records.rules.charges(period.meter, result.shares, result.charges)
+      and result.charges.exports.total() == exported
   }
 
   meter = period.meter
   proof counts_the_story(past, records.story(none), records.today, meter)
-  stakes = exports.stakes_in(past.timelines, past.terms.end, meter)
+  Sharing { source, stakes } = exports.stakes_in(past.timelines, past.terms.end, meter)
   shares =
     exports.apportion(meter.exported_wh, stakes) else fail Problem.exports_from_nothing(meter.to)
   expires =
     billing.expiry(meter.to, records.rules.credit_months) else fail Problem.past_the_calendar
   charges = billing.charges_for(period.prices, meter.imported_wh, exports.by_rate(shares), expires)
-  (shares, charges)
+  ByRules { source, shares, charges }
 }

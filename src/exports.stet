@@ -92,17 +92,24 @@ pub spec fn period_stakes(
   daily_stakes(:batteries, timelines, terms_end, start, stop)
 }
 
+// The stakes in a period's exports, and whose watts they are.
+pub data Sharing { source: Source, stakes: List<Stake> }
+
 // Returns the stakes in a period's exports. The uncounted batteries have them only if there were
 // exports and no counted watts ran. `terms_end` is the first day without the old rate.
-pub fn stakes_in(timelines: [Timeline], terms_end: Date, meter: MeterTotal) -> List<Stake> {
+pub fn stakes_in(timelines: [Timeline], terms_end: Date, meter: MeterTotal) -> Sharing {
   proved require timelines.all(each => history.are_in_order(each.capacities))
 
-  claim result.all(stake => stake.watt_days > 0)
-  claim result.map(stake => exact(stake)) == period_stakes(timelines, terms_end, meter)
+  claim result.stakes.all(stake => stake.watt_days > 0)
+  claim result.stakes.map(stake => exact(stake)) == period_stakes(timelines, terms_end, meter)
 
   usual = stakes(:counted, timelines, terms_end, meter.from, meter.to)
-  if meter.exported_wh == 0 or not usual.is_empty() { return usual }
-  stakes(:batteries, timelines, terms_end, meter.from, meter.to)
+  if meter.exported_wh == 0 or not usual.is_empty() {
+    return Sharing { source: :counted, stakes: usual }
+  }
+
+  of_batteries = stakes(:batteries, timelines, terms_end, meter.from, meter.to)
+  Sharing { source: :batteries, stakes: of_batteries }
 }
 
 // Returns a source's stakes for the days `first` to `last`, leaving out any that are empty.

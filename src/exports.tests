@@ -14,7 +14,7 @@ fn timeline(name: Str, capacities: [(Str, Int, Int)]) -> Timeline {
 
 fn june_shares(timelines: [Timeline], terms_end: Str, exported: WattHours) -> Text {
   in_june = stakes_in(timelines, day(terms_end), month("2025-06", exported_wh: exported))
-  shares = apportion(exported, in_june) else return "refused"
+  shares = apportion(exported, in_june.stakes) else return "refused"
   shares.map(share => "{share.equipment} {share.rate.name} {share.watt_hours}").join(", ")
 }
 

@@ -5,6 +5,7 @@ part proofs/history
 import json { Json }
 import time { Date }
 import ./billing { MeterTotal }
+import ./causes
 import ./exports { Rate, Source }
 import ./roof { Equipment, Generation, Roof, Work }
 import ./rulebook { State, Story }
@@ -153,9 +154,9 @@ pub fn capacity_of(generation: Generation, expansion: Expansion, from: Date) -> 
   Capacity { from, old_rate_watts, new_rate_watts: watts - old_rate_watts, are_panels }
 }
 
-// Adds a generation's new capacity to its timeline, and returns whether its counted watts have
-// changed. `at` is the generation's position, which is also its timeline's.
-fn record(edit timelines: List<Timeline>, at: Size, name: Str, capacity: Capacity) -> Bool {
+// Adds a generation's new capacity to its timeline, and returns the one that it had before, if any.
+// `at` is the generation's position, which is also its timeline's.
+fn record(edit timelines: List<Timeline>, at: Size, name: Str, capacity: Capacity) -> Capacity? {
   proved require at <= timelines.size and is_recorded_through(timelines, capacity.from)
 
   claim is_recorded_through(timelines, capacity.from)
@@ -176,12 +177,12 @@ fn record(edit timelines: List<Timeline>, at: Size, name: Str, capacity: Capacit
 
   edit timeline = timelines.get(at) else {
     timelines.push(Timeline { name, capacities: [capacity] })
-    return capacity.old_rate_watts + capacity.new_rate_watts > 0
+    return none
   }
 
   last = timeline.capacities.last() else panic("a timeline begins with a capacity")
   if capacity != (Capacity { ..last, from: capacity.from }) { timeline.capacities.push(capacity) }
-  capacity.watts_of(:counted) != last.watts_of(:counted)
+  last
 }
 
 fn in_order_of_date(changes: [Change]) -> List<Change> {
@@ -259,7 +260,7 @@ pub fn replay(
     at = current.find(change.work.name()) else panic("work that was applied has its generation")
     generation = current.generations[at]
     capacity = capacity_of(generation, expansion, date)
-    is_resized = record(edit history.timelines, at, generation.name, capacity)
+    replaced = record(edit history.timelines, at, generation.name, capacity)
     proof still_recorded(so_far, change, timelines_before, history.timelines)
     history.decisions.push(Decision {
       change,
@@ -267,7 +268,7 @@ pub fn replay(
       reason: outcome.reason,
       added_watts: outcome.added_watts,
       down_watts: current.down_watts,
-      shifts_exports: is_resized or outcome.reason.verdict == :ends,
+      shifts_exports: causes.shifts_exports(outcome.reason.verdict, replaced, capacity),
     })
   }
 

@@ -96,31 +96,6 @@ pub fn is_late(decision: Decision, statement: Statement) -> Bool {
   decision.change.date <= statement.to and not decision.change.is_reported_before(statement.issued)
 }
 
-// The late changes to name for a repriced statement. Resizing a battery may shift no exports
-// itself, and still change the verdict on a later repair of it that's reported or named.
-fn late_changes(
-  decisions: [Decision],
-  sharing_batteries: Set<Text>,
-  statement: Statement,
-) -> List<Change> {
-  var named = List<Change>(), resized_later = Set<Text>()
-  for decision in reverse decisions {
-    Change { date, work, .. } = decision.change
-    if date > statement.to or work.is_even_swap() { continue }
-
-    if is_late(decision, statement) {
-      bears_on_a_repair = work is :repair(repair) and resized_later.has(repair.name)
-      shifts_exports = decision.shifts_exports or sharing_batteries.has(work.name())
-      if not shifts_exports and not bears_on_a_repair { continue }
-      named.push(decision.change)
-    }
-
-    if work is :repair(repair) { resized_later.add(repair.name) }
-  }
-
-  named.reversed()
-}
-
 pub type Ledger { pub readonly as_issued: Bank, pub readonly revised: Bank }
 
 pub fn Ledger.new(opening_credits: [Credit]) -> Ledger {
@@ -134,16 +109,16 @@ pub fn Ledger.new(opening_credits: [Credit]) -> Ledger {
 
 // Enters the next past statement, and returns its revised figures. `by_rules` is what its period
 // comes to, given the whole history. `as_reported` apportions its exports by just the changes that
-// the utility knew of, or gives none if nothing that it knew of was running. That takes another
-// replay of the history, so it's only called where the answer matters. `sharing_batteries` names
-// the uncounted batteries, if the period's exports are theirs.
+// the utility knew of, or gives none if nothing that it knew of was running. `causes` gives the
+// late changes to name if it's repriced. Each goes through the history again, so it's only called
+// where the answer matters.
 pub fn Ledger.rebill(
   edit self,
   statement: Statement,
   by_rules: Charges,
   decisions: [Decision],
-  sharing_batteries: Set<Text>,
   as_reported: pure fn() -> ByRate?,
+  causes: pure fn() -> List<Change>,
 ) -> (Figures, Rebilling) {
   // The same watt-hours are credited, the charges stand, and the credit keeps its expiry date.
   claim if succeeds {
@@ -204,11 +179,7 @@ pub fn Ledger.rebill(
   rebilling = Rebilling {
     status: if is_repriced { :repriced } else if owed != 0 { :credit_adjusted } else { :stands },
     as_issued,
-    late_changes: if is_repriced {
-      late_changes(decisions, sharing_batteries, statement)
-    } else {
-      []
-    },
+    late_changes: if is_repriced { causes() } else { [] },
     owed,
     unexplained_credit: by_rules.credit_earned - charges.credit_earned,
   }

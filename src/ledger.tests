@@ -1,3 +1,4 @@
+import ./causes
 import ./samples { add_panels, day, usual_prices }
 
 // June exported 200 kWh, all credited at the old rate, and half of the credit was banked.
@@ -34,10 +35,13 @@ fn Ledger.enter(
   charges: Charges,
   decisions: [Decision],
 ) -> (Figures, Rebilling) {
-  @rebill(statement, charges, decisions, Set(), () => ByRate {
-    old_rate_wh: charges.exports.total(),
-    new_rate_wh: 0,
-  })
+  @rebill(
+    statement,
+    charges,
+    decisions,
+    as_reported: () => ByRate { old_rate_wh: charges.exports.total(), new_rate_wh: 0 },
+    causes: () => causes.late_changes(decisions, [], :counted, statement),
+  )
 }
 
 fn shed(reported: Date?) -> Decision {
