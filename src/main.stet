@@ -37,7 +37,7 @@ fn main() -> u8 {
   output = if options.json {
     json.pretty(json.encode(report)) + "\n"
   } else {
-    summary.summarize(report)
+    summary.summarize(records, report)
   }
 
   io.with_stdout(add => add(output)) catch e {

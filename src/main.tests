@@ -291,7 +291,7 @@ fn expect_no_crash(text: [u8], position: u16, new_byte: u8?) {
   _ = tasks.isolated(limits: tasks.Limits { cpu: :total(1s), memory: 1 << 28 }, () => {
     records = json.decode_strict<Records>(input) catch _ { return 0 }
     report = solar.assess(records) catch _ { return 0 }
-    summary.summarize(report).size
+    summary.summarize(records, report).size
   })
 }
 

@@ -7,13 +7,13 @@ import ./estimate { Forecast, TypicalMonth }
 import ./history { Change, System }
 import ./ledger { Statement }
 import ./outlooks { Outlook, Outlooks }
+import ./readings { summary_of }
 import ./records { Records, Rules }
 import ./refusals { Problem }
 import ./report { Bill, LargestAddition, Report }
 import ./roof { Equipment, Repair, Work }
 import ./samples
 import ./solar
-import ./summary
 import ./terms { Allowance, BatteryRule, Expansion, Kind, OverAllowance, Room, Verdict, Whichever }
 import ./units { Money, Price, Watts }
 
@@ -805,7 +805,7 @@ test "there's a warning just when a day is unchecked, from the first such day to
 
   records.statements =
     statements_of(world, records, List.filled(min(settled, records.meter_totals.size), none))
-  text = summary.summarize(solar.assess(records))
+  text = summary_of(records)
   expected = [
     warning_of("bills", unchecked_days(world, records)),
     warning_of("later bills", later_unchecked_days(world, records)),
@@ -826,7 +826,7 @@ test "the credit comes with a warning just when over 31 days have gone unmetered
     .through(records.today)
     .filter(date => not records.meter_totals.any(meter => meter.from <= date <= meter.to))
 
-  text = summary.summarize(solar.assess(records))
+  text = summary_of(records)
   if kept > 0 and unmetered.size > 31 {
     expect text.contains("Warning: there are no meter totals from {unmetered[0]} on.")
   } else {
@@ -849,7 +849,7 @@ test "each change that's over the allowance or the limit is shown with any watts
     }
   }
 
-  text = summary.summarize(solar.assess(records))
+  text = summary_of(records)
   expect text.contains(remarks) and text.count("was judged with") == remarks.lines().size
   expect text.contains("recorded as a repair") == not remarks.is_empty()
 }
@@ -1136,8 +1136,8 @@ test "no trimmed plan harms the old terms, and a cut one would with one more wat
   }
 }
 
-fn remark_on_plans(report: Report) -> Text? {
-  text = summary.summarize(report)
+fn remark_on_plans(records: Records) -> Text? {
+  text = summary_of(records)
   copy try text.lines().first_where(line => line.contains("no room"))
 }
 
@@ -1156,7 +1156,7 @@ test "beside a quote for panels, the counted watts that the plans add match the 
   }
 
   is_quoted = model_on(world, records.changes, records.today).verdict(world, :panels, 1) == :keeps
-  remark = remark_on_plans(solar.assess(records))
+  remark = remark_on_plans(records)
   if is_quoted and planned > 0 {
     expect remark is some(line) and line.contains("The plans add {planned.with_commas()} W ")
   } else {
@@ -1175,15 +1175,14 @@ test "unless she's told that it leaves no room, taking up the quote for panels h
   var records = records_asking(busier(quiet, inquiry), inquiry)
   before = solar.assess(records)
   :up_to(watts) = before.largest_addition.panels else return
+  is_told = remark_on_plans(records) is not none
   records.changes.push(Change { date: records.today, work: samples.add_panels("next", watts) })
-  expect remark_on_plans(before) is not none
-    or verdicts_on_plans(solar.assess(records)) == verdicts_on_plans(before)
+  expect is_told or verdicts_on_plans(solar.assess(records)) == verdicts_on_plans(before)
 }
 
 test "asking for a forecast changes nothing else" (quiet: World, inquiry: Inquiry) {
   records = records_asking(busier(quiet, inquiry), inquiry)
-  with_one = solar.assess(records)
-  without = solar.assess(Records { ..records, forecast: none })
-  expect without == Report { ..with_one, forecast: none }
-  expect summary.summarize(with_one).starts_with(summary.summarize(without))
+  unasked = Records { ..records, forecast: none }
+  expect solar.assess(unasked) == Report { ..solar.assess(records), forecast: none }
+  expect summary_of(records).starts_with(summary_of(unasked))
 }

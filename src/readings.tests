@@ -1,8 +1,11 @@
-// Puts parts of a report into a few words, for several modules' tests to compare.
+// Puts a report, or a part of one, into words, for several modules' tests to compare.
 import ./records { Records }
 import ./report { Bill, Report }
 import ./solar { assess }
+import ./summary
 import ./unchecked { UncheckedDays }
+
+pub fn summary_of(records: Records) -> Text { summary.summarize(records, assess(records)) }
 
 // What became of each statement: its status, its credit, and the rules' credit if that's to query.
 pub fn outcomes(report: Report) -> List<Text> {

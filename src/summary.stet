@@ -4,6 +4,8 @@ import unicode { Align }
 import ./bank { Credit }
 import ./history { Change, Decision }
 import ./outlooks { Outlook, Outlooks }
+import ./plans
+import ./records { Records }
 import ./report { Bill, Report }
 import ./solar
 import ./terms { Kind, Room, Verdict }
@@ -11,10 +13,11 @@ import ./units { Money }
 
 type Rows = List<List<Text>>
 
-pub fn summarize(report: Report) -> Text {
+// `report` is the one on these records.
+pub fn summarize(records: Records, report: Report) -> Text {
   sections = [
     changes_section(report),
-    terms_section(report),
+    terms_section(report, plans.watts_added(records, report.decisions)),
     exports_section(report.bills),
     rebilling_section(report),
     unchecked_section(report),
@@ -99,7 +102,7 @@ fn room_text(room: Room) -> Text {
   }
 }
 
-fn terms_section(report: Report) -> Text {
+fn terms_section(report: Report, planned_watts: Int) -> Text {
   standing = report.old_terms
   largest = report.largest_addition
   if standing.end <= report.today {
@@ -119,28 +122,14 @@ fn terms_section(report: Report) -> Text {
 
     """
 
-  quotes + plans_remark(report)
+  quotes + plans_remark(largest.panels, planned_watts)
 }
 
-fn plans_remark(report: Report) -> Text {
-  plans = report.decisions.filter(each => each.change.date > report.today)
-  planned = plans.sum(plan => allowance_used(plan))
-  if planned == 0 or report.largest_addition.panels == :nothing { return "" }
+fn plans_remark(quote_for_panels: Room, planned_watts: Int) -> Text {
+  if planned_watts == 0 or quote_for_panels == :nothing { return "" }
 
   "  These quotes leave no room for the plans."
-    + " The plans add {watts(planned)} toward the allowance.\n"
-}
-
-// The counted watts that a change adds while the old terms last.
-fn allowance_used(decision: Decision) -> Int {
-  is_counted = match decision.reason {
-    :within_allowance | :split_off | :close_match_split | :over_allowance | :over_system_limit =>
-      true
-    :close_match => decision.shifts_exports  // A battery that doesn't count shifts none.
-    :like_for_like | :battery_exempt | :battery_not_allowed | :terms_over => false
-  }
-
-  if is_counted { decision.added_watts } else { 0 }
+    + " The plans add {watts(planned_watts)} toward the allowance.\n"
 }
 
 fn exports_section(bills: [Bill]) -> Text {

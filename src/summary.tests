@@ -2,7 +2,7 @@
 import ./billing { MeterTotal }
 import ./history { Change }
 import ./ledger { Statement }
-import ./records { Records }
+import ./readings { summary_of }
 import ./roof { Equipment }
 import ./samples {
   add_panels, barn, barn_with, change_on, day, late_garage, swap_panels, with_forecast,
@@ -21,9 +21,10 @@ fn before_the_garage() -> Records {
 }
 
 test "each kind of equipment is shown with its own quote" {
-  var report = solar.assess(before_the_garage())
+  records = before_the_garage()
+  var report = solar.assess(records)
   report.largest_addition.exporting_battery = :nothing
-  expect terms_section(report) == """
+  expect terms_section(report, plans.watts_added(records, report.decisions)) == """
     Old terms on 2026-05-16
       They end on 2038-05-01.
       The original 5,000 W may grow by 1,000 W. Added so far: 600 W.
@@ -47,7 +48,10 @@ fn small_barn(date: Str = "2026-10-01", kind: Kind = :panels) -> Change {
   change_on(date, :add(Equipment { name: "barn", kind, watts: 1000 }))
 }
 
-fn terms_of(records: Records) -> Text { terms_section(solar.assess(records)) }
+fn terms_of(records: Records) -> Text {
+  report = solar.assess(records)
+  terms_section(report, plans.watts_added(records, report.decisions))
+}
 
 test "the quotes are said to leave no room for plans that add counted watts" {
   expect terms_of(without_splitting([small_barn()])).ends_with("""
@@ -91,9 +95,9 @@ test "a planned close match adds its watts, unless they're a battery's that don'
 }
 
 test "the old terms are shown as ended from their end date on" {
-  expect terms_section(solar.assess(Records { ..late_garage(), today: day("2038-04-30") }))
+  expect terms_of(Records { ..late_garage(), today: day("2038-04-30") })
     .contains("They end on 2038-05-01.")
-  expect terms_section(solar.assess(Records { ..late_garage(), today: day("2038-05-01") }))
+  expect terms_of(Records { ..late_garage(), today: day("2038-05-01") })
     == "Old terms on 2038-05-01\n  They ended on 2038-05-01.\n"
 }
 
@@ -158,7 +162,7 @@ test "the credit that lapsed on the bills and since is added up" {
 }
 
 // The only meter total begins in March, and earns 300.00.
-fn metered_until(to: Str) -> Report {
+fn metered_until(to: Str) -> Records {
   meter = MeterTotal {
     from: day("2026-03-01"),
     to: day(to),
@@ -166,11 +170,11 @@ fn metered_until(to: Str) -> Report {
     exported_wh: 1_000_000,
   }
 
-  solar.assess(with_forecast(Records { ..barn_with([]), meter_totals: [meter] }))
+  with_forecast(Records { ..barn_with([]), meter_totals: [meter] })
 }
 
 test "credit from a meter total that's long past is shown with a warning, and still counts" {
-  report = metered_until("2026-03-31")
+  report = solar.assess(metered_until("2026-03-31"))
   expect credits_section(report) == """
     Banked credit on 2026-09-15: 300.00
       Earned      Expires     Amount
@@ -184,14 +188,15 @@ test "credit from a meter total that's long past is shown with a warning, and st
 }
 
 test "that warning comes once the last meter total ended more than 31 days ago" {
-  expect credits_section(metered_until("2026-08-14")).contains("no meter totals from 2026-08-15 on")
-  expect not summarize(metered_until("2026-08-15")).contains("Warning")
+  expect credits_section(solar.assess(metered_until("2026-08-14")))
+    .contains("no meter totals from 2026-08-15 on")
+  expect not summary_of(metered_until("2026-08-15")).contains("Warning")
 }
 
 test "a garage that's older than the meter totals brings a warning, whatever is rebilled" {
   var records = late_garage()
   records.changes[2].date = day("2024-05-17")
-  expect summarize(solar.assess(records)).contains("""
+  expect summary_of(records).contains("""
       Total                                                   49.73
       Not reported in time: garage (2024-05-17)
 
@@ -203,7 +208,7 @@ test "a garage that's older than the meter totals brings a warning, whatever is 
     """)
 
   records.changes[2].reported = day("2026-03-20")
-  expect summarize(solar.assess(records)).contains(
+  expect summary_of(records).contains(
     "No statement is rebilled.\n\nWarning: bills between 2024-05-17 and 2026-03-19 may be wrong\n"
   )
 }
@@ -212,7 +217,7 @@ test "a late garage brings a warning if the bills after the last statement are l
   var records = late_garage()
   records.meter_totals.truncate(1)
   records.statements.truncate(1)
-  expect summarize(solar.assess(records)).contains("""
+  expect summary_of(records).contains("""
     No statement is rebilled.
 
     Warning: later bills between 2026-05-17 and 2026-08-19 may be wrong
@@ -222,14 +227,14 @@ test "a late garage brings a warning if the bills after the last statement are l
 
     """)
 
-  expect summarize(solar.assess(Records { ..late_garage(), statements: [] }))
+  expect summary_of(Records { ..late_garage(), statements: [] })
     .contains("\nWarning: later bills between 2026-05-17 and 2026-07-31 may be wrong\n")
 }
 
 test "the warnings on earlier and later bills can come together" {
   var records = Records { ..late_garage(), statements: [] }
   records.meter_totals = [records.meter_totals[2]]
-  text = summarize(solar.assess(records))
+  text = summary_of(records)
   expect text.contains("\nWarning: bills between 2026-05-17 and 2026-05-31 may be wrong\n")
   expect text.contains("\nWarning: later bills between 2026-06-01 and 2026-08-19 may be wrong\n")
 }
@@ -271,24 +276,25 @@ test "watts that are down are in each decision, but bring no remark if the chang
   var records = with_panels_moved("garage", 500)
   small = solar.assess(records)
   expect judgments(small) == [(:keeps, 4000), (:keeps, 4000)]
-  expect not summarize(small).contains("down")
+  expect not summarize(records, small).contains("down")
 
   records.changes = [Change { ..records.changes[0], work: swap_panels("south", 4000, 1500) }]
   as_a_repair = solar.assess(records)
   expect judgments(as_a_repair) == [(:keeps, 2500)]
-  expect not summarize(as_a_repair).contains("down")
+  expect not summarize(records, as_a_repair).contains("down")
 }
 
 test "a name in a remark can't put control characters on the terminal" {
-  expect not summarize(solar.assess(with_panels_moved("gar\u{1b}age", 1500))).bytes.has(0x1b)
+  expect not summary_of(with_panels_moved("gar\u{1b}age", 1500)).bytes.has(0x1b)
 }
 
-fn with_plans(changes: List<Change>) -> Report {
-  solar.assess(with_forecast(Records { ..before_the_garage(), changes }, months: 2))
+fn with_plans(changes: List<Change>) -> Records {
+  with_forecast(Records { ..before_the_garage(), changes }, months: 2)
 }
 
 test "with no plans, the forecast shows just how things are" {
-  expect forecast_section(with_plans([change_on("2026-05-16", add_panels("porch", 500))])) == """
+  report = solar.assess(with_plans([change_on("2026-05-16", add_panels("porch", 500))]))
+  expect forecast_section(report) == """
     Forecast for 2026-06-01 to 2026-07-31 (these are estimates)
                           As is
       Billed              90.00
@@ -303,7 +309,7 @@ test "with no plans, the forecast shows just how things are" {
 }
 
 test "each of an outlook's figures is in its own row and column" {
-  var report = with_plans([change_on("2026-06-01", add_panels("porch", 500))])
+  var report = solar.assess(with_plans([change_on("2026-06-01", add_panels("porch", 500))]))
   edit forecast = report.forecast else panic("the records ask for a forecast")
   forecast.planned = Outlook {
     ..forecast.planned,
@@ -331,7 +337,7 @@ test "each of an outlook's figures is in its own row and column" {
 }
 
 test "each plan that's cut or left out is named, even among repairs of one day" {
-  text = summarize(with_plans([
+  text = summary_of(with_plans([
     change_on("2026-10-01", add_panels("porch", 600)),
     change_on("2026-11-01", add_panels("barn", 900)),
     change_on("2026-12-01", swap_panels("barn", 900, 900)),
@@ -388,7 +394,7 @@ test "a report that has every section shows them in this order" {
   var records = Records { ..late_garage(), today: day("2026-10-03"), forecast: barn().forecast }
   records.changes[2] = change_on("2024-05-17", records.changes[2].work)
   records.statements[0].new_rate_wh = 43_750
-  text = summarize(solar.assess(records))
+  text = summary_of(records)
   expect text.lines().filter(line => not line.is_empty() and not line.starts_with(" ")) == [
     "Changes",
     "Old terms on 2026-10-03",
