@@ -16,7 +16,16 @@ pub type Bank { pub readonly credits: List<Credit> }
     every i in 0..j { @credits[i].expires <= @credits[j].expires }
   }
 
-pub fn Bank.new() -> Bank { Bank { credits: [] } }
+pub fn Bank.new(credits: [Credit]) -> Bank {
+  claim result.cents() == cents_in(credits)
+  claim every day: Int {
+    cents_good_on(result.credits, day) == cents_good_on(credits, day)
+  }
+
+  var bank = Bank { credits: [] }
+  for credit in credits { bank.deposit(credit) }
+  bank
+}
 
 pub fn Bank.balance(self) -> Money { @credits.sum(credit => credit.amount) }
 

@@ -1,9 +1,7 @@
 import ./samples { day }
 
 fn bank_of(credits: [(Str, Amount)]) -> Bank {
-  var bank = Bank.new()
-  for (expires, amount) in credits { bank.deposit(Credit { expires: day(expires), amount }) }
-  bank
+  Bank.new(credits.map(((expires, amount)) => Credit { expires: day(expires), amount }))
 }
 
 fn Bank.listing(self) -> Text {

@@ -25,7 +25,7 @@ test "credit from the end of a month lasts to the end of a month" {
 }
 
 test "credit pays the energy charge but not the fixed charge, and the rest is banked" {
-  var bank = Bank.new()
+  var bank = Bank.new([])
   figures = settle(edit bank, day("2025-06-30"), charges_of(100_000, 150_000, 0), limit: 1000)
   expect figures.credit_used == 30 and figures.amount_due == 10 and figures.balance == 15
   expect bank.credits
@@ -33,7 +33,7 @@ test "credit pays the energy charge but not the fixed charge, and the rest is ba
 }
 
 test "credit that expires during a period can't pay for it" {
-  var bank = Bank.new()
+  var bank = Bank.new([])
   bank.deposit(Credit { expires: day("2025-06-29"), amount: 7 })
   bank.deposit(Credit { expires: day("2025-06-30"), amount: 5 })
   figures = settle(edit bank, day("2025-06-30"), charges_of(100_000, 0, 0), limit: 1000)

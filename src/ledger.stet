@@ -102,8 +102,7 @@ pub fn Ledger.new(opening_credits: [Credit]) -> Ledger {
   claim result.as_issued == result.revised
   claim Passbook { opening: opening_credits, entries: [] }.leaves(result.revised.credits)
 
-  var bank = Bank.new()
-  for credit in opening_credits { bank.deposit(credit) }
+  bank = Bank.new(opening_credits)
   Ledger { as_issued: bank, revised: bank }
 }
 

@@ -4,11 +4,10 @@ part outlooks_claims, proofs/outlooks
 
 import time { Date }
 import ./accounts
-import ./bank { Credit }
+import ./bank { Bank, Credit }
 import ./billing { MeterTotal }
 import ./estimate { Forecast }
 import ./history { Change }
-import ./ledger { Ledger }
 import ./passbook { Entry, Passbook }
 import ./periods
 import ./records { Records, Rules, history_of, story_is_by_date }
@@ -100,7 +99,7 @@ fn future_of(
     fail Problem.in_periods(e)
   }
 
-  var bills = List<Bill>(), bank = Ledger.new(banked).revised
+  var bills = List<Bill>(), bank = Bank.new(banked)
   proof lined_up_alike(months.map(month => month.meter), meters)
   for at, month in months {
     invariant bills.map(bill => bill.meter) == meters[..at]
