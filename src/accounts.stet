@@ -171,7 +171,7 @@ internal fn bill_period(edit bank: Bank, period: Period, past: History, records:
 // Apportions a period's exports by the changes that were reported before `issued`. Returns none if
 // there were exports, but nothing that the utility knew of could have made them.
 internal fn exports_as_reported(records: Records, meter: MeterTotal, issued: Date) -> ByRate? {
-  spec known_stakes = records.story(issued).stakes(meter)
+  spec known_stakes = records.story(:reported_before(issued)).stakes(meter)
   claim if meter.to <= records.today {
     match result {
       none => meter.exported_wh > 0 and known_stakes.is_empty()
@@ -182,11 +182,11 @@ internal fn exports_as_reported(records: Records, meter: MeterTotal, issued: Dat
     }
   }
 
-  known = history_of(records, reported_before: issued) catch _ {
+  known = history_of(records, knowledge: :reported_before(issued)) catch _ {
     panic("the whole history was accepted")
   }
 
-  proof counts_the_story(known, records.story(issued), records.today, meter)
+  proof counts_the_story(known, records.story(:reported_before(issued)), records.today, meter)
   stakes = exports.stakes_in(known.timelines, known.terms.end, meter).stakes
   exports.by_rate(try exports.apportion(meter.exported_wh, stakes))
 }

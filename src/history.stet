@@ -7,6 +7,7 @@ import time { Date }
 import ./billing { MeterTotal }
 import ./causes
 import ./exports { Rate, Source }
+import ./knowledge { Knowledge }
 import ./roof { Equipment, Generation, Roof, Work }
 import ./rulebook { State, Story }
 import ./terms { Expansion, Reason, Terms, Verdict }
@@ -196,19 +197,18 @@ fn in_order_of_date(changes: [Change]) -> List<Change> {
 // Judges the changes in the order that they were made, whenever they were reported. Those of one
 // day are taken as listed. `end` is the day that the old terms would run out by themselves.
 //
-// With `reported_before`, it gives the history as the utility knew it on that day. That leaves out
-// the unreported changes, and any repair that couldn't have been done without one.
+// With `knowledge`, it gives the history as the utility knew it, and refuses no work.
 pub fn replay(
   expansion: Expansion,
   system: System,
   end: Date,
   changes: [Change],
   today: Date,
-  reported_before: Date? = none,
+  knowledge: Knowledge? = none,
 ) -> History {
-  spec story = rulebook.story_of(expansion, system, end, changes, reported_before)
+  spec story = rulebook.story_of(expansion, system, end, changes, knowledge)
   claim if succeeds { result.is_in_order() and result.follows(story, today) }
-  claim if succeeds and reported_before is none { story.is_decided_as(result.decisions) }
+  claim if succeeds and knowledge is none { story.is_decided_as(result.decisions) }
 
   var current = Roof.new(expansion, system.equipment, end) catch e { fail Problem.in_original(e) }
   var history = History { decisions: [], timelines: [], approved: current, terms: current.terms }
@@ -227,7 +227,7 @@ pub fn replay(
   in_order = in_order_of_date(changes)
   spec var known = List<Change>()
   for done, change in in_order {
-    invariant known == in_order[..done].filter(each => rulebook.is_known(each, reported_before))
+    invariant known == in_order[..done].filter(each => rulebook.is_known(each, knowledge))
 
     spec so_far = Story { ..story, changes: known }
     spec latest = if done == 0 { system.connected } else { in_order[done - 1].date }
@@ -240,19 +240,23 @@ pub fn replay(
     invariant names_of(history.timelines) == current.state().pieces.map(each => each.name)
     invariant are_those_of(history.terms, story.start.on(time.epoch_day(today), known))
     invariant records_each_day(history.timelines, so_far)
-    invariant if reported_before is none { so_far.is_decided_as(history.decisions) }
+    invariant if knowledge is none { so_far.is_decided_as(history.decisions) }
 
     date = change.date
     if date < system.connected { fail Problem.before_connection(date) }
-    if reported_before is some(day) and not change.is_reported_before(day) { continue }
     prove latest <= date
     proof one_more(story.start, known, change)
-    spec known = known + [change]
+    spec known = if rulebook.is_known(change, knowledge) { known + [change] } else { known }
     spec timelines_before = history.timelines
-    outcome = current.apply(date, change.work) catch e {
-      proof still_recorded(so_far, change, timelines_before, timelines_before)
-      if reported_before is not none { continue }
-      fail Problem.in_change(date, e)
+    outcome = match knowledge {
+      none => current.apply(date, change.work) catch e { fail Problem.in_change(date, e) }
+      some(told) => told.follow(edit current, change) else {
+        proof if rulebook.is_known(change, knowledge) {
+          still_recorded(so_far, change, timelines_before, timelines_before)
+        }
+
+        continue
+      }
     }
 
     if date <= today { history.terms = current.terms }
@@ -275,4 +279,16 @@ pub fn replay(
   prove known == story.changes
   proof follows_the_story(history, story, today)
   history
+}
+
+// Makes changes that are known to be possible, as they are once `replay` has accepted them. The
+// utility may have heard of some that aren't, so `Knowledge.follow` skips where this panics.
+pub fn carry_out(edit roof: Roof, changes: [Change]) {
+  claim roof.state() == (old roof).state().after_all(changes)
+
+  for done, change in changes {
+    invariant roof.state() == (old roof).state().after_all(changes[..done])
+
+    _ = roof.apply(change.date, change.work) catch _ { panic("the change is known to be possible") }
+  }
 }

@@ -57,7 +57,7 @@ pub Problem is Shown {
 
 // Whether a statement was issued without knowing of a change that was made by its period's end.
 pub spec fn Statement.missed(self, change: Change) -> Bool {
-  change.date <= @to and not rulebook.is_known(change, @issued)
+  change.date <= @to and not rulebook.is_known(change, :reported_before(@issued))
 }
 
 // Whether these figures have the statement's charges and expiry date.

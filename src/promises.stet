@@ -253,7 +253,7 @@ pub proof fn timely_reports_reopen_nothing(records: Records) {
 // Rule 6 again. A statement isn't repriced if the same proportion of its watt-days earns the new
 // rate with the late changes and without them, however those are divided among the equipment.
 pub proof fn harmless_changes_reprice_nothing(records: Records, bill: Bill, statement: Statement) {
-  spec known = records.story(statement.issued).stakes(bill.meter)
+  spec known = records.story(:reported_before(statement.issued)).stakes(bill.meter)
   spec actual = records.story(none).stakes(bill.meter)
 
   require periods.statement_for(bill.meter, records.statements) == statement

@@ -10,6 +10,7 @@ import ./billing { Charges, MeterTotal, Prices }
 import ./estimate { Forecast }
 import ./exports { Share }
 import ./history { Change, History, System }
+import ./knowledge { Knowledge }
 import ./ledger { Statement }
 import ./periods { Period }
 import ./refusals { Problem }
@@ -40,13 +41,13 @@ pub Records is Json
 
 pub fn Records.without_forecast(self) -> Records { Records { ..self, forecast: none } }
 
-internal fn history_of(records: Records, reported_before: Date? = none) -> History {
-  spec story = records.story(reported_before)
+internal fn history_of(records: Records, knowledge: Knowledge? = none) -> History {
+  spec story = records.story(knowledge)
   claim if succeeds {
     result.is_in_order() and result.follows(story, records.today)
   }
 
-  claim if succeeds and reported_before is none { story.is_decided_as(result.decisions) }
+  claim if succeeds and knowledge is none { story.is_decided_as(result.decisions) }
   claim if succeeds { records.system.connected <= records.today }
 
   connected = records.system.connected
@@ -55,7 +56,7 @@ internal fn history_of(records: Records, reported_before: Date? = none) -> Histo
   end = connected.plus_months(records.rules.old_terms_years * 12)
     else fail Problem.past_the_calendar
   history.replay(
-    records.rules.expansion, records.system, end, records.changes, records.today, reported_before,
+    records.rules.expansion, records.system, end, records.changes, records.today, knowledge,
   ) catch e {
     fail Problem.in_history(e)
   }

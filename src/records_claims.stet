@@ -7,8 +7,8 @@ pub spec fn Records.full_term(self) -> Date {
   @system.connected.plus_months(@rules.old_terms_years * 12) else @system.connected
 }
 
-internal spec fn Records.story(self, reported_before: Date?) -> Story {
-  rulebook.story_of(@rules.expansion, @system, @full_term(), @changes, reported_before)
+internal spec fn Records.story(self, knowledge: Knowledge?) -> Story {
+  rulebook.story_of(@rules.expansion, @system, @full_term(), @changes, knowledge)
 }
 
 // Whether all that the records give as having happened can have happened by today.

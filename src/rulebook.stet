@@ -5,6 +5,7 @@ import time { Date }
 import ./billing { MeterTotal }
 import ./exports { ExactStake, Rate, Source }
 import ./history { Change, Decision, System }
+import ./knowledge { Knowledge }
 import ./roof { Equipment, Work }
 import ./terms { Expansion, Kind, Reason, Verdict }
 
@@ -167,24 +168,27 @@ pub spec fn are_by_date(changes: [Change]) -> Bool {
 // A system from its connection on. The changes are in order of date.
 pub spec data Story { connected: Date, start: State, changes: List<Change> }
 
-// With `reported_before`, it's the story as the utility knew it on that day.
+// With `knowledge`, it's the story as the utility knew it.
 pub spec fn story_of(
   expansion: Expansion,
   system: System,
   end: Date,
   changes: [Change],
-  reported_before: Date?,
+  knowledge: Knowledge?,
 ) -> Story {
   Story {
     connected: system.connected,
     start: at_connection(expansion, system.equipment, end),
-    changes: by_date(changes).filter(each => is_known(each, reported_before)),
+    changes: by_date(changes).filter(each => is_known(each, knowledge)),
   }
 }
 
-pub spec fn is_known(change: Change, reported_before: Date?) -> Bool {
-  day = reported_before else return true
-  change.reported is some(reported) and reported < day
+pub spec fn is_known(change: Change, knowledge: Knowledge?) -> Bool {
+  match knowledge {
+    none => true
+    some(:reported_before(day)) => change.reported is some(reported) and reported < day
+    some(:reported_by(day)) => change.reported is some(reported) and reported <= day
+  }
 }
 
 pub spec fn Story.on(self, day: Int) -> State { @start.on(day, @changes) }

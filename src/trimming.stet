@@ -12,11 +12,7 @@ pub fn trim(approved: Roof, made: [Change], plans: [Change]) -> List<Change> {
   claim if rulebook.are_by_date(made + plans) { rulebook.are_by_date(made + result) }
 
   var roof = copy approved
-  for done, change in made {
-    invariant roof.state() == approved.state().after_all(made[..done])
-
-    carry_out(edit roof, change)
-  }
+  history.carry_out(edit roof, made)
 
   var trimmed = List<Change>(), cut_names = Set<Text>()
   for done, plan in plans {
@@ -36,20 +32,13 @@ pub fn trim(approved: Roof, made: [Change], plans: [Change]) -> List<Change> {
     fitted = fit(plan, roof)
     if fitted != plan { cut_names.add(plan.work.name()) }
     if fitted is some(change) {
-      carry_out(edit roof, change)
+      // Its equipment wasn't cut before, so it can be done as it could when it was planned.
+      history.carry_out(edit roof, [change])
       trimmed.push(change)
     }
   }
 
   trimmed
-}
-
-fn carry_out(edit roof: Roof, change: Change) {
-  claim roof.state() == (old roof).state().after(change.date, change.work)
-
-  _ = roof.apply(change.date, change.work) catch _ {
-    panic("equipment that wasn't cut is as it was planned")
-  }
 }
 
 // Returns the plan with the most of its watts that keep the old terms, or none if none do.

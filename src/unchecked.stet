@@ -8,6 +8,7 @@ import json { Json }
 import time { Date }
 import ./billing { MeterTotal }
 import ./history { Change, Decision, History }
+import ./knowledge { Knowledge }
 import ./periods
 import ./records { Records, story_is_by_date }
 import ./roof { Roof }
@@ -48,11 +49,13 @@ pub fn earlier_days(records: Records, past: History, meters: [MeterTotal]) -> Un
     none => records.today
   }
 
-  prove every day: Int {
-    records.is_unchecked(day) == is_unchecked_between(records, first, last, day)
-  }
-
-  search(records, past, meters, first, last)
+  found = search(records, past, meters, first, last)
+  proof spans_alike(
+    found,
+    day => is_unchecked_between(records, first, last, day),
+    day => records.is_unchecked(day),
+  )
+  found
 }
 
 // The unchecked days after the last statement, or from the first meter total if there's none.
@@ -73,7 +76,13 @@ pub fn later_days(records: Records, past: History, meters: [MeterTotal]) -> Unch
     records.is_unbilled(day) == (time.epoch_day(first) <= day <= time.epoch_day(records.today))
   }
 
-  search(records, past, meters, first, records.today)
+  found = search(records, past, meters, first, records.today)
+  proof spans_alike(
+    found,
+    day => is_unchecked_between(records, first, records.today, day),
+    day => records.is_later_unchecked(day),
+  )
+  found
 }
 
 // The day after the meter totals, if they stopped over 31 days ago.
@@ -136,7 +145,7 @@ fn find(
 
     made = changes.partition_point(each => each.date <= day)
     proof carries_on(start, changes, done, made, n)
-    carry_out(edit actual, changes[done..made])
+    history.carry_out(edit actual, changes[done..made])
 
     // A late report can alter the verdict on every change since, so they're all judged again.
     if late_reports.has(day) {
@@ -147,7 +156,7 @@ fn find(
     }
 
     proof carries_on(start, changes, done, made, n)
-    carry_out(edit known, changes[done..made], reported_by: day)
+    follow_reports(edit known, changes[done..made], day)
     done = made
 
     next = next_turn(turns, day, last)
@@ -184,17 +193,15 @@ fn backdate(decisions: [Decision], meters: [MeterTotal]) -> List<Change> {
   })
 }
 
-// With `reported_by`, it leaves out the changes that the utility hadn't been told of by that day,
-// and any repair that couldn't have been done without one.
-fn carry_out(edit roof: Roof, changes: [Change], reported_by: Date? = none) {
-  claim roof.state() == (old roof).state().after_all(those_known(changes, reported_by))
+// Makes the changes that the utility knew of by the end of this day.
+fn follow_reports(edit roof: Roof, changes: [Change], day: Date) {
+  spec n = time.epoch_day(day)
+  claim roof.state() == (old roof).state().after_all(rulebook.reported_by(changes, n))
 
   for done, change in changes {
-    invariant roof.state()
-      == (old roof).state().after_all(those_known(changes[..done], reported_by))
+    invariant roof.state() == (old roof).state().after_all(rulebook.reported_by(changes[..done], n))
 
-    if reported_by is some(day) and not change.is_reported_by(day) { continue }
-    _ = roof.apply(change.date, change.work) catch _ { continue }
+    _ = Knowledge.reported_by(day).follow(edit roof, change)
   }
 }
 

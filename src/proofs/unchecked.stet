@@ -22,9 +22,16 @@ spec fn spans_misjudged(found: UncheckedDays?, story: Story, from: Int, stop: In
   spans(found, day => from <= day < stop and story.is_misjudged_on(day))
 }
 
-spec fn those_known(changes: [Change], reported_by: Date?) -> [Change] {
-  day = reported_by else return changes
-  rulebook.reported_by(changes, time.epoch_day(day))
+proof fn spans_alike(found: UncheckedDays?, one: fn(Int) -> Bool, other: fn(Int) -> Bool) {
+  require spans(found, one) and every day: Int { one(day) == other(day) }
+
+  claim spans(found, other)
+
+  // Both are days of the calendar, so that holds of them.
+  if found is some(days) {
+    time.epoch_day_round_trip(days.first)
+    time.epoch_day_round_trip(days.last)
+  }
 }
 
 spec fn stop_of(next: Date?, last: Date) -> Int {
@@ -267,9 +274,9 @@ proof fn finds_the_unchecked_days(
     judged_as_billed(story, moved, meters, day)
   }
 
-  // Both are days of the calendar, so that holds of them.
-  if found is some(days) {
-    time.epoch_day_round_trip(days.first)
-    time.epoch_day_round_trip(days.last)
-  }
+  spans_alike(
+    found,
+    day => from <= day < stop and searched.is_misjudged_on(day),
+    day => is_unchecked_between(records, first, last, day),
+  )
 }
