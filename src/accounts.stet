@@ -4,7 +4,7 @@
 part accounts_claims, proofs/accounts
 
 import time { Date }
-import ./bank { Bank }
+import ./bank { Bank, Credit }
 import ./billing { Charges, MeterTotal }
 import ./causes
 import ./estimate
@@ -12,7 +12,7 @@ import ./exports { ByRate, Share, Sharing, Source }
 import ./history { Change, History }
 import ./ledger { Ledger, Statement }
 import ./outlooks
-import ./passbook { Entry, Passbook }
+import ./passbook { Entry, passbook_as_issued, passbook_of }
 import ./periods { Period }
 import ./records { Records, history_of, new_rate_wh_in }
 import ./refusals { Problem }
@@ -47,7 +47,8 @@ pub fn draw_up(all_periods: [Period], past: History, records: Records) -> Accoun
     are_left_by(result.credits, result.bills, settled_bills, records)
   }
 
-  var bills = List<Bill>(), books = Ledger.new(records.opening_credits), owed: Money = 0
+  opening = records.opening_credits
+  var bills = List<Bill>(), books = Ledger.new(opening), owed: Money = 0
   for at, period in all_periods {
     invariant bills.size == at and every i in 0..at { bills[i].meter == all_periods[i].meter }
 
@@ -60,15 +61,15 @@ pub fn draw_up(all_periods: [Period], past: History, records: Records) -> Accoun
     invariant owed.units == bills.sum(bill => bill.cents_owed())
 
     // One bank follows the statements as they were issued.
-    invariant passbook_as_issued(records, bills).leaves(books.as_issued.credits)
+    invariant passbook_as_issued(opening, bills).leaves(books.as_issued.credits)
 
     // The other follows the revised bills.
-    invariant passbook_of(records, bills).leaves(books.revised.credits)
+    invariant passbook_of(opening, bills).leaves(books.revised.credits)
 
     statement = period.statement else break
     spec before = books
     bill = rebill_period(edit books, period, statement, past, records)
-    proof enters_statement(records, bills, bill, before, books)
+    proof enters_statement(opening, bills, bill, before, books)
     owed += bill.rebilling?.owed else 0
     bills.push(bill)
   }
@@ -84,11 +85,11 @@ pub fn draw_up(all_periods: [Period], past: History, records: Records) -> Accoun
     invariant bills.filter(bill => bill.rebilling is not none) == settled
 
     // The revised bank carries on from the last statement.
-    invariant passbook_of(records, bills).leaves(bank.credits)
+    invariant passbook_of(opening, bills).leaves(bank.credits)
 
     spec before = bank
     bill = bill_period(edit bank, all_periods[at], past, records)
-    proof enters(records, bills, bill, before, bank)
+    proof passbook.enters(opening, bills, bill, before.credits, bank.credits)
     bills.push(bill)
   }
 

@@ -13,20 +13,6 @@ pub spec fn is_apportioned(bill: Bill, story: Story) -> Bool {
     and credits_each_export_once(bill)
 }
 
-pub spec fn passbook_of(records: Records, bills: [Bill]) -> Passbook {
-  entries = bills.map(bill => Entry { date: bill.meter.to, figures: bill.figures })
-  Passbook { opening: records.opening_credits, entries }
-}
-
-pub spec fn passbook_as_issued(records: Records, bills: [Bill]) -> Passbook {
-  entries = bills.map(bill => Entry {
-    date: bill.meter.to,
-    figures: bill.rebilling?.as_issued else bill.figures,
-  })
-
-  Passbook { opening: records.opening_credits, entries }
-}
-
 // Whether each bank is what its bills leave of the opening credits. `settled` is those of the bills
 // that have statements.
 pub spec fn are_left_by(
@@ -35,10 +21,10 @@ pub spec fn are_left_by(
   settled: [Bill],
   records: Records,
 ) -> Bool {
-  book = passbook_of(records, bills)
+  book = passbook_of(records.opening_credits, bills)
   today = time.epoch_day(records.today)
-  passbook_as_issued(records, settled).leaves(credits.as_issued)
-    and passbook_of(records, settled).leaves(credits.revised)
+  passbook_as_issued(records.opening_credits, settled).leaves(credits.as_issued)
+    and passbook_of(records.opening_credits, settled).leaves(credits.revised)
     and book.adds_up()
     and credits.lapsed_since_last_period.units == book.balance() - book.good_on(today)
     and bank.cents_in(credits.today) == book.good_on(today)

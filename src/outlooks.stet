@@ -8,7 +8,7 @@ import ./bank { Bank, Credit }
 import ./billing { MeterTotal }
 import ./estimate { Forecast }
 import ./history { Change }
-import ./passbook { Entry, Passbook }
+import ./passbook { passbook_of }
 import ./periods
 import ./records { Records, Rules, history_of, story_is_by_date }
 import ./refusals { Problem }
@@ -104,11 +104,11 @@ fn future_of(
   for at, month in months {
     invariant bills.map(bill => bill.meter) == meters[..at]
     invariant bills.all(bill => is_by_the_rules(bill, story, records.rules))
-    invariant passbook_from(banked, bills).leaves(bank.credits)
+    invariant passbook_of(banked, bills).leaves(bank.credits)
 
     spec before = bank
     bill = accounts.bill_period(edit bank, month, past, later)
-    proof enters(banked, bills, bill, before.credits, bank.credits)
+    proof passbook.enters(banked, bills, bill, before.credits, bank.credits)
     bills.push(bill)
   }
 

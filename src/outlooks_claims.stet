@@ -20,11 +20,6 @@ internal spec fn state_today(records: Records) -> State {
   records.story(none).start.after_all(made_in(records))
 }
 
-pub spec fn passbook_from(banked: [Credit], bills: [Bill]) -> Passbook {
-  entries = bills.map(bill => Entry { date: bill.meter.to, figures: bill.figures })
-  Passbook { opening: banked, entries }
-}
-
 // Whether a bill is shared, priced and paid as a period with no statement is.
 pub spec fn is_by_the_rules(bill: Bill, story: Story, rules: Rules) -> Bool {
   bill.rebilling is none
@@ -46,7 +41,7 @@ internal spec fn is_foreseen(
     and old_terms_end == story.start.after_all(story.changes).end
     and forecast.estimates(bills.map(bill => bill.meter), records.today, story)
     and bills.all(bill => is_by_the_rules(bill, story, records.rules))
-    and passbook_from(banked, bills).adds_up()
+    and passbook_of(banked, bills).adds_up()
 }
 
 internal spec fn Outlook.future(self) -> Future {

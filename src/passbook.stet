@@ -3,10 +3,25 @@
 import time { Date }
 import ./bank { Credit }
 import ./billing { Figures }
+import ./report { Bill }
 
 // A bill, with the last day of its period.
 pub spec data Entry { date: Date, figures: Figures }
 pub spec data Passbook { opening: List<Credit>, entries: List<Entry> }
+
+pub spec fn passbook_of(opening: [Credit], bills: [Bill]) -> Passbook {
+  entries = bills.map(bill => Entry { date: bill.meter.to, figures: bill.figures })
+  Passbook { opening, entries }
+}
+
+pub spec fn passbook_as_issued(opening: [Credit], bills: [Bill]) -> Passbook {
+  entries = bills.map(bill => Entry {
+    date: bill.meter.to,
+    figures: bill.rebilling?.as_issued else bill.figures,
+  })
+
+  Passbook { opening, entries }
+}
 
 pub spec fn Passbook.earlier(self) -> Passbook {
   Passbook { ..self, entries: @entries[..max(@entries.size - 1, 0)] }
@@ -56,4 +71,21 @@ pub proof fn enter(book: Passbook, entry: Entry, before: [Credit], after: [Credi
 
   prove next.earlier() == book
   time.epoch_day_round_trip(entry.date)
+}
+
+// One more bill takes the passbook from the credits `before` it to those `after`.
+pub proof fn enters(
+  opening: [Credit],
+  bills: [Bill],
+  bill: Bill,
+  before: [Credit],
+  after: [Credit],
+) {
+  require passbook_of(opening, bills).leaves(before)
+  require billing.is_settled(before, after, bill.meter.to, bill.figures)
+
+  claim passbook_of(opening, bills + [bill]).leaves(after)
+
+  entry = Entry { date: bill.meter.to, figures: bill.figures }
+  enter(passbook_of(opening, bills), entry, before, after)
 }

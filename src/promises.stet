@@ -12,6 +12,7 @@ import ./exports { ExactStake, Share, Source }
 import ./history { Change, Decision }
 import ./ledger { Statement }
 import ./outlooks { Future, Outlook }
+import ./passbook { passbook_of }
 import ./periods
 import ./records { Records, Rules, new_rate_wh_in, story_is_by_date }
 import ./report { Bill, Report }
@@ -319,7 +320,7 @@ pub proof fn trimmed_plans_keep_the_terms(records: Records) {
   only_those_made(start, rulebook.by_date(records.changes), records.today)
   if solar.assess(records) returns report and report.forecast is some(forecast) {
     trimming_does_no_harm(today, outlooks.plans_in(records), forecast.trimmed.plans)
-    one_after_the_other(start, outlooks.made_in(records), forecast.trimmed.plans)
+    history.in_two_parts(start, outlooks.made_in(records), forecast.trimmed.plans)
   }
 }
 

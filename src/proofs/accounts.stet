@@ -78,18 +78,8 @@ spec fn is_ready(period: Period, past: History, records: Records) -> Bool {
     and period.is_from(records.rules.prices, records.statements, records.today)
 }
 
-proof fn enters(records: Records, bills: [Bill], bill: Bill, before: Bank, after: Bank) {
-  require passbook_of(records, bills).leaves(before.credits)
-  require billing.is_settled(before.credits, after.credits, bill.meter.to, bill.figures)
-
-  claim passbook_of(records, bills + [bill]).leaves(after.credits)
-
-  entry = Entry { date: bill.meter.to, figures: bill.figures }
-  passbook.enter(passbook_of(records, bills), entry, before.credits, after.credits)
-}
-
 proof fn enters_statement(
-  records: Records,
+  opening: [Credit],
   bills: [Bill],
   bill: Bill,
   before: Ledger,
@@ -98,18 +88,18 @@ proof fn enters_statement(
   spec date = bill.meter.to
   spec figures = bill.rebilling?.as_issued else bill.figures
 
-  require passbook_of(records, bills).leaves(before.revised.credits)
-  require passbook_as_issued(records, bills).leaves(before.as_issued.credits)
+  require passbook_of(opening, bills).leaves(before.revised.credits)
+  require passbook_as_issued(opening, bills).leaves(before.as_issued.credits)
   require billing.is_settled(before.revised.credits, after.revised.credits, date, bill.figures)
   require billing.is_settled(before.as_issued.credits, after.as_issued.credits, date, figures)
 
-  claim passbook_of(records, bills + [bill]).leaves(after.revised.credits)
-  claim passbook_as_issued(records, bills + [bill]).leaves(after.as_issued.credits)
+  claim passbook_of(opening, bills + [bill]).leaves(after.revised.credits)
+  claim passbook_as_issued(opening, bills + [bill]).leaves(after.as_issued.credits)
 
-  enters(records, bills, bill, before.revised, after.revised)
+  passbook.enters(opening, bills, bill, before.revised.credits, after.revised.credits)
   entry = Entry { date, figures }
   passbook.enter(
-    passbook_as_issued(records, bills),
+    passbook_as_issued(opening, bills),
     entry,
     before.as_issued.credits,
     after.as_issued.credits,

@@ -68,6 +68,12 @@ proof fn sorts_as_the_rulebook(sorted: [Change], changes: [Change]) {
   stable_sorts_agree(sorted, rulebook.by_date(changes), changes, is_earlier)
 }
 
+pub proof fn in_two_parts(start: State, earlier: [Change], later: [Change]) {
+  claim start.after_all(earlier + later) == start.after_all(earlier).after_all(later)
+
+  if later.size > 0 { in_two_parts(start, earlier, later[..later.size - 1]) }
+}
+
 pub proof fn all_by(start: State, changes: [Change], day: Int) {
   require changes.all(each => time.epoch_day(each.date) <= day)
 

@@ -19,16 +19,6 @@ pub proof fn split_at_today(changes: [Change], today: Date) {
   if changes.size > 0 { split_at_today(changes[..changes.size - 1], today) }
 }
 
-proof fn enters(banked: [Credit], bills: [Bill], bill: Bill, before: [Credit], after: [Credit]) {
-  require passbook_from(banked, bills).leaves(before)
-  require billing.is_settled(before, after, bill.meter.to, bill.figures)
-
-  claim passbook_from(banked, bills + [bill]).leaves(after)
-
-  entry = Entry { date: bill.meter.to, figures: bill.figures }
-  passbook.enter(passbook_from(banked, bills), entry, before, after)
-}
-
 pub spec fn begin_in_order(meters: [MeterTotal]) -> Bool {
   every i in 1..meters.size { meters[i - 1].from < meters[i].from }
 }

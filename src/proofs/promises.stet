@@ -160,17 +160,17 @@ proof fn up_to_today(start: State, changes: [Change], today: Date) {
 proof fn one_bill_earlier(records: Records, bills: [Bill]) {
   require bills.size > 0
 
-  claim accounts.passbook_of(records, bills).earlier()
-    == accounts.passbook_of(records, bills[..bills.size - 1])
+  claim passbook_of(records.opening_credits, bills).earlier()
+    == passbook_of(records.opening_credits, bills[..bills.size - 1])
 }
 
 proof fn balances(records: Records, bills: [Bill]) {
-  require accounts.passbook_of(records, bills).adds_up()
+  require passbook_of(records.opening_credits, bills).adds_up()
 
   claim bank.cents_in(records.opening_credits)
       + bills.sum(bill => bill.figures.charges.credit_earned.units)
     == bills.sum(bill => bill.figures.credit_used.units + bill.figures.credit_lapsed.units)
-      + accounts.passbook_of(records, bills).balance()
+      + passbook_of(records.opening_credits, bills).balance()
 
   if bills.size > 0 { balances(records, bills[..bills.size - 1]) }
 }
@@ -184,7 +184,7 @@ proof fn expiring_is_the_drop(credits: [Credit], day: Date) {
 }
 
 proof fn drops_by_no_more(records: Records, bills: [Bill], day: Date) {
-  spec book = accounts.passbook_of(records, bills)
+  spec book = passbook_of(records.opening_credits, bills)
   spec n = time.epoch_day(day)
   claim 0 <= book.good_on(n) - book.good_on(n + 1) <= banked_to_expire(records, bills, day)
 
@@ -243,12 +243,6 @@ proof fn only_those_made(start: State, changes: [Change], today: Date) {
   if changes.size > 0 { only_those_made(start, changes[..changes.size - 1], today) }
 }
 
-proof fn one_after_the_other(start: State, earlier: [Change], later: [Change]) {
-  claim start.after_all(earlier + later) == start.after_all(earlier).after_all(later)
-
-  if later.size > 0 { one_after_the_other(start, earlier, later[..later.size - 1]) }
-}
-
 proof fn fits_without_harm(state: State, plan: Change, fitted: Change) {
   require state.fits(plan, fitted)
 
@@ -296,20 +290,17 @@ proof fn billed_alike(story: Story, rules: Rules, banked: [Credit], bills: [Bill
     and every i in 0..bills.size { bills[i].meter == others[i].meter }
   require bills.all(bill => outlooks.is_by_the_rules(bill, story, rules))
   require others.all(bill => outlooks.is_by_the_rules(bill, story, rules))
-  require outlooks.passbook_from(banked, bills).adds_up()
-  require outlooks.passbook_from(banked, others).adds_up()
+  require passbook_of(banked, bills).adds_up()
+  require passbook_of(banked, others).adds_up()
 
   claim every i in 0..bills.size { bills[i].figures == others[i].figures }
 
   if bills.size > 0 {
     last = bills.size - 1
-    prove outlooks.passbook_from(banked, bills).earlier()
-      == outlooks.passbook_from(banked, bills[..last])
-    prove outlooks.passbook_from(banked, others).earlier()
-      == outlooks.passbook_from(banked, others[..last])
+    prove passbook_of(banked, bills).earlier() == passbook_of(banked, bills[..last])
+    prove passbook_of(banked, others).earlier() == passbook_of(banked, others[..last])
     billed_alike(story, rules, banked, bills[..last], others[..last])
-    prove outlooks.passbook_from(banked, bills[..last])
-      == outlooks.passbook_from(banked, others[..last])
+    prove passbook_of(banked, bills[..last]) == passbook_of(banked, others[..last])
     charged_alike(story, rules, bills[last], others[last])
   }
 }
@@ -336,7 +327,7 @@ proof fn comes_true(
   require periods.are_consecutive(bills.map(bill => bill.meter))
   require bills.all(bill => accounts.is_apportioned(bill, real.story(none)))
   require bills.all(bill => accounts.is_charged(bill, real))
-  require accounts.passbook_of(real, bills).adds_up()
+  require passbook_of(real.opening_credits, bills).adds_up()
 
   claim bills.size == future.bills.size and every i, bill in bills {
     bill.meter == future.bills[i].meter and bill.figures == future.bills[i].figures

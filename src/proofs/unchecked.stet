@@ -60,12 +60,6 @@ spec fn are_made_by(changes: [Change], made: Int, day: Int) -> Bool {
     and every i in 0..changes.size { (i < made) == (time.epoch_day(changes[i].date) <= day) }
 }
 
-proof fn in_two_parts(start: State, earlier: [Change], later: [Change]) {
-  claim start.after_all(earlier + later) == start.after_all(earlier).after_all(later)
-
-  if later.size > 0 { in_two_parts(start, earlier, later[..later.size - 1]) }
-}
-
 proof fn carries_on(start: State, changes: [Change], done: Int, made: Int, day: Int) {
   require 0 <= done <= made <= changes.size
 
@@ -76,7 +70,7 @@ proof fn carries_on(start: State, changes: [Change], done: Int, made: Int, day: 
   claim start.after_all(rulebook.reported_by(changes[..made], day))
     == start.after_all(earlier).after_all(later)
 
-  in_two_parts(start, changes[..done], changes[done..made])
+  history.in_two_parts(start, changes[..done], changes[done..made])
 }
 
 proof fn no_news(changes: [Change], day: Int, later: Int) {
