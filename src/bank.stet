@@ -29,10 +29,6 @@ pub fn Bank.new(credits: [Credit]) -> Bank {
 
 pub fn Bank.balance(self) -> Money { @credits.sum(credit => credit.amount) }
 
-pub spec fn Bank.cents_expiring_on(self, day: Date) -> Int {
-  @credits.sum(credit => if credit.expires == day { credit.amount.units } else { 0 })
-}
-
 pub spec fn Bank.cents(self) -> Int { cents_in(@credits) }
 
 pub spec fn cents_in(credits: [Credit]) -> Int { credits.sum(credit => credit.amount.units) }
@@ -44,12 +40,6 @@ pub spec fn cents_good_on(credits: [Credit], day: Int) -> Int {
 
 pub fn Bank.deposit(edit self, credit: Credit) {
   claim @cents() == (old self).cents() + credit.amount.units
-  claim every day: Date {
-    @cents_expiring_on(day)
-      == (old self).cents_expiring_on(day)
-        + if day == credit.expires { credit.amount.units } else { 0 }
-  }
-
   claim every day: Int {
     cents_good_on(@credits, day) == cents_good_on(old @credits, day) + cents_good_on([credit], day)
   }
@@ -62,10 +52,6 @@ pub fn Bank.deposit(edit self, credit: Credit) {
 // Removes the credits that can no longer be spent on this date, and returns what they came to.
 pub fn Bank.lapse(edit self, date: Date) -> Money {
   claim @cents() == (old self).cents() - result.units
-  claim every day: Date {
-    @cents_expiring_on(day) == if day < date { 0 } else { (old self).cents_expiring_on(day) }
-  }
-
   claim @cents() == cents_good_on(old @credits, time.epoch_day(date))
   claim every day: Int {
     cents_good_on(@credits, day) == cents_good_on(old @credits, max(day, time.epoch_day(date)))
@@ -81,7 +67,6 @@ pub fn Bank.spend(edit self, amount: Amount) {
   require amount <= @balance()
 
   claim @cents() == (old self).cents() - amount.units
-  claim every day: Date { @cents_expiring_on(day) <= (old self).cents_expiring_on(day) }
 
   // Credit that lasts longer is touched only once the rest is gone.
   claim every day: Int {
@@ -91,7 +76,6 @@ pub fn Bank.spend(edit self, amount: Amount) {
   var owed: Money = amount
   while owed > 0 {
     invariant 0 <= owed and @cents() == (old self).cents() - amount.units + owed.units
-    invariant every day: Date { @cents_expiring_on(day) <= (old self).cents_expiring_on(day) }
     invariant every day: Int {
       cents_good_on(@credits, day) == min(cents_good_on(old @credits, day), @cents())
     }

@@ -135,12 +135,6 @@ pub fn settle(edit bank: Bank, date: Date, charges: Charges, limit: Amount) -> F
     == result.credit_used.units + result.credit_lapsed.units + bank.cents()
 
   // No credit moves to another expiry date, and none outlives its own.
-  claim every day: Date {
-    bank.cents_expiring_on(day)
-      <= (if day < date { 0 } else { (old bank).cents_expiring_on(day) })
-        + (if day == charges.credit_expires { charges.credit_earned.units } else { 0 })
-  }
-
   claim is_settled(old bank.credits, bank.credits, date, result)
 
   credit_lapsed = bank.lapse(date)
