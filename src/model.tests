@@ -21,21 +21,44 @@ import ./units { Money, Price, Watts }
 type Steps = Int where 0 <= it <= 7
 type ToleranceSteps = Int where 0 <= it <= 5
 type LimitSteps = Int where 0 <= it <= 10
+
 type DayOfYear = Int where 0 <= it < 300
-type Usage = Int where 0 <= it <= 900_000
+type DaysLater = Int where 0 <= it < 300
+type FewDays = Int where 0 <= it <= 45
 type CreditMonths = Int where 0 <= it <= 4
-type Days = Int where 0 <= it <= 45
+type MonthsAhead = Int where 1 <= it <= 8
+type PeriodCount = Int where 0 <= it <= 8
+type FewPeriods = Int where 1 <= it <= 4
+
+type Energy = Int where 0 <= it <= 900_000    // The watt-hours of one period.
+type Sunshine = Int where 0 <= it <= 225_000  // What a kilowatt of panels makes in a month.
 type CentsPerKwh = Int where 0 <= it <= 60
 
 type Job = add(Kind, Steps) | repair(which: u8, removed: Steps, installed: Steps) | take_down_panels
 
-data Event { on: DayOfYear, report_delay: DayOfYear?, job: Job }
-data Tariff { from: DayOfYear, cents: [CentsPerKwh; 3], fixed_charge: u8 }
+data Event { on: DayOfYear, report_delay: DaysLater?, job: Job }
+data Reading { imported_wh: Energy, exported_wh: Energy }
+data OpeningCredit { expires: DayOfYear, cents: u16 }
+
+data Tariff {
+  from: DayOfYear,
+  import_price: CentsPerKwh,
+  old_rate: CentsPerKwh,
+  new_rate: CentsPerKwh,
+  fixed_charge: u8,
+}
+
+// When a job is done, for a test that chooses the job. It's reported at once or never.
+data Timing { on: DayOfYear, is_reported: Bool }
+
+fn Timing.event(self, job: Job) -> Event {
+  Event { on: @on, report_delay: if @is_reported { 0 } else { none }, job }
+}
 
 // How the utility writes up one period. None of this is a slip.
 data Habit {
-  issue_delay: DayOfYear,
-  own_expiry: DayOfYear?,  // The days that its credit lasts, if the statement says.
+  issue_delay: DaysLater,
+  own_expiry: DaysLater?,  // The days that its credit lasts, if the statement says.
   spending_cap: u16?,      // The most cents of credit that it chooses to spend.
 }
 
@@ -50,11 +73,11 @@ data World {
   is_new_rate_higher: Bool,
   credit_months: CreditMonths,
   events: List<Event>,
-  usage: [(Usage, Usage); 8],
-  days_short: [Days; 8]?,  // How far each period is short of 46 days. With none, they're months.
-  days_since: Days,        // From the end of the last period to today.
+  readings: [Reading; 8],
+  days_short: [FewDays; 8]?,  // How far each period is short of 46 days. With none, they're months.
+  days_since: FewDays,        // From the end of the last period to today.
   later_tariffs: List<Tariff>,
-  opening_credits: List<(DayOfYear, u16)>,
+  opening_credits: List<OpeningCredit>,
   habits: [Habit; 8],
 }
 
@@ -115,7 +138,7 @@ fn changes_of(world: World) -> List<Change> {
 fn meter_totals_of(world: World) -> List<MeterTotal> {
   var meters = List<MeterTotal>(), from = date_of(0)
   changes = changes_of(world)
-  for i, (imported_wh, exported_wh) in world.usage {
+  for i, Reading { imported_wh, exported_wh } in world.readings {
     to = match world.days_short {
       some(short) => days_after(from, 45 - short[i])
       none => from.year_month().last_day()
@@ -134,7 +157,8 @@ fn meter_totals_of(world: World) -> List<MeterTotal> {
 // The tariffs are in no order, and no two begin on one day.
 fn tariffs_of(world: World) -> List<Tariff> {
   new_rate: CentsPerKwh = if world.is_new_rate_higher { 41 } else { 7 }
-  var tariffs: List<Tariff> = [Tariff { from: 0, cents: [31, 27, new_rate], fixed_charge: 9 }]
+  first = Tariff { from: 0, import_price: 31, old_rate: 27, new_rate, fixed_charge: 9 }
+  var tariffs: List<Tariff> = [first]
   for tariff in world.later_tariffs.first_items(3) {
     if not tariffs.any(each => each.from == tariff.from) { tariffs.push(tariff) }
   }
@@ -148,9 +172,9 @@ fn records_of(world: World) -> Records {
   meter_totals = meter_totals_of(world)
   prices = tariffs_of(world).map(tariff => Prices {
     from: date_of(tariff.from),
-    import_price: Price.units(10_000 * tariff.cents[0]),
-    old_rate: Price.units(10_000 * tariff.cents[1]),
-    new_rate: Price.units(10_000 * tariff.cents[2]),
+    import_price: Price.units(10_000 * tariff.import_price),
+    old_rate: Price.units(10_000 * tariff.old_rate),
+    new_rate: Price.units(10_000 * tariff.new_rate),
     fixed_charge: Money.units(100 * Int(tariff.fixed_charge)),
   })
 
@@ -174,7 +198,7 @@ fn records_of(world: World) -> Records {
     },
     changes: changes_of(world),
     opening_credits: world.opening_credits.first_items(4)
-      .map(((expires, cents)) => Credit { expires: date_of(expires), amount: Money.units(cents) }),
+      .map(each => Credit { expires: date_of(each.expires), amount: Money.units(each.cents) }),
     meter_totals,
   }
 }
@@ -251,16 +275,25 @@ fn Model.change(edit self, world: World, work: Work) {
   )
 }
 
-// Returns the model after the day `last`, and the slot-days from `first` until then, by equipment
-// and by whether they had the old rate. They're those of the equipment that takes part, or with
-// `of_batteries`, of the exporting batteries.
+// One piece of equipment's slots on one rate.
+data Holding { name: Text, is_old: Bool }
+type SlotDays = Map<Holding, Int>
+
+fn slot_days_where(slot_days: SlotDays, is_wanted: fn(Holding) -> Bool) -> Int {
+  slot_days.entry_list().sum(each => if is_wanted(each.key) { each.value } else { 0 })
+}
+
+data Run { model: Model, slot_days: SlotDays }
+
+// Returns the model after the day `last`, and the slot-days from `first` until then. They're those
+// of the equipment that takes part, or with `of_batteries`, of the exporting batteries.
 fn run_model(
   world: World,
   changes: [Change],
   first: Date,
   last: Date,
   of_batteries: Bool = false,
-) -> (Model, Map<(Text, Bool), Int>) {
+) -> Run {
   var model = Model {
     rows: original_equipment(world).map(each => {
       filled = each.watts / 200
@@ -268,7 +301,7 @@ fn run_model(
     }),
   }
 
-  var slot_days = Map<(Text, Bool), Int>()
+  var slot_days = SlotDays()
   for n, date in date_of(0).through(last) {
     if world.runs_out_on == n { model.is_over = true }
     for change in changes {
@@ -288,23 +321,25 @@ fn run_model(
         slots = row.is_old[..row.filled].count(
           each => ((each or of_batteries) and not model.is_over) == is_old
         )
-        if slots > 0 { slot_days.get_or_insert((row.name, is_old), 0) += slots }
+        if slots > 0 {
+          slot_days.get_or_insert(Holding { name: row.name, is_old }, 0) += slots
+        }
       }
     }
   }
 
-  (model, slot_days)
+  Run { model, slot_days }
 }
 
 // The slot-days that share a period's exports.
-fn stakes_in(world: World, changes: [Change], meter: MeterTotal) -> Map<(Text, Bool), Int> {
-  (_, counted) = run_model(world, changes, meter.from, meter.to)
+fn stakes_in(world: World, changes: [Change], meter: MeterTotal) -> SlotDays {
+  counted = run_model(world, changes, meter.from, meter.to).slot_days
   if meter.exported_wh == 0 or not counted.is_empty() { return counted }
-  run_model(world, changes, meter.from, meter.to, of_batteries: true).1
+  run_model(world, changes, meter.from, meter.to, of_batteries: true).slot_days
 }
 
 fn model_on(world: World, changes: [Change], date: Date) -> Model {
-  run_model(world, changes, date, date).0
+  run_model(world, changes, date, date).model
 }
 
 fn expect_verdicts_shares_and_quotes_to_match(world: World) {
@@ -321,7 +356,8 @@ fn expect_verdicts_shares_and_quotes_to_match(world: World) {
     whole = stakes.values().sum()
     expect bill.shares.size == stakes.size
     for share in bill.shares {
-      slot_days = stakes.get((share.equipment, share.rate == :old_rate)) else panic("no such stake")
+      holding = Holding { name: share.equipment, is_old: share.rate == :old_rate }
+      slot_days = stakes.get(holding) else panic("no such stake")
       expect (share.watt_hours * whole - bill.meter.exported_wh * slot_days).abs() < whole
     }
   }
@@ -357,13 +393,13 @@ fn fixed_charge_for(world: World, meter: MeterTotal) -> Money {
 }
 
 fn energy_charge_for(world: World, meter: MeterTotal) -> Money {
-  Money.units((meter.imported_wh * tariff_for(world, meter).cents[0] + 500) / 1000)
+  Money.units((meter.imported_wh * tariff_for(world, meter).import_price + 500) / 1000)
 }
 
 fn credit_for(world: World, meter: MeterTotal, new_wh: Int) -> Money {
-  cents = tariff_for(world, meter).cents
+  Tariff { old_rate, new_rate, .. } = tariff_for(world, meter)
   old_wh = meter.exported_wh - new_wh
-  Money.units((old_wh * cents[1] + 500) / 1000 + (new_wh * cents[2] + 500) / 1000)
+  Money.units((old_wh * old_rate + 500) / 1000 + (new_wh * new_rate + 500) / 1000)
 }
 
 // Steps through the calendar a month at a time.
@@ -454,7 +490,7 @@ fn new_rate_wh_from(world: World, changes: [Change], meter: MeterTotal) -> Int? 
   }
 
   // It's the nearest watt-hour, and half of one goes to the old rate.
-  part = slot_days.entry_list().sum(each => if each.key.1 { 0 } else { each.value })
+  part = slot_days_where(slot_days, each => not each.is_old)
   exported * part / whole + if 2 * (exported * part % whole) > whole { 1 } else { 0 }
 }
 
@@ -511,8 +547,6 @@ fn statements_of(world: World, records: Records, slips: [Slip?]) -> List<Stateme
   statements
 }
 
-type SettledPeriods = Int where 0 <= it <= 8
-
 // The day before, since a statement may be issued on the day of a change.
 fn reported_in_time(records: Records) -> Records {
   changes =
@@ -522,7 +556,7 @@ fn reported_in_time(records: Records) -> Records {
 
 test "reporting late costs just what reporting on time would have" (
   world: World,
-  settled: SettledPeriods,
+  settled: PeriodCount,
 ) {
   var records = records_of(world)
   records.statements = statements_of(world, records, List.filled(settled, none))
@@ -547,7 +581,7 @@ fn paid_on(statements: [Statement]) -> Money {
 
 test "statements that follow the rules give the bills that the rules do" (
   world: World,
-  settled: SettledPeriods,
+  settled: PeriodCount,
 ) {
   var by_the_book = copy world
   for edit habit in by_the_book.habits {
@@ -616,15 +650,15 @@ test "the late changes that are named explain each repricing" (world: World) {
   expect_the_named_changes_to_explain(world)
 }
 
+data Resizing { timing: Timing, removed: Steps, installed: Steps }
+
 // A battery's size bears on the old terms here, though it takes no share of the exports.
 test "they explain it too where a battery is repaired, and a larger one ends the terms" (
   world: World,
-  repairs: [(DayOfYear, Bool, Steps, Steps); 4],
+  repairs: [Resizing; 4],
 ) {
-  events = repairs.map(((on, is_reported, removed, installed)) => Event {
-    on,
-    report_delay: if is_reported { 0 } else { none },
-    job: :repair(which: 1, removed: removed, installed: installed),
+  events = repairs.map(each => {
+    each.timing.event(:repair(which: 1, removed: each.removed, installed: each.installed))
   })
 
   expect_the_named_changes_to_explain(World {
@@ -635,11 +669,11 @@ test "they explain it too where a battery is repaired, and a larger one ends the
   })
 }
 
-// This takes each revised credit from the report, as the test above checks those.
+// This takes each revised credit from the report, as `expect_repricing_to_match` checks those.
 test "what's owed and both banks match the model" (
   world: World,
   slips: [Slip?; 8],
-  settled: SettledPeriods,
+  settled: PeriodCount,
 ) {
   var records = records_of(world)
   records.statements = statements_of(world, records, slips[..settled])
@@ -756,8 +790,8 @@ test "the order of the records matters only within a day" (world: World, slips: 
 
 // The slots that ran on a day: those on the new rate, and all of them.
 fn slots_on(world: World, changes: [Change], date: Date) -> (Int, Int) {
-  (_, slots) = run_model(world, changes, date, date)
-  (slots.entry_list().sum(each => if each.key.1 { 0 } else { each.value }), slots.values().sum())
+  slots = run_model(world, changes, date, date).slot_days
+  (slot_days_where(slots, each => not each.is_old), slots.values().sum())
 }
 
 // Whether a day's rates are wrong, going by the changes that were reported on or before `told`.
@@ -790,9 +824,9 @@ fn warning_of(bills: Str, days: [Date]) -> Text? {
 test "there's a warning just when a day is unchecked, from the first such day to the last" (
   quiet: World,
   more_events: [Event; 3],
-  left_out: SettledPeriods,
-  most_kept: PeriodsSoFar?,
-  settled: SettledPeriods,
+  left_out: PeriodCount,
+  most_kept: FewPeriods?,
+  settled: PeriodCount,
   is_reported_ahead: [Bool; 4],
 ) {
   world = World { ..quiet, events: quiet.events + more_events }
@@ -817,7 +851,7 @@ test "there's a warning just when a day is unchecked, from the first such day to
 
 test "the credit comes with a warning just when over 31 days have gone unmetered" (
   world: World,
-  kept: SettledPeriods,
+  kept: PeriodCount,
 ) {
   var records = records_of(world)
   records.meter_totals.truncate(kept)
@@ -854,24 +888,33 @@ test "each change that's over the allowance or the limit is shown with any watts
   expect text.contains("recorded as a repair") == not remarks.is_empty()
 }
 
+// The panels come down, a battery goes in and is resized, and some panels go back up. The repairs
+// choose their equipment by its position, so other changes can send them to another piece.
+data Reroofing {
+  timings: [Timing; 5],
+  battery: Steps,
+  battery_removed: Steps,
+  battery_installed: Steps,
+  second_removed: Steps,
+  panels_restored: Steps,
+}
+
 test "periods with the panels down match the model, and name the changes that reprice them" (
   world: World,
-  steps: [(DayOfYear, Bool, Steps); 5],
+  reroofing: Reroofing,
   slips: [Slip?; 8],
 ) {
   jobs: List<Job> = [
     :take_down_panels,
-    :add(:exporting_battery, steps[1].2),
-    :repair(which: 2, removed: steps[2].2, installed: steps[0].2),
-    :repair(which: 1, removed: steps[3].2, installed: 0),
-    :repair(which: 0, removed: 0, installed: steps[4].2),
+    :add(:exporting_battery, reroofing.battery),
+    :repair(which: 2, removed: reroofing.battery_removed, installed: reroofing.battery_installed),
+    :repair(which: 1, removed: reroofing.second_removed, installed: 0),
+    :repair(which: 0, removed: 0, installed: reroofing.panels_restored),
   ]
 
-  events = List.filled_by(5, i => Event {
-    on: if i < 2 { steps[i].0 / 3 } else { steps[i].0 },
-    report_delay: if steps[i].1 { 0 } else { none },
-    job: jobs[i],
-  })
+  // The first two come early in the year.
+  var events = List.filled_by(5, i => reroofing.timings[i].event(jobs[i]))
+  for edit event in events[..2] { event.on /= 3 }
 
   reroofed = World { ..world, events: events + world.events }
   expect_verdicts_shares_and_quotes_to_match(reroofed)
@@ -879,15 +922,16 @@ test "periods with the panels down match the model, and name the changes that re
   expect_the_named_changes_to_explain(reroofed)
 }
 
+data Replacement { timing: Timing, which: u8, removed: Steps, extra: ToleranceSteps }
+
 test "years of slightly larger replacements match the model, and name the changes that reprice them" (
   world: World,
-  repairs: [(DayOfYear, Bool, u8, Steps, ToleranceSteps); 6],
+  repairs: [Replacement; 6],
   slips: [Slip?; 8],
 ) {
-  events = repairs.map(((on, is_reported, which, removed, extra)) => Event {
-    on,
-    report_delay: if is_reported { 0 } else { none },
-    job: :repair(which: which, removed: removed, installed: min(removed + extra, 7)),
+  events = repairs.map(each => {
+    Replacement { timing, which, removed, extra } = each
+    timing.event(:repair(which: which, removed: removed, installed: min(removed + extra, 7)))
   })
 
   repaired = World { ..world, events: events + world.events }
@@ -914,7 +958,7 @@ test "a period's exports are refused just when no panels or exporting battery ra
 test "a statement is refused just when it's issued after today" (
   world: World,
   period: u8,
-  issue_delay: DayOfYear,
+  issue_delay: DaysLater,
 ) {
   var records = records_of(world)
   records.statements = statements_of(world, records, List.filled(8, none))
@@ -929,20 +973,20 @@ test "a statement is refused just when it's issued after today" (
   }
 }
 
-type MonthsAhead = Int where 1 <= it <= 8
-type PeriodsSoFar = Int where 1 <= it <= 4
+data Season { wh_per_kw: Sunshine, day_wh: Energy, night_wh: Energy }
+data UnreportedJob { on: DayOfYear, job: Job }
 
 // A forecast that's asked for early in the year, so that most of the changes are still plans.
 data Inquiry {
-  periods: PeriodsSoFar,
+  periods: FewPeriods,
   months: MonthsAhead,
-  typical_year: [(Usage, Usage, Usage); 12],
+  typical_year: [Season; 12],
   costs: [u16; 8],
-  jobs: [(DayOfYear, Job); 4],  // These come before the world's own events, which may be none.
+  jobs: [UnreportedJob; 4],  // These come before the world's own events, which may be none.
 }
 
 fn busier(world: World, inquiry: Inquiry) -> World {
-  events = inquiry.jobs.map(((on, job)) => Event { on, report_delay: none, job })
+  events = inquiry.jobs.map(each => Event { on: each.on, report_delay: none, job: each.job })
   World { ..world, events: events + world.events }
 }
 
@@ -954,10 +998,10 @@ fn records_asking(world: World, inquiry: Inquiry) -> Records {
   for i, edit change in records.changes { change.cost = Money.units(inquiry.costs[i % 8]) }
   records.forecast = Forecast {
     months: inquiry.months,
-    typical_year: inquiry.typical_year.map(((made, day_wh, night_wh)) => TypicalMonth {
-      wh_per_kw: made / 4,
-      day_wh,
-      night_wh,
+    typical_year: inquiry.typical_year.map(season => TypicalMonth {
+      wh_per_kw: season.wh_per_kw,
+      day_wh: season.day_wh,
+      night_wh: season.night_wh,
     }),
   }
 
@@ -1028,15 +1072,14 @@ fn estimated_meters(
   for _ in 0..inquiry.months {
     from = days_after(to, 1)
     to = from.year_month().last_day()
-    (model, slot_days) = run_model(world, changes, from, to)
-    watt_days = 200 * slot_days.entry_list().sum(each => {
-      are_panels = model.rows.any(row => row.name == each.key.0 and row.kind == :panels)
-      if are_panels { each.value } else { 0 }
+    Run { model, slot_days } = run_model(world, changes, from, to)
+    watt_days = 200 * slot_days_where(slot_days, each => {
+      model.rows.any(row => row.name == each.name and row.kind == :panels)
     })
 
-    (usage, day_wh, night_wh) = inquiry.typical_year[from.month - 1]
+    Season { wh_per_kw, day_wh, night_wh } = inquiry.typical_year[from.month - 1]
     divisor = 1000 * from.through(to).size
-    spare = (watt_days * (usage / 4) + divisor / 2) / divisor - day_wh
+    spare = (watt_days * wh_per_kw + divisor / 2) / divisor - day_wh
     meters.push(
       if spare > 0 {
         MeterTotal { from, to, imported_wh: night_wh, exported_wh: spare }
