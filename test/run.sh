@@ -1,8 +1,10 @@
 #!/bin/sh
-# Runs the built program, $PROGRAM, on a century of monthly bills at the largest amounts, with a
-# panel added each year and never reported.
+# Runs the built program, $PROGRAM, on the largest records, in four scenes: rebilling, the earlier
+# unchecked days, the later ones and a forecast. Each scene edits the records of an earlier one.
 set -eu
 
+# 1. Rebilling. There's a century of monthly bills at the largest amounts, with a panel added each
+# year and never reported.
 python3 - > records.json <<'PYTHON'
 import calendar, json
 
@@ -42,8 +44,8 @@ grep -qF '"owed": 11760000000000.00' report.json
 "$PROGRAM" records.json > summary.txt
 grep -q 'Total  *11760000000000.00' summary.txt
 
-# With no meter totals, it looks over eight thousand years, and 2,000 panels that were each reported
-# two days late. All but the first two are over the allowance.
+# 2. Earlier unchecked days. With no meter totals, it looks over eight thousand years, and 2,000
+# panels that were each reported two days late. All but the first two are over the allowance.
 python3 - > unmetered.json <<'PYTHON'
 import json
 
@@ -66,8 +68,8 @@ PYTHON
 "$PROGRAM" unmetered.json > summary.txt
 grep -qx 'Warning: bills between 2008-01-01 and 9996-01-02 may be wrong' summary.txt
 
-# The same days are later ones if the century's meter totals are there, with no statements. A report
-# within a meter total is in time, so the first unchecked day is after them.
+# 3. Later unchecked days. The same days are later ones if the century's meter totals are there, with
+# no statements. A report within a meter total is in time, so the first unchecked day is after them.
 python3 - > unbilled.json <<'PYTHON'
 import json
 
@@ -83,7 +85,7 @@ PYTHON
 grep -qx 'Warning: later bills between 2100-01-01 and 9996-01-02 may be wrong' summary.txt
 grep -qF 'Warning: there are no meter totals from 2100-01-01 on.' summary.txt
 
-# The longest forecast, at the largest amounts, with a panel planned for each of its months. The
+# 4. The longest forecast, at the largest amounts, with a panel planned for each of its months. The
 # first two fit the allowance, the third is cut to 200 W and the rest are left out.
 python3 - > forecast.json <<'PYTHON'
 import json
