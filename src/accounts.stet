@@ -7,23 +7,20 @@ import time { Date }
 import ./bank { Bank, Credit }
 import ./billing { Charges, MeterTotal }
 import ./causes
-import ./estimate
 import ./exports { ByRate, Share, Sharing, Source }
 import ./history { Change, History }
 import ./ledger { Ledger, Statement }
-import ./outlooks
 import ./passbook { Entry, passbook_as_issued, passbook_of }
 import ./periods { Period }
 import ./records { Records, history_of, new_rate_wh_in }
 import ./refusals { Problem }
 import ./report { Bill, Credits }
 import ./rulebook { Story }
-import ./unchecked
 import ./units { Money }
 
 pub data Accounts { bills: List<Bill>, owed: Money, credits: Credits }
 
-// The periods that have statements come first.
+// Gives each period its bill, and brings the bank up to today. Those with statements come first.
 pub fn draw_up(all_periods: [Period], past: History, records: Records) -> Accounts {
   proved require all_periods.all(period => is_ready(period, past, records))
   proved require every i, period in all_periods {

@@ -197,7 +197,8 @@ fn in_order_of_date(changes: [Change]) -> List<Change> {
 // Judges the changes in the order that they were made, whenever they were reported. Those of one
 // day are taken as listed. `end` is the day that the old terms would run out by themselves.
 //
-// With `knowledge`, it gives the history as the utility knew it, and refuses no work.
+// With `knowledge`, it gives the history as the utility knew it, without the changes that
+// `Knowledge.follow` skips.
 pub fn replay(
   expansion: Expansion,
   system: System,

@@ -3,7 +3,6 @@
 import time { Date }
 import ./history { Change }
 import ./roof { Outcome, Roof }
-import ./rulebook
 
 pub type Knowledge =
   | reported_before(Date)  // A statement can't go by a report that came on its day of issue.

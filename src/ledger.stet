@@ -1,4 +1,5 @@
-// Takes the periods in order, rebilling the settled ones that a late change has made wrong.
+// Rebills one past statement at a time, if a late change has made it wrong. accounts.stet gives it
+// the statements in order.
 //
 // It keeps two banks. One follows the past statements as they were issued, and the other follows
 // the bills as they should be. A late change can cut a credit that a later bill has spent.

@@ -14,7 +14,6 @@ import ./records { Records, Rules, history_of, story_is_by_date }
 import ./refusals { Problem }
 import ./report { Bill }
 import ./rulebook { State, Story }
-import ./solar
 import ./trimming
 import ./units { Money }
 

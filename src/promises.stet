@@ -1,5 +1,6 @@
-// The rules in NOTES.md, as the homeowner would put them. Each is proved of `solar.assess`, for all
-// the records that it accepts.
+// Most of the rules that NOTES.md says must always hold, as the homeowner would put them. Each is
+// proved of `solar.assess`, for all the records that it accepts. Rules 8 and 13, and the part of
+// rule 1 that credits each watt-hour once, are claims on `assess` itself, in solar.stet.
 
 part proofs/promises
 

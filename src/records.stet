@@ -41,6 +41,7 @@ pub Records is Json
 
 pub fn Records.without_forecast(self) -> Records { Records { ..self, forecast: none } }
 
+// The whole history, or with `knowledge`, the history as the utility knew it.
 internal fn history_of(records: Records, knowledge: Knowledge? = none) -> History {
   spec story = records.story(knowledge)
   claim if succeeds {
@@ -62,6 +63,7 @@ internal fn history_of(records: Records, knowledge: Knowledge? = none) -> Histor
   }
 }
 
+// The billing periods in order, each with its prices and any statement.
 internal fn periods_of(records: Records) -> List<Period> {
   claim if succeeds {
     is_permutation(result.map(period => period.meter), records.meter_totals)

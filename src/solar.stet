@@ -1,25 +1,18 @@
 // `assess` takes a homeowner's records, and returns the whole report. Other projects reach it
-// through ../solar.stet.
+// through ../solar.stet. The rules' numbers are those in NOTES.md, and promises.stet has the rest.
 
 import time { Date }
 import ./accounts { Accounts }
-import ./bank
-import ./billing
-import ./estimate
-import ./exports
-import ./history
-import ./ledger
 import ./outlooks
-import ./passbook
 import ./periods
 import ./records { Records, history_of, periods_of }
 import ./refusals
 import ./report { LargestAddition, Report, Standing }
-import ./rulebook
 import ./unchecked
 
 pub fn assess(records: Records) -> Report {
-  // On every bill, the generations' shares and the two rates each add up to what was exported.
+  // Rule 1. On every bill, the generations' shares and the two rates each add up to what was
+  // exported.
   claim if succeeds {
     result.bills.all(bill => accounts.credits_each_export_once(bill))
   }
@@ -30,7 +23,8 @@ pub fn assess(records: Records) -> Report {
       and periods.are_consecutive(result.bills.map(bill => bill.meter))
   }
 
-  // No report rests on a statement or a credit from the future, or a credit earned once expired.
+  // Rule 13. No report rests on a statement or a credit from the future, or a credit earned once
+  // expired.
   claim if succeeds { records.has_possible_dates() }
 
   // The verdicts, today's terms, the quote and each bill's shares are those of the rulebook.
@@ -54,7 +48,7 @@ pub fn assess(records: Records) -> Report {
   // Each of the three banks is what its bills leave of the opening credits, date for date.
   claim if succeeds { result.keeps_books(records) }
 
-  // There's a warning just when some day is unchecked, and its dates cover them all.
+  // Rule 8. There's a warning just when some day is unchecked, and its dates cover them all.
   claim if succeeds { records.has_unchecked_days(result.unchecked_days) }
   claim if succeeds {
     records.has_later_unchecked_days(result.later_unchecked_days)
@@ -87,18 +81,19 @@ pub fn assess(records: Records) -> Report {
 }
 
 // The report, apart from any forecast.
-internal fn assess_to_date(records: Records) -> Report {
+fn assess_to_date(records: Records) -> Report {
   proved require records.forecast is none
 
   // The other claims on `assess` follow from those of its steps, without being repeated here.
   claim if succeeds { result.keeps_books(records) and result.forecast is none }
 
-  today = records.today
+  // Records that have several faults are refused for the first that these steps find.
   past = history_of(records)
   all_periods = periods_of(records)
   meters = all_periods.map(period => period.meter)
   refusals.check_opening_credits(records, meters.first()?.from)
 
+  today = records.today
   Accounts { bills, owed, credits } = accounts.draw_up(all_periods, past, records)
   Report {
     today,

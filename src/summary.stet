@@ -7,7 +7,6 @@ import ./outlooks { Outlook, Outlooks }
 import ./plans
 import ./records { Records }
 import ./report { Bill, Report }
-import ./solar
 import ./terms { Kind, Room, Verdict }
 import ./units { Money }
 

@@ -1,4 +1,5 @@
-// Why looking at the turns comes to the same as looking at every day.
+// Why looking at the turns comes to the same as looking at every day, and why backdated reports
+// give each day what was known by its soonest bill.
 
 part of unchecked
 
