@@ -26,13 +26,12 @@ None.
 README.md gives the main ones, and these are the rest.
 
 ### Changes
-- Changes of one day are judged in the order listed, and a change counts for the whole of its day.
+- A change counts for the whole of its day.
 - An allowance that's a percentage is rounded down to a whole watt.
 - An addition that's over the allowance goes wholly on the new rate, and still uses up the allowance.
   So once one has gone over, no later one keeps the old rate.
-- A like-for-like repair goes up to the largest size that the equipment has had, and each watt beyond
-  that is judged as an addition. A close match raises that size too, and needn't remove anything. The
-  tolerance is for each repair, so several in a row are each forgiven, even on one day.
+- Each watt beyond like for like is judged as an addition, unless it's forgiven as a close match. A close
+  match needn't remove anything, and it raises the size that's like for like.
 - An array with watts on both rates gives up its new-rate watts first when it shrinks.
 - For a system connected on 29 February, the new rate starts on the 28th if that year has no 29th.
 - The watts that plans are said to add leave out any that only put back what was down. They take in

@@ -1,33 +1,100 @@
 # Expanding a solar roof
 
-A library, with a small command, that shows what adding panels or a battery does to a homeowner's
-grandfathered export rate, banked credits and settled bills. From the utility's rules and her own
-records, it works out:
+This is a library, with a small command, for a homeowner who wants to add solar panels or a battery
+without losing a good deal. Her utility pays her for the power that she *exports* to the grid. It pays a
+generous *old rate* for a set number of years after her system was connected, and that arrangement is her
+*old terms*. Exports that they don't cover earn the *new rate*. Either way she's paid in credit, which
+is *banked* until it pays a bill or expires.
 
-- whether each repair or addition keeps, splits or ends the old terms
-- each generation of equipment's share of the exports, and the rate that it earns
-- the rebilled statements, where a change was reported late, and the revised credit balances
-- the largest addition that still keeps the old rate
-- a forecast of what her plans would save, as they stand and cut down to keep the old terms
+The utility lets her system grow a little and stay on the old rate, and the total that it permits is her
+*allowance*. While the old terms last, the utility's rules give each addition or repair one of three
+verdicts:
+
+- It *keeps* the old terms if it puts nothing on the new rate.
+- It *splits* them if its added watts earn the new rate, while the rest of the system keeps the old one.
+- It *ends* them if the whole system earns the new rate from that day on.
+
+She gives the program the utility's rules, the history of her equipment, her meter totals and her
+*statements*, which are the bills that she has already settled. It tells her each verdict, the largest
+addition that still keeps the old rate, and what her plans would save. If she told the utility of a
+change late, it also works out which statements are rebilled, what she owes and what credit is left.
 
 ## Running it
 
-    stet build
-    tmp/main examples/late-garage.json          # prints examples/late-garage.txt
-    tmp/main --json examples/late-garage.json   # the whole report
-    tmp/main examples/barn.json                 # a forecast, as in examples/barn.txt
+Can she put 3,000 W of panels on the barn and keep her old rate?
+[examples/barn.json](examples/barn.json) has her records and that plan. Run these from this folder:
 
-With no file, it reads standard input. It exits with 1 if the records are refused, with 2 for a wrong
-option or a file that can't be read, and with 3 if output was lost.
+```sh
+stet build
+tmp/main examples/barn.json
+```
+
+This part of [the summary](examples/barn.txt) answers her. The barn would earn only the new rate, and
+the most that she can add at the old rate is 1,000 W.
+
+```text
+Changes
+  Date               Work                        Old terms  Why
+  2026-10-01 (plan)  add barn (panels, 3,000 W)  splits     over the allowance, so on the new rate
+
+Old terms on 2026-09-15
+  They end on 2038-05-01.
+  The original 5,000 W may grow by 1,000 W. Added so far: 0 W.
+  The largest addition that keeps the old rate:
+    panels: 1,000 W
+```
+
+The summary ends with a forecast. Over twenty years, the barn saves 206.25 as she planned it, and
+2,675.00 if it's *trimmed* to the 1,000 W that keep the old rate.
+
+```text
+                      As is     Planned     Trimmed
+  Billed           24375.00    18168.75    19700.00
+  Cost of plans        0.00     6000.00     2000.00
+  Saving               0.00      206.25     2675.00
+```
+
+For a change that was reported late, run `tmp/main examples/late-garage.json`. That
+[summary](examples/late-garage.txt) rebills three statements, and shows that she owes 31.80. To ask your
+own question, copy either file and edit it as [The records](#the-records) describes.
+
+With `--json`, the command prints the whole report. With no file, it reads standard input. It exits with
+1 if the records are refused, with 2 for a wrong option or a file that can't be read, and with 3 if
+output was lost.
 
 To call it from another Stet project, run `stet add DIR home/solar` there, where DIR is this folder,
 and write `import home/solar`. `solar.assess(records)` returns a `Report`, or fails with a `Problem`.
 [solar.stet](solar.stet) lists the types, and [examples/quote.stet](examples/quote.stet) is a whole
 program.
 
+## What's proved, and what's only tested
+
+These are proved of every report that the library returns:
+
+- Each watt-hour that her meter totals show as exported is credited under exactly one rate.
+- The panels that are added at the old rate, and any batteries that count as panels do, fit the allowance
+  together.
+- A repair that puts in no more watts than it takes out never ends the old terms, and nothing extends
+  them.
+- An addition that's made today keeps the old rate if it's no larger than the report says, and not
+  otherwise.
+- Each cent of credit is spent, has expired or is still banked, and none gets a new expiry date.
+- If she reported every change in time, her statements all stand and she owes nothing more.
+- The verdicts, the bills, what's owed and the forecast agree with a second, plain statement of the
+  rules. A rule that was misread in both would still be wrong.
+
+It's only tested that good records are accepted and most bad ones refused, that the right late changes
+are named, and that the JSON and the printed summary show what the report says. Nothing covers a bill
+that the records leave out, so read the [limits](#limits) before you rely on an answer.
+[The proofs in detail](#the-proofs-in-detail) has the full lists, and `stet prove` and
+`stet test --scripts` check them.
+
+The rest of this page gives the finer points, and [NOTES.md](NOTES.md) has a few more.
+
 ## The records
 
-Start from [examples/late-garage.json](examples/late-garage.json). Fields marked `?` can be left out.
+The records are one JSON object, such as [examples/late-garage.json](examples/late-garage.json). Fields
+marked `?` can be left out.
 
 | Field | What it holds |
 |-|-|
@@ -50,62 +117,20 @@ Start from [examples/late-garage.json](examples/late-garage.json). Fields marked
 All arithmetic is exact. It takes up to a gigawatt for a piece of equipment or the original system,
 a gigawatt-hour for a period, 10,000 for a price and 10,000,000,000.00 for an amount.
 
-## How it works
+## Changes
 
-- **Changes** are judged in the order that they were made, whenever they were reported.
+- **Changes** are additions and repairs. They're judged in the order that they were made, whenever they
+  were reported.
+- **A repair is like for like** if it leaves the equipment no larger than it has been before.
 - **Counted watts** are those of panels and counted batteries. Any that are taken down still count
-  toward the allowance and the limit, since they may go back up. **So record equipment that replaces
-  them as a `repair` of what it replaces, wherever it's mounted,** and not as an `add`. Each decision's
-  `down_watts` says how many are down, as does the summary for a change that splits or ends the terms
-  by going over the allowance or the limit.
-- **Quotes ignore plans.** The largest addition goes by the changes up to today, so making it and
-  carrying out the plans too can split or end the old terms. If at least 1 W of panels is quoted and the
-  plans add counted watts, the summary says so under the quotes, and how many. That leaves out any plan
-  whose verdict is `already_ended`.
-- **Exports** come through one meter, so a period's total is shared by watt-days: each generation's
-  watts times the days that they ran. Only counted watts take a share, unless a period has exports
-  and none ran on any of its days. Then the exporting batteries share them, at the old rate on the
-  days that the old terms last and the new rate after that. They still count toward neither the
-  allowance nor the limit. If no exporting battery ran either, the records are refused.
-- **Credit** pays the energy charge but not the fixed charge. What expires soonest is spent first.
-- **If the last meter total ended more than 31 days before today,** the report's `unmetered_from` is
-  the day after it. The summary warns that the banked credit, and any forecast, leave out what was earned
-  and spent from then until today. Otherwise, or with no meter totals, it's none, and is left out of the
-  JSON.
-- **A statement is repriced** only if both of these are true:
-  - Late reporting moved some of its period's exports between the rates. That is, the rules give a
-    different number of new-rate watt-hours from all the changes than from only those reported before
-    its day of issue. A reported repair that couldn't have been done without an unreported change
-    counts as unreported. Exports count as moved if the utility knew of no panels or exporting
-    battery running.
-  - It credited a different number of new-rate watt-hours than the rules give from all the changes.
-- **Repricing starts afresh** from the rules, so any other slip in that statement's credit is
-  corrected too. What's owed can then be more or less than the late report alone accounts for.
-- **Any other statement keeps its credit,** and a difference from the rules is listed to query. It's
-  still adjusted if an earlier rebilling changed the credit that there was to pay it.
-- **A day is unchecked** if it's before the first meter total (with none, no later than today), some
-  counted watts ran on it, and the proportion of them on the new rate differs between all the changes
-  and just those reported on or before that day. It differs too if the utility knew of none running.
-  The report's `unchecked_days` has the `first` and `last` such day, and the summary warns that the
-  figures leave out those bills. With no such day it's none, and is left out of the JSON.
-- **A later day is unchecked** by the same test, if it's after the last statement's period (with no
-  statements, from the first meter total's first day) and no later than today. For a day that a meter
-  total covers, changes reported on or before that total's last day count as known, since no bill comes
-  sooner. `later_unchecked_days` has the `first` and `last` such day, and the summary warns that what's
-  owed leaves out any bills issued for them. With no such day, or no meter totals, it's none, and is
-  left out of the JSON.
-
-## What the warnings miss
-
-**A missing bill can be wrong with no `unchecked_days` or `later_unchecked_days`.** The records can't
-tell which days it covered, so both warnings test one day at a time. But a bill weighs its days by the
-watts that ran. If the rates changed partway through it, a late change can move its exports between
-them without changing any one day's proportion.
-
-Say that the old terms run out on 16 June, and an unreported garage doubles the system that day. Each
-day is wholly on one rate, with the garage or without. Yet two thirds of June's exports now earn the new
-rate, and not half, so its statement is repriced. If the records leave that statement out, nothing warns
-of it. To be sure, give every meter total and statement since the earliest late change.
+  toward the allowance and the limit on the system's size, since they may go back up. **So record
+  equipment that replaces them as a `repair` of what it replaces, wherever it's mounted,** and not as an
+  `add`. Each decision's `down_watts` says how many are down, as does the summary for a change that splits
+  or ends the terms by going over the allowance or the limit.
+- **Quotes ignore plans.** A quote is the largest addition of one kind that keeps the old rate. It goes
+  by the changes up to today, so making it and carrying out the plans too can split or end the old terms.
+  If at least 1 W of panels is quoted and the plans add counted watts, the summary says so under the
+  quotes, and how many. That leaves out any plan whose verdict is `already_ended`.
 
 ## Close matches
 
@@ -125,6 +150,88 @@ match", and its decision is one of these. Every other change is judged as if the
 The extra watts are shown in `added_watts`. If they count, they use up the allowance and share the
 exports. Rebilling, unchecked days and the forecast all go by the forgiven verdict, so `trimmed` may cut
 a repair to a close match. The largest addition is for an `add`, and gains nothing from the tolerance.
+
+## Exports, bills and credit
+
+- **Exports** come through one meter, so a period's total is shared by watt-days. Those are the watts of
+  each piece of equipment, or *generation*, times the days that they ran. Only counted watts take a
+  share, unless a period has exports and none ran on any of its days. Then the exporting batteries share
+  them, at the old rate on the days that the old terms last and the new rate after that. They still count
+  toward neither the allowance nor the limit. If no exporting battery ran either, the records are refused.
+- **A period has the prices** that were in force on its first day.
+- **Credit** pays the energy charge but not the fixed charge. What expires soonest is spent first, and
+  what expires unspent has *lapsed*.
+
+## Rebilling
+
+- **A statement is repriced** only if both of these are true:
+  - Late reporting moved some of its period's exports between the rates. That is, the rules give a
+    different number of new-rate watt-hours from all the changes than from only those reported before
+    its day of issue. A reported repair that couldn't have been done without an unreported change
+    counts as unreported. Exports count as moved if the utility knew of no panels or exporting
+    battery running.
+  - It credited a different number of new-rate watt-hours than the rules give from all the changes.
+- **Repricing starts afresh** from the rules, so any other slip in that statement's credit is
+  corrected too. What's owed can then be more or less than the late report alone accounts for.
+- **Any other statement keeps its credit,** and if that differs from the rules', it's listed to query
+  with the utility. It's still adjusted if an earlier rebilling changed the credit that there was to pay
+  it.
+- **Rebilling doesn't spend credit** that a statement chose to leave banked.
+
+## Warnings
+
+- **A day is unchecked** if it's before the first meter total (with none, no later than today), some
+  counted watts ran on it, and the proportion of them on the new rate differs between all the changes
+  and just those reported on or before that day. It differs too if the utility knew of none running.
+  The report's `unchecked_days` has the `first` and `last` such day, and the summary warns that the
+  figures leave out those bills. With no such day it's none, and is left out of the JSON.
+- **A later day is unchecked** by the same test, if it's after the last statement's period (with no
+  statements, from the first meter total's first day) and no later than today. For a day that a meter
+  total covers, changes reported on or before that total's last day count as known, since no bill comes
+  sooner. `later_unchecked_days` has the `first` and `last` such day, and the summary warns that what's
+  owed leaves out any bills issued for them. With no such day, or no meter totals, it's none, and is
+  left out of the JSON.
+- **If the last meter total ended more than 31 days before today,** the report's `unmetered_from` is
+  the day after it. The summary warns that the banked credit, and any forecast, leave out what was earned
+  and spent from then until today. Otherwise, or with no meter totals, it's none, and is left out of the
+  JSON.
+
+## Limits
+
+### What the warnings miss
+
+**A missing bill can be wrong with no `unchecked_days` or `later_unchecked_days`.** The records can't
+tell which days it covered, so both warnings test one day at a time. But a bill weighs its days by the
+watts that ran. If the rates changed partway through it, a late change can move its exports between
+them without changing any one day's proportion.
+
+Say that the old terms run out on 16 June, and an unreported garage doubles the system that day. Each
+day is wholly on one rate, with the garage or without. Yet two thirds of June's exports now earn the new
+rate, and not half, so its statement is repriced. If the records leave that statement out, nothing warns
+of it. Nor is a day unchecked if only an uncounted battery ran, though its exports earn credit. To be
+sure, give every meter total and statement since the earliest late change.
+
+### Record one job as one repair
+
+The tolerance is for each repair, and changes of one day are judged in the order listed. So one job that's
+entered as several repairs can get another verdict. For a system at its size limit with a tolerance of
+20, twelve swaps of 400 W for 415 W all keep the old terms, but one of 4,800 W for 4,980 W ends them. And
+if a repair that installs the new panels is listed before one that removes the old, it's judged as growth.
+
+### Replace the statements that are reissued
+
+Nothing records that a rebilling was settled, so the same amount goes on being shown as owed. Once the
+utility has reissued the statements, put those in the records in place of the old ones.
+
+### Check a statement's charges yourself
+
+A statement's charges are taken as given, and are never changed or queried. If one charges 900.00 for
+energy where the prices give 90.00, the report doesn't say so.
+
+### Give `new_rate_wh` wherever a statement has it
+
+If it's left out, it's taken as 0. A statement that wrongly credited exports at the new rate can then
+seem to have the right watt-hours. It isn't repriced, and the correction may only be listed to query.
 
 ## The forecast
 
@@ -156,9 +263,7 @@ It covers calendar months, starting with the one after today's. The days before 
 The summary sets the outlooks side by side, and names each plan that was cut or left out. With no
 plans, it shows only `as_is`.
 
-[NOTES.md](NOTES.md) has the finer rules.
-
-## What's proved, and what's tested
+## The proofs in detail
 
 The proofs go from the `Records` to the `Report`, and cover every call of `assess` that returns one.
 They don't say that good records are accepted. **They cover only the bills that you supply.** Rule 8
@@ -205,9 +310,9 @@ and in [src/promises.stet](src/promises.stet).
     or after it expires. What the refusal says is only tested.
 
 **The figures.** These are proved against plain statements of the rules, mostly in
-[src/rulebook.stet](src/rulebook.stet), [src/passbook.stet](src/passbook.stet),
-[src/solar_claims.stet](src/solar_claims.stet) and [src/outlooks_claims.stet](src/outlooks_claims.stet).
-A rule that's misread there would be wrong in both.
+[src/rulebook.stet](src/rulebook.stet), [src/passbook.stet](src/passbook.stet)
+and the files in src/ whose names end in `_claims.stet`. A rule that's misread there would be wrong in
+both.
 
 - Each verdict and its `down_watts`, the allowance, today's terms and the quotes are what the rules give
   from the changes, taken in order of date. Plans count toward none of today's terms, quotes or shares.
@@ -228,12 +333,13 @@ A rule that's misread there would be wrong in both.
   end of terms, months, meter totals, totals and payback are as described above. Its bills are shared,
   priced and paid by the same rules as a period with no statement, starting from today's credit.
 
-**Only tested:** accepting good records and refusing other bad ones, the reason that's given beside a
+**These are only tested:** accepting good records and refusing other bad ones, the reason that's given beside a
 verdict (other than "within the allowance" and the two for a close match), which late changes are
 named, each credit's `earned` date, reading and writing JSON, and the printed summary, with its count of
 the watts that the plans add. Besides examples worked by hand, the tests compare generated years with a
-day-by-day model. Those have odd periods, price changes, opening credits, plans, forecasts, close matches
-and months with the panels down. Their statements come late, give their own expiry dates, leave credit
-unspent and have slips.
+day-by-day model, in [src/model/slow.tests](src/model/slow.tests). Those have odd periods, price changes,
+opening credits, plans, forecasts, close matches and months with the panels down. Their statements come
+late, give their own expiry dates, leave credit unspent and have slips.
 
-**Checked at run time:** overflow, the ranges of amounts, and that each trimmed plan can still be done.
+**These are checked at run time:** overflow, the ranges of amounts, and that each trimmed plan can still
+be done.

@@ -6,6 +6,7 @@ import ./samples { barn_json, late_garage_json }
 
 const example_summary: [u8] = embed "../examples/late-garage.txt"
 const barn_summary: [u8] = embed "../examples/barn.txt"
+const readme: [u8] = embed "../README.md"
 
 fn example_text() -> Str { late_garage_json.utf8() else panic("the example is text") }
 
@@ -233,6 +234,12 @@ test "a forecast's summary and JSON, and none unless it's asked for" with scenar
       == solar.assess(json.decode<Records>(barn_json))
     expect not run_command("in --json").stdout.contains("forecast")
   })
+}
+
+test "the output that README.md quotes is the barn's" {
+  text = readme.utf8() else panic("README.md is text")
+  excerpts = text.split_text("```").filter_map(block => block.strip_prefix("text\n"))
+  expect excerpts.size == 2 and excerpts.all(excerpt => barn_summary.contains(excerpt))
 }
 
 test "a forecast that can't be made is refused with the reason" with scenarios {
