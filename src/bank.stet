@@ -76,6 +76,8 @@ pub fn Bank.spend(edit self, amount: Amount) {
   var owed: Money = amount
   while owed > 0 {
     invariant 0 <= owed and @cents() == (old self).cents() - amount.units + owed.units
+
+    // So far, only the credit that expires soonest has gone.
     invariant every day: Int {
       cents_good_on(@credits, day) == min(cents_good_on(old @credits, day), @cents())
     }

@@ -287,9 +287,7 @@ pub fn replay(
 pub fn carry_out(edit roof: Roof, changes: [Change]) {
   claim roof.state() == (old roof).state().after_all(changes)
 
-  for done, change in changes {
-    invariant roof.state() == (old roof).state().after_all(changes[..done])
-
+  for change in changes {
     _ = roof.apply(change.date, change.work) catch _ { panic("the change is known to be possible") }
   }
 }

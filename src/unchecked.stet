@@ -106,7 +106,6 @@ fn search(
   claim spans(result, day => is_unchecked_between(records, first, last, day))
 
   proof story_is_by_date(records)
-  proof stay_apart(meters)
   prove past.decisions.map(each => each.change) == records.story(none).changes
   changes = backdate(past.decisions, meters)
   found = find(past.approved, changes, records.system.connected, first, last)
@@ -155,7 +154,6 @@ fn find(
       proof no_news(changes[..done], n - 1, n)
     }
 
-    proof carries_on(start, changes, done, made, n)
     follow_reports(edit known, changes[done..made], day)
     done = made
 
